@@ -1,0 +1,26 @@
+// What the depot sells, and the amounts that describe it.
+import json { Json }
+
+// What the depot calls a product, a shop, a route or a van. It can go in a URL as it is.
+pub type Code = Text where is_code(it), "must be 1 to 32 letters, digits, hyphens or underscores"
+
+fn is_code(text: Str) -> Bool {
+  1 <= text.size <= 32 and text.bytes.all(b => b is 'a'..='z' | 'A'..='Z' | '0'..='9' | '-' | '_')
+}
+
+pub type Name = Text where 1 <= it.char_count() <= 100
+
+pub type Rupees = Decimal(2)
+pub type Price = Rupees where 0 < it <= 1_000_000
+
+pub type Stock = Int where 0 <= it <= 1_000_000_000  // in units
+pub type Units = Int where 1 <= it <= 10_000         // in one pack, or in one offer
+
+// For every `buy` paid units of its product, a shop gets `free` units of `gift`, which may be the
+// same product.
+pub data Offer is Json { buy: Units, free: Units, gift: Code }
+
+pub data Product { name: Name, pack_size: Units, pack_price: Price, offer: Offer?, stock: Stock }
+
+expect is_code("Soap-100g_a") and is_code("x".repeat(32))
+expect ["", "a b", "a/b", "..", "चाय", "x".repeat(33)].all(text => not is_code(text))
