@@ -1,0 +1,108 @@
+// An order for product 0, in single units at Rs 10.
+fn wants(shop: Size, packs: Packs) -> Demand {
+  Demand { shop, product: 0, packs, pack_size: 1, pack_price: 10, bonus: none }
+}
+
+// The same in packs of twelve, each of which earns one unit of `gift`.
+fn wants_dozens(shop: Size, packs: Packs, gift: Size) -> Demand {
+  Demand { ..wants(shop, packs), pack_size: 12, bonus: Bonus { buy: 12, free: 1, gift } }
+}
+
+const ample: List<Rupees> = [1_000_000, 1_000_000, 1_000_000]
+
+fn Deal.shares(self) -> List<Int> { @lines.map(line => Int(line.packs)) }
+
+test "scarce stock is shared equally, and small orders are filled" {
+  dealt = deal([wants(0, 100), wants(1, 2), wants(2, 9)], [11], ample)
+  expect dealt.shares() == [5, 2, 4] and dealt.stock == [0]
+  expect dealt.lines.map(line => line.stopped_by) == [some(:stock), none, some(:stock)]
+}
+
+test "free goods come off the same shelf" {
+  dealt = deal([wants_dozens(0, 2, gift: 0), wants_dozens(1, 2, gift: 0)], [51], ample)
+  expect dealt.shares() == [2, 1] and dealt.stock == [12]
+  expect dealt.lines[1].stopped_by == :free_goods
+}
+
+test "a gift of another product competes with the orders for it" {
+  dealt = deal([wants_dozens(0, 5, gift: 1), Demand { ..wants(1, 5), product: 1 }], [600, 4], ample)
+  expect dealt.shares() == [2, 2] and dealt.stock == [576, 0]
+}
+
+test "stock that one shop can't pay for goes to another" {
+  dealt = deal([wants(0, 9), wants(1, 9)], [10], [29.99, 500])
+  expect dealt.shares() == [2, 8] and dealt.credit == [9.99, 420]
+  expect dealt.lines[0].stopped_by == :credit
+}
+
+test "credit that a scarce product leaves is spent on the rest of the order" {
+  expect deal([wants(0, 9), Demand { ..wants(0, 9), product: 1 }], [1, 99], [100]).shares()
+    == [1, 9]
+}
+
+test "a shorted shop gets two packs a round until it has made up its shortage" {
+  demands = [Demand { ..wants(0, 20), shorted: 3 }, wants(1, 20)]
+  expect deal(demands, [2], ample).shares() == [1, 1]
+  expect deal(demands, [6], ample).shares() == [4, 2]
+  expect deal(demands, [23], ample).shares() == [13, 10]
+}
+
+test "a fixed quantity is dealt first" {
+  expect deal([wants(0, 9), Demand { ..wants(1, 8), is_fixed: true }], [9], ample).shares()
+    == [1, 8]
+}
+
+// Small numbers, so that generated orders compete and run out.
+type Three = Int where 0 <= it < 3
+type Few = Int where 1 <= it <= 6
+type Some = Int where 0 <= it <= 40
+
+data Goods { pack_size: Few, price: Few, offer: (Few, Few, Three)?, stock: Some }
+data Wish { shop: Three, product: Three, packs: Few, shorted: Three, is_fixed: Bool }
+data World { goods: [Goods; 3], credit: [Some; 3], wishes: List<Wish> }
+
+fn World.dealt(self) -> Deal {
+  demands = @wishes.map(Wish { shop, product, packs, shorted, is_fixed } => {
+    Goods { pack_size, price, offer, .. } = @goods[product]
+    bonus = offer.map(((buy, free, gift)) => Bonus { buy, free, gift })
+    Demand { shop, product, packs, pack_size, pack_price: Rupees(price), bonus, shorted, is_fixed }
+  })
+
+  deal(demands, @goods.map(goods => Stock(goods.stock)), @credit.map(credit => Rupees(credit)))
+}
+
+// The model keeps no running totals. It adds everything up again for each pack.
+fn World.allows(self, shares: [Int]) -> Bool {
+  var units = [0; 3], spent = [0; 3]
+  for at, wish in @wishes {
+    goods = @goods[wish.product]
+    if shares[at] > wish.packs { return false }
+    units[wish.product] += shares[at] * goods.pack_size
+    spent[wish.shop] += shares[at] * goods.price
+    if goods.offer is some((buy, free, gift)) {
+      units[gift] += shares[at] * goods.pack_size / buy * free
+    }
+  }
+
+  [0, 1, 2].all(n => units[n] <= @goods[n].stock and spent[n] <= @credit[n])
+}
+
+fn World.modeled(self) -> List<Int> {
+  var turns = List<(Bool, Int, Bool, Int)>()
+  for at, wish in @wishes {
+    for round in 0..wish.packs { turns.push((not wish.is_fixed, round, false, at)) }
+    for round in 0..wish.shorted { turns.push((not wish.is_fixed, round, true, at)) }
+  }
+
+  var shares = List.filled(@wishes.size, 0)
+  for (_, _, _, at) in turns.sorted() {
+    shares[at] += 1
+    if not @allows(shares) { shares[at] -= 1 }
+  }
+
+  shares
+}
+
+test "the deal agrees with a plain model" (world: World) {
+  expect world.dealt().shares() == world.modeled()
+}
