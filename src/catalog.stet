@@ -12,6 +12,7 @@ pub type Name = Text where 1 <= it.char_count() <= 100
 
 pub type Rupees = Decimal(2)
 pub type Price = Rupees where 0 < it <= 1_000_000
+pub type Credit = Rupees where 0 <= it <= 2_000_000_000  // what a shop may still spend
 
 pub type Stock = Int where 0 <= it <= 1_000_000_000  // in units
 pub type Packs = Int where 0 <= it <= 1_000  // of one product, for one shop

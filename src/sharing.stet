@@ -2,7 +2,7 @@
 //
 // Stock, free goods and credit are all settled in the same deal, and not one after another. So
 // credit isn't spent on goods that then run out, and stock isn't kept for a shop that can't pay.
-import ./catalog { Packs, Price, Rupees, Stock, Units }
+import ./catalog { Credit, Packs, Price, Stock, Units }
 
 // For every `buy` paid units, `free` units come off the shelf numbered `gift`.
 pub data Bonus { buy: Units, free: Units, gift: Size }
@@ -25,10 +25,21 @@ pub type Obstacle = credit | stock | free_goods
 pub data Line { demand: Demand, packs: Packs = 0, stopped_by: Obstacle? = none }
 
 // The lines, and what's left of each product's stock and of each shop's credit.
-pub data Deal { lines: List<Line>, stock: List<Stock>, credit: List<Rupees> }
+pub data Deal { lines: List<Line>, stock: List<Stock>, credit: List<Credit> }
 
 // The free units that this many packs earn.
 pub fn Demand.free_units(self, packs: Packs) -> Int {
+  claim result == @earns(packs)
+
+  // Every full multiple of the offer is rewarded, and no part of one is.
+  claim if @bonus is some(offer) {
+    times = result / offer.free
+    result == times * offer.free
+      and times * offer.buy <= packs * @pack_size < (times + 1) * offer.buy
+  } else {
+    result == 0
+  }
+
   bonus = @bonus else return 0
   packs * @pack_size / bonus.buy * bonus.free
 }
@@ -36,7 +47,22 @@ pub fn Demand.free_units(self, packs: Packs) -> Int {
 fn Line.is_waiting(self) -> Bool { @packs < @demand.packs and @stopped_by is none }
 
 // Gives a waiting line its next pack with the free goods that it earns, or else stops the line.
-fn Line.serve(edit self, edit stock: List<Stock>, edit credit: List<Rupees>) {
+fn Line.serve(edit self, edit stock: List<Stock>, edit credit: List<Credit>) {
+  claim @demand == old @demand
+    and stock.size == (old stock).size
+    and credit.size == (old credit).size
+  claim every p in 0..stock.size {
+    stock[p] <= (old stock)[p] and stock[p] + @drawn(p) == (old stock)[p] + (old self).drawn(p)
+  }
+
+  claim every s in 0..credit.size {
+    credit[s] <= (old credit)[s]
+      and credit[s].units + @spent(s) == (old credit)[s].units + (old self).spent(s)
+  }
+
+  claim if (old self).is_justified(old stock, old credit) { @is_justified(stock, credit) }
+  claim if not (old self).is_waiting() { self == old self }
+
   if not @is_waiting() { return }
   Demand { shop, product, pack_size, pack_price, bonus, .. } = @demand
   if credit[shop] < pack_price {
@@ -65,15 +91,47 @@ fn Line.serve(edit self, edit stock: List<Stock>, edit credit: List<Rupees>) {
   @packs += 1
 }
 
+fn Deal.serve(edit self, at: Size) {
+  claim @follows(old self)
+  claim every i in 0..@lines.size {
+    if @lines[i].is_waiting() { (old @lines)[i].is_waiting() }
+  }
+
+  @lines[at].serve(edit @stock, edit @credit)
+}
+
 // Deals until none of the lines at these positions is waiting. In each round they all get a pack,
 // and then those that have a shortage left to make up get a second.
 fn Deal.deal_to(edit self, take positions: List<Size>) {
+  claim @follows(old self)
+  claim every i in 0..@lines.size {
+    if (old positions).has(i) { not @lines[i].is_waiting() }
+  }
+
   var round = 0
   while not positions.is_empty() {
+    invariant @follows(old self)
+    invariant every i in 0..@lines.size {
+      if (old positions).has(i) and @lines[i].is_waiting() { positions.has(i) }
+    }
+
     round += 1
-    for at in positions { @lines[at].serve(edit @stock, edit @credit) }
     for at in positions {
-      if round <= @lines[at].demand.shorted { @lines[at].serve(edit @stock, edit @credit) }
+      invariant @follows(old self)
+      invariant every i in 0..@lines.size {
+        if (old positions).has(i) and @lines[i].is_waiting() { positions.has(i) }
+      }
+
+      @serve(at)
+    }
+
+    for at in positions {
+      invariant @follows(old self)
+      invariant every i in 0..@lines.size {
+        if (old positions).has(i) and @lines[i].is_waiting() { positions.has(i) }
+      }
+
+      if round <= @lines[at].demand.shorted { @serve(at) }
     }
 
     positions.retain(at => @lines[at].is_waiting())
@@ -82,10 +140,87 @@ fn Deal.deal_to(edit self, take positions: List<Size>) {
 
 // Meets the demands as far as the stock and the credit allow. They take their turns in the order
 // given, but the quantities that the manager fixed are dealt before any others.
-pub fn deal(demands: [Demand], stock: [Stock], credit: [Rupees]) -> Deal {
+pub fn deal(demands: [Demand], stock: [Stock], credit: [Credit]) -> Deal {
+  claim result.lines.size == demands.size
+  claim result.stock.size == stock.size and result.credit.size == credit.size
+  claim every at, line in result.lines {
+    line.demand == demands[at] and line.packs <= demands[at].packs
+  }
+
+  // Paid and free units together never exceed the stock, and the rest of it is left.
+  claim every p in 0..stock.size {
+    result.drawn(p) <= stock[p] and result.stock[p] == stock[p] - result.drawn(p)
+  }
+
+  // No shop spends more than its credit.
+  claim every s in 0..credit.size {
+    result.spent(s) <= credit[s].units
+      and result.credit[s].units == credit[s].units - result.spent(s)
+  }
+
+  // A line is cut only if it can't have another pack, and it says why.
+  claim every line in result.lines {
+    (line.packs < line.demand.packs) == (line.stopped_by is not none)
+      and line.is_justified(result.stock, result.credit)
+  }
+
   var dealt = Deal { lines: demands.map(demand => Line { demand }), stock, credit }
   everyone = List<Size>.filled_by(demands.size, at => at)
   dealt.deal_to(everyone.filter(at => demands[at].is_fixed))
   dealt.deal_to(everyone)
   dealt
+}
+
+// The rest of this file defines the terms that the claims use.
+
+spec fn Demand.earns(self, packs: Int) -> Int {
+  if @bonus is some(bonus) { packs * @pack_size / bonus.buy * bonus.free } else { 0 }
+}
+
+// The paid and free units of one product that this many packs take.
+spec fn Demand.takes(self, packs: Int, product: Int) -> Int {
+  paid = if @product == product { packs * @pack_size } else { 0 }
+  free = if @bonus is some(bonus) and bonus.gift == product { @earns(packs) } else { 0 }
+  paid + free
+}
+
+spec fn Line.drawn(self, product: Int) -> Int { @demand.takes(@packs, product) }
+
+// In paise.
+spec fn Line.spent(self, shop: Int) -> Int {
+  if @demand.shop == shop { @packs * @demand.pack_price.units } else { 0 }
+}
+
+spec fn Deal.drawn(self, product: Int) -> Int { @lines.sum(line => line.drawn(product)) }
+spec fn Deal.spent(self, shop: Int) -> Int { @lines.sum(line => line.spent(shop)) }
+
+// Whether the line is within its order, and its obstacle, if it has one, is really there.
+spec fn Line.is_justified(self, stock: [Stock], credit: [Credit]) -> Bool {
+  Demand { shop, product, pack_size, pack_price, bonus, .. } = @demand
+  obstacle = @stopped_by else return @packs <= @demand.packs
+  @packs < @demand.packs and match obstacle {
+    :credit => shop < credit.size and credit[shop] < pack_price
+    :stock => product < stock.size and stock[product] < pack_size
+    :free_goods => bonus is some(Bonus { gift, .. })
+      and gift < stock.size
+      and @demand.earns(@packs + 1) > @demand.earns(@packs)
+      and stock[gift] < @demand.takes(@packs + 1, gift) - @drawn(gift)
+  }
+}
+
+// Whether this is a later stage of the same deal, with nothing made or lost on the way.
+spec fn Deal.follows(self, earlier: Deal) -> Bool {
+  @lines.size == earlier.lines.size
+    and @stock.size == earlier.stock.size
+    and @credit.size == earlier.credit.size
+    and (every at in 0..@lines.size { @lines[at].demand == earlier.lines[at].demand })
+    and (every p in 0..@stock.size { @stock[p] + @drawn(p) == earlier.stock[p] + earlier.drawn(p) })
+    and (every s in 0..@credit.size {
+      @credit[s].units + @spent(s) == earlier.credit[s].units + earlier.spent(s)
+    })
+    and (every at in 0..@lines.size {
+      if earlier.lines[at].is_justified(earlier.stock, earlier.credit) {
+        @lines[at].is_justified(@stock, @credit)
+      }
+    })
 }

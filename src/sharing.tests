@@ -8,7 +8,7 @@ fn wants_dozens(shop: Size, packs: Packs, gift: Size) -> Demand {
   Demand { ..wants(shop, packs), pack_size: 12, bonus: Bonus { buy: 12, free: 1, gift } }
 }
 
-const ample: List<Rupees> = [1_000_000, 1_000_000, 1_000_000]
+const ample: List<Credit> = [1_000_000, 1_000_000, 1_000_000]
 
 fn Deal.shares(self) -> List<Int> { @lines.map(line => Int(line.packs)) }
 
@@ -65,10 +65,23 @@ fn World.dealt(self) -> Deal {
   demands = @wishes.map(Wish { shop, product, packs, shorted, is_fixed } => {
     Goods { pack_size, price, offer, .. } = @goods[product]
     bonus = offer.map(((buy, free, gift)) => Bonus { buy, free, gift })
-    Demand { shop, product, packs, pack_size, pack_price: Rupees(price), bonus, shorted, is_fixed }
+    Demand {
+      shop,
+      product,
+      packs,
+      pack_size,
+      pack_price: catalog.Rupees(price),
+      bonus,
+      shorted,
+      is_fixed,
+    }
   })
 
-  deal(demands, @goods.map(goods => Stock(goods.stock)), @credit.map(credit => Rupees(credit)))
+  deal(
+    demands,
+    @goods.map(goods => Stock(goods.stock)),
+    @credit.map(credit => Credit(catalog.Rupees(credit))),
+  )
 }
 
 // The model keeps no running totals. It adds everything up again for each pack.
