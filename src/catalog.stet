@@ -15,7 +15,7 @@ pub type Price = Rupees where 0 < it <= 1_000_000
 pub type Credit = Rupees where 0 <= it <= 2_000_000_000  // what a shop may still spend
 
 pub type Stock = Int where 0 <= it <= 1_000_000_000  // in units
-pub type Packs = Int where 0 <= it <= 1_000  // of one product, for one shop
+pub type Packs = Int where 0 <= it <= 1_000          // of one product, for one shop
 pub type Units = Int where 1 <= it <= 10_000         // in one pack, or in one offer
 
 // For every `buy` paid units of its product, a shop gets `free` units of `gift`, which may be the

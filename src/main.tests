@@ -1,4 +1,5 @@
 // These tests run the real server on a simulated network, disk and clock.
+import json
 import server/scenarios { TestClient, anonymous, as_user }
 
 with scenarios
@@ -38,5 +39,31 @@ test "a product needs a real price, pack and gift" {
 
     reply = log_in("meera").put("/products/soap", soap.replace(good, bad))
     expect reply.status() == 400 and reply.text_at("field") == field
+  })
+}
+
+// Adds a salesperson, and returns their id.
+fn hire(manager: TestClient, name: Str) -> Text {
+  form = json.object().put("name", name).put("password", "{name} password").finish()
+  manager.post("/salespeople", form).text_at("id")
+}
+
+test "the manager adds a salesperson, shuts them out and lets them back in" {
+  with_server(() => {
+    meera = log_in("meera")
+    id = hire(meera, "ravi")
+    ravi = log_in("ravi")
+    expect ravi.put("/products/soap", soap).status() == 403
+
+    expect meera.post("/salespeople/{id}/disable", "").status() == 204
+    expect ravi.post("/logout", "").status() == 401
+    listed = meera.get("/salespeople")
+    expect listed.int_at("salespeople.size") == 1
+    expect listed.json_at("salespeople.0.disabled") == "true"
+
+    expect meera.put("/salespeople/{id}/password", `{"password":"ravi password"}`).status() == 204
+    change = `{"old_password":"ravi password","password":"only ravi knows"}`
+    expect log_in("ravi").put("/me/password", change).status() == 200
+    expect anonymous().post("/login", `{"name":"ravi","password":"ravi password"}`).status() == 401
   })
 }
