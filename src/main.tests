@@ -67,3 +67,26 @@ test "the manager adds a salesperson, shuts them out and lets them back in" {
     expect anonymous().post("/login", `{"name":"ravi","password":"ravi password"}`).status() == 401
   })
 }
+
+test "stock is received and written off, but never below nothing" {
+  with_server(() => {
+    meera = log_in("meera")
+    expect meera.post("/products/soap/stock", `{"units":5}`).status() == 404
+    _ = meera.put("/products/soap", soap)
+    expect meera.post("/products/soap/stock", `{"units":50}`).int_at("stock") == 50
+    expect meera.post("/products/soap/stock", `{"units":-8}`).int_at("stock") == 42
+    expect meera.post("/products/soap/stock", `{"units":-43}`).status() == 409
+    expect meera.post("/products/soap/stock", `{"units":9223372036854775807}`).status() == 409
+    expect meera.put("/products/soap", soap).int_at("stock") == 42
+  })
+}
+
+test "products are listed a page at a time" {
+  with_server(() => {
+    meera = log_in("meera")
+    for code in ["soap", "bar"] { _ = meera.put("/products/{code}", soap) }
+    first = meera.get("/products?limit=1")
+    expect first.int_at("products.size") == 1 and first.text_at("products.0.code") == "bar"
+    expect meera.get("/products?from={first.text_at("next")}").text_at("products.0.code") == "soap"
+  })
+}

@@ -1,12 +1,17 @@
 // The routes for products, their offers and their stock.
 import error
 import json { Json }
-import server/http { Request, Response, Staff }
+import server/http { Request, Response, SignedIn, Staff }
 import server/verbs { Verbs }
 import ./catalog { Code, Name, Offer, Price, Product, Stock, Units }
+import ./paging { Paging }
 import ./state { database }
 
-pub fn add_routes(edit router: http.Router<Text>) { router.write("PUT /products/:code", save) }
+pub fn add_routes(edit router: http.Router<Text>) {
+  router.read("GET /products", list)
+  router.write("PUT /products/:code", save)
+  router.write("POST /products/:code/stock", change_stock)
+}
 
 data ProductView is Json {
   code: Code,
@@ -22,6 +27,15 @@ fn view(code: Code, product: Product) -> ProductView {
   ProductView { code, name, pack_size, pack_price, offer, stock }
 }
 
+data Products is Json { products: List<ProductView>, next: Text? }
+
+fn list(_: SignedIn<Text>, request: Request, paging: Paging) -> Products {
+  database.read(request, state => {
+    page = state.products.all().page(paging.from, paging.limit, (code, row) => view(code, row))
+    Products { products: page.items, next: page.next }
+  })
+}
+
 data ProductForm is Json { name: Name, pack_size: Units, pack_price: Price, offer: Offer? }
 
 fn save(caller: Staff<Text>, request: Request, code: Code, form: ProductForm) -> Response {
@@ -33,6 +47,25 @@ fn save(caller: Staff<Text>, request: Request, code: Code, form: ProductForm) ->
 
     stock = state.products.get(code)?.stock else 0
     product = Product { name, pack_size, pack_price, offer, stock }
+    state.products.put(code, product)
+    http.json_of(200, view(code, product))
+  })
+}
+
+// A receipt, or a loss if it's negative. It's a difference and not a new total, so that it can't
+// undo a commit that its sender hasn't seen.
+data StockChange is Json { units: Int }
+
+fn change_stock(
+  caller: Staff<Text>,
+  request: Request,
+  code: Code,
+  change: StockChange,
+) -> Response {
+  database.write(request, caller, (state, _) => {
+    var product = error.found(state.products.get(code))
+    product.stock = Stock.of(i128(product.stock) + change.units)
+      else fail error.conflict("Stock has to stay from 0 to 1,000,000,000.", code: "out_of_range")
     state.products.put(code, product)
     http.json_of(200, view(code, product))
   })
