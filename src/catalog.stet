@@ -1,4 +1,4 @@
-// What the depot sells, and the amounts that describe it.
+// What the depot sells and whom it sells to, and the amounts that describe it.
 import json { Json }
 
 // What the depot calls a product, a shop, a route or a van. It can go in a URL as it is.
@@ -12,6 +12,8 @@ pub type Name = Text where 1 <= it.char_count() <= 100
 
 pub type Rupees = Decimal(2)
 pub type Price = Rupees where 0 < it <= 1_000_000
+pub type CreditLimit = Rupees where 0 <= it <= 1_000_000_000
+pub type Balance = Rupees where -1_000_000_000 <= it <= 1_000_000_000  // negative if paid ahead
 pub type Credit = Rupees where 0 <= it <= 2_000_000_000  // what a shop may still spend
 
 pub type Stock = Int where 0 <= it <= 1_000_000_000  // in units
@@ -23,6 +25,23 @@ pub type Units = Int where 1 <= it <= 10_000         // in one pack, or in one o
 pub data Offer is Json { buy: Units, free: Units, gift: Code }
 
 pub data Product { name: Name, pack_size: Units, pack_price: Price, offer: Offer?, stock: Stock }
+
+// A salesperson's round of shops, and the van that delivers to them. `salesperson` is a member's
+// id.
+pub data Route { salesperson: Text, van: Code }
+
+// A van calls at a route's shops from the lowest stop to the highest.
+pub type Stop = Int where 1 <= it <= 1_000_000
+
+pub data Shop { name: Name, route: Code, stop: Stop, credit_limit: CreditLimit, owes: Balance }
+
+// A shop may owe more than its limit, if that was lowered. It then has no credit until it pays.
+pub fn Shop.credit(self) -> Credit {
+  claim result == 0 or @owes + result == @credit_limit
+  claim @owes + result >= @credit_limit
+
+  if @owes < @credit_limit { @credit_limit - @owes } else { 0 }
+}
 
 expect is_code("Soap-100g_a") and is_code("x".repeat(32))
 expect ["", "a b", "a/b", "..", "चाय", "x".repeat(33)].all(text => not is_code(text))

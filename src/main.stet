@@ -11,11 +11,13 @@ import server/members
 import server/saved_state
 import ./accounts
 import ./products
+import ./shops
 import ./state { database, manager_role }
 
 fn add_routes(edit router: http.Router<Text>) {
   accounts.add_routes(edit router)
   products.add_routes(edit router)
+  shops.add_routes(edit router)
   router.health("/healthz", () => true)
 }
 

@@ -1,6 +1,6 @@
 // These tests run the real server on a simulated network, disk and clock.
 import json
-import server/scenarios { TestClient, anonymous, as_user }
+import server/scenarios { Reply, TestClient, anonymous, as_user }
 
 with scenarios
 
@@ -88,5 +88,60 @@ test "products are listed a page at a time" {
     first = meera.get("/products?limit=1")
     expect first.int_at("products.size") == 1 and first.text_at("products.0.code") == "bar"
     expect meera.get("/products?from={first.text_at("next")}").text_at("products.0.code") == "soap"
+  })
+}
+
+fn save_shop(manager: TestClient, code: Str, route: Str, stop: Int, credit_limit: Int) -> Reply {
+  form = json.object().put("name", "{code} stores").put("route", route).put("stop", stop)
+  manager.put("/shops/{code}", form.put("credit_limit", credit_limit).finish())
+}
+
+fn save_route(manager: TestClient, code: Str, salesperson: Str, van: Str) -> Reply {
+  manager.put(
+    "/routes/{code}",
+    json.object().put("salesperson", salesperson).put("van", van).finish(),
+  )
+}
+
+data Staffed { meera: TestClient, ravi: TestClient, sita: TestClient }
+
+// Ravi sells to Anand and Bala in the north, and Sita to Chand in the south. Each shop has Rs
+// 10,000 of credit, and there are this many units of soap.
+fn set_up_depot(stock: Int) -> Staffed {
+  meera = log_in("meera")
+  expect save_route(meera, "north", hire(meera, "ravi"), "van-1").status() == 200
+  expect save_route(meera, "south", hire(meera, "sita"), "van-2").status() == 200
+  for (code, route, stop) in [("anand", "north", 2), ("bala", "north", 1), ("chand", "south", 1)] {
+    expect save_shop(meera, code, route, stop, 10_000).status() == 200
+  }
+
+  expect meera.put("/products/soap", soap).status() == 200
+  expect meera.post("/products/soap/stock", "\{\"units\":{stock}}").status() == 200
+  Staffed { meera, ravi: log_in("ravi"), sita: log_in("sita") }
+}
+
+test "a salesperson sees only the shops on their routes" {
+  with_server(() => {
+    Staffed { meera, ravi, sita } = set_up_depot(0)
+    expect [meera, ravi, sita].map(who => who.get("/shops").int_at("shops.size")) == [3, 2, 1]
+    expect [meera, ravi, sita].map(who => who.get("/routes").int_at("routes.size")) == [2, 1, 1]
+    expect save_shop(meera, "bala", "south", 2, 0).status() == 200
+    expect [ravi, sita].map(who => who.get("/shops").int_at("shops.size")) == [1, 2]
+
+    expect save_shop(meera, "dev", "west", 1, 0).text_at("field") == "route"
+    expect save_route(meera, "west", "nobody", "van-1").text_at("field") == "salesperson"
+  })
+}
+
+test "charges and payments move a shop's credit, and editing the shop keeps its debt" {
+  with_server(() => {
+    meera = set_up_depot(0).meera
+    expect meera.post("/shops/anand/charges", `{"amount":900.5}`).json_at("credit_left")
+      == "9099.50"
+    lowered = save_shop(meera, "anand", "north", 2, 500)
+    expect lowered.json_at("owes") == "900.50" and lowered.json_at("credit_left") == "0.00"
+    expect meera.post("/shops/anand/payments", `{"amount":1000}`).json_at("credit_left") == "599.50"
+    expect meera.post("/shops/anand/payments", `{"amount":-1}`).status() == 400
+    expect meera.post("/shops/anand/payments", `{"amount":1000000000}`).status() == 409
   })
 }

@@ -1,12 +1,17 @@
 // The stored data, and the rules that it follows.
 import server/saved_state { Tx }
 import server/store
-import ./catalog { Code, Product }
+import ./catalog { Code, Product, Route, Shop }
 
 // The members' role for a depot manager. Every other member is a salesperson.
 pub const manager_role = 1
 
-pub type State { pub products: store.Table<Code, Product> = store.Table() }
+pub type State {
+  pub products: store.Table<Code, Product> = store.Table(),
+  pub routes: store.Table<Code, Route> = store.Table(),
+  pub shops: store.Table<Code, Shop> = store.Table(),
+}
+
 pub State is store.Tables
 
 pub const database = saved_state.Database<State>.new()
@@ -17,7 +22,7 @@ pub State is saved_state.Stored {
   // This runs after every change, whichever route made it. If a rule is broken, nothing is saved.
   fn rules(before: State, after: State, edit tx: Tx) {
     // A new table won't compile until it's listed here.
-    State { products } = after
+    State { products, routes, shops } = after
 
     // Orders are in packs, so a new size would change how many units a shop had ordered.
     same_packs = products.all_changes(before.products, (_, was, now) => {
@@ -31,9 +36,9 @@ pub State is saved_state.Stored {
     )
 
     tx.guard_rule(
-      "there are at most 5,000 products",
-      products.size() <= 5_000,
-      message: "There are too many products.",
+      "the depot is within its quotas",
+      products.size() <= 5_000 and routes.size() <= 1_000 and shops.size() <= 3_000,
+      message: "A depot may have 5,000 products, 1,000 routes and 3,000 shops.",
     )
   }
 }
