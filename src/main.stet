@@ -10,6 +10,8 @@ import server/http
 import server/members
 import server/saved_state
 import ./accounts
+import ./evenings
+import ./orders
 import ./products
 import ./shops
 import ./state { database, manager_role }
@@ -18,6 +20,8 @@ fn add_routes(edit router: http.Router<Text>) {
   accounts.add_routes(edit router)
   products.add_routes(edit router)
   shops.add_routes(edit router)
+  evenings.add_routes(edit router)
+  orders.add_routes(edit router)
   router.health("/healthz", () => true)
 }
 
@@ -32,7 +36,7 @@ fn main() {
   http_config = http.Config {
     max_body: 65_536,
     staff_role: manager_role,
-    logged_params: ["code", "id"],
+    logged_params: ["code", "id", "date", "shop"],
   }
 
   // Check the settings first, since opening the data may upgrade it, and that can't be undone.

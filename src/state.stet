@@ -2,6 +2,7 @@
 import server/saved_state { Tx }
 import server/store
 import ./catalog { Code, Product, Route, Shop }
+import ./evening { Evening, Order }
 
 // The members' role for a depot manager. Every other member is a salesperson.
 pub const manager_role = 1
@@ -10,6 +11,8 @@ pub type State {
   pub products: store.Table<Code, Product> = store.Table(),
   pub routes: store.Table<Code, Route> = store.Table(),
   pub shops: store.Table<Code, Shop> = store.Table(),
+  pub evening: Evening? = none,
+  pub orders: store.Table<Code, Order> = store.Table(),  // this evening's, by shop
 }
 
 pub State is store.Tables
@@ -22,7 +25,10 @@ pub State is saved_state.Stored {
   // This runs after every change, whichever route made it. If a rule is broken, nothing is saved.
   fn rules(before: State, after: State, edit tx: Tx) {
     // A new table won't compile until it's listed here.
-    State { products, routes, shops } = after
+    State { products, routes, shops, evening: _, orders } = after
+
+    in_time = orders.all_changes(before.orders, (_, _, _) => before.evening?.takes_orders == true)
+    tx.guard_rule("orders change only while the evening takes them", in_time)
 
     // Orders are in packs, so a new size would change how many units a shop had ordered.
     same_packs = products.all_changes(before.products, (_, was, now) => {
