@@ -1,0 +1,26 @@
+// What an evening's plan gives each shop. These records copy the prices, offers and limits that
+// applied, so that a committed evening reads the same after those have changed.
+import ./catalog { Code, Packs, Product, Rupees, Shop }
+import ./evening { OrderedPacks }
+import ./sharing { Obstacle }
+
+// A product as it was before the evening, and how many units were ordered, sold and given free.
+pub data Shelf { product: Product, ordered: Int = 0, paid: Int = 0, free: Int = 0 }
+
+// What became of one line of an order. The free units are of the gift in the product's offer.
+pub data Item {
+  product: Code,
+  ordered: OrderedPacks,
+  packs: Packs,
+  free_units: Int,
+  stopped_by: Obstacle?,
+}
+
+// `shop` is as it was before this delivery. There's an item for every line that it ordered.
+pub data Delivery { shop: Shop, van: Code, items: List<Item>, value: Rupees }
+
+// By product, for each one that was ordered or is the gift of one that was.
+pub type Shelves = Map<Code, Shelf>
+
+// The deliveries are in the order of their shops' codes.
+pub data Plan { shelves: Shelves, deliveries: List<(Code, Delivery)> }
