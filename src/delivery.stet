@@ -13,6 +13,7 @@ pub data Item {
   ordered: OrderedPacks,
   packs: Packs,
   free_units: Int,
+  free_units_lost: Int,  // how many more the whole order would have earned
   stopped_by: Obstacle?,
 }
 

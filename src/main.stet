@@ -12,6 +12,7 @@ import server/saved_state
 import ./accounts
 import ./evenings
 import ./orders
+import ./plans
 import ./products
 import ./shops
 import ./state { database, manager_role }
@@ -22,6 +23,7 @@ fn add_routes(edit router: http.Router<Text>) {
   shops.add_routes(edit router)
   evenings.add_routes(edit router)
   orders.add_routes(edit router)
+  plans.add_routes(edit router)
   router.health("/healthz", () => true)
 }
 

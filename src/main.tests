@@ -1,6 +1,6 @@
 // These tests run the real server on a simulated network, disk and clock.
 import json
-import server/scenarios { Reply, TestClient, anonymous, as_user }
+import server/scenarios { Reply, TestClient, anonymous, as_user, wait }
 
 with scenarios
 
@@ -213,5 +213,94 @@ test "an upload with a mistake saves nothing, and says where the mistake is" {
       ravi.post("{monday}/orders", soap_orders([("anand", 1), ("bala", 2)]).replace(good, bad))
     expect reply.status() == 400 and reply.text_at("field") == field
     expect meera.get("{monday}/orders").int_at("orders.size") == 0
+  })
+}
+
+// The packs of its first product that each shop gets.
+fn packs_in(reply: Reply) -> List<Int> {
+  List.filled_by(
+    reply.int_at("deliveries.size"),
+    at => reply.int_at("deliveries.{at}.items.0.packs"),
+  )
+}
+
+// Anand orders 9 packs of soap, Bala 9 with credit for only 2, and Chand 1.
+fn take_orders(stock: Int) -> Staffed {
+  staff = set_up_depot(stock)
+  expect save_shop(staff.meera, "bala", "north", 1, 300).status() == 200
+  expect staff.meera.post("{monday}/open", "").status() == 200
+  expect order(staff.ravi, monday, [("anand", 9), ("bala", 9)]).status() == 200
+  expect order(staff.sita, monday, [("chand", 1)]).status() == 200
+  staff
+}
+
+test "the plan shares the stock, recounts the free goods and explains each cut" {
+  with_server(() => {
+    Staffed { meera, ravi, .. } = take_orders(stock: 100)
+    expect ravi.get("{monday}/plan").status() == 403
+    plan = meera.get("{monday}/plan")
+    expect packs_in(plan) == [4, 2, 1]
+    expect plan.json_at("shelves.0")
+      == `{"product":"soap","name":"Soap","stock":100,"ordered":228,"paid":84,"free":7,"left":9}`
+
+    expect plan.json_at("deliveries.0.items.0.free")
+      == `{"product":"soap","units":4,"units_lost_to_cuts":5}`
+    expect cuts_in(plan, 0) == [
+      "5 stock: No whole pack was left. Soap had 100 in stock and 228 on order, in units: 84 went"
+        + " to paid packs and 7 to offers.",
+    ]
+    expect cuts_in(plan, 1) == [
+      "7 credit: Another pack at Rs 120.00 would pass the credit limit of Rs 300.00. The shop owed"
+        + " Rs 0.00, and this delivery comes to Rs 240.00.",
+    ]
+    expect cuts_in(plan, 2).is_empty()
+
+    // There's now one more pack, but not its free unit.
+    _ = meera.post("/products/soap/stock", `{"units":3}`)
+    expect cuts_in(meera.get("{monday}/plan"), 0) == [
+      "5 free_goods: Too little was left for another pack and the free goods that it earns. Soap had"
+        + " 103 in stock and 228 on order, in units: 84 went to paid packs and 7 to offers.",
+    ]
+  })
+}
+
+// The cuts to the first product of one delivery.
+fn cuts_in(reply: Reply, delivery: Int) -> List<Text> {
+  cuts = "deliveries.{delivery}.items.0.cuts"
+  List.filled_by(reply.int_at("{cuts}.size"), at => {
+    cut = "{cuts}.{at}"
+    "{reply.int_at("{cut}.packs")} {reply.text_at("{cut}.reason")}: {reply.text_at("{cut}.explanation")}"
+  })
+}
+
+test "the plan is shown a page at a time" {
+  with_server(() => {
+    meera = take_orders(stock: 100).meera
+    first = meera.get("{monday}/plan?limit=2")
+    second = meera.get("{monday}/plan?limit=2&from={first.text_at("next")}")
+    expect packs_in(first) == [4, 2] and packs_in(second) == [1] and not second.contains("next")
+  })
+}
+
+test "the plan is the same whoever uploads first" {
+  with_server(() => {
+    Staffed { meera, ravi, sita } = set_up_depot(13 * each(1, 2, 4))
+    _ = meera.post("{monday}/open", "")
+    uploads = [(ravi, "anand"), (ravi, "bala"), (sita, "chand")]
+    var plans = Set<Text>()
+    for turns in [[0, 1, 2], [0, 2, 1], [1, 0, 2], [1, 2, 0], [2, 0, 1], [2, 1, 0]] {
+      for at in turns {
+        (client, shop) = uploads[at]
+        expect order(client, monday, [(shop, 3)]).status() == 200
+        wait(10m)
+      }
+
+      plans.add(meera.get("{monday}/plan").json_at("deliveries"))
+      for (client, shop) in uploads {
+        expect client.delete("{monday}/orders/{shop}").status() == 204
+      }
+    }
+
+    expect plans.size == 1
   })
 }

@@ -91,7 +91,8 @@ fn deliveries(
     OrderLine { product, packs: ordered } = turns[at].line
     edit delivery = all[demand.shop].1
     free_units = demand.free_units(packs)
-    delivery.items.push(Item { product, ordered, packs, free_units, stopped_by })
+    free_units_lost = demand.free_units(ordered) - free_units
+    delivery.items.push(Item { product, ordered, packs, free_units, free_units_lost, stopped_by })
     delivery.value += demand.pack_price * packs
   }
 
