@@ -1,4 +1,4 @@
-// What's kept about an evening, from its first order until it's committed.
+// What's kept about an evening, apart from its plan.
 import json { Json }
 import time
 import ./catalog { Code, Packs }
@@ -12,3 +12,6 @@ pub type Lines = List<OrderLine> where 1 <= it.size <= 100, "must have 1 to 100 
 
 // It doesn't record when it was uploaded, or by whom, so neither can affect a shop's share.
 pub data Order { lines: Lines }
+
+// `by` is the manager's id.
+pub data Commit { at: Moment, by: Text }

@@ -1,5 +1,6 @@
 // These tests run the real server on a simulated network, disk and clock.
 import json
+import tasks
 import server/scenarios { Reply, TestClient, anonymous, as_user, wait }
 
 with scenarios
@@ -302,5 +303,95 @@ test "the plan is the same whoever uploads first" {
     }
 
     expect plans.size == 1
+  })
+}
+
+// The body of a commit of the plan as it is now.
+fn review(manager: TestClient, evening: Str) -> Text {
+  json.object().put("revision", manager.get("{evening}/plan").int_at("revision")).finish()
+}
+
+fn close_and_review(manager: TestClient, evening: Str) -> Text {
+  expect manager.post("{evening}/close", "").status() == 200
+  review(manager, evening)
+}
+
+// The stock of soap, and what Anand owes.
+fn books(manager: TestClient) -> (Int, Text) {
+  (
+    manager.get("/products").int_at("products.0.stock"),
+    manager.get("/shops").json_at("shops.0.owes"),
+  )
+}
+
+test "a commit takes the stock, charges the shops and ends the evening for good" {
+  with_server(() => {
+    Staffed { meera, ravi, .. } = take_orders(stock: 100)
+    expect meera.post("{monday}/commit", review(meera, monday)).text_at("error") == "open"
+    approval = close_and_review(meera, monday)
+    expect meera.post("{monday}/commit", approval).body
+      == `{"date":"2027-03-01","shops":3,"value":840.00}`
+    expect books(meera) == (9, "480.00")
+
+    expect meera.post("{monday}/commit", approval).text_at("error") == "committed"
+    expect meera.post("{monday}/open", "").text_at("error") == "committed"
+    expect order(ravi, monday, [("anand", 1)]).text_at("error") == "committed"
+    expect ravi.get("/evenings").text_at("committed.0.date") == "2027-03-01"
+    expect meera.post("{tuesday}/open", "").status() == 200
+    expect meera.get("{tuesday}/orders").int_at("orders.size") == 0
+  })
+}
+
+test "a commit is refused if anything has changed since the manager looked" {
+  with_server(() => {
+    Staffed { meera, ravi, .. } = take_orders(stock: 100)
+    approval = close_and_review(meera, monday)
+    reply = match each(0..5) {
+      0 => meera.post("/products/soap/stock", `{"units":-1}`)
+      1 => meera.put("/products/soap", soap.replace("120", "121"))
+      2 => meera.post("/shops/bala/payments", `{"amount":100}`)
+      3 => save_route(meera, "north", hire(meera, "uma"), "van-3")
+      else => {
+        _ = meera.post("{monday}/open", "")
+        _ = order(ravi, monday, [("anand", 1)])
+        meera.post("{monday}/close", "")
+      }
+    }
+
+    expect reply.status() == 200
+    expect meera.post("{monday}/commit", approval).text_at("error") == "stale"
+    approved_again = review(meera, monday)
+    _ = log_in("sita")  // That isn't a change to the plan.
+    expect meera.post("{monday}/commit", approved_again).status() == 200
+  })
+}
+
+test "of two commits and a write-off at the same time, only one succeeds" {
+  with_server(() => {
+    meera = take_orders(stock: 100).meera
+    approval = close_and_review(meera, monday)
+    calls = [
+      ("{monday}/commit", approval),
+      ("{monday}/commit", approval),
+      ("/products/soap/stock", `{"units":-50}`),
+    ]
+    statuses =
+      simulate(only: [], () => tasks.map(calls, ((path, body)) => meera.post(path, body).status()))
+    expect statuses.sorted() == [200, 409, 409]
+    expect books(meera) == if statuses[2] == 200 { (50, "0.00") } else { (9, "480.00") }
+  })
+}
+
+test "whatever fails, a commit is saved whole or not at all, and a retry doesn't repeat it" {
+  set_time_limit(120s)
+  with_server(() => {
+    meera = take_orders(stock: 100).meera
+    approval = close_and_review(meera, monday)
+    retrying = meera.with_header("idempotency-key", "commit-1")
+    reply = simulate(() => retrying.post("{monday}/commit", approval))
+    saved = books(meera)
+    expect saved == (9, "480.00") or (saved == (100, "0.00") and reply.end is not :status(200))
+    expect retrying.post("{monday}/commit", approval).status() == 200
+    expect books(meera) == (9, "480.00")
   })
 }

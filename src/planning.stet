@@ -4,7 +4,7 @@ import time { Date }
 import xxh
 import ./catalog { Code, Offer, Product, Shop }
 import ./delivery { Delivery, Item, Plan, Shelf, Shelves }
-import ./evening { OrderLine }
+import ./evening { Commit, OrderLine }
 import ./sharing { Bonus, Demand }
 import ./state { State }
 
@@ -98,4 +98,23 @@ fn deliveries(
 
   for edit entry in all { entry.1.items.sort_by(item => item.product[..]) }
   all
+}
+
+// Takes the plan's goods out of stock, charges the shops, files the plan and ends the evening.
+pub fn carry_out(edit state: State, date: Date, take made: Plan, take commit: Commit) {
+  for code, shelf in made.shelves {
+    found = state.products.update(code, product => { product.stock -= shelf.paid + shelf.free })
+    if not found { panic("products are never removed") }
+  }
+
+  for (code, delivery) in take made.deliveries {
+    found = state.shops.update(code, shop => { shop.owes += delivery.value })
+    if not found { panic("shops are never removed") }
+    state.deliveries.insert((date, code), delivery)
+  }
+
+  state.shelves.insert(date, made.shelves)
+  state.commits.insert(date, commit)
+  _ = state.orders.remove_range(:all)
+  state.evening = none
 }

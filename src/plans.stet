@@ -1,18 +1,31 @@
-// The routes by which a manager reviews the plan of the evening that's under way.
+// The routes by which a manager reviews and commits the plan of the evening that's under way.
+import error
 import json { Json }
 import time { Date }
-import server/http { Request, Staff }
+import server/http { Request, Response, Staff }
 import server/verbs { Verbs }
+import ./catalog { Rupees }
 import ./delivery { Plan }
+import ./evening { Commit }
 import ./evenings
 import ./paging { Paging }
 import ./planning
 import ./state { database }
 import ./views { DeliveryView, ShelfView }
 
-pub fn add_routes(edit router: http.Router<Text>) { router.read("GET /evenings/:date/plan", show) }
+pub fn add_routes(edit router: http.Router<Text>) {
+  router.with(http.Options { time_limit: 120s, cpu: 60s }, group => {
+    group.read("GET /evenings/:date/plan", show)
+    group.write("POST /evenings/:date/commit", commit)
+  })
+}
 
-data PlanView is Json { shelves: List<ShelfView>, deliveries: List<DeliveryView>, next: Text? }
+data PlanView is Json {
+  revision: Int,
+  shelves: List<ShelfView>,
+  deliveries: List<DeliveryView>,
+  next: Text?,
+}
 
 // The plan isn't stored until it's committed, so it's never out of date.
 fn show(_: Staff<Text>, request: Request, date: Date, paging: Paging) -> PlanView {
@@ -22,9 +35,31 @@ fn show(_: Staff<Text>, request: Request, date: Date, paging: Paging) -> PlanVie
     rest = deliveries[deliveries.partition_point(((shop, _)) => shop < paging.from)..]
     page = rest.first_items(paging.limit)
     PlanView {
+      revision: state.revision,
       shelves: views.of_shelves(shelves),
       deliveries: page.map(((shop, delivery)) => views.of_delivery(shop, delivery, shelves)),
       next: rest.get(paging.limit).map(((shop, _)) => Text(shop)),
     }
+  })
+}
+
+data Approval is Json { revision: Int }
+data Committed is Json { date: Date, shops: Int, value: Rupees }
+
+fn commit(caller: Staff<Text>, request: Request, date: Date, approval: Approval) -> Response {
+  database.write(request, caller, (state, tx) => {
+    if evenings.under_way(state, date).takes_orders {
+      fail error.conflict("Close the evening to orders first.", code: "open")
+    }
+
+    if approval.revision != state.revision {
+      fail error.conflict("Something has changed. Look at the plan again.", code: "stale")
+    }
+
+    plan = planning.plan(state, date)
+    value = plan.deliveries.sum(((_, delivery)) => delivery.value)
+    reply = Committed { date, shops: plan.deliveries.size, value }
+    planning.carry_out(edit state, date, plan, Commit { at: tx.now, by: tx.user_id })
+    http.json_of(200, reply)
   })
 }

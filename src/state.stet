@@ -1,8 +1,11 @@
 // The stored data, and the rules that it follows.
+import time { Date }
 import server/saved_state { Tx }
 import server/store
+import ./audit
 import ./catalog { Code, Product, Route, Shop }
-import ./evening { Evening, Order }
+import ./delivery { Delivery, Shelves }
+import ./evening { Commit, Evening, Order }
 
 // The members' role for a depot manager. Every other member is a salesperson.
 pub const manager_role = 1
@@ -13,6 +16,14 @@ pub type State {
   pub shops: store.Table<Code, Shop> = store.Table(),
   pub evening: Evening? = none,
   pub orders: store.Table<Code, Order> = store.Table(),  // this evening's, by shop
+
+  // It goes up whenever anything above changes, so a commit can say which plan it's for.
+  pub revision: Int = 0,
+
+  // The committed evenings. Their details grow for as long as the depot trades, so they're on disk.
+  pub commits: store.Table<Date, Commit> = store.Table(),
+  pub shelves: store.Table<Date, Shelves, store.OnDisk> = store.Table(),
+  pub deliveries: store.Table<(Date, Code), Delivery, store.OnDisk> = store.Table(),
 }
 
 pub State is store.Tables
@@ -22,12 +33,48 @@ pub const database = saved_state.Database<State>.new()
 pub State is saved_state.Stored {
   keeps_members = true
 
+  fn add_to_change(before: State, edit after: State, edit _tx: Tx) {
+    is_same = after.evening == before.evening
+      and after.products.all_changes(before.products, (_, _, _) => false)
+      and after.routes.all_changes(before.routes, (_, _, _) => false)
+      and after.shops.all_changes(before.shops, (_, _, _) => false)
+      and after.orders.all_changes(before.orders, (_, _, _) => false)
+    if not is_same { after.revision = before.revision + 1 }
+  }
+
   // This runs after every change, whichever route made it. If a rule is broken, nothing is saved.
   fn rules(before: State, after: State, edit tx: Tx) {
     // A new table won't compile until it's listed here.
-    State { products, routes, shops, evening: _, orders } = after
+    State {
+      products,
+      routes,
+      shops,
+      evening: _,
+      orders,
+      revision: _,
+      commits,
+      shelves,
+      deliveries,
+    } = after
 
-    in_time = orders.all_changes(before.orders, (_, _, _) => before.evening?.takes_orders == true)
+    committed = committed_date(before, after)
+    if committed is some(date) { audit.check_commit(before, after, date, edit tx) }
+
+    history_is_fixed = commits.all_changes(
+      before.commits,
+      (date, was, _) => was is none and committed == date,
+    )
+      and shelves.all_changes(before.shelves, (date, was, _) => was is none and committed == date)
+      and deliveries.all_changes(
+        before.deliveries,
+        ((date, _), was, _) => was is none and committed == date,
+      )
+    tx.guard_rule("only a commit adds to the history, and nothing alters it", history_is_fixed)
+
+    in_time = orders.all_changes(before.orders, (_, _, now) => {
+      before.evening?.takes_orders == true or (committed is not none and now is none)
+    })
+
     tx.guard_rule("orders change only while the evening takes them", in_time)
 
     // Orders are in packs, so a new size would change how many units a shop had ordered.
@@ -47,4 +94,10 @@ pub State is saved_state.Stored {
       message: "A depot may have 5,000 products, 1,000 routes and 3,000 shops.",
     )
   }
+}
+
+// The date of the evening that a change commits, if it does.
+fn committed_date(before: State, after: State) -> Date? {
+  date = (try before.evening).date
+  if after.commits.has(date) and not before.commits.has(date) { date } else { none }
 }
