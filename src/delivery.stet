@@ -20,6 +20,8 @@ pub data Item {
 // `shop` is as it was before this delivery. There's an item for every line that it ordered.
 pub data Delivery { shop: Shop, van: Code, items: List<Item>, value: Rupees }
 
+pub fn Delivery.is_empty(self) -> Bool { @items.all(item => item.packs == 0) }
+
 // By product, for each one that was ordered or is the gift of one that was.
 pub type Shelves = Map<Code, Shelf>
 

@@ -12,6 +12,7 @@ import server/saved_state
 import server/saved_state_disk
 import ./accounts
 import ./evenings
+import ./history
 import ./orders
 import ./plans
 import ./products
@@ -25,6 +26,7 @@ fn add_routes(edit router: http.Router<Text>) {
   evenings.add_routes(edit router)
   orders.add_routes(edit router)
   plans.add_routes(edit router)
+  history.add_routes(edit router)
   router.health("/healthz", () => true)
 }
 

@@ -1,7 +1,7 @@
 // These tests run the real server on a simulated network, disk and clock.
 import json
 import tasks
-import server/scenarios { Reply, TestClient, anonymous, as_user, wait }
+import server/scenarios { Reply, TestClient, anonymous, as_user, power_loss, start, wait }
 
 with scenarios
 
@@ -393,5 +393,51 @@ test "whatever fails, a commit is saved whole or not at all, and a retry doesn't
     expect saved == (9, "480.00") or (saved == (100, "0.00") and reply.end is not :status(200))
     expect retrying.post("{monday}/commit", approval).status() == 200
     expect books(meera) == (9, "480.00")
+  })
+}
+
+fn commit(manager: TestClient, evening: Str) {
+  expect manager.post("{evening}/commit", close_and_review(manager, evening)).status() == 200
+}
+
+test "what's committed is what was shown, even after a power cut and new prices" {
+  with_server(() => {
+    Staffed { meera, ravi, sita } = take_orders(stock: 100)
+    plan = meera.get("{monday}/plan")
+    expect ravi.get("{monday}/deliveries").status() == 404
+    commit(meera, monday)
+    _ = meera.put("/products/soap", `{"name":"New soap","pack_size":12,"pack_price":150}`)
+    _ = save_shop(meera, "bala", "north", 5, 9_000)
+    power_loss()
+    start([])
+
+    expect meera.get("{monday}/deliveries").json_at("deliveries") == plan.json_at("deliveries")
+    expect meera.get(monday).json_at("shelves") == plan.json_at("shelves")
+    expect packs_in(ravi.get("{monday}/deliveries")) == [4, 2]
+    expect packs_in(sita.get("{monday}/deliveries")) == [1]
+  })
+}
+
+test "a van's list has its paid and free goods, and its drops in order" {
+  with_server(() => {
+    Staffed { meera, ravi, .. } = take_orders(stock: 100)
+    tea = `{"name":"Tea","pack_size":10,"pack_price":50,"offer":{"buy":20,"free":3,"gift":"soap"}}`
+    _ = meera.put("/products/tea", tea)
+    _ = meera.post("/products/tea/stock", `{"units":500}`)
+    _ = ravi.post("{monday}/orders", soap_orders([("bala", 5)]).replace("soap", "tea"))
+    _ = save_shop(meera, "chand", "south", 1, 0)
+    commit(meera, monday)
+
+    expect meera.get(monday).json_at("vans") == `["van-1"]`
+    expect meera.get("{monday}/vans/van-2").status() == 404
+    van = meera.get("{monday}/vans/van-1")
+    expect van.json_at("load.0")
+      == `{"product":"soap","name":"Soap","packs":7,"free_units":13,"units":97}`
+    expect van.json_at("load.1")
+      == `{"product":"tea","name":"Tea","packs":5,"free_units":0,"units":50}`
+    expect van.text_at("drops.0.shop") == "bala" and van.text_at("drops.1.shop") == "anand"
+    expect van.json_at("drops.0.goods.0")
+      == `{"product":"soap","name":"Soap","packs":0,"free_units":6,"units":6}`
+    expect books(meera) == (3, "840.00")
   })
 }

@@ -1,0 +1,79 @@
+// The routes that show a committed evening: each shop's delivery, and each van's loading list.
+import error
+import json { Json }
+import time { Date }
+import server/http { Request, SignedIn, Staff }
+import server/verbs { Verbs }
+import ./access
+import ./catalog { Code }
+import ./delivery { Delivery, Shelves }
+import ./loading { LoadingList }
+import ./paging { Paging }
+import ./state { database, State }
+import ./views { DeliveryView, ShelfView }
+
+pub fn add_routes(edit router: http.Router<Text>) {
+  router.read("GET /evenings/:date", summarize)
+  router.read("GET /evenings/:date/deliveries", list_deliveries)
+  router.read("GET /evenings/:date/vans/:van", show_van)
+}
+
+fn shelves_on(state: State, date: Date) -> Shelves {
+  state.shelves.get(date)
+    else fail error.new(404, "No such evening has been committed.", code: "not_found")
+}
+
+data Summary is Json { vans: List<Code>, shelves: List<ShelfView> }
+
+fn summarize(_: Staff<Text>, request: Request, date: Date) -> Summary {
+  database.read(request, state => {
+    shelves = views.of_shelves(shelves_on(state, date))
+    var vans = Set<Code>()
+    for row in state.deliveries.all().under(date) {
+      delivery = row.value()
+      if not delivery.is_empty() { vans.add(delivery.van) }
+    }
+
+    Summary { vans: vans.keys().sorted(), shelves }
+  })
+}
+
+data Deliveries is Json { deliveries: List<DeliveryView>, next: Text? }
+
+fn list_deliveries(
+  caller: SignedIn<Text>,
+  request: Request,
+  date: Date,
+  paging: Paging,
+) -> Deliveries {
+  database.read(request, state => {
+    shelves = shelves_on(state, date)
+    viewer = access.viewer_for(caller)
+    page = state.deliveries.all()
+      .under(date)
+      .page(paging.from, paging.limit, ((_, shop), delivery) => {
+        _ = try viewer.shop(state, shop)
+        views.of_delivery(shop, delivery, shelves)
+      })
+
+    Deliveries { deliveries: page.items, next: page.next }
+  })
+}
+
+fn show_van(_: Staff<Text>, request: Request, date: Date, van: Code) -> LoadingList {
+  database.read(request, state => {
+    shelves = shelves_on(state, date)
+    var carried = List<(Code, Delivery)>()
+    for row in state.deliveries.all().under(date) {
+      delivery = row.value()
+      if delivery.van == van { carried.push((row.key().1, delivery)) }
+    }
+
+    list = loading.list_for(carried, shelves)
+    if list.drops.is_empty() {
+      fail error.new(404, "That van has nothing to carry.", code: "not_found")
+    }
+
+    list
+  })
+}
