@@ -16,6 +16,7 @@
 2. A shop gets exactly the free goods that its supplied quantity earns.
 3. No shop gets more paid units than it ordered.
 4. No delivery takes a shop past its credit limit.
-5. Uploading earlier never earns a larger share, and having been shorted never earns a smaller one.
+5. Uploading earlier never earns a larger share. Of two shops that order the same and can pay for it,
+   one that was shorted last time never gets less than one that wasn't.
 6. Every pack that's cut has a reason, and the reason is true.
 7. What's committed is what the manager looked at. It's committed once, and never changes.

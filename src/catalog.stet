@@ -1,5 +1,6 @@
 // What the depot sells and whom it sells to, and the amounts that describe it.
 import json { Json }
+import time { Date }
 
 // What the depot calls a product, a shop, a route or a van. It can go in a URL as it is.
 pub type Code = Text where is_code(it), "must be 1 to 32 letters, digits, hyphens or underscores"
@@ -33,7 +34,14 @@ pub data Route { salesperson: Text, van: Code }
 // A van calls at a route's shops from the lowest stop to the highest.
 pub type Stop = Int where 1 <= it <= 1_000_000
 
-pub data Shop { name: Name, route: Code, stop: Stop, credit_limit: CreditLimit, owes: Balance }
+pub data Shop {
+  name: Name,
+  route: Code,
+  stop: Stop,
+  credit_limit: CreditLimit,
+  owes: Balance,
+  last_evening: Date? = none,  // the latest to be committed with an order of this shop's
+}
 
 // A shop may owe more than its limit, if that was lowered. It then has no credit until it pays.
 pub fn Shop.credit(self) -> Credit {

@@ -7,6 +7,10 @@ import ./sharing { Obstacle }
 // A product as it was before the evening, and how many units were ordered, sold and given free.
 pub data Shelf { product: Product, ordered: Int = 0, paid: Int = 0, free: Int = 0 }
 
+// What a shop went without for lack of stock, which earns it a better turn in its next order.
+// `empty_evenings` counts the orders in a row in which it got none at all.
+pub data Shortage { packs: Packs = 0, empty_evenings: Size = 0 }
+
 // What became of one line of an order. The free units are of the gift in the product's offer.
 pub data Item {
   product: Code,
@@ -15,6 +19,7 @@ pub data Item {
   free_units: Int,
   free_units_lost: Int,  // how many more the whole order would have earned
   stopped_by: Obstacle?,
+  shortage: Shortage,
 }
 
 // `shop` is as it was before this delivery. There's an item for every line that it ordered.

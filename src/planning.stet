@@ -3,7 +3,7 @@
 import time { Date }
 import xxh
 import ./catalog { Code, Offer, Product, Shop }
-import ./delivery { Delivery, Item, Plan, Shelf, Shelves }
+import ./delivery { Delivery, Item, Plan, Shelf, Shelves, Shortage }
 import ./evening { Commit, OrderLine }
 import ./sharing { Bonus, Demand }
 import ./state { State }
@@ -35,9 +35,28 @@ fn Roster.demand(edit self, state: State, shop: Size, line: OrderLine) -> Demand
 }
 
 // An order line in the queue.
-data Turn { line: OrderLine, demand: Demand, lot: u64 }
+data Turn { line: OrderLine, demand: Demand, last_time: Shortage, lot: u64 }
 
-// The lot decides who gets the last packs of a round. It's drawn afresh for each evening and
+// Lower goes first. Those who have waited longest for anything at all come before those who were
+// shorted by more packs, or a large shop would always be ahead of a small one.
+fn Turn.rank(self) -> (Int, Int, u64) { (-@last_time.empty_evenings, -@last_time.packs, @lot) }
+
+fn last_items(state: State, code: Code, shop: Shop) -> List<Item> {
+  date = shop.last_evening else return []
+  (state.deliveries.get((date, code)) else panic("deliveries are never removed")).items
+}
+
+fn shortage(line: sharing.Line, last_time: Shortage) -> Shortage {
+  match line.stopped_by {
+    none | some(:credit) => Shortage {}
+    some(:stock) | some(:free_goods) => Shortage {
+      packs: line.demand.packs - line.packs,
+      empty_evenings: if line.packs == 0 { last_time.empty_evenings + 1 } else { 0 },
+    }
+  }
+}
+
+// The lot decides among shops that rank the same. It's drawn afresh for each evening and
 // product, so that no shop is always last, and from nothing that a salesperson can choose.
 fn draw_lot(date: Date, shop: Code, product: Code) -> u64 { xxh.xxh64("{date} {shop} {product}") }
 
@@ -45,14 +64,18 @@ pub fn plan(state: State, date: Date) -> Plan {
   var roster = Roster {}, turns = List<Turn>()
   for row in state.orders.all() {
     (code, number) = (row.key(), roster.shops.size)
-    roster.shops.push((code, state.shops.get(code) else panic("shops are never removed")))
+    shop = state.shops.get(code) else panic("shops are never removed")
+    earlier = last_items(state, code, shop)
+    roster.shops.push((code, shop))
     for line in row.value().lines {
-      demand = roster.demand(state, number, line)
-      turns.push(Turn { line, demand, lot: draw_lot(date, code, line.product) })
+      last_time = earlier.first_where(item => item.product == line.product)?.shortage
+        else Shortage {}
+      demand = Demand { ..roster.demand(state, number, line), shorted: last_time.packs }
+      turns.push(Turn { line, demand, last_time, lot: draw_lot(date, code, line.product) })
     }
   }
 
-  turns.sort_by(turn => turn.lot)
+  turns.sort_by(turn => turn.rank())
   dealt = sharing.deal(
     turns.map(turn => turn.demand),
     roster.products.map(((_, product)) => product.stock),
@@ -87,12 +110,22 @@ fn deliveries(
     (code, Delivery { shop, van: route.van, items: [], value: 0 })
   })
 
-  for at, sharing.Line { demand, packs, stopped_by } in lines {
+  for at, line in lines {
+    sharing.Line { demand, packs, stopped_by } = line
     OrderLine { product, packs: ordered } = turns[at].line
     edit delivery = all[demand.shop].1
     free_units = demand.free_units(packs)
     free_units_lost = demand.free_units(ordered) - free_units
-    delivery.items.push(Item { product, ordered, packs, free_units, free_units_lost, stopped_by })
+    delivery.items.push(Item {
+      product,
+      ordered,
+      packs,
+      free_units,
+      free_units_lost,
+      stopped_by,
+      shortage: shortage(line, turns[at].last_time),
+    })
+
     delivery.value += demand.pack_price * packs
   }
 
@@ -108,7 +141,11 @@ pub fn carry_out(edit state: State, date: Date, take made: Plan, take commit: Co
   }
 
   for (code, delivery) in take made.deliveries {
-    found = state.shops.update(code, shop => { shop.owes += delivery.value })
+    found = state.shops.update(code, shop => {
+      shop.owes += delivery.value
+      shop.last_evening = date
+    })
+
     if not found { panic("shops are never removed") }
     state.deliveries.insert((date, code), delivery)
   }

@@ -75,3 +75,68 @@ test "over many evenings, the lot favors no shop" {
 test "an evening without orders has an empty plan" {
   expect plan(depot(tea: 5), day(0)) == Plan { shelves: Map(), deliveries: [] }
 }
+
+// Commits an evening with this much tea, on which each shop orders this many packs, or none for 0.
+// Returns the share of each that ordered.
+fn run_evening(edit state: State, tea: Stock, wanted: [Int]) -> List<Int> {
+  _ = state.products.update("tea", product => product.stock = tea)
+  for at, packs in wanted {
+    if packs > 0 { order_tea(edit state, shop_codes[at], packs) }
+  }
+
+  date = day(state.commits.size())
+  made = plan(state, date)
+  carry_out(edit state, date, made, Commit { at: Moment.epoch(), by: "meera" })
+  shares(made)
+}
+
+test "a shorted shop makes up its shortage in its next order, and only then" {
+  var state = depot(tea: 0)
+  expect run_evening(edit state, 6, [2, 7]) == [2, 4]
+  expect run_evening(edit state, 9, [9]) == [9]  // Bala doesn't order, and keeps its place.
+
+  var scarce = copy state
+  expect run_evening(edit scarce, 11, [9, 9]) == [4, 7]
+  expect run_evening(edit state, 18, [9, 9]) == [9, 9]
+  expect run_evening(edit state, 10, [9, 9]) == [5, 5]
+}
+
+test "a cut for credit earns no favor" {
+  var state = depot(tea: 0)
+  _ = state.shops.update("bala", shop => shop.credit_limit = 10)
+  expect run_evening(edit state, 99, [9, 9]) == [9, 1]
+  _ = state.shops.update("bala", shop => shop.credit_limit = 9_000)
+  expect run_evening(edit state, 10, [9, 9]) == [5, 5]
+}
+
+test "a lone pack goes to each shop in turn, however large the others' orders are" {
+  var state = depot(tea: 0)
+  wanted = [each(1, 500), each(1, 2), 1]
+  for _ in 0..5 {
+    var totals = [0; 3]
+    for _ in 0..3 {
+      for at, packs in run_evening(edit state, 1, wanted) { totals[at] += packs }
+    }
+
+    expect totals == [1, 1, 1]
+  }
+}
+
+type Few = Int where 1 <= it <= 12
+
+test "a shorted shop never gets less than one that wasn't, for the same order" (
+  stocks: [Few; 2],
+  first: [Few; 3],
+  second: Few,
+) {
+  var state = depot(tea: 0)
+  got = run_evening(edit state, stocks[0], first.map(packs => Int(packs)))
+  next = run_evening(edit state, stocks[1], [second, second, second])
+  for shorted in 0..3 {
+    for filled in 0..3 {
+      if got[shorted] < first[shorted] and got[filled] == first[filled] {
+        expect next[shorted] >= next[filled]
+      }
+    }
+  }
+}
