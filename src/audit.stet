@@ -61,4 +61,7 @@ fn fills(delivery: Delivery, order: Order) -> Bool {
   true
 }
 
-fn is_explained(item: Item) -> Bool { (item.packs < item.ordered) == (item.stopped_by is not none) }
+fn is_explained(item: Item) -> Bool {
+  is_whole = item.packs == item.ordered or item.packs == item.adjustment?.packs
+  is_whole == (item.stopped_by is none)
+}

@@ -2,19 +2,35 @@
 import json { Json }
 import ./catalog { Shop }
 import ./delivery { Delivery, Item, Shelf, Shelves }
+import ./evening { Adjustment }
 
-pub type Reason = credit | stock | free_goods
+pub type Reason = manager | credit | stock | free_goods
 pub data Cut is Json { packs: Int, reason: Reason, explanation: Text }
 
+// One line may be cut by the manager, and then again for stock or credit.
 pub fn explain(item: Item, delivery: Delivery, shelves: Shelves) -> List<Cut> {
-  obstacle = item.stopped_by else return []
-  shelf = shelves[item.product]
-  packs = item.ordered - item.packs
-  match obstacle {
-    :credit => [Cut { packs, reason: :credit, explanation: over_limit(delivery, shelf) }]
-    :stock => [Cut { packs, reason: :stock, explanation: ran_out(shelf) }]
-    :free_goods => [Cut { packs, reason: :free_goods, explanation: no_gift(shelf, shelves) }]
+  // Every missing pack is accounted for, and every cut is of some packs.
+  claim if item.packs <= item.wanted()
+      and (item.packs < item.wanted()) == (item.stopped_by is not none) {
+    result.sum(cut => cut.packs) == item.ordered - item.packs
+      and every cut in result { cut.packs > 0 }
   }
+
+  var cuts = List<Cut>()
+  if item.adjustment is some(Adjustment { packs, note }) and packs < item.ordered {
+    cuts.push(Cut { packs: item.ordered - packs, reason: :manager, explanation: note })
+  }
+
+  if item.stopped_by is some(obstacle) {
+    (shelf, packs) = (shelves[item.product], item.wanted() - item.packs)
+    cuts.push(match obstacle {
+      :credit => Cut { packs, reason: :credit, explanation: over_limit(delivery, shelf) }
+      :stock => Cut { packs, reason: :stock, explanation: ran_out(shelf) }
+      :free_goods => Cut { packs, reason: :free_goods, explanation: no_gift(shelf, shelves) }
+    })
+  }
+
+  cuts
 }
 
 fn over_limit(delivery: Delivery, shelf: Shelf) -> Text {

@@ -1,7 +1,7 @@
 // What an evening's plan gives each shop. These records copy the prices, offers and limits that
 // applied, so that a committed evening reads the same after those have changed.
 import ./catalog { Code, Packs, Product, Rupees, Shop }
-import ./evening { OrderedPacks }
+import ./evening { Adjustment, OrderedPacks, packs_wanted }
 import ./sharing { Obstacle }
 
 // A product as it was before the evening, and how many units were ordered, sold and given free.
@@ -15,12 +15,15 @@ pub data Shortage { packs: Packs = 0, empty_evenings: Size = 0 }
 pub data Item {
   product: Code,
   ordered: OrderedPacks,
+  adjustment: Adjustment?,
   packs: Packs,
   free_units: Int,
   free_units_lost: Int,  // how many more the whole order would have earned
   stopped_by: Obstacle?,
   shortage: Shortage,
 }
+
+pub fn Item.wanted(self) -> Packs { packs_wanted(@ordered, @adjustment) }
 
 // `shop` is as it was before this delivery. There's an item for every line that it ordered.
 pub data Delivery { shop: Shop, van: Code, items: List<Item>, value: Rupees }

@@ -13,5 +13,19 @@ pub type Lines = List<OrderLine> where 1 <= it.size <= 100, "must have 1 to 100 
 // It doesn't record when it was uploaded, or by whom, so neither can affect a shop's share.
 pub data Order { lines: Lines }
 
+pub type Note = Text
+  where not it.is_blank() and it.char_count() <= 200, "must have 1 to 200 characters"
+
+// The manager's own quantity for one order line, and the explanation that the shop is given.
+pub data Adjustment { packs: Packs, note: Note }
+
+// How many packs a line is dealt, at most. The order may have shrunk since it was adjusted.
+pub fn packs_wanted(ordered: OrderedPacks, adjustment: Adjustment?) -> Packs {
+  claim result <= ordered
+  claim result == ordered or result == adjustment?.packs
+
+  min(ordered, adjustment?.packs else ordered)
+}
+
 // `by` is the manager's id.
 pub data Commit { at: Moment, by: Text }

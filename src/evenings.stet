@@ -82,6 +82,7 @@ fn cancel(caller: Staff<Text>, request: Request, date: Date) -> Response {
       fail error.conflict("Withdraw the evening's orders first.", code: "has_orders")
     }
 
+    _ = state.adjustments.remove_range(:all)
     state.evening = none
     http.empty(204)
   })

@@ -11,6 +11,7 @@ import server/members
 import server/saved_state
 import server/saved_state_disk
 import ./accounts
+import ./adjustments
 import ./evenings
 import ./history
 import ./orders
@@ -26,6 +27,7 @@ fn add_routes(edit router: http.Router<Text>) {
   evenings.add_routes(edit router)
   orders.add_routes(edit router)
   plans.add_routes(edit router)
+  adjustments.add_routes(edit router)
   history.add_routes(edit router)
   router.health("/healthz", () => true)
 }
@@ -41,7 +43,7 @@ fn main() {
   http_config = http.Config {
     max_body: 65_536,
     staff_role: manager_role,
-    logged_params: ["code", "id", "date", "shop"],
+    logged_params: ["code", "id", "date", "shop", "product"],
   }
 
   // Check the settings first, since opening the data may upgrade it, and that can't be undone.

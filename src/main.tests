@@ -346,11 +346,12 @@ test "a commit is refused if anything has changed since the manager looked" {
   with_server(() => {
     Staffed { meera, ravi, .. } = take_orders(stock: 100)
     approval = close_and_review(meera, monday)
-    reply = match each(0..5) {
+    reply = match each(0..6) {
       0 => meera.post("/products/soap/stock", `{"units":-1}`)
       1 => meera.put("/products/soap", soap.replace("120", "121"))
       2 => meera.post("/shops/bala/payments", `{"amount":100}`)
       3 => save_route(meera, "north", hire(meera, "uma"), "van-3")
+      4 => adjust(meera, "anand", 1)
       else => {
         _ = meera.post("{monday}/open", "")
         _ = order(ravi, monday, [("anand", 1)])
@@ -439,5 +440,60 @@ test "a van's list has its paid and free goods, and its drops in order" {
     expect van.json_at("drops.0.goods.0")
       == `{"product":"soap","name":"Soap","packs":0,"free_units":6,"units":6}`
     expect books(meera) == (3, "840.00")
+  })
+}
+
+// Fixes a shop's soap on Monday.
+fn adjust(manager: TestClient, shop: Str, packs: Int) -> Reply {
+  form = json.object().put("packs", packs).put("note", "Kept for a wedding.").finish()
+  manager.put("{monday}/adjustments/{shop}/soap", form)
+}
+
+test "the rest is shared again around an adjustment, and free goods follow it" {
+  with_server(() => {
+    Staffed { meera, ravi, .. } = take_orders(stock: 65)
+    expect adjust(ravi, "anand", 5).status() == 403
+    expect packs_in(meera.get("{monday}/plan")) == [2, 2, 1]
+    expect adjust(meera, "anand", 5).int_at("items.0.free.units") == 5
+    expect packs_in(meera.get("{monday}/plan")) == [5, 0, 0]
+    expect meera.delete("{monday}/adjustments/anand/soap").status() == 204
+    expect adjust(meera, "bala", 0).status() == 200
+    commit(meera, monday)
+
+    committed = ravi.get("{monday}/deliveries")
+    expect packs_in(committed) == [4, 0]
+      and cuts_in(committed, 1) == ["9 manager: Kept for a wedding."]
+    _ = meera.post("{tuesday}/open", "")
+    expect meera.get("{tuesday}/adjustments").int_at("adjustments.size") == 0
+  })
+}
+
+test "an adjustment can't exceed the order, the credit or the stock" {
+  with_server(() => {
+    meera = take_orders(stock: 64).meera
+    expect adjust(meera, "chand", 2).text_at("error") == "more_than_ordered"
+    expect adjust(meera, "bala", 3).text_at("error") == "does_not_fit"
+    expect adjust(meera, "anand", 5).text_at("error") == "does_not_fit"  // for its last free unit
+    expect adjust(meera, "anand", 4).status() == 200
+    expect adjust(meera, "chand", 1).text_at("error") == "does_not_fit"
+    expect adjust(meera, "nobody", 1).status() == 404
+    expect meera.get("{monday}/adjustments").int_at("adjustments.size") == 1
+  })
+}
+
+test "an adjustment gives way to a later write-off or a smaller order" {
+  with_server(() => {
+    Staffed { meera, ravi, .. } = take_orders(stock: 100)
+    expect adjust(meera, "anand", 7).status() == 200
+    _ = meera.post("/products/soap/stock", `{"units":-48}`)
+    plan = meera.get("{monday}/plan")
+    expect packs_in(plan) == [4, 0, 0]
+    expect cuts_in(plan, 0).map(cut => Text(cut.cut(':').0)) == ["2 manager", "3 stock"]
+    expect adjust(meera, "anand", 6).status() == 200
+
+    _ = order(ravi, monday, [("anand", 1)])
+    plan_now = meera.get("{monday}/plan")
+    expect packs_in(plan_now) == [1, 2, 1] and cuts_in(plan_now, 0).is_empty()
+    commit(meera, monday)
   })
 }

@@ -4,7 +4,7 @@ import time { Date }
 import xxh
 import ./catalog { Code, Offer, Product, Shop }
 import ./delivery { Delivery, Item, Plan, Shelf, Shelves, Shortage }
-import ./evening { Commit, OrderLine }
+import ./evening { Adjustment, Commit, OrderLine, packs_wanted }
 import ./sharing { Bonus, Demand }
 import ./state { State }
 
@@ -35,7 +35,13 @@ fn Roster.demand(edit self, state: State, shop: Size, line: OrderLine) -> Demand
 }
 
 // An order line in the queue.
-data Turn { line: OrderLine, demand: Demand, last_time: Shortage, lot: u64 }
+data Turn {
+  line: OrderLine,
+  adjustment: Adjustment?,
+  demand: Demand,
+  last_time: Shortage,
+  lot: u64,
+}
 
 // Lower goes first. Those who have waited longest for anything at all come before those who were
 // shorted by more packs, or a large shop would always be ahead of a small one.
@@ -70,8 +76,21 @@ pub fn plan(state: State, date: Date) -> Plan {
     for line in row.value().lines {
       last_time = earlier.first_where(item => item.product == line.product)?.shortage
         else Shortage {}
-      demand = Demand { ..roster.demand(state, number, line), shorted: last_time.packs }
-      turns.push(Turn { line, demand, last_time, lot: draw_lot(date, code, line.product) })
+      adjustment = state.adjustments.get((code, line.product))
+      demand = Demand {
+        ..roster.demand(state, number, line),
+        packs: packs_wanted(line.packs, adjustment),
+        shorted: last_time.packs,
+        is_fixed: adjustment is not none,
+      }
+
+      turns.push(Turn {
+        line,
+        adjustment,
+        demand,
+        last_time,
+        lot: draw_lot(date, code, line.product),
+      })
     }
   }
 
@@ -83,15 +102,15 @@ pub fn plan(state: State, date: Date) -> Plan {
   )
 
   Plan {
-    shelves: shelves(roster, dealt.lines),
+    shelves: shelves(roster, turns, dealt.lines),
     deliveries: deliveries(state, roster, turns, dealt.lines),
   }
 }
 
-fn shelves(roster: Roster, lines: [sharing.Line]) -> Shelves {
+fn shelves(roster: Roster, turns: [Turn], lines: [sharing.Line]) -> Shelves {
   var counted = roster.products.map(((code, product)) => (code, Shelf { product }))
-  for sharing.Line { demand, packs, .. } in lines {
-    counted[demand.product].1.ordered += demand.packs * demand.pack_size
+  for at, sharing.Line { demand, packs, .. } in lines {
+    counted[demand.product].1.ordered += turns[at].line.packs * demand.pack_size
     counted[demand.product].1.paid += packs * demand.pack_size
     if demand.bonus is some(bonus) { counted[bonus.gift].1.free += demand.free_units(packs) }
   }
@@ -119,6 +138,7 @@ fn deliveries(
     delivery.items.push(Item {
       product,
       ordered,
+      adjustment: turns[at].adjustment,
       packs,
       free_units,
       free_units_lost,
@@ -153,5 +173,6 @@ pub fn carry_out(edit state: State, date: Date, take made: Plan, take commit: Co
   state.shelves.insert(date, made.shelves)
   state.commits.insert(date, commit)
   _ = state.orders.remove_range(:all)
+  _ = state.adjustments.remove_range(:all)
   state.evening = none
 }

@@ -13,8 +13,11 @@ import ./planning
 import ./state { database }
 import ./views { DeliveryView, ShelfView }
 
+// For a route that works out a plan.
+pub const limits = http.Options { time_limit: 120s, cpu: 60s }
+
 pub fn add_routes(edit router: http.Router<Text>) {
-  router.with(http.Options { time_limit: 120s, cpu: 60s }, group => {
+  router.with(limits, group => {
     group.read("GET /evenings/:date/plan", show)
     group.write("POST /evenings/:date/commit", commit)
   })

@@ -5,7 +5,7 @@ import server/store
 import ./audit
 import ./catalog { Code, Product, Route, Shop }
 import ./delivery { Delivery, Shelves }
-import ./evening { Commit, Evening, Order }
+import ./evening { Adjustment, Commit, Evening, Order }
 
 // The members' role for a depot manager. Every other member is a salesperson.
 pub const manager_role = 1
@@ -16,6 +16,7 @@ pub type State {
   pub shops: store.Table<Code, Shop> = store.Table(),
   pub evening: Evening? = none,
   pub orders: store.Table<Code, Order> = store.Table(),  // this evening's, by shop
+  pub adjustments: store.Table<(Code, Code), Adjustment> = store.Table(),  // by shop and product
 
   // It goes up whenever anything above changes, so a commit can say which plan it's for.
   pub revision: Int = 0,
@@ -39,6 +40,7 @@ pub State is saved_state.Stored {
       and after.routes.all_changes(before.routes, (_, _, _) => false)
       and after.shops.all_changes(before.shops, (_, _, _) => false)
       and after.orders.all_changes(before.orders, (_, _, _) => false)
+      and after.adjustments.all_changes(before.adjustments, (_, _, _) => false)
     if not is_same { after.revision = before.revision + 1 }
   }
 
@@ -51,6 +53,7 @@ pub State is saved_state.Stored {
       shops,
       evening: _,
       orders,
+      adjustments,
       revision: _,
       commits,
       shelves,
@@ -77,6 +80,9 @@ pub State is saved_state.Stored {
 
     tx.guard_rule("orders change only while the evening takes them", in_time)
 
+    is_tidy = after.evening is not none or (orders.size() == 0 and adjustments.size() == 0)
+    tx.guard_rule("no order or adjustment outlasts its evening", is_tidy)
+
     // Orders are in packs, so a new size would change how many units a shop had ordered.
     same_packs = products.all_changes(before.products, (_, was, now) => {
       was is none or was?.pack_size == now?.pack_size
@@ -90,8 +96,11 @@ pub State is saved_state.Stored {
 
     tx.guard_rule(
       "the depot is within its quotas",
-      products.size() <= 5_000 and routes.size() <= 1_000 and shops.size() <= 3_000,
-      message: "A depot may have 5,000 products, 1,000 routes and 3,000 shops.",
+      products.size() <= 5_000
+        and routes.size() <= 1_000
+        and shops.size() <= 3_000
+        and adjustments.size() <= 10_000,
+      message: "A depot may have 5,000 products, 1,000 routes, 3,000 shops and 10,000 adjustments.",
     )
   }
 }

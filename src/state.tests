@@ -112,3 +112,9 @@ test "a depot has at most 3,000 shops" {
   for number in 1..count { after.shops.put("shop-{number}", shop) }
   expect (broken_rule(closed_evening(), after) == "") == (count == 3_000)
 }
+
+test "no order outlasts its evening" {
+  var after = closed_evening()
+  after.evening = none
+  expect broken_rule(closed_evening(), after) == "no order or adjustment outlasts its evening"
+}

@@ -28,6 +28,7 @@ pub data ItemView is Json {
   product: Code,
   name: Name,
   ordered_packs: Packs,
+  adjusted_packs: Packs?,
   packs: Packs,
   paid_units: Int,
   value: Rupees,
@@ -41,6 +42,7 @@ fn of_item(item: Item, delivery: Delivery, shelves: Shelves) -> ItemView {
     product: item.product,
     name: product.name,
     ordered_packs: item.ordered,
+    adjusted_packs: item.adjustment?.packs,
     packs: item.packs,
     paid_units: item.packs * product.pack_size,
     value: product.pack_price * item.packs,

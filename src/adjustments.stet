@@ -1,0 +1,99 @@
+// The routes by which a manager fixes an order line's quantity. Those lines are dealt first, and
+// the rest is shared again around them.
+import error
+import json { Json }
+import time { Date }
+import server/http { Request, Response, Staff }
+import server/verbs { Verbs }
+import ./catalog { Code, Packs }
+import ./delivery { Plan }
+import ./evening { Adjustment, Note }
+import ./evenings
+import ./paging { Paging }
+import ./planning
+import ./plans
+import ./state { database }
+import ./views
+
+pub fn add_routes(edit router: http.Router<Text>) {
+  router.read("GET /evenings/:date/adjustments", list)
+  router.write("DELETE /evenings/:date/adjustments/:shop/:product", remove)
+  router.with(plans.limits, group => {
+    group.write("PUT /evenings/:date/adjustments/:shop/:product", save)
+  })
+}
+
+data AdjustmentView is Json { shop: Code, product: Code, packs: Packs, note: Note }
+data Adjustments is Json { adjustments: List<AdjustmentView>, next: Text? }
+
+fn list(_: Staff<Text>, request: Request, date: Date, paging: Paging) -> Adjustments {
+  database.read(request, state => {
+    _ = evenings.under_way(state, date)
+    page = state.adjustments.all().page(paging.from, paging.limit, ((shop, product), it) => {
+      AdjustmentView { shop, product, packs: it.packs, note: it.note }
+    })
+
+    Adjustments { adjustments: page.items, next: page.next }
+  })
+}
+
+data AdjustmentForm is Json { packs: Packs, note: Note }
+
+// Replies with the shop's delivery as it now stands.
+fn save(
+  caller: Staff<Text>,
+  request: Request,
+  date: Date,
+  shop: Code,
+  product: Code,
+  form: AdjustmentForm,
+) -> Response {
+  database.write(request, caller, (state, _) => {
+    _ = evenings.under_way(state, date)
+    order = error.found(state.orders.get(shop))
+    line = error.found(order.lines.first_where(it => it.product == product))
+    if form.packs > line.packs {
+      fail error.conflict("The shop ordered only {line.packs}.", code: "more_than_ordered")
+    }
+
+    before = copy state
+    state.adjustments.put((shop, product), Adjustment { packs: form.packs, note: form.note })
+    plan = planning.plan(state, date)
+
+    // Earlier adjustments may have stopped fitting, as after a write-off. That mustn't block this
+    // one, unless it makes matters worse.
+    unmet = unmet_packs(plan)
+    if unmet > 0 and unmet > unmet_packs(planning.plan(before, date)) {
+      fail error.conflict(
+        "The stock or the shop's credit can't cover that, with the other adjustments.",
+        code: "does_not_fit",
+      )
+    }
+
+    (_, delivery) = plan.deliveries.first_where(((code, _)) => code == shop)
+      else panic("every order has a delivery")
+    http.json_of(200, views.of_delivery(shop, delivery, plan.shelves))
+  })
+}
+
+// How many of the packs that the manager asked for the plan can't give.
+fn unmet_packs(plan: Plan) -> Int {
+  plan.deliveries.sum(((_, delivery)) => {
+    delivery.items.sum(item => if item.adjustment is none { 0 } else { item.wanted() - item.packs })
+  })
+}
+
+fn remove(
+  caller: Staff<Text>,
+  request: Request,
+  date: Date,
+  shop: Code,
+  product: Code,
+) -> Response {
+  database.write(request, caller, (state, _) => {
+    _ = evenings.under_way(state, date)
+    _ = error.found(state.adjustments.get((shop, product)))
+    state.adjustments.remove((shop, product))
+    http.empty(204)
+  })
+}
