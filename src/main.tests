@@ -308,7 +308,7 @@ test "the plan is the same whoever uploads first" {
 
 // The body of a commit of the plan as it is now.
 fn review(manager: TestClient, evening: Str) -> Text {
-  json.object().put("revision", manager.get("{evening}/plan").int_at("revision")).finish()
+  json.object().put("revision", manager.get("{evening}/plan").text_at("revision")).finish()
 }
 
 fn close_and_review(manager: TestClient, evening: Str) -> Text {

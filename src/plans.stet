@@ -24,7 +24,7 @@ pub fn add_routes(edit router: http.Router<Text>) {
 }
 
 data PlanView is Json {
-  revision: Int,
+  revision: Text,
   shelves: List<ShelfView>,
   deliveries: List<DeliveryView>,
   next: Text?,
@@ -46,7 +46,7 @@ fn show(_: Staff<Text>, request: Request, date: Date, paging: Paging) -> PlanVie
   })
 }
 
-data Approval is Json { revision: Int }
+data Approval is Json { revision: Text }
 data Committed is Json { date: Date, shops: Int, value: Rupees }
 
 fn commit(caller: Staff<Text>, request: Request, date: Date, approval: Approval) -> Response {

@@ -18,8 +18,8 @@ pub type State {
   pub orders: store.Table<Code, Order> = store.Table(),  // this evening's, by shop
   pub adjustments: store.Table<(Code, Code), Adjustment> = store.Table(),  // by shop and product
 
-  // It goes up whenever anything above changes, so a commit can say which plan it's for.
-  pub revision: Int = 0,
+  // A new id whenever anything above changes, so a commit can say which plan it's for.
+  pub revision: Text = "",
 
   // The committed evenings. Their details grow for as long as the depot trades, so they're on disk.
   pub commits: store.Table<Date, Commit> = store.Table(),
@@ -34,14 +34,14 @@ pub const database = saved_state.Database<State>.new()
 pub State is saved_state.Stored {
   keeps_members = true
 
-  fn add_to_change(before: State, edit after: State, edit _tx: Tx) {
+  fn add_to_change(before: State, edit after: State, edit tx: Tx) {
     is_same = after.evening == before.evening
       and after.products.all_changes(before.products, (_, _, _) => false)
       and after.routes.all_changes(before.routes, (_, _, _) => false)
       and after.shops.all_changes(before.shops, (_, _, _) => false)
       and after.orders.all_changes(before.orders, (_, _, _) => false)
       and after.adjustments.all_changes(before.adjustments, (_, _, _) => false)
-    if not is_same { after.revision = before.revision + 1 }
+    if not is_same { after.revision = tx.new_id() }
   }
 
   // This runs after every change, whichever route made it. If a rule is broken, nothing is saved.
