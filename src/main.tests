@@ -1,6 +1,8 @@
 // These tests run the real server on a simulated network, disk and clock.
 import json
 import tasks
+import server/access_test { Customer }
+import server/request_search
 import server/scenarios { Reply, TestClient, anonymous, as_user, power_loss, start, wait }
 
 with scenarios
@@ -496,4 +498,92 @@ test "an adjustment gives way to a later write-off or a smaller order" {
     expect packs_in(plan_now) == [1, 2, 1] and cuts_in(plan_now, 0).is_empty()
     commit(meera, monday)
   })
+}
+
+// For the tests below, a customer is one salesperson, with a route and a shop that has ordered on
+// an open evening. They find each route by themselves, including any that's added later.
+fn salesperson_with_order(name: Str) -> Customer { salesperson_on(monday, name) }
+
+fn salesperson_on(evening: Str, name: Str) -> Customer {
+  meera = log_in("meera")
+  shop = "{name}-shop"
+  _ = save_route(meera, "{name}-route", hire(meera, name), "van-1")
+  _ = save_shop(meera, shop, "{name}-route", 1, 300)
+  _ = meera.put("/products/soap", soap)
+  _ = meera.post("/products/soap/stock", `{"units":26}`)
+  _ = meera.post("{evening}/open", "")
+  (seller, spare) = (log_in(name), log_in(name))
+  _ = order(seller, evening, [(shop, 1)])
+  _ = seller.delete("{evening}/orders/{shop}")
+  _ = order(seller, evening, [(shop, 3)])
+  adjustment = "{evening}/adjustments/{shop}/soap"
+  _ = meera.put(adjustment, `{"packs":1,"note":"Kept back."}`)
+  _ = meera.delete(adjustment)
+  _ = meera.put(adjustment, `{"packs":2,"note":"Kept back."}`)
+  Customer {
+    people: [seller],
+    staff: [meera],
+    staff_only: [
+      "/salespeople/*",
+      "PUT POST /products/*",
+      "PUT /routes/*",
+      "PUT POST /shops/*",
+      "/evenings/:date",
+      "/evenings/:date/open",
+      "/evenings/:date/close",
+      "/evenings/:date/plan",
+      "/evenings/:date/commit",
+      "/evenings/:date/adjustments/*",
+      "/evenings/:date/vans/*",
+    ],
+    leavers: [(spare, spare.new_request("POST", "/logout", ""))],
+  }
+}
+
+// The same, after that evening has been committed.
+fn salesperson_with_delivery(name: Str) -> Customer {
+  evening = if name == access_test.names[0] { monday } else { tuesday }
+  customer = salesperson_on(evening, name)
+  commit(customer.staff[0], evening)
+  customer
+}
+
+// Each of these two covers the routes that the other lists as untested.
+test "salespeople are kept apart while orders come in" {
+  set_time_limit(5m)
+  access_test.run(with_server, salesperson_with_order, [
+    :shared("GET /products"),
+    :shared("GET /evenings"),
+    :untested("/evenings/:date/deliveries"),
+    :untested("/evenings/:date/commit"),
+  ])
+}
+
+test "salespeople are kept apart after a commit" {
+  set_time_limit(5m)
+  access_test.run(with_server, salesperson_with_delivery, [
+    :shared("GET /products"),
+    :shared("GET /evenings"),
+    :untested("/evenings/:date/orders/*"),
+  ])
+}
+
+test "no sequence of requests breaks a rule" (seed: request_search.Seed) {
+  set_time_limit(5m)
+  request_search.run(
+    with_server,
+    seed,
+    name => {
+      if name == access_test.names[0] {
+        meera = salesperson_on(monday, "uma").staff[0]
+        commit(meera, monday)
+        _ = meera.post("{tuesday}/open", "")
+        _ = meera.delete(tuesday)
+      }
+
+      customer = salesperson_on(tuesday, name)
+      Customer { ..customer, people: customer.staff + customer.people }
+    },
+    except: ["PUT /me/password"],
+  )
 }
