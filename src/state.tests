@@ -1,8 +1,10 @@
 // These tests break the rules on purpose. The routes never do, so nothing else would notice if a
 // rule were weakened or removed.
-import ./catalog { Offer }
+import ./catalog { Offer, Rupees }
+import ./cuts
 import ./delivery { Item }
 import ./evening { OrderLine }
+import ./loading
 import ./planning
 
 fn monday() -> Date { Date.of(2027, 3, 1) else panic("that's a date") }
@@ -117,4 +119,91 @@ test "no order outlasts its evening" {
   var after = closed_evening()
   after.evening = none
   expect broken_rule(closed_evening(), after) == "no order or adjustment outlasts its evening"
+}
+
+// Small numbers, so that generated orders compete and run out.
+type Three = Int where 0 <= it < 3
+type Few = Int where 1 <= it <= 6
+type Some = Int where 0 <= it <= 40
+
+data Goods { pack_size: Few, price: Few, offer: (Few, Few, Three)?, stock: Some }
+data Buyer { limit: Some, owes: Few, wishes: [Wish?; 3] }
+data Wish { packs: Few, fixed_at: Three? }
+
+fn generated_evening(goods: [Goods], buyers: [Buyer]) -> State {
+  var state = State { evening: Evening { date: monday(), takes_orders: false } }
+  for number, Goods { pack_size, price, offer: terms, stock } in goods {
+    offer = terms.map(((buy, free, gift)) => Offer { buy, free, gift: "p{gift}" })
+    state.products.put("p{number}", Product {
+      name: "P",
+      pack_size,
+      pack_price: Rupees(price),
+      offer,
+      stock,
+    })
+  }
+
+  state.routes.put("north", Route { salesperson: "ravi", van: "van-1" })
+  for number, buyer in buyers {
+    (credit_limit, owes) = (Rupees(buyer.limit), Rupees(buyer.owes))
+    state.shops.put("s{number}", Shop { name: "S", route: "north", stop: 1, credit_limit, owes })
+    var lines = List<OrderLine>()
+    for product, wish in buyer.wishes {
+      Wish { packs, fixed_at } = wish else continue
+      lines.push(OrderLine { product: "p{product}", packs })
+      if fixed_at is some(fixed) {
+        state.adjustments.put(("s{number}", "p{product}"), Adjustment { packs: fixed, note: "No." })
+      }
+    }
+
+    if not lines.is_empty() { state.orders.put("s{number}", Order { lines }) }
+  }
+
+  state
+}
+
+fn stock_of(state: State, code: Code) -> Int {
+  (state.products.get(code) else panic("that's a product")).stock
+}
+
+test "any evening passes the audit, and the van holds just what left the shelves" (
+  goods: [Goods; 3],
+  buyers: [Buyer; 3],
+) {
+  before = generated_evening(goods, buyers)
+  (plan, after) = (planning.plan(before, monday()), committed(before))
+  expect broken_rule(before, copy after) == ""
+
+  load = loading.list_for(plan.deliveries, plan.shelves).load
+  for code in before.products.all().keys() {
+    loaded = load.sum(line => if line.product == code { line.units } else { 0 })
+    expect loaded == stock_of(before, code) - stock_of(after, code)
+  }
+}
+
+test "the books bear out every explanation" (goods: [Goods; 3], buyers: [Buyer; 3]) {
+  before = generated_evening(goods, buyers)
+  (plan, after) = (planning.plan(before, monday()), committed(before))
+  for (code, delivery) in plan.deliveries {
+    shop = after.shops.get(code) else panic("that's a shop")
+    for item in delivery.items {
+      product = after.products.get(item.product) else panic("that's a product")
+      explained = cuts.explain(item, delivery, plan.shelves)
+      expect explained.sum(cut => cut.packs) == item.ordered - item.packs
+      for cut in explained {
+        expect match cut.reason {
+          :manager =>
+            before.adjustments.get((code, item.product))?.packs == item.ordered - cut.packs
+          :credit => shop.owes + product.pack_price > shop.credit_limit
+          :stock => product.stock < product.pack_size
+          :free_goods => {
+            offer = product.offer else panic("it has an offer")
+            more = (item.packs + 1) * product.pack_size / offer.buy * offer.free - item.free_units
+            paid = if offer.gift == item.product { product.pack_size } else { 0 }
+            more > 0 and stock_of(after, offer.gift) < more + paid
+          }
+        }
+      }
+    }
+  }
 }
