@@ -15,7 +15,11 @@ import ./views { DeliveryView, ShelfView }
 pub fn add_routes(edit router: http.Router<Text>) {
   router.read("GET /evenings/:date", summarize)
   router.read("GET /evenings/:date/deliveries", list_deliveries)
-  router.read("GET /evenings/:date/vans/:van", show_van)
+
+  // One van may carry every line of the evening.
+  router.with(http.Options { memory: 1 << 30 }, group => {
+    group.read("GET /evenings/:date/vans/:van", show_van)
+  })
 }
 
 fn shelves_on(state: State, date: Date) -> Shelves {

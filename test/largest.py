@@ -1,0 +1,110 @@
+#!/usr/bin/env python3
+"""Runs two evenings of the largest size through the built server, and kills it in between.
+
+Every one of 3,000 shops orders 100 of 5,000 products, and all of it goes on one van.
+"""
+import http.client
+import json
+import os
+import subprocess
+import time
+
+SHOPS, PRODUCTS, LINES = 3_000, 5_000, 100
+PACKS = int(os.environ.get("PACKS", 10))  # slow/most_packs.sh raises this to the limit
+PASSWORD = "a long password"
+
+
+class Server:
+    def __init__(self):
+        settings = dict(os.environ, MANAGER_NAME="meera", MANAGER_PASSWORD=PASSWORD)
+        self.process = subprocess.Popen(
+            [os.environ["PROGRAM"]], env=settings, stdout=subprocess.PIPE, stderr=open("log", "a")
+        )
+        assert self.process.stdout.readline(), "the server didn't start"
+        self.connection = http.client.HTTPConnection("127.0.0.1", int(os.environ["PORT"]))
+        self.headers = {"content-type": "application/json"}
+
+    def log_in(self):
+        token = self.call("POST", "/login", {"name": "meera", "password": PASSWORD})["token"]
+        self.headers["authorization"] = f"Bearer {token}"
+
+    def call(self, method, path, body=None):
+        began = time.monotonic()
+        self.connection.request(method, path, body and json.dumps(body), self.headers)
+        reply = self.connection.getresponse()
+        text = reply.read()
+        took = time.monotonic() - began
+        if took > 0.3:
+            print(f"{took:.1f} s, {len(text):,} bytes: {method} {path}", flush=True)
+        assert reply.status < 300, (method, path, reply.status, text[:300])
+        return json.loads(text) if text else None
+
+    def __enter__(self):
+        return self
+
+    def __exit__(self, *_):
+        self.process.kill()
+        self.process.wait()
+
+
+def code(number):
+    """The longest code that's allowed."""
+    return f"{number:032}"
+
+
+def set_up(server):
+    seller = server.call("POST", "/salespeople", {"name": "ravi", "password": PASSWORD})["id"]
+    server.call("PUT", "/routes/north", {"salesperson": seller, "van": "van-1"})
+    for n in range(PRODUCTS):
+        offer = {"buy": 12, "free": 1, "gift": code(n - n % 2)}
+        product = {"name": "स" * 100, "pack_size": 5, "pack_price": 10, "offer": offer}
+        server.call("PUT", f"/products/{code(n)}", product)
+        # That's nearly enough for both evenings' orders, were there no offers.
+        server.call("POST", f"/products/{code(n)}/stock", {"units": 2 * 59 * PACKS * 5})
+    for n in range(SHOPS):
+        shop = {"name": "स" * 100, "route": "north", "stop": n + 1, "credit_limit": 1_900 * PACKS}
+        server.call("PUT", f"/shops/{code(n)}", shop)
+
+
+def order_of(shop):
+    products = (code((shop * LINES + n) % PRODUCTS) for n in range(LINES))
+    return {"shop": code(shop), "lines": [{"product": p, "packs": PACKS} for p in products]}
+
+
+def run_evening(server, evening):
+    """Returns the shelves of the plan that was committed."""
+    server.call("POST", f"{evening}/open")
+    for first in range(0, SHOPS, 300):
+        orders = [order_of(shop) for shop in range(first, first + 300)]
+        server.call("POST", f"{evening}/orders", {"orders": orders})
+    assert len(server.call("GET", f"{evening}/orders?limit=500")["orders"]) > 0
+    server.call("POST", f"{evening}/close")
+    server.call("PUT", f"{evening}/adjustments/{code(0)}/{code(0)}", {"packs": 7, "note": "No."})
+    plan = server.call("GET", f"{evening}/plan?limit=500")
+    committed = server.call("POST", f"{evening}/commit", {"revision": plan["revision"]})
+    assert committed["shops"] == SHOPS
+    return plan["shelves"]
+
+
+def check_evening(server, evening, shelves):
+    assert server.call("GET", evening) == {"vans": ["van-1"], "shelves": shelves}
+    assert len(server.call("GET", f"{evening}/deliveries?limit=500")["deliveries"]) > 0
+    van = server.call("GET", f"{evening}/vans/van-1")
+    assert len(van["drops"]) == SHOPS
+    assert [line["units"] for line in van["load"]] == [s["stock"] - s["left"] for s in shelves]
+    assert all(shelf["left"] >= 0 for shelf in shelves)
+
+
+with Server() as server:
+    server.log_in()
+    set_up(server)
+    monday = run_evening(server, "/evenings/2027-03-01")
+
+with Server() as server:
+    server.log_in()
+    check_evening(server, "/evenings/2027-03-01", monday)
+    tuesday = run_evening(server, "/evenings/2027-03-02")
+    check_evening(server, "/evenings/2027-03-02", tuesday)
+    assert [shelf["stock"] for shelf in tuesday] == [shelf["left"] for shelf in monday]
+    server.process.terminate()
+    assert server.process.wait(30) == 0, "the server didn't stop cleanly"
