@@ -308,6 +308,26 @@ test "the plan is the same whoever uploads first" {
   })
 }
 
+test "when uploads race the close, the plan has just those that were acknowledged" {
+  with_server(() => {
+    Staffed { meera, ravi, sita } = set_up_depot(100)
+    _ = meera.post("{monday}/open", "")
+    calls = [
+      (ravi, "orders", soap_orders([("anand", 1)])),
+      (sita, "orders", soap_orders([("chand", 2)])),
+      (meera, "close", ""),
+    ]
+
+    statuses = simulate(only: [], () => {
+      tasks.map(calls, ((client, path, body)) => client.post("{monday}/{path}", body).status())
+    })
+
+    expect statuses[2] == 200 and statuses.all(status => status is 200 | 409)
+    expect packs_in(meera.get("{monday}/plan"))
+      == [1, 2].filter(packs => statuses[packs - 1] == 200)
+  })
+}
+
 // The body of a commit of the plan as it is now.
 fn review(manager: TestClient, evening: Str) -> Text {
   json.object().put("revision", manager.get("{evening}/plan").text_at("revision")).finish()
