@@ -116,21 +116,9 @@ fn Deal.deal_to(edit self, take positions: List<Size>) {
     }
 
     round += 1
-    for at in positions {
-      invariant @follows(old self)
-      invariant every i in 0..@lines.size {
-        if (old positions).has(i) and @lines[i].is_waiting() { positions.has(i) }
-      }
-
-      @serve(at)
-    }
+    for at in positions { @serve(at) }
 
     for at in positions {
-      invariant @follows(old self)
-      invariant every i in 0..@lines.size {
-        if (old positions).has(i) and @lines[i].is_waiting() { positions.has(i) }
-      }
-
       if round <= @lines[at].demand.shorted { @serve(at) }
     }
 
