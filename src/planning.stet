@@ -52,13 +52,12 @@ fn last_items(state: State, code: Code, shop: Shop) -> List<Item> {
   (state.deliveries.get((date, code)) else panic("deliveries are never removed")).items
 }
 
-fn shortage(line: sharing.Line, last_time: Shortage) -> Shortage {
-  match line.stopped_by {
-    none | some(:credit) => Shortage {}
-    some(:stock) | some(:free_goods) => Shortage {
-      packs: line.demand.packs - line.packs,
-      empty_evenings: if line.packs == 0 { last_time.empty_evenings + 1 } else { 0 },
-    }
+// The manager's cuts count, or fixing a scarce line's quantity would cost the shop its next turn.
+fn shortage(line: sharing.Line, turn: Turn) -> Shortage {
+  if line.stopped_by is some(:credit) { return Shortage {} }
+  Shortage {
+    packs: turn.line.packs - line.packs,
+    empty_evenings: if line.packs == 0 { turn.last_time.empty_evenings + 1 } else { 0 },
   }
 }
 
@@ -143,7 +142,7 @@ fn deliveries(
       free_units,
       free_units_lost,
       stopped_by,
-      shortage: shortage(line, turns[at].last_time),
+      shortage: shortage(line, turns[at]),
     })
 
     delivery.value += demand.pack_price * packs

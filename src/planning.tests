@@ -109,6 +109,13 @@ test "a cut for credit earns no favor" {
   expect run_evening(edit state, 10, [9, 9]) == [5, 5]
 }
 
+test "a shop whose quantity the manager fixed keeps its favor" {
+  var state = depot(tea: 0)
+  state.adjustments.put(("bala", "tea"), Adjustment { packs: 4, note: "Kept for the counter." })
+  expect run_evening(edit state, 7, [2, 7]) == [2, 4]
+  expect run_evening(edit state, 11, [9, 9]) == [4, 7]
+}
+
 test "a lone pack goes to each shop in turn, however large the others' orders are" {
   var state = depot(tea: 0)
   wanted = [each(1, 500), each(1, 2), 1]
