@@ -6,8 +6,8 @@
   padding an order wins nothing on the night. It does count as a larger shortage the next time.
 - **What if a pack is in stock, but the free goods that it would earn aren't?** The pack is held
   back, so that nobody pays for twelve without the free one. To sell it anyway, withdraw the offer.
-- **What counts as "shorted last time"?** A cut for lack of stock, of the same product, in the shop's
-  latest committed order. A cut for credit, or by the manager, earns no favor.
+- **What counts as "shorted last time"?** A cut for stock or by the manager, of the same product, in
+  the shop's latest committed order. A line that was stopped by credit earns no favor.
 - **May the manager go past a credit limit or an order?** No. The manager can raise the limit, or
   reopen the evening and change the order.
 
@@ -20,3 +20,30 @@
    one that was shorted last time never gets less than one that wasn't.
 6. Every pack that's cut has a reason, and the reason is true.
 7. What's committed is what the manager looked at. It's committed once, and never changes.
+
+## Other rules
+- One evening is under way at a time. Its date is only a name: it isn't compared with the clock, and
+  "last time" goes by the order of the commits. A committed date can't be used again.
+- Among shorted shops, the one with the longest run of orders that got none of the product goes
+  first, and then the one that was shorted by more packs. Being held back for free goods counts.
+- Credit is spent a pack of each product at a time, so a shop's largest lines are trimmed first. If
+  both its credit and the stock stop the same pack, the reason is credit.
+- The prices, offers, limits and vans that apply are those at the commit, and not at the upload.
+- An offer counts one shop's paid units of one product on one evening. Free goods earn nothing, cost
+  nothing and may be loose units. A price is all that the shop pays, so it includes any tax.
+- A shop is charged at the commit. It may pay ahead, which adds to its credit.
+- An upload with any mistake saves nothing, and the reply names the field.
+- An adjusted line is dealt before all others, and the rest is shared again. An adjustment is refused
+  if it doesn't fit alongside the others. If stock or credit falls later, the line is cut and says so.
+- An adjustment lasts until it's removed or the evening ends, even if the order is uploaded again. It
+  never gives more than the new order. Its note explains all of the cut down to its quantity.
+- Any change to products, routes, shops, orders or adjustments, and opening or closing the evening,
+  makes a new revision, so the manager has to look at the plan again before committing.
+- Only a manager sees a plan before it's committed. A salesperson sees the orders and the deliveries,
+  past ones too, of the shops that are on their routes now.
+- A van that serves several routes takes them in the order of their codes. A shop that gets nothing
+  isn't on its list.
+- A product's pack size can't change. Products, routes and shops are never removed, and their codes
+  are case-sensitive.
+- The limits are 5,000 products, 1,000 routes, 3,000 shops, 100 lines in an order, 1,000 packs on a
+  line, 10,000 adjustments in an evening and 2 MB in an upload.

@@ -1,4 +1,95 @@
 # Evening Order Rationing
 
-An HTTP service that takes an evening's orders together and shares a depot's scarce stock among the
-shops. SPEC.md has the brief, and NOTES.md has the rules.
+An HTTP service for one depot. Salespeople upload the day's orders, and it shares the stock among
+the shops, within their credit and with the free goods that they earn. The manager adjusts and
+commits the plan, and gets a loading list for each van and an explanation for each cut.
+
+Stock is dealt like cards. In each round, every order line that isn't yet filled gets one pack with
+the free goods that it earns, if the stock and the shop's credit allow. A shop that was shorted last
+time goes first, and gets two packs a round until it has made that up. Lots settle ties. NOTES.md
+has the finer rules, and the questions for the owner.
+
+## Running it
+
+    stet build
+    MANAGER_NAME=meera MANAGER_PASSWORD='a long password' tmp/main
+
+That adds the first manager, listens on 127.0.0.1:8080 and keeps its data in data/. `HOST`, `PORT`
+and `DATA` change those. To add another manager, start it with another name. A whole evening:
+
+```sh
+field() { python3 -c "import json, sys; print(json.load(sys.stdin)['$1'])"; }
+call() { curl -sS -X "$1" "127.0.0.1:8080$2" -H "Authorization: Bearer $token" ${3:+--json "$3"}; echo; }
+token=$(curl -sS 127.0.0.1:8080/login --json '{"name":"meera","password":"a long password"}' | field token)
+
+ravi=$(call POST /salespeople '{"name":"ravi","password":"another password"}' | field id)
+call PUT /routes/north '{"salesperson":"'$ravi'","van":"van-1"}'
+call PUT /shops/anand '{"name":"Anand Stores","route":"north","stop":1,"credit_limit":5000}'
+call PUT /shops/bala '{"name":"Bala Kirana","route":"north","stop":2,"credit_limit":300}'
+call PUT /products/soap '{"name":"Soap","pack_size":12,"pack_price":120,"offer":{"buy":12,"free":1,"gift":"soap"}}'
+call POST /products/soap/stock '{"units":100}'
+
+evening=/evenings/2027-03-01
+call POST $evening/open
+call POST $evening/orders '{"orders":[{"shop":"anand","lines":[{"product":"soap","packs":9}]},
+                                      {"shop":"bala","lines":[{"product":"soap","packs":9}]}]}'
+call POST $evening/close
+call GET $evening/plan  # Anand gets 5 packs, for stock, and Bala 2, for credit.
+call PUT $evening/adjustments/anand/soap '{"packs":4,"note":"Soap is short, and some is kept for the counter."}'
+call POST $evening/commit '{"revision":"'$(call GET $evening/plan | field revision)'"}'
+call GET $evening/vans/van-1
+call GET $evening/deliveries
+```
+
+## Routes
+Money is in rupees. Orders are in packs, and stock and offers are in units. A list, apart from the
+salespeople's, takes `limit` and `from`, which is the `next` of the page before. To retry a write
+safely, such as a payment, send an `idempotency-key` header.
+
+| For anyone with an account | |
+|-|-|
+| `POST /login`, `POST /logout` | `name` and `password` give a bearer `token` |
+| `PUT /me/password` | `old_password`, `password` |
+| `GET /products`, `GET /evenings` | The catalog, and the current and committed evenings |
+| `GET /routes`, `GET /shops` | From here on, a salesperson reaches only their own routes' shops |
+| `GET`, `POST /evenings/:date/orders` | Each order replaces the shop's earlier one |
+| `DELETE /evenings/:date/orders/:shop` | Withdraws an order |
+| `GET /evenings/:date/deliveries` | Once it's committed: what each shop gets, and each cut's reason |
+
+| For a manager | |
+|-|-|
+| `GET`, `POST /salespeople` | `name`, `password` |
+| `POST /salespeople/:id/disable` | Shuts them out, until `PUT /salespeople/:id/password` sets a `password` |
+| `PUT /products/:code`, `/routes/:code`, `/shops/:code` | Adds or edits one. A product without `offer` has none |
+| `POST /products/:code/stock` | Adds `units`, which may be negative |
+| `POST /shops/:code/payments`, `/charges` | Lowers or raises what it owes by `amount` |
+| `POST /evenings/:date/open`, `/close` | Starts or stops taking orders. A closed evening can be reopened |
+| `DELETE /evenings/:date` | Cancels an evening that has no orders |
+| `GET /evenings/:date/plan` | The plan as things stand, and its `revision` |
+| `GET /evenings/:date/adjustments` | The quantities that the manager has fixed |
+| `PUT`, `DELETE /evenings/:date/adjustments/:shop/:product` | Fixes a line's `packs`, with a `note` for the shop |
+| `POST /evenings/:date/commit` | Takes the stock and charges the shops, if `revision` is still current |
+| `GET /evenings/:date` | Once it's committed: its vans, and each product's totals |
+| `GET /evenings/:date/vans/:van` | The van's load, and its drops in order |
+
+## What's proved, checked and tested
+**Proved,** of the deal in src/sharing.stet, for any order lines, stock and credit that it's given:
+- Paid and free units together never exceed any product's stock.
+- No line gets more packs than it asked for, and no shop spends more than its credit.
+- The free units that a quantity earns are those of the offer's full multiples, and no more.
+- A line is cut only if its next pack can't be had, and the obstacle that it names is really there.
+
+Feeding the deal from the stored data, and turning its result into deliveries, isn't proved.
+
+**Checked on every commit,** by separate code in src/audit.stet, which refuses to save a wrong one:
+stock falls by exactly the paid and free units, free goods follow what's supplied, no shop gets more
+than it ordered, each is charged for its paid packs and within its limit, and each cut has a reason.
+Every change is also checked to leave committed evenings alone.
+
+**Only tested:** that shares are equal (against a plain model), that shorted shops are favored, that
+the order of uploads makes no difference (no upload time is stored), that a commit is of the plan
+that was shown, the explanations' words, the loading lists, who may see what, and races and crashes.
+
+test/largest.py runs the most that the limits allow: 3,000 shops with 100 lines each. A plan or a
+commit then takes about a second, and the server about 500 MB. With 1,000 packs on every line, as in
+slow/most_packs.sh, it takes up to 15 seconds, and other writes wait for a commit or an adjustment.
