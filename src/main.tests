@@ -605,6 +605,5 @@ test "no sequence of requests breaks a rule" (seed: request_search.Seed) {
       Customer { ..customer, people: customer.staff + customer.people }
     },
     except: ["PUT /me/password"],
-    requests: 200,
   )
 }
