@@ -92,4 +92,4 @@ that was shown, the explanations' words, the loading lists, who may see what, an
 
 test/largest.py runs the most that the limits allow: 3,000 shops with 100 lines each. A plan or a
 commit then takes about a second, and the server about 500 MB. With 1,000 packs on every line, as in
-slow/most_packs.sh, it takes up to 15 seconds, and other writes wait for a commit or an adjustment.
+slow/most_packs.sh, it takes 10 to 20 seconds, and other writes wait for a commit or an adjustment.
