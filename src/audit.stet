@@ -1,54 +1,73 @@
 // Checks a commit before it's saved, against the orders, stock and credit that it started from.
 // It calls none of the code that makes a plan, so that one slip can't be in both.
 import time { Date }
-import server/saved_state { Tx }
-import ./catalog { Code, Rupees }
+import ./catalog { Code, Product, Rupees, Shop }
 import ./delivery { Delivery, Item }
 import ./evening { Order }
 import ./state { State }
 
-pub fn check_commit(before: State, after: State, date: Date, edit tx: Tx) {
+// The first rule that was found to be broken.
+pub data Broken { rule: Literal }
+
+fn check(rule: Literal, holds: Bool) {
+  if not holds { fail Broken { rule } }
+}
+
+pub fn check_commit(before: State, after: State, date: Date) {
   is_over =
     before.evening?.takes_orders == false and after.evening is none and after.orders.size() == 0
-  tx.guard_rule("a commit ends a closed evening", is_over)
+  check("a commit ends a closed evening", is_over)
+  check("every order is accounted for", after.deliveries.count_under(date) == before.orders.size())
 
-  is_complete = after.deliveries.count_under(date) == before.orders.size()
-  tx.guard_rule("every order is accounted for", is_complete)
-
-  var shipped = Map<Code, Int>()
+  var books = Books {}
   for row in after.deliveries.all().under(date) {
-    ((_, shop), delivery) = (row.key(), row.value())
-    is_ordered = before.orders.get(shop) is some(order) and fills(delivery, order)
-    tx.guard_rule("a shop gets no more than it ordered", is_ordered)
-    tx.guard_rule("every cut has a reason", delivery.items.all(item => is_explained(item)))
-
-    var value: Rupees = 0
-    for item in delivery.items {
-      product = before.products.get(item.product) else panic("products are never removed")
-      paid = item.packs * product.pack_size
-      earned = product.offer.map(offer => paid / offer.buy * offer.free) else 0
-      tx.guard_rule("free goods follow what's supplied", item.free_units == earned)
-
-      shipped.get_or_insert(item.product, 0) += paid
-      if product.offer is some(offer) { shipped.get_or_insert(offer.gift, 0) += item.free_units }
-      value += product.pack_price * item.packs
-    }
-
-    was = before.shops.get(shop) else panic("shops are never removed")
-    is_charged = delivery.value == value and after.shops.get(shop)?.owes == was.owes + value
-    tx.guard_rule("a shop is charged for its paid packs", is_charged)
-    tx.guard_rule(
-      "a delivery is within the credit limit",
-      value == 0 or was.owes + value <= was.credit_limit,
-    )
+    ((_, code), delivery) = (row.key(), row.value())
+    books.add_delivery(before, code, delivery)
+    owed = (before.shops.get(code) else panic("shops are never removed")).owes
+    is_charged = after.shops.get(code)?.owes == owed + delivery.value
+    check("a shop is charged for its paid packs", is_charged)
   }
 
-  // A Stock can't be negative, so this also keeps the deliveries within it.
+  books.check_stock()
   stock_adds_up = before.products.all().to_list().all(((code, was)) => {
-    after.products.get(code) is some(now) and now.stock == was.stock - (shipped.get(code) else 0)
+    after.products.get(code)?.stock == (books.counts.get(code)?.left() else was.stock)
   })
 
-  tx.guard_rule("the stock falls by the paid and free units", stock_adds_up)
+  check("the stock falls by the paid and free units", stock_adds_up)
+}
+
+// One product's units in the deliveries so far. `refused` is the fewest that a line was said to
+// have been stopped for want of.
+data Count { product: Product, paid: Int = 0, free: Int = 0, refused: Int? = none }
+
+fn Count.left(self) -> Int { @product.stock - @paid - @free }
+fn Count.refuse(edit self, units: Int) { @refused = min(units, @refused else units) }
+
+data Books { counts: Map<Code, Count> = Map() }
+
+fn Books.count(edit self, state: State, code: Code) -> edit Count {
+  @counts.get_or_insert_by(code, () => {
+    Count { product: state.products.get(code) else panic("products are never removed") }
+  })
+}
+
+fn Books.add_delivery(edit self, state: State, code: Code, delivery: Delivery) {
+  is_ordered = state.orders.get(code) is some(order) and fills(delivery, order)
+  check("a shop gets no more than it ordered", is_ordered)
+
+  shop = state.shops.get(code) else panic("shops are never removed")
+  spare = shop.credit_limit - shop.owes - delivery.value
+  var value: Rupees = 0
+  for item in delivery.items {
+    check_adjustment(state, code, item)
+    price = @count(state, item.product).product.pack_price
+    value += price * item.packs
+    @add_item(state, item)
+    if item.stopped_by is some(:credit) { check("a cut's reason is true", spare < price) }
+  }
+
+  check("a shop is charged for its paid packs", delivery.value == value)
+  check("a delivery is within the credit limit", value == 0 or spare >= 0)
 }
 
 fn fills(delivery: Delivery, order: Order) -> Bool {
@@ -61,7 +80,46 @@ fn fills(delivery: Delivery, order: Order) -> Bool {
   true
 }
 
-fn is_explained(item: Item) -> Bool {
-  is_whole = item.packs == item.ordered or item.packs == item.adjustment?.packs
-  is_whole == (item.stopped_by is none)
+// The manager's note is the reason for a cut down to the manager's quantity. Any more than that
+// needs an obstacle.
+fn check_adjustment(state: State, shop: Code, item: Item) {
+  adjustment = state.adjustments.get((shop, item.product))
+  allowed = adjustment?.packs else item.ordered
+  is_followed = item.adjustment == adjustment and item.packs <= allowed
+  check("a delivery follows the manager's adjustments", is_followed)
+
+  is_whole = item.packs == item.ordered or item.packs == allowed
+  check("every cut has a reason", is_whole == (item.stopped_by is none))
+}
+
+fn Books.add_item(edit self, state: State, item: Item) {
+  edit count = @count(state, item.product)
+  (pack_size, offer) = (count.product.pack_size, count.product.offer)
+  count.paid += item.packs * pack_size
+  if item.stopped_by is some(:stock) { count.refuse(pack_size) }
+
+  earned = free_units(count.product, item.packs)
+  next_earns = free_units(count.product, item.packs + 1) - earned
+  check("free goods follow what's supplied", item.free_units == earned)
+  if item.stopped_by is some(:free_goods) { check("a cut's reason is true", next_earns > 0) }
+
+  gift = offer?.gift else return
+  edit gifts = @count(state, gift)
+  gifts.free += earned
+  if item.stopped_by is some(:free_goods) {
+    gifts.refuse(next_earns + if gift == item.product { pack_size } else { 0 })
+  }
+}
+
+fn free_units(product: Product, packs: Int) -> Int {
+  offer = product.offer else return 0
+  packs * product.pack_size / offer.buy * offer.free
+}
+
+// These can only be checked once every delivery has been added.
+fn Books.check_stock(self) {
+  for _, count in @counts {
+    check("the paid and free units are in stock", count.left() >= 0)
+    if count.refused is some(units) { check("a cut's reason is true", count.left() < units) }
+  }
 }

@@ -61,7 +61,9 @@ pub State is saved_state.Stored {
     } = after
 
     committed = committed_date(before, after)
-    if committed is some(date) { audit.check_commit(before, after, date, edit tx) }
+    if committed is some(date) {
+      audit.check_commit(before, after, date) catch broken { tx.guard_rule(broken.rule, false) }
+    }
 
     history_is_fixed = commits.all_changes(
       before.commits,

@@ -1,11 +1,12 @@
 // These tests break the rules on purpose. The routes never do, so nothing else would notice if a
 // rule were weakened or removed.
-import ./catalog { Offer, Rupees }
+import ./catalog { CreditLimit, Offer, Packs, Rupees, Stock }
 import ./cuts
 import ./delivery { Item }
 import ./evening { OrderLine }
 import ./loading
 import ./planning
+import ./sharing { Obstacle }
 
 fn monday() -> Date { Date.of(2027, 3, 1) else panic("that's a date") }
 
@@ -70,6 +71,79 @@ test "the audit refuses a wrong item" {
   expect with_bad_item(item => item.ordered = 4) == "a shop gets no more than it ordered"
   expect with_bad_item(item => item.free_units = 3) == "free goods follow what's supplied"
   expect with_bad_item(item => item.stopped_by = none) == "every cut has a reason"
+}
+
+// The rule that refuses the commit of `planned`'s plan, if the evening was really `actual`.
+fn planned_from(planned: State, actual: State) -> Text {
+  var after = copy actual
+  commit = Commit { at: Moment.epoch(), by: "meera" }
+  planning.carry_out(edit after, monday(), planning.plan(planned, monday()), commit)
+  broken_rule(actual, after)
+}
+
+// The closed evening with another stock of soap, and another credit limit for Anand.
+fn evening_with(stock: Stock, credit_limit: CreditLimit) -> State {
+  var state = closed_evening()
+  _ = state.products.update("soap", soap => soap.stock = stock)
+  _ = state.shops.update("anand", shop => shop.credit_limit = credit_limit)
+  state
+}
+
+// There's stock and credit for the whole order, but the manager has fixed its quantity.
+fn fixed_at(packs: Packs, note: Str = "Kept back.") -> State {
+  var state = evening_with(39, 360)
+  state.adjustments.put(("anand", "soap"), Adjustment { packs, note })
+  state
+}
+
+test "the audit refuses a delivery that ignores or invents an adjustment" {
+  rule = "a delivery follows the manager's adjustments"
+  expect planned_from(fixed_at(1), actual: fixed_at(1)) == ""
+  expect planned_from(evening_with(39, 360), actual: fixed_at(1)) == rule
+  expect planned_from(fixed_at(1), actual: evening_with(39, 360)) == rule
+  expect planned_from(fixed_at(1), actual: fixed_at(2)) == rule
+  expect planned_from(fixed_at(1, "Another note."), actual: fixed_at(1)) == rule
+
+  // This one is in full, though it quotes the manager's lower quantity.
+  var after = committed(fixed_at(3))
+  _ = after.deliveries.update((monday(), "anand"), delivery => {
+    delivery.items[0].adjustment = Adjustment { packs: 1, note: "Kept back." }
+  })
+
+  expect broken_rule(fixed_at(1), after) == rule
+}
+
+// A third pack takes 38 units, or 39 with its free one, and Rs 360 of credit.
+test "the audit accepts a cut's reason only if it's true" {
+  reason = each(Obstacle.all)
+  (stock, credit_limit, true_reasons): (Stock, CreditLimit, List<Obstacle>) = each(
+    (37, 360, [:stock, :free_goods]),
+    (38, 360, [:free_goods]),
+    (39, 359.99, [:credit]),
+    (39, 360, []),
+  )
+
+  before = evening_with(stock, credit_limit)
+  var after = committed(closed_evening())
+  _ = after.products.update("soap", soap => soap.stock = stock - 26)
+  _ = after.deliveries.update((monday(), "anand"), it => it.items[0].stopped_by = reason)
+  expect broken_rule(before, after)
+    == if true_reasons.has(reason) { "" } else { "a cut's reason is true" }
+}
+
+test "the audit refuses to blame free goods that the next pack wouldn't earn" {
+  var before = closed_evening()
+  offer = each(none, some(Offer { buy: 24, free: 1, gift: "soap" }))
+  _ = before.products.update("soap", soap => soap.offer = offer)
+  var after = committed(before)
+  expect broken_rule(before, copy after) == ""
+  _ = after.deliveries.update((monday(), "anand"), it => it.items[0].stopped_by = :free_goods)
+  expect broken_rule(before, after) == "a cut's reason is true"
+}
+
+test "the audit refuses more than is in stock" {
+  expect broken_rule(evening_with(25, 360), committed(closed_evening()))
+    == "the paid and free units are in stock"
 }
 
 test "the audit refuses books that don't add up" {
