@@ -2,7 +2,7 @@
 // It calls none of the code that makes a plan, so that one slip can't be in both.
 import time { Date }
 import ./catalog { Code, Product, Rupees, Shop }
-import ./delivery { Delivery, Item }
+import ./delivery { Delivery, Item, Shelf, Shelves, Shortage }
 import ./evening { Order }
 import ./state { State }
 
@@ -23,12 +23,16 @@ pub fn check_commit(before: State, after: State, date: Date) {
   for row in after.deliveries.all().under(date) {
     ((_, code), delivery) = (row.key(), row.value())
     books.add_delivery(before, code, delivery)
-    owed = (before.shops.get(code) else panic("shops are never removed")).owes
-    is_charged = after.shops.get(code)?.owes == owed + delivery.value
-    check("a shop is charged for its paid packs", is_charged)
+    now = after.shops.get(code) else panic("shops are never removed")
+    check("a shop is charged for its paid packs", now.owes == delivery.shop.owes + delivery.value)
+    check("a shop's shortages are saved for its next order", now.last_evening == date)
   }
 
+  only_customers = after.shops.all_changes(before.shops, (code, _, _) => before.orders.has(code))
+  check("a shop that didn't order is left alone", only_customers)
+
   books.check_stock()
+  check("the product totals are those of the deliveries", after.shelves.get(date) == books.shelves())
   stock_adds_up = before.products.all().to_list().all(((code, was)) => {
     after.products.get(code)?.stock == (books.counts.get(code)?.left() else was.stock)
   })
@@ -38,7 +42,7 @@ pub fn check_commit(before: State, after: State, date: Date) {
 
 // One product's units in the deliveries so far. `refused` is the fewest that a line was said to
 // have been stopped for want of.
-data Count { product: Product, paid: Int = 0, free: Int = 0, refused: Int? = none }
+data Count { product: Product, ordered: Int = 0, paid: Int = 0, free: Int = 0, refused: Int? = none }
 
 fn Count.left(self) -> Int { @product.stock - @paid - @free }
 fn Count.refuse(edit self, units: Int) { @refused = min(units, @refused else units) }
@@ -56,6 +60,10 @@ fn Books.add_delivery(edit self, state: State, code: Code, delivery: Delivery) {
   check("a shop gets no more than it ordered", is_ordered)
 
   shop = state.shops.get(code) else panic("shops are never removed")
+  is_addressed = delivery.shop == shop and delivery.van == state.routes.get(shop.route)?.van
+  check("a delivery has its shop's details and van", is_addressed)
+
+  runs = empty_runs(state, code, shop)
   spare = shop.credit_limit - shop.owes - delivery.value
   var value: Rupees = 0
   for item in delivery.items {
@@ -64,6 +72,7 @@ fn Books.add_delivery(edit self, state: State, code: Code, delivery: Delivery) {
     value += price * item.packs
     @add_item(state, item)
     if item.stopped_by is some(:credit) { check("a cut's reason is true", spare < price) }
+    check_shortage(item, runs.get(item.product) else 0)
   }
 
   check("a shop is charged for its paid packs", delivery.value == value)
@@ -92,15 +101,40 @@ fn check_adjustment(state: State, shop: Code, item: Item) {
   check("every cut has a reason", is_whole == (item.stopped_by is none))
 }
 
+// For each product that the shop got none of last time, how many orders in a row that makes.
+fn empty_runs(state: State, code: Code, shop: Shop) -> Map<Code, Int> {
+  var runs = Map<Code, Int>()
+  date = shop.last_evening else return runs
+  last = state.deliveries.get((date, code)) else panic("deliveries are never removed")
+  for item in last.items {
+    if item.shortage.empty_evenings > 0 { runs[item.product] = item.shortage.empty_evenings }
+  }
+
+  runs
+}
+
+fn check_shortage(item: Item, earlier_run: Int) {
+  Shortage { packs, empty_evenings } = item.shortage
+  expected = match (item.stopped_by, item.packs) {
+    (some(:credit), _) => (0, 0)
+    (_, 0) => (Int(item.ordered), earlier_run + 1)
+    else => (item.ordered - item.packs, 0)
+  }
+
+  check("a shop's shortages are saved for its next order", (packs, empty_evenings) == expected)
+}
+
 fn Books.add_item(edit self, state: State, item: Item) {
   edit count = @count(state, item.product)
   (pack_size, offer) = (count.product.pack_size, count.product.offer)
+  count.ordered += item.ordered * pack_size
   count.paid += item.packs * pack_size
   if item.stopped_by is some(:stock) { count.refuse(pack_size) }
 
   earned = free_units(count.product, item.packs)
   next_earns = free_units(count.product, item.packs + 1) - earned
-  check("free goods follow what's supplied", item.free_units == earned)
+  lost = free_units(count.product, item.ordered) - earned
+  check("free goods follow what's supplied", (item.free_units, item.free_units_lost) == (earned, lost))
   if item.stopped_by is some(:free_goods) { check("a cut's reason is true", next_earns > 0) }
 
   gift = offer?.gift else return
@@ -122,4 +156,10 @@ fn Books.check_stock(self) {
     check("the paid and free units are in stock", count.left() >= 0)
     if count.refused is some(units) { check("a cut's reason is true", count.left() < units) }
   }
+}
+
+fn Books.shelves(self) -> Shelves {
+  Map.of_pairs(@counts.map((code, Count { product, ordered, paid, free, .. }) => {
+    (code, Shelf { product, ordered, paid, free })
+  }))
 }

@@ -2,7 +2,7 @@
 // rule were weakened or removed.
 import ./catalog { CreditLimit, Offer, Packs, Rupees, Stock }
 import ./cuts
-import ./delivery { Item }
+import ./delivery { Item, Shelf, Shortage }
 import ./evening { OrderLine }
 import ./loading
 import ./planning
@@ -70,6 +70,7 @@ test "the audit refuses a wrong item" {
   expect with_bad_item(item => item.packs = 4) == "a shop gets no more than it ordered"
   expect with_bad_item(item => item.ordered = 4) == "a shop gets no more than it ordered"
   expect with_bad_item(item => item.free_units = 3) == "free goods follow what's supplied"
+  expect with_bad_item(item => item.free_units_lost = 0) == "free goods follow what's supplied"
   expect with_bad_item(item => item.stopped_by = none) == "every cut has a reason"
 }
 
@@ -124,9 +125,15 @@ test "the audit accepts a cut's reason only if it's true" {
   )
 
   before = evening_with(stock, credit_limit)
-  var after = committed(closed_evening())
-  _ = after.products.update("soap", soap => soap.stock = stock - 26)
-  _ = after.deliveries.update((monday(), "anand"), it => it.items[0].stopped_by = reason)
+  var held_back = copy before
+  held_back.adjustments.put(("anand", "soap"), Adjustment { packs: 2, note: "Kept back." })
+  var after = committed(held_back)
+  _ = after.deliveries.update((monday(), "anand"), delivery => {
+    edit item = delivery.items[0]
+    (item.adjustment, item.stopped_by) = (none, reason)
+    if reason == :credit { item.shortage = Shortage {} }
+  })
+
   expect broken_rule(before, after)
     == if true_reasons.has(reason) { "" } else { "a cut's reason is true" }
 }
@@ -158,9 +165,78 @@ test "the audit refuses books that don't add up" {
 }
 
 test "the audit refuses a delivery past the credit limit" {
+  var after = committed(closed_evening())
+  _ = after.deliveries.update((monday(), "anand"), delivery => delivery.shop.credit_limit = 239.99)
+  expect broken_rule(evening_with(30, 239.99), after) == "a delivery is within the credit limit"
+}
+
+test "the audit refuses a wrong shortage" {
+  rule = "a shop's shortages are saved for its next order"
+  expect with_bad_item(item => item.shortage.packs = each(0, 2)) == rule
+  expect with_bad_item(item => item.shortage.empty_evenings = 1) == rule
+  expect tampered(state => {
+    _ = state.shops.update("anand", shop => shop.last_evening = none)
+  }) == rule
+
+  // A cut for credit earns no favor.
+  before = evening_with(39, 240)
+  var after = committed(before)
+  _ = after.deliveries.update((monday(), "anand"), it => it.items[0].shortage.packs = 1)
+  expect broken_rule(before, after) == rule
+}
+
+test "the audit follows a run of evenings with nothing" {
+  var before = evening_with(0, 360)
+  sunday = monday().plus_days(-1) else panic("that's a date")
+  var last_time = committed(before).deliveries.get((monday(), "anand")) else panic("Anand ordered")
+  last_time.items[0].shortage.empty_evenings = 4
+  before.deliveries.put((sunday, "anand"), last_time)
+  _ = before.shops.update("anand", shop => shop.last_evening = sunday)
+
+  run = each(0, 1, 4, 5, 6)
+  var after = committed(before)
+  _ = after.deliveries.update((monday(), "anand"), it => it.items[0].shortage.empty_evenings = run)
+  expect broken_rule(before, after)
+    == if run == 5 { "" } else { "a shop's shortages are saved for its next order" }
+}
+
+fn with_bad_shelves(tamper: fn(edit Shelves)) -> Text {
+  tampered(state => {
+    _ = state.shelves.update(monday(), shelves => tamper(edit shelves))
+  })
+}
+
+test "the audit refuses wrong product totals" {
+  rule = "the product totals are those of the deliveries"
+  expect with_bad_shelves(shelves => shelves["soap"].ordered -= 12) == rule
+  expect with_bad_shelves(shelves => shelves["soap"].paid += 1) == rule
+  expect with_bad_shelves(shelves => shelves["soap"].free = 0) == rule
+  expect with_bad_shelves(shelves => shelves["soap"].product.stock = 4) == rule
+  expect with_bad_shelves(shelves => shelves["soap"].product.pack_price = 119) == rule
+  expect with_bad_shelves(shelves => shelves.clear()) == rule
+  expect with_bad_shelves(shelves => shelves["tea"] = Shelf { product: shelves["soap"].product })
+    == rule
+  expect tampered(state => state.shelves.remove(monday())) == rule
+}
+
+test "the audit refuses a delivery that misquotes its shop, or is on another van" {
+  broken = tampered(state => {
+    _ = state.deliveries.update((monday(), "anand"), delivery => match each(0..3) {
+      0 => delivery.van = "van-2"
+      1 => delivery.shop.credit_limit = 300
+      else => delivery.shop.owes = 1
+    })
+  })
+
+  expect broken == "a delivery has its shop's details and van"
+}
+
+test "the audit refuses a charge to a shop that didn't order" {
   var before = closed_evening()
-  _ = before.shops.update("anand", shop => shop.credit_limit = 239.99)
-  expect broken_rule(before, committed(closed_evening())) == "a delivery is within the credit limit"
+  before.shops.put("bala", before.shops.get("anand") else panic("Anand is a shop"))
+  var after = committed(before)
+  _ = after.shops.update("bala", shop => shop.owes += 1)
+  expect broken_rule(before, after) == "a shop that didn't order is left alone"
 }
 
 test "a committed evening never changes" {
