@@ -1,8 +1,9 @@
-// Checks a commit before it's saved, against the orders, stock and credit that it started from.
-// It calls none of the code that makes a plan, so that one slip can't be in both.
+// Checks a plan before it's shown, and a commit before it's saved, against the orders, stock and
+// credit that it started from. It calls none of the code that makes a plan, so that one slip can't
+// be in both.
 import time { Date }
 import ./catalog { Code, Product, Rupees, Shop }
-import ./delivery { Delivery, Item, Shelf, Shelves, Shortage }
+import ./delivery { Delivery, Item, Plan, Shelf, Shelves, Shortage }
 import ./evening { Order }
 import ./state { State }
 
@@ -11,6 +12,15 @@ pub data Broken { rule: Literal }
 
 fn check(rule: Literal, holds: Bool) {
   if not holds { fail Broken { rule } }
+}
+
+pub fn check_plan(state: State, plan: Plan) {
+  shops = plan.deliveries.map(((code, _)) => code)
+  check("every order is accounted for", shops == state.orders.all().keys())
+
+  var books = Books {}
+  for (code, delivery) in plan.deliveries { books.add_delivery(state, code, delivery) }
+  books.check_totals(plan.shelves)
 }
 
 pub fn check_commit(before: State, after: State, date: Date) {
@@ -31,8 +41,7 @@ pub fn check_commit(before: State, after: State, date: Date) {
   only_customers = after.shops.all_changes(before.shops, (code, _, _) => before.orders.has(code))
   check("a shop that didn't order is left alone", only_customers)
 
-  books.check_stock()
-  check("the product totals are those of the deliveries", after.shelves.get(date) == books.shelves())
+  books.check_totals(after.shelves.get(date))
   stock_adds_up = before.products.all().to_list().all(((code, was)) => {
     after.products.get(code)?.stock == (books.counts.get(code)?.left() else was.stock)
   })
@@ -42,7 +51,13 @@ pub fn check_commit(before: State, after: State, date: Date) {
 
 // One product's units in the deliveries so far. `refused` is the fewest that a line was said to
 // have been stopped for want of.
-data Count { product: Product, ordered: Int = 0, paid: Int = 0, free: Int = 0, refused: Int? = none }
+data Count {
+  product: Product,
+  ordered: Int = 0,
+  paid: Int = 0,
+  free: Int = 0,
+  refused: Int? = none,
+}
 
 fn Count.left(self) -> Int { @product.stock - @paid - @free }
 fn Count.refuse(edit self, units: Int) { @refused = min(units, @refused else units) }
@@ -134,7 +149,10 @@ fn Books.add_item(edit self, state: State, item: Item) {
   earned = free_units(count.product, item.packs)
   next_earns = free_units(count.product, item.packs + 1) - earned
   lost = free_units(count.product, item.ordered) - earned
-  check("free goods follow what's supplied", (item.free_units, item.free_units_lost) == (earned, lost))
+  check(
+    "free goods follow what's supplied",
+    (item.free_units, item.free_units_lost) == (earned, lost),
+  )
   if item.stopped_by is some(:free_goods) { check("a cut's reason is true", next_earns > 0) }
 
   gift = offer?.gift else return
@@ -151,15 +169,14 @@ fn free_units(product: Product, packs: Int) -> Int {
 }
 
 // These can only be checked once every delivery has been added.
-fn Books.check_stock(self) {
-  for _, count in @counts {
+fn Books.check_totals(self, shelves: Shelves?) {
+  var totals: Shelves = Map()
+  for code, count in @counts {
     check("the paid and free units are in stock", count.left() >= 0)
     if count.refused is some(units) { check("a cut's reason is true", count.left() < units) }
+    Count { product, ordered, paid, free, .. } = count
+    totals[code] = Shelf { product, ordered, paid, free }
   }
-}
 
-fn Books.shelves(self) -> Shelves {
-  Map.of_pairs(@counts.map((code, Count { product, ordered, paid, free, .. }) => {
-    (code, Shelf { product, ordered, paid, free })
-  }))
+  check("the product totals are those of the deliveries", shelves == totals)
 }

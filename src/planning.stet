@@ -2,7 +2,8 @@
 // their turns, has src/sharing.stet deal to them, and sorts the result by shop.
 import time { Date }
 import xxh
-import ./catalog { Code, Offer, Product, Shop }
+import ./audit
+import ./catalog { Code, Offer, Product, Rupees, Shop }
 import ./delivery { Delivery, Item, Plan, Shelf, Shelves, Shortage }
 import ./evening { Adjustment, Commit, OrderLine, packs_wanted }
 import ./sharing { Bonus, Demand }
@@ -65,7 +66,24 @@ fn shortage(line: sharing.Line, turn: Turn) -> Shortage {
 // product, so that no shop is always last, and from nothing that a salesperson can choose.
 fn draw_lot(date: Date, shop: Code, product: Code) -> u64 { xxh.xxh64("{date} {shop} {product}") }
 
+// The plan as things stand. Other modules can only have one that has passed the audit.
 pub fn plan(state: State, date: Date) -> Plan {
+  claim any audit.check_plan(_, checked) returned _ { identical(checked, result) }
+
+  made = work_out(state, date)
+  audit.check_plan(state, made) catch broken { panic("a plan broke the rule that {broken.rule}") }
+  made
+}
+
+// Carries out the plan as things stand, and returns its value. The store audits that as it's saved.
+pub fn commit(edit state: State, date: Date, take record: Commit) -> Rupees {
+  made = work_out(state, date)
+  value = made.deliveries.sum(((_, delivery)) => delivery.value)
+  carry_out(edit state, date, made, record)
+  value
+}
+
+fn work_out(state: State, date: Date) -> Plan {
   var roster = Roster {}, turns = List<Turn>()
   for row in state.orders.all() {
     (code, number) = (row.key(), roster.shops.size)
@@ -153,7 +171,7 @@ fn deliveries(
 }
 
 // Takes the plan's goods out of stock, charges the shops, files the plan and ends the evening.
-pub fn carry_out(edit state: State, date: Date, take made: Plan, take commit: Commit) {
+fn carry_out(edit state: State, date: Date, take made: Plan, take record: Commit) {
   for code, shelf in made.shelves {
     found = state.products.update(code, product => { product.stock -= shelf.paid + shelf.free })
     if not found { panic("products are never removed") }
@@ -170,7 +188,7 @@ pub fn carry_out(edit state: State, date: Date, take made: Plan, take commit: Co
   }
 
   state.shelves.insert(date, made.shelves)
-  state.commits.insert(date, commit)
+  state.commits.insert(date, record)
   _ = state.orders.remove_range(:all)
   _ = state.adjustments.remove_range(:all)
   state.evening = none

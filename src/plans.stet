@@ -59,10 +59,8 @@ fn commit(caller: Staff<Text>, request: Request, date: Date, approval: Approval)
       fail error.conflict("Something has changed. Look at the plan again.", code: "stale")
     }
 
-    plan = planning.plan(state, date)
-    value = plan.deliveries.sum(((_, delivery)) => delivery.value)
-    reply = Committed { date, shops: plan.deliveries.size, value }
-    planning.carry_out(edit state, date, plan, Commit { at: tx.now, by: tx.user_id })
-    http.json_of(200, reply)
+    shops = state.orders.size()
+    value = planning.commit(edit state, date, Commit { at: tx.now, by: tx.user_id })
+    http.json_of(200, Committed { date, shops, value })
   })
 }

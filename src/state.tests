@@ -2,7 +2,7 @@
 // rule were weakened or removed.
 import ./catalog { CreditLimit, Offer, Packs, Rupees, Stock }
 import ./cuts
-import ./delivery { Item, Shelf, Shortage }
+import ./delivery { Item, Plan, Shelf, Shortage }
 import ./evening { OrderLine }
 import ./loading
 import ./planning
@@ -37,8 +37,7 @@ fn closed_evening() -> State {
 
 fn committed(before: State) -> State {
   var after = copy before
-  commit = Commit { at: Moment.epoch(), by: "meera" }
-  planning.carry_out(edit after, monday(), planning.plan(before, monday()), commit)
+  _ = planning.commit(edit after, monday(), Commit { at: Moment.epoch(), by: "meera" })
   after
 }
 
@@ -75,12 +74,7 @@ test "the audit refuses a wrong item" {
 }
 
 // The rule that refuses the commit of `planned`'s plan, if the evening was really `actual`.
-fn planned_from(planned: State, actual: State) -> Text {
-  var after = copy actual
-  commit = Commit { at: Moment.epoch(), by: "meera" }
-  planning.carry_out(edit after, monday(), planning.plan(planned, monday()), commit)
-  broken_rule(actual, after)
-}
+fn planned_from(planned: State, actual: State) -> Text { broken_rule(actual, committed(planned)) }
 
 // The closed evening with another stock of soap, and another credit limit for Anand.
 fn evening_with(stock: Stock, credit_limit: CreditLimit) -> State {
@@ -237,6 +231,29 @@ test "the audit refuses a charge to a shop that didn't order" {
   var after = committed(before)
   _ = after.shops.update("bala", shop => shop.owes += 1)
   expect broken_rule(before, after) == "a shop that didn't order is left alone"
+}
+
+// The rule that keeps the closed evening's plan from being shown, once it's been tampered with.
+fn with_bad_plan(tamper: fn(edit Plan)) -> Text {
+  var plan = planning.plan(closed_evening(), monday())
+  tamper(edit plan)
+  audit.check_plan(closed_evening(), plan) catch broken { return broken.rule }
+  ""
+}
+
+test "the audit refuses a wrong plan before it's committed" {
+  expect with_bad_plan(_ => {}) == ""
+  expect with_bad_plan(plan => plan.deliveries.clear()) == "every order is accounted for"
+  expect with_bad_plan(plan => plan.deliveries.push(plan.deliveries[0]))
+    == "every order is accounted for"
+  expect with_bad_plan(plan => plan.deliveries[0].1.items[0].free_units = 3)
+    == "free goods follow what's supplied"
+  expect with_bad_plan(plan => plan.deliveries[0].1.items[0].stopped_by = :credit)
+    == "a cut's reason is true"
+  expect with_bad_plan(plan => plan.deliveries[0].1.value = 0)
+    == "a shop is charged for its paid packs"
+  expect with_bad_plan(plan => plan.shelves["soap"].free = 0)
+    == "the product totals are those of the deliveries"
 }
 
 test "a committed evening never changes" {
