@@ -16,8 +16,9 @@
 2. A shop gets exactly the free goods that its supplied quantity earns.
 3. No shop gets more paid units than it ordered.
 4. No delivery takes a shop past its credit limit.
-5. Uploading earlier never earns a larger share. Of two shops that order the same and can pay for it,
-   one that was shorted last time never gets less than one that wasn't.
+5. Uploading earlier never earns a larger share. A shop that was shorted of a product last time gets
+   at least as many packs of it as any shop that wasn't, unless it gets all that it ordered (or that
+   the manager fixed for it), its own credit stops it, or the manager fixed the other shop's line.
 6. Every pack that's cut has a reason, and the reason is true.
 7. What's committed is what the manager looked at. It's committed once, and never changes.
 

@@ -1,5 +1,6 @@
-import ./catalog { Route, Stock }
+import ./catalog { Packs, Route, Stock }
 import ./evening { Order, OrderedPacks }
+import ./sharing { Obstacle }
 
 fn day(number: Int) -> Date {
   Date.of(2027, 3, 1)?.plus_days(number) else panic("that's a date")
@@ -116,6 +117,16 @@ test "a shop whose quantity the manager fixed keeps its favor" {
   expect run_evening(edit state, 11, [9, 9]) == [4, 7]
 }
 
+test "the manager can put a shop ahead of one that was shorted" {
+  var state = depot(tea: 0)
+  expect run_evening(edit state, 3, [1, 4]) == [1, 2]
+
+  var left_alone = copy state
+  expect run_evening(edit left_alone, 5, [4, 4]) == [2, 3]
+  state.adjustments.put(("anand", "tea"), Adjustment { packs: 4, note: "For a wedding." })
+  expect run_evening(edit state, 5, [4, 4]) == [4, 1]
+}
+
 test "a lone pack goes to each shop in turn, however large the others' orders are" {
   var state = depot(tea: 0)
   wanted = [each(1, 500), each(1, 2), 1]
@@ -143,6 +154,166 @@ test "a shorted shop never gets less than one that wasn't, for the same order" (
     for filled in 0..3 {
       if got[shorted] < first[shorted] and got[filled] == first[filled] {
         expect next[shorted] >= next[filled]
+      }
+    }
+  }
+}
+
+// Small numbers, so that generated orders compete and run out.
+type Three = Int where 0 <= it < 3
+type Some = Int where 0 <= it <= 60
+
+data Goods { price: Few, offer: (Few, Few, Three)?, stock: Some }
+data Wish { packs: Few, fixed_at: Few? }
+data Buyer { credit: Some?, wishes: [Wish?; 3] }  // With none, it has ample credit.
+
+// One evening at the three shops, with three products whose prices and offers may have changed.
+data Night { goods: [Goods; 3], buyers: [Buyer; 3] }
+
+const product_codes: List<Code> = ["oil", "soap", "tea"]
+
+// Commits the night's orders, and returns the plan that was shown for them.
+fn run_night(edit state: State, pack_sizes: [Few], night: Night) -> Plan {
+  for at, Goods { price, offer: terms, stock } in night.goods {
+    offer = terms.map(((buy, free, gift)) => Offer { buy, free, gift: product_codes[gift] })
+    (pack_size, pack_price) = (pack_sizes[at], Rupees(price))
+    state.products.put(product_codes[at], Product {
+      name: "P",
+      pack_size,
+      pack_price,
+      offer,
+      stock,
+    })
+  }
+
+  for at, Buyer { credit, wishes } in night.buyers {
+    code = shop_codes[at]
+    _ = state.shops.update(code, shop => shop.credit_limit = shop.owes + Rupees(credit else 999))
+    var lines = List<OrderLine>()
+    for number, wish in wishes {
+      Wish { packs, fixed_at } = wish else continue
+      product = product_codes[number]
+      lines.push(OrderLine { product, packs })
+      if fixed_at is some(fixed) {
+        state.adjustments.put((code, product), Adjustment { packs: fixed - 1, note: "No." })
+      }
+    }
+
+    if not lines.is_empty() { state.orders.put(code, Order { lines }) }
+  }
+
+  date = day(state.commits.size())
+  shown = plan(state, date)
+  _ = commit(edit state, date, Commit { at: Moment.epoch(), by: "meera" })
+  shown
+}
+
+fn Plan.item(self, shop: Int, product: Int) -> Item? {
+  (_, delivery) = try @deliveries.first_where(((code, _)) => code == shop_codes[shop])
+  try delivery.items.first_where(item => item.product == product_codes[product])
+}
+
+// The model follows README.md and NOTES.md. It remembers shortages by itself, and adds everything
+// up again for each pack. Both tables are by shop and then by product.
+data Model { packs_short: [[Int; 3]; 3] = [[0; 3]; 3], empty_runs: [[Int; 3]; 3] = [[0; 3]; 3] }
+data Share { packs: Int = 0, stopped_by: Obstacle? = none }
+
+// Why these shares can't be given, if this shop's were the last to grow. The model doesn't tell a
+// lack of free goods from a lack of stock.
+fn obstacle(shares: [[Share; 3]; 3], shop: Int, sizes: [Few], night: Night) -> Obstacle? {
+  var units = [0; 3], spent = 0
+  for buyer, row in shares {
+    for at, share in row {
+      units[at] += share.packs * sizes[at]
+      if buyer == shop { spent += share.packs * night.goods[at].price }
+      if night.goods[at].offer is some((buy, given, gift)) {
+        units[gift] += share.packs * sizes[at] / buy * given
+      }
+    }
+  }
+
+  if spent > (night.buyers[shop].credit else 999) { return :credit }
+  if [0, 1, 2].all(at => units[at] <= night.goods[at].stock) { return none }
+  :stock
+}
+
+fn Model.run_night(edit self, date: Date, sizes: [Few], night: Night) -> [[Share; 3]; 3] {
+  var turns = List<((Bool, Int, Bool), (Int, Int, u64), Int, Int)>()
+  for shop, buyer in night.buyers {
+    for product, wish in buyer.wishes {
+      Wish { packs, fixed_at } = wish else continue
+      short = @packs_short[shop][product]
+      lot = draw_lot(date, shop_codes[shop], product_codes[product])
+      rank = (-@empty_runs[shop][product], -short, lot)
+      var rounds = List<(Bool, Int, Bool)>()
+      for round in 0..packs {
+        rounds.push((fixed_at is none, round, false))
+        if round < short { rounds.push((fixed_at is none, round, true)) }
+      }
+
+      wanted = min(Int(packs), (fixed_at else 99) - 1)
+      for round in rounds.first_items(wanted) { turns.push((round, rank, shop, product)) }
+    }
+  }
+
+  var shares = [[Share {}; 3]; 3]
+  for (_, _, shop, product) in turns.sorted() {
+    if shares[shop][product].stopped_by is not none { continue }
+    shares[shop][product].packs += 1
+    if obstacle(shares, shop, sizes, night) is some(found) {
+      shares[shop][product] = Share { packs: shares[shop][product].packs - 1, stopped_by: found }
+    }
+  }
+
+  for shop, buyer in night.buyers {
+    if buyer.wishes.all(wish => wish is none) { continue }  // It keeps its place.
+    for product, Share { packs, stopped_by } in shares[shop] {
+      short = if stopped_by == :credit { 0 } else { (buyer.wishes[product]?.packs else 0) - packs }
+      @packs_short[shop][product] = short
+      edit run = @empty_runs[shop][product]
+      run = if short > 0 and packs == 0 { run + 1 } else { 0 }
+    }
+  }
+
+  shares
+}
+
+test "a run of evenings agrees with a plain model" (pack_sizes: [Few; 3], nights: [Night; 4]) {
+  var state = depot(tea: 0), model = Model {}
+  for number, night in nights {
+    made = run_night(edit state, pack_sizes, night)
+    for shop, row in model.run_night(day(number), pack_sizes, night) {
+      for product, share in row {
+        item = made.item(shop, product)
+        expect (item?.packs else 0) == share.packs
+        expect (item?.stopped_by == :credit) == (share.stopped_by == :credit)
+      }
+    }
+  }
+}
+
+// This is rule 5 of NOTES.md. Who was shorted is read from what the shops got, and not from the
+// saved shortages.
+test "on any product, a shorted shop isn't passed by one that wasn't" (
+  pack_sizes: [Few; 3],
+  first: Night,
+  second: Night,
+) {
+  var state = depot(tea: 0)
+  earlier = run_night(edit state, pack_sizes, first)
+  later = run_night(edit state, pack_sizes, second)
+  for product in 0..3 {
+    was_shorted = [0, 1, 2].map(shop => {
+      earlier.item(shop, product) is some(it) and it.packs < it.ordered and it.stopped_by != :credit
+    })
+
+    for shorted in 0..3 {
+      mine = later.item(shorted, product) else continue
+      if not was_shorted[shorted] or mine.stopped_by == :credit { continue }
+      for other in 0..3 {
+        theirs = later.item(other, product) else continue
+        if was_shorted[other] or theirs.adjustment is not none { continue }
+        expect mine.packs >= min(theirs.packs, mine.wanted())
       }
     }
   }
