@@ -1,9 +1,12 @@
 // These tests run the real server on a simulated network, disk and clock.
 import json
+import random
 import tasks
 import server/access_test { Customer }
 import server/request_search
 import server/scenarios { Reply, TestClient, anonymous, as_user, power_loss, start, wait }
+import ./catalog { Offer }
+import ./evening { OrderLine }
 
 with scenarios
 
@@ -305,6 +308,122 @@ test "the plan is the same whoever uploads first" {
     }
 
     expect plans.size == 1
+  })
+}
+
+// Uploads one order for each of these shops, with its lines in the order given.
+fn upload(client: TestClient, wanted: [(Str, List<OrderLine>)]) {
+  listed =
+    wanted.map(((shop, lines)) => json.object().put("shop", shop).put("lines", lines).finish())
+  expect client.post("{monday}/orders", "\{\"orders\":[{listed.join(",")}]}").status() == 200
+}
+
+fn stock_up(manager: TestClient, code: Str, pack_size: Int, price: Int, offer: Offer?, stock: Int) {
+  form = json.object().put("name", code).put("pack_size", pack_size).put("pack_price", price)
+  expect manager.put("/products/{code}", form.put("offer", offer).finish()).status() == 200
+  expect manager.post("/products/{code}/stock", "\{\"units\":{stock}}").status() == 200
+}
+
+// Every run is on a new server. Monday's lots give the comb to Chand, and Bala's credit to its oil.
+test "neither the last gift nor the last of a shop's credit goes to what was sent first" {
+  with_server(() => {
+    Staffed { meera, ravi, sita } = set_up_depot(0)
+    stock_up(meera, "comb", 1, 5, none, stock: 1)
+    for code in ["oil", "tea"] {
+      stock_up(meera, code, 1, 100, Offer { buy: 2, free: 1, gift: "comb" }, stock: 99)
+    }
+
+    _ = save_shop(meera, "bala", "north", 1, 100)
+    _ = meera.post("{monday}/open", "")
+    (oil, tea) = (OrderLine { product: "oil", packs: 2 }, OrderLine { product: "tea", packs: 2 })
+    both: List<OrderLine> = each([oil, tea], [tea, oil])
+    if each(false, true) { upload(ravi, [("bala", [tea]), ("anand", [tea])]) }  // to be replaced
+    for at in each([0, 1, 2], [0, 2, 1], [1, 0, 2], [1, 2, 0], [2, 0, 1], [2, 1, 0]) {
+      match at {
+        0 => upload(ravi, [("anand", [oil])])
+        1 => upload(ravi, [("bala", both)])
+        else => upload(sita, [("chand", [tea])])
+      }
+
+      wait(10m)
+    }
+
+    plan = meera.get("{monday}/plan")
+    expect packs_in(plan) == [1, 1, 2] and plan.int_at("deliveries.1.items.1.packs") == 0
+    expect plan.text_at("deliveries.1.items.1.cuts.0.reason") == "credit"
+    expect plan.text_at("deliveries.0.items.0.cuts.0.reason") == "free_goods"
+  })
+}
+
+// Small numbers, so that generated orders compete and run out.
+type Three = Int where 0 <= it < 3
+type Few = Int where 1 <= it <= 6
+type Some = Int where 0 <= it <= 40
+
+data Goods { pack_size: Few, price: Few, offer: (Few, Few, Three)?, stock: Some }
+
+// `draft` is an order that the shop's salesperson sends first, and then replaces or withdraws.
+data Buyer { limit: Some, packs: [Few?; 3], draft: [Few?; 3] }
+
+fn lines_of(packs: [Few?]) -> List<OrderLine> {
+  var lines = List<OrderLine>()
+  for at, wanted in packs {
+    lines.push(OrderLine { product: "p{at}", packs: wanted else continue })
+  }
+
+  lines
+}
+
+test "any orders get the same plan, however and whenever they're sent" (
+  goods: [Goods; 3],
+  buyers: [Buyer; 3],
+  seed: u64,
+) {
+  set_time_limit(120s)
+  with_server(() => {
+    Staffed { meera, ravi, sita } = set_up_depot(0)
+    for at, it in goods {
+      stock_up(meera, "p{at}", it.pack_size, it.price, none, it.stock)
+    }
+
+    for at, it in goods {
+      offer = it.offer.map(((buy, free, gift)) => Offer { buy, free, gift: "p{gift}" })
+      stock_up(meera, "p{at}", it.pack_size, it.price, offer, stock: 0)
+    }
+
+    shops = [("anand", "north", ravi), ("bala", "north", ravi), ("chand", "south", sita)]
+    for at, (shop, route, _) in shops { _ = save_shop(meera, shop, route, 1, buyers[at].limit) }
+
+    // First each is sent by itself, in any order, with its lines in any order.
+    _ = meera.post("{monday}/open", "")
+    var rng = random.new(seed), sequence = [0, 0, 1, 1, 2, 2], has_sent = [false; 3]
+    rng.shuffle(edit sequence)
+    for at in sequence {
+      (shop, _, seller) = shops[at]
+      var lines = lines_of(if has_sent[at] { buyers[at].packs } else { buyers[at].draft })
+      has_sent[at] = true
+      rng.shuffle(edit lines)
+      if lines.is_empty() {
+        _ = seller.delete("{monday}/orders/{shop}")
+      } else {
+        upload(seller, [(shop, lines)])
+      }
+
+      wait(10m)
+    }
+
+    piecemeal = meera.get("{monday}/plan")
+
+    // Then the evening starts again, and the manager sends them all at once.
+    for (shop, _, _) in shops { _ = meera.delete("{monday}/orders/{shop}") }
+    expect meera.delete(monday).status() == 204
+    _ = meera.post("{monday}/open", "")
+    together = [0, 1, 2].map(at => (shops[at].0, lines_of(buyers[at].packs)))
+    upload(meera, together.filter(((_, lines)) => not lines.is_empty()))
+
+    plan = meera.get("{monday}/plan")
+    expect plan.json_at("deliveries") == piecemeal.json_at("deliveries")
+    expect plan.json_at("shelves") == piecemeal.json_at("shelves")
   })
 }
 
