@@ -5,6 +5,7 @@ import tasks
 import server/access_test { Customer }
 import server/request_search
 import server/scenarios { Reply, TestClient, anonymous, as_user, power_loss, start, wait }
+import server/two_worlds
 import ./catalog { Offer }
 import ./evening { OrderLine }
 
@@ -725,4 +726,54 @@ test "no sequence of requests breaks a rule" (seed: request_search.Seed) {
     },
     except: ["PUT /me/password"],
   )
+}
+
+// The access tests above show that a salesperson is refused all of these.
+const managers_writes: List<Str> = [
+  "POST /salespeople",
+  "POST /salespeople/:id/disable",
+  "PUT /salespeople/:id/password",
+  "PUT /products/:code",
+  "POST /products/:code/stock",
+  "PUT /routes/:code",
+  "PUT /shops/:code",
+  "POST /shops/:code/payments",
+  "POST /shops/:code/charges",
+  "POST /evenings/:date/open",
+  "POST /evenings/:date/close",
+  "DELETE /evenings/:date",
+  "POST /evenings/:date/commit",
+  "PUT /evenings/:date/adjustments/:shop/:product",
+  "DELETE /evenings/:date/adjustments/:shop/:product",
+]
+
+// These play a scene with a secret and without it, and compare all that an outsider is sent.
+test "a salesperson can't tell that another has a shop or an order" {
+  set_time_limit(5m)
+  has_ordered = each(false, true)
+  two_worlds.run(with_server, worlds => {
+    Staffed { meera, ravi, sita } = set_up_depot(100)
+    _ = meera.post("{monday}/open", "")
+    _ = order(ravi, monday, [("anand", 9), ("bala", 9)])
+    _ = worlds.secretly(owner: sita, outsiders: [ravi], () => {
+      if has_ordered { return order(sita, monday, [("chand", 9)]) }
+      save_shop(meera, "dev", "south", 2, 500)
+    })
+
+    for shop in ["chand", "dev"] {
+      _ = order(ravi, monday, [(shop, 1)])
+      _ = ravi.delete("{monday}/orders/{shop}")
+    }
+
+    worlds.also_get(["/shops?limit=2", "{monday}/orders?limit=2"])
+  }, except: managers_writes)
+}
+
+test "a salesperson can't tell how the manager has adjusted a plan that isn't committed" {
+  set_time_limit(5m)
+  two_worlds.run(with_server, worlds => {
+    Staffed { meera, ravi, .. } = take_orders(stock: 100)
+    _ = worlds.secretly(owner: meera, outsiders: [ravi], () => adjust(meera, "anand", 1))
+    _ = order(ravi, monday, [("anand", 2)])
+  }, except: managers_writes)
 }
