@@ -1,73 +1,20 @@
 // Works out an evening's plan from the stored orders, stock and credit. It lines the orders up for
 // their turns, has src/sharing.stet deal to them, and sorts the result by shop.
+part planning_terms
+
 import time { Date }
 import xxh
 import ./audit
 import ./catalog { Code, Offer, Product, Rupees, Shop }
 import ./delivery { Delivery, Item, Plan, Shelf, Shelves, Shortage }
 import ./evening { Adjustment, Commit, OrderLine, packs_wanted }
+import ./promises
 import ./sharing { Bonus, Demand }
 import ./state { State }
 
-// The products and the shops that an evening involves. The deal knows each by its position.
-data Roster {
-  products: List<(Code, Product)> = [],
-  product_numbers: Map<Code, Size> = Map(),
-  shops: List<(Code, Shop)> = [],
-}
-
-fn Roster.product_number(edit self, state: State, code: Code) -> Size {
-  if @product_numbers.get(code) is some(number) { return number }
-  number = @products.size
-  @products.push((code, state.products.get(code) else panic("products are never removed")))
-  @product_numbers[code] = number
-  number
-}
-
-fn Roster.demand(edit self, state: State, shop: Size, line: OrderLine) -> Demand {
-  product = @product_number(state, line.product)
-  Product { pack_size, pack_price, offer, .. } = @products[product].1
-  bonus = match offer {
-    some(Offer { buy, free, gift }) => some(Bonus { buy, free, gift: @product_number(state, gift) })
-    none => none
-  }
-
-  Demand { shop, product, packs: line.packs, pack_size, pack_price, bonus }
-}
-
-// An order line in the queue.
-data Turn {
-  line: OrderLine,
-  adjustment: Adjustment?,
-  demand: Demand,
-  last_time: Shortage,
-  lot: u64,
-}
-
-// Lower goes first. Those who have waited longest for anything at all come before those who were
-// shorted by more packs, or a large shop would always be ahead of a small one.
-fn Turn.rank(self) -> (Int, Int, u64) { (-@last_time.empty_evenings, -@last_time.packs, @lot) }
-
-fn last_items(state: State, code: Code, shop: Shop) -> List<Item> {
-  date = shop.last_evening else return []
-  (state.deliveries.get((date, code)) else panic("deliveries are never removed")).items
-}
-
-// The manager's cuts count, or fixing a scarce line's quantity would cost the shop its next turn.
-fn shortage(line: sharing.Line, turn: Turn) -> Shortage {
-  if line.stopped_by is some(:credit) { return Shortage {} }
-  Shortage {
-    packs: turn.line.packs - line.packs,
-    empty_evenings: if line.packs == 0 { turn.last_time.empty_evenings + 1 } else { 0 },
-  }
-}
-
-// The lot decides among shops that rank the same. It's drawn afresh for each evening and
-// product, so that no shop is always last, and from nothing that a salesperson can choose.
-fn draw_lot(date: Date, shop: Code, product: Code) -> u64 { xxh.xxh64("{date} {shop} {product}") }
-
 // The plan as things stand. Other modules can only have one that has passed the audit.
 pub fn plan(state: State, date: Date) -> Plan {
+  claim promises.is_sound(state, result)
   claim any audit.check_plan(_, checked) returned _ { identical(checked, result) }
 
   made = work_out(state, date)
@@ -84,50 +31,158 @@ pub fn commit(edit state: State, date: Date, take record: Commit) -> Rupees {
 }
 
 fn work_out(state: State, date: Date) -> Plan {
-  var roster = Roster {}, turns = List<Turn>()
-  for row in state.orders.all() {
-    (code, number) = (row.key(), roster.shops.size)
-    shop = state.shops.get(code) else panic("shops are never removed")
-    earlier = last_items(state, code, shop)
-    roster.shops.push((code, shop))
-    for line in row.value().lines {
-      last_time = earlier.first_where(item => item.product == line.product)?.shortage
-        else Shortage {}
-      adjustment = state.adjustments.get((code, line.product))
-      demand = Demand {
-        ..roster.demand(state, number, line),
-        packs: packs_wanted(line.packs, adjustment),
-        shorted: last_time.packs,
-        is_fixed: adjustment is not none,
-      }
+  claim promises.is_sound(state, result)
 
-      turns.push(Turn {
-        line,
-        adjustment,
-        demand,
-        last_time,
-        lot: draw_lot(date, code, line.product),
-      })
+  shops = customers(state)
+  var roster = Roster {}
+  var turns = line_up(state, date, shops, edit roster)
+  deal(edit turns, roster, shops)
+  Plan { shelves: shelves(roster, turns), deliveries: deliveries(state, shops, turns) }
+}
+
+// The shops that have ordered. The deal knows each by its position.
+fn customers(state: State) -> List<(Code, Shop)> {
+  claim promises.is_for_each_order(state, result.map(entry => entry.0))
+  claim every (code, shop) in result { state.shops.row(code) == shop }
+
+  state.orders.all().keys().map(code => {
+    (code, state.shops.get(code) else panic("shops are never removed"))
+  })
+}
+
+// The products that an evening involves. The deal knows each by its position.
+type Roster { products: List<(Code, Product)> = [], numbers: Map<Code, Size> = Map() }
+  claim every number, entry in @products { @numbers.get(entry.0) == number }
+  claim every code, number in @numbers { number < @products.size and @products[number].0 == code }
+
+fn Roster.number(edit self, state: State, code: Code) -> Size {
+  claim @extends(old self, state)
+  claim result < @products.size and @products[result].0 == code
+
+  if @numbers.get(code) is some(number) { return number }
+  number = @products.size
+  @products.push((code, state.products.get(code) else panic("products are never removed")))
+  @numbers[code] = number
+  number
+}
+
+fn Roster.demand(edit self, state: State, shop: Size, line: OrderLine) -> Demand {
+  claim @extends(old self, state)
+  claim result.shop == shop and has_terms_of(@products, line.product, result)
+
+  product = @number(state, line.product)
+  Product { pack_size, pack_price, offer, .. } = @products[product].1
+  bonus = match offer {
+    some(Offer { buy, free, gift }) => some(Bonus { buy, free, gift: @number(state, gift) })
+    none => none
+  }
+
+  Demand { shop, product, packs: line.packs, pack_size, pack_price, bonus }
+}
+
+// An order line in the queue, and what it has been dealt.
+data Turn {
+  line: OrderLine,
+  adjustment: Adjustment?,
+  share: sharing.Line,
+  last_time: Shortage,
+  lot: u64,
+}
+
+// Lower goes first. Those who have waited longest for anything at all come before those who were
+// shorted by more packs, or a large shop would always be ahead of a small one.
+fn Turn.rank(self) -> (Int, Int, u64) { (-@last_time.empty_evenings, -@last_time.packs, @lot) }
+
+// The lot decides among shops that rank the same. It's drawn afresh for each evening and
+// product, so that no shop is always last, and from nothing that a salesperson can choose.
+fn draw_lot(date: Date, shop: Code, product: Code) -> u64 { xxh.xxh64("{date} {shop} {product}") }
+
+// Every line of these shops' orders, in the order of their turns.
+fn line_up(state: State, date: Date, shops: [(Code, Shop)], edit roster: Roster) -> List<Turn> {
+  claim roster.extends(old roster, state)
+  claim every turn in result { turn.is_from(state, roster.products, shops) }
+  claim every number in 0..shops.size { has_turns(state, shops[number].0, number, result) }
+
+  var turns = List<Turn>()
+  for number, (code, shop) in shops {
+    invariant roster.extends(old roster, state)
+    invariant every turn in turns {
+      turn.is_from(state, roster.products, shops) and turn.share.demand.shop < number
     }
+
+    invariant every done in 0..number { has_turns(state, shops[done].0, done, turns) }
+
+    turns.append(turns_of(state, date, number, code, shop, edit roster))
   }
 
   turns.sort_by(turn => turn.rank())
-  dealt = sharing.deal(
-    turns.map(turn => turn.demand),
-    roster.products.map(((_, product)) => product.stock),
-    roster.shops.map(((_, shop)) => shop.credit()),
-  )
-
-  Plan {
-    shelves: shelves(roster, turns, dealt.lines),
-    deliveries: deliveries(state, roster, turns, dealt.lines),
-  }
+  turns
 }
 
-fn shelves(roster: Roster, turns: [Turn], lines: [sharing.Line]) -> Shelves {
+fn turns_of(
+  state: State,
+  date: Date,
+  number: Size,
+  code: Code,
+  shop: Shop,
+  edit roster: Roster,
+) -> List<Turn> {
+  claim roster.extends(old roster, state)
+  claim has_turns(state, code, number, result)
+  claim every turn in result {
+    turn.share.demand.shop == number and turn.asks_for(state, roster.products, code)
+  }
+
+  order = state.orders.get(code) else panic("only a shop that ordered has turns")
+  earlier = last_items(state, code, shop)
+  var turns = List<Turn>()
+  for at, line in order.lines {
+    invariant roster.extends(old roster, state)
+    invariant turns.map(turn => turn.line) == order.lines[..at]
+    invariant every turn in turns {
+      turn.share.demand.shop == number and turn.asks_for(state, roster.products, code)
+    }
+
+    last_time = earlier.first_where(item => item.product == line.product)?.shortage else Shortage {}
+    adjustment = state.adjustments.get((code, line.product))
+    demand = Demand {
+      ..roster.demand(state, number, line),
+      packs: packs_wanted(line.packs, adjustment),
+      shorted: last_time.packs,
+      is_fixed: adjustment is not none,
+    }
+
+    lot = draw_lot(date, code, line.product)
+    turns.push(Turn { line, adjustment, share: sharing.Line { demand }, last_time, lot })
+  }
+
+  turns
+}
+
+fn last_items(state: State, code: Code, shop: Shop) -> List<Item> {
+  date = shop.last_evening else return []
+  (state.deliveries.get((date, code)) else panic("deliveries are never removed")).items
+}
+
+// Gives each turn its share.
+fn deal(edit turns: List<Turn>, roster: Roster, shops: [(Code, Shop)]) {
+  claim turns.size == (old turns).size
+  claim every at, turn in turns { turn.is_dealt((old turns)[at]) }
+
+  dealt = sharing.deal(
+    turns.map(turn => turn.share.demand),
+    roster.products.map(((_, product)) => product.stock),
+    shops.map(((_, shop)) => shop.credit()),
+  )
+
+  for at, line in dealt.lines { turns[at].share = line }
+}
+
+fn shelves(roster: Roster, turns: [Turn]) -> Shelves {
   var counted = roster.products.map(((code, product)) => (code, Shelf { product }))
-  for at, sharing.Line { demand, packs, .. } in lines {
-    counted[demand.product].1.ordered += turns[at].line.packs * demand.pack_size
+  for turn in turns {
+    sharing.Line { demand, packs, .. } = turn.share
+    counted[demand.product].1.ordered += turn.line.packs * demand.pack_size
     counted[demand.product].1.paid += packs * demand.pack_size
     if demand.bonus is some(bonus) { counted[bonus.gift].1.free += demand.free_units(packs) }
   }
@@ -135,39 +190,57 @@ fn shelves(roster: Roster, turns: [Turn], lines: [sharing.Line]) -> Shelves {
   Map.of_pairs(counted.sorted_by(((code, _)) => code[..]))
 }
 
-fn deliveries(
-  state: State,
-  roster: Roster,
-  turns: [Turn],
-  lines: [sharing.Line],
-) -> List<(Code, Delivery)> {
-  var all = roster.shops.map(((code, shop)) => {
+fn deliveries(state: State, shops: [(Code, Shop)], turns: [Turn]) -> List<(Code, Delivery)> {
+  claim result.size == shops.size
+  claim every number, (code, delivery) in result {
+    code == shops[number].0 and is_gathered(delivery, number, turns)
+  }
+
+  var all = shops.map(((code, shop)) => {
     route = state.routes.get(shop.route) else panic("routes are never removed")
     (code, Delivery { shop, van: route.van, items: [], value: 0 })
   })
 
-  for at, line in lines {
-    sharing.Line { demand, packs, stopped_by } = line
-    OrderLine { product, packs: ordered } = turns[at].line
-    edit delivery = all[demand.shop].1
-    free_units = demand.free_units(packs)
-    free_units_lost = demand.free_units(ordered) - free_units
-    delivery.items.push(Item {
-      product,
-      ordered,
-      adjustment: turns[at].adjustment,
-      packs,
-      free_units,
-      free_units_lost,
-      stopped_by,
-      shortage: shortage(line, turns[at]),
-    })
+  for at, turn in turns {
+    invariant all.size == shops.size
+    invariant every number, (code, delivery) in all {
+      code == shops[number].0 and is_gathered(delivery, number, turns[..at])
+    }
 
+    sharing.Line { demand, packs, .. } = turn.share
+    edit delivery = all[demand.shop].1
+    delivery.items.push(turn.item())
     delivery.value += demand.pack_price * packs
   }
 
   for edit entry in all { entry.1.items.sort_by(item => item.product[..]) }
   all
+}
+
+fn Turn.item(self) -> Item {
+  claim @has_item(result)
+
+  sharing.Line { demand, packs, stopped_by } = @share
+  free_units = demand.free_units(packs)
+  Item {
+    product: @line.product,
+    ordered: @line.packs,
+    adjustment: @adjustment,
+    packs,
+    free_units,
+    free_units_lost: demand.free_units(@line.packs) - free_units,
+    stopped_by,
+    shortage: @shortage(),
+  }
+}
+
+// The manager's cuts count, or fixing a scarce line's quantity would cost the shop its next turn.
+fn Turn.shortage(self) -> Shortage {
+  if @share.stopped_by is some(:credit) { return Shortage {} }
+  Shortage {
+    packs: @line.packs - @share.packs,
+    empty_evenings: if @share.packs == 0 { @last_time.empty_evenings + 1 } else { 0 },
+  }
 }
 
 // Takes the plan's goods out of stock, charges the shops, files the plan and ends the evening.

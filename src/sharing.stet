@@ -161,7 +161,7 @@ pub fn deal(demands: [Demand], stock: [Stock], credit: [Credit]) -> Deal {
 
 // The rest of this file defines the terms that the claims use.
 
-spec fn Demand.earns(self, packs: Int) -> Int {
+pub spec fn Demand.earns(self, packs: Int) -> Int {
   if @bonus is some(bonus) { packs * @pack_size / bonus.buy * bonus.free } else { 0 }
 }
 
