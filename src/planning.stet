@@ -8,7 +8,7 @@ import ./audit
 import ./catalog { Code, Offer, Product, Rupees, Shop }
 import ./delivery { Delivery, Item, Plan, Shelf, Shelves, Shortage }
 import ./evening { Adjustment, Commit, OrderLine, packs_wanted }
-import ./promises
+import ./promises { Measure }
 import ./sharing { Bonus, Demand }
 import ./state { State }
 
@@ -37,7 +37,9 @@ fn work_out(state: State, date: Date) -> Plan {
   var roster = Roster {}
   var turns = line_up(state, date, shops, edit roster)
   deal(edit turns, roster, shops)
-  Plan { shelves: shelves(roster, turns), deliveries: deliveries(state, shops, turns) }
+  made = Plan { shelves: shelves(roster, turns), deliveries: deliveries(state, shops, turns) }
+  proof steps_are_sound(state, roster, shops, turns, made)
+  made
 }
 
 // The shops that have ordered. The deal knows each by its position.
@@ -168,6 +170,9 @@ fn last_items(state: State, code: Code, shop: Shop) -> List<Item> {
 fn deal(edit turns: List<Turn>, roster: Roster, shops: [(Code, Shop)]) {
   claim turns.size == (old turns).size
   claim every at, turn in turns { turn.is_dealt((old turns)[at]) }
+  claim every number in 0..roster.products.size { stock_left(roster.products, turns, number) >= 0 }
+  claim every number in 0..shops.size { credit_left(shops, turns, number) >= 0 }
+  claim every turn in turns { turn.is_justified(roster.products, shops, turns) }
 
   dealt = sharing.deal(
     turns.map(turn => turn.share.demand),
@@ -176,11 +181,23 @@ fn deal(edit turns: List<Turn>, roster: Roster, shops: [(Code, Shop)]) {
   )
 
   for at, line in dealt.lines { turns[at].share = line }
+  prove turns.map(turn => turn.share) == dealt.lines
 }
 
 fn shelves(roster: Roster, turns: [Turn]) -> Shelves {
+  claim every number, entry in roster.products {
+    result.get(entry.0) is some(shelf) and is_counted(shelf, entry.1, number, turns)
+  }
+
+  claim every code, _ in result { roster.numbers.has(code) }
+
   var counted = roster.products.map(((code, product)) => (code, Shelf { product }))
-  for turn in turns {
+  for at, turn in turns {
+    invariant counted.size == roster.products.size
+    invariant every number, entry in roster.products {
+      counted[number].0 == entry.0 and is_counted(counted[number].1, entry.1, number, turns[..at])
+    }
+
     sharing.Line { demand, packs, .. } = turn.share
     counted[demand.product].1.ordered += turn.line.packs * demand.pack_size
     counted[demand.product].1.paid += packs * demand.pack_size
@@ -191,10 +208,7 @@ fn shelves(roster: Roster, turns: [Turn]) -> Shelves {
 }
 
 fn deliveries(state: State, shops: [(Code, Shop)], turns: [Turn]) -> List<(Code, Delivery)> {
-  claim result.size == shops.size
-  claim every number, (code, delivery) in result {
-    code == shops[number].0 and is_gathered(delivery, number, turns)
-  }
+  claim are_gathered(state, result, shops, turns)
 
   var all = shops.map(((code, shop)) => {
     route = state.routes.get(shop.route) else panic("routes are never removed")
@@ -202,10 +216,7 @@ fn deliveries(state: State, shops: [(Code, Shop)], turns: [Turn]) -> List<(Code,
   })
 
   for at, turn in turns {
-    invariant all.size == shops.size
-    invariant every number, (code, delivery) in all {
-      code == shops[number].0 and is_gathered(delivery, number, turns[..at])
-    }
+    invariant are_gathered(state, all, shops, turns[..at])
 
     sharing.Line { demand, packs, .. } = turn.share
     edit delivery = all[demand.shop].1
@@ -213,7 +224,12 @@ fn deliveries(state: State, shops: [(Code, Shop)], turns: [Turn]) -> List<(Code,
     delivery.value += demand.pack_price * packs
   }
 
-  for edit entry in all { entry.1.items.sort_by(item => item.product[..]) }
+  for number in 0..all.size {
+    invariant are_gathered(state, all, shops, turns)
+
+    all[number].1.items.sort_by(item => item.product[..])
+  }
+
   all
 }
 

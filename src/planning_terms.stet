@@ -73,13 +73,187 @@ spec fn Turn.has_item(self, item: Item) -> Bool {
     and item.free_units + item.free_units_lost == @share.demand.earns(@line.packs)
 }
 
-// The delivery has the items of this shop's turns.
-spec fn is_gathered(delivery: Delivery, shop: Int, turns: [Turn]) -> Bool {
-  (every item in delivery.items {
-    any turn in turns { turn.share.demand.shop == shop and turn.has_item(item) }
-  })
+// What the deal leaves of a product's stock, and of a shop's credit in paise.
+spec fn stock_left(products: [(Code, Product)], turns: [Turn], number: Int) -> Int {
+  (products.get(number)?.1.stock else 0) - turns.sum(turn => turn.share.drawn(number))
+}
+
+spec fn credit_left(shops: [(Code, Shop)], turns: [Turn], number: Int) -> Int {
+  (_, shop) = shops.get(number) else return 0
+  max(shop.credit_limit.units - shop.owes.units, 0) - turns.sum(turn => turn.share.spent(number))
+}
+
+// The turn's obstacle, if it has one, is really there.
+spec fn Turn.is_justified(
+  self,
+  products: [(Code, Product)],
+  shops: [(Code, Shop)],
+  turns: [Turn],
+) -> Bool {
+  sharing.Line { demand, packs, stopped_by } = @share
+  match stopped_by {
+    none => true
+    some(:credit) => credit_left(shops, turns, demand.shop) < demand.pack_price.units
+    some(:stock) => stock_left(products, turns, demand.product) < demand.pack_size
+    some(:free_goods) => demand.bonus is some(Bonus { gift, .. })
+      and demand.earns(packs + 1) > demand.earns(packs)
+      and stock_left(products, turns, gift)
+        < demand.takes(packs + 1, gift) - demand.takes(packs, gift)
+  }
+}
+
+// The turn's units of the product with this number.
+spec fn Turn.numbered_units(self, measure: Measure, number: Int) -> Int {
+  sharing.Line { demand, packs, .. } = @share
+  match measure {
+    :ordered => if demand.product == number { @line.packs * demand.pack_size } else { 0 }
+    :paid => if demand.product == number { packs * demand.pack_size } else { 0 }
+    :free => if demand.bonus?.gift == number { demand.earns(packs) } else { 0 }
+  }
+}
+
+// The same for the product with this code.
+spec fn Turn.units(self, state: State, measure: Measure, code: Code) -> Int {
+  product = state.products.row(@line.product) else return 0
+  match measure {
+    :ordered => if @line.product == code { @line.packs * product.pack_size } else { 0 }
+    :paid => if @line.product == code { @share.packs * product.pack_size } else { 0 }
+    :free => if product.offer?.gift == code { @share.demand.earns(@share.packs) } else { 0 }
+  }
+}
+
+// What the turn adds to this shop's bill, at the stored price.
+spec fn Turn.cost(self, state: State, shop: Int) -> Int {
+  if @share.demand.shop == shop { promises.cost(state, @line.product, @share.packs) } else { 0 }
+}
+
+spec fn is_counted(shelf: Shelf, product: Product, number: Int, turns: [Turn]) -> Bool {
+  shelf.product == product
+    and shelf.ordered == turns.sum(turn => turn.numbered_units(:ordered, number))
+    and shelf.paid == turns.sum(turn => turn.numbered_units(:paid, number))
+    and shelf.free == turns.sum(turn => turn.numbered_units(:free, number))
+}
+
+// Each shop's delivery has the items of its turns, so the deliveries have all of the turns' units.
+spec fn are_gathered(
+  state: State,
+  all: [(Code, Delivery)],
+  shops: [(Code, Shop)],
+  turns: [Turn],
+) -> Bool {
+  all.size == shops.size
+    and (every number, (code, delivery) in all {
+      code == shops[number].0
+        and delivery.shop == shops[number].1
+        and is_gathered(state, delivery, number, turns)
+    })
+    and every measure: Measure {
+      every code: Code {
+        promises.total(state, all, measure, code)
+          == turns.sum(turn => turn.units(state, measure, code))
+      }
+    }
+}
+
+spec fn is_gathered(state: State, delivery: Delivery, shop: Int, turns: [Turn]) -> Bool {
+  delivery.value.units == turns.sum(turn => turn.share.spent(shop))
+    and delivery.items.sum(item => promises.cost(state, item.product, item.packs))
+      == turns.sum(turn => turn.cost(state, shop))
+    and (every item in delivery.items {
+      any turn in turns { turn.share.demand.shop == shop and turn.has_item(item) }
+    })
     and every line: OrderLine {
       delivery.items.count(item => item.product == line.product and item.ordered == line.packs)
         == turns_for(turns, shop, line)
     }
+}
+
+// The turns are those of these shops' orders, and the roster's products are as they're stored.
+spec fn are_from(state: State, roster: Roster, shops: [(Code, Shop)], turns: [Turn]) -> Bool {
+  (every entry in roster.products { state.products.row(entry.0) == entry.1 })
+    and every turn in turns { turn.is_from(state, roster.products, shops) }
+}
+
+// Counting a product by its code gives what counting by its number does, or 0 if it has none.
+proof fn code_counts_as_number(
+  state: State,
+  roster: Roster,
+  shops: [(Code, Shop)],
+  turns: [Turn],
+  measure: Measure,
+  code: Code,
+) {
+  require are_from(state, roster, shops, turns)
+  claim turns.sum(turn => turn.units(state, measure, code)) == match roster.numbers.get(code) {
+    some(number) => turns.sum(turn => turn.numbered_units(measure, number))
+    none => 0
+  }
+
+  if roster.numbers.get(code) is some(number) {
+    prove every turn in turns {
+      turn.units(state, measure, code) == turn.numbered_units(measure, number)
+    }
+  } else {
+    prove every turn in turns { turn.units(state, measure, code) == 0 }
+  }
+}
+
+proof fn drawn_is_paid_and_free(turns: [Turn], number: Int) {
+  claim turns.sum(turn => turn.share.drawn(number))
+    == turns.sum(turn => turn.numbered_units(:paid, number))
+      + turns.sum(turn => turn.numbered_units(:free, number))
+}
+
+// What the steps of a plan claim adds up to what it promises.
+proof fn steps_are_sound(
+  state: State,
+  roster: Roster,
+  shops: [(Code, Shop)],
+  turns: [Turn],
+  made: Plan,
+) {
+  require promises.is_for_each_order(state, shops.map(entry => entry.0))
+  require every (code, shop) in shops { state.shops.row(code) == shop }
+  require are_from(state, roster, shops, turns)
+  require every number in 0..shops.size { has_turns(state, shops[number].0, number, turns) }
+  require every turn in turns {
+    turn.is_dealt(turn) and turn.is_justified(roster.products, shops, turns)
+  }
+
+  require every number in 0..roster.products.size {
+    stock_left(roster.products, turns, number) >= 0
+  }
+
+  require every number in 0..shops.size { credit_left(shops, turns, number) >= 0 }
+  require every number, entry in roster.products {
+    made.shelves.get(entry.0) is some(shelf) and is_counted(shelf, entry.1, number, turns)
+  }
+
+  require every code, _ in made.shelves { roster.numbers.has(code) }
+  require are_gathered(state, made.deliveries, shops, turns)
+  claim promises.is_sound(state, made)
+
+  prove made.deliveries.map(entry => entry.0) == shops.map(entry => entry.0)
+  prove every code: Code {
+    promises.left(state, made.deliveries, code) == match roster.numbers.get(code) {
+      some(number) => stock_left(roster.products, turns, number)
+      none => state.products.row(code)?.stock else 0
+    }
+  } by {
+    code_counts_as_number(state, roster, shops, turns, :paid, code)
+    code_counts_as_number(state, roster, shops, turns, :free, code)
+    drawn_is_paid_and_free(turns, roster.numbers.get(code) else 0)
+  }
+
+  prove every code: Code { promises.has_true_total(state, made, code) } by {
+    code_counts_as_number(state, roster, shops, turns, :ordered, code)
+    code_counts_as_number(state, roster, shops, turns, :paid, code)
+    code_counts_as_number(state, roster, shops, turns, :free, code)
+  }
+
+  prove every number, (code, delivery) in made.deliveries {
+    promises.is_within_credit(state, code, delivery)
+  } by {
+    prove every turn in turns { turn.cost(state, number) == turn.share.spent(number) }
+  }
 }

@@ -7,9 +7,14 @@ import ./state { State }
 
 pub spec fn is_sound(state: State, plan: Plan) -> Bool {
   is_for_each_order(state, plan.deliveries.map(entry => entry.0))
+    and is_within_stock(state, plan.deliveries)
+    and (every code: Code { has_true_total(state, plan, code) })
     and every (code, delivery) in plan.deliveries {
       has_each_line(state, code, delivery.items)
-        and every item in delivery.items { is_right(state, code, item) }
+        and is_within_credit(state, code, delivery)
+        and every item in delivery.items {
+          is_right(state, code, item) and has_true_reason(state, plan.deliveries, delivery, item)
+        }
     }
 }
 
@@ -43,4 +48,75 @@ pub spec fn is_right(state: State, shop: Code, item: Item) -> Bool {
 // The free units for every full multiple of the product's offer.
 pub spec fn earned(product: Product, packs: Int) -> Int {
   if product.offer is some(offer) { packs * product.pack_size / offer.buy * offer.free } else { 0 }
+}
+
+// The shop is charged for its paid packs. That's nothing, or else it leaves the shop within its limit.
+pub spec fn is_within_credit(state: State, code: Code, delivery: Delivery) -> Bool {
+  shop = state.shops.row(code) else return false
+  delivery.shop == shop
+    and delivery.value.units == delivery.items.sum(item => cost(state, item.product, item.packs))
+    and (delivery.value == 0 or shop.owes.units + delivery.value.units <= shop.credit_limit.units)
+}
+
+// In paise.
+pub spec fn cost(state: State, code: Code, packs: Int) -> Int {
+  if state.products.row(code) is some(product) { packs * product.pack_price.units } else { 0 }
+}
+
+// Paid and free units together never exceed the stock.
+pub spec fn is_within_stock(state: State, deliveries: [(Code, Delivery)]) -> Bool {
+  every code: Code { left(state, deliveries, code) >= 0 }
+}
+
+pub spec fn left(state: State, deliveries: [(Code, Delivery)], code: Code) -> Int {
+  (state.products.row(code)?.stock else 0)
+    - total(state, deliveries, :paid, code)
+    - total(state, deliveries, :free, code)
+}
+
+pub type Measure = ordered | paid | free
+
+// How many units of one product the deliveries have.
+pub spec fn total(state: State, deliveries: [(Code, Delivery)], measure: Measure, code: Code) -> Int {
+  deliveries.sum(entry => entry.1.items.sum(item => units(state, item, measure, code)))
+}
+
+pub spec fn units(state: State, item: Item, measure: Measure, code: Code) -> Int {
+  product = state.products.row(item.product) else return 0
+  match measure {
+    :ordered => if item.product == code { item.ordered * product.pack_size } else { 0 }
+    :paid => if item.product == code { item.packs * product.pack_size } else { 0 }
+    :free => if product.offer?.gift == code { item.free_units } else { 0 }
+  }
+}
+
+// The totals that the explanations quote are those of the deliveries, and leave nothing out.
+pub spec fn has_true_total(state: State, plan: Plan, code: Code) -> Bool {
+  shelf = plan.shelves.get(code)
+  (shelf is none or shelf?.product == state.products.row(code))
+    and (shelf?.ordered else 0) == total(state, plan.deliveries, :ordered, code)
+    and (shelf?.paid else 0) == total(state, plan.deliveries, :paid, code)
+    and (shelf?.free else 0) == total(state, plan.deliveries, :free, code)
+}
+
+// Once all of the deliveries are made, the item's obstacle really does rule out another pack.
+pub spec fn has_true_reason(
+  state: State,
+  deliveries: [(Code, Delivery)],
+  delivery: Delivery,
+  item: Item,
+) -> Bool {
+  product = state.products.row(item.product) else return false
+  match item.stopped_by {
+    none => true
+    some(:credit) => delivery.shop.owes.units + delivery.value.units + product.pack_price.units
+      > delivery.shop.credit_limit.units
+    some(:stock) => left(state, deliveries, item.product) < product.pack_size
+    some(:free_goods) => {
+      offer = product.offer else return false
+      free = earned(product, item.packs + 1) - earned(product, item.packs)
+      paid = if offer.gift == item.product { product.pack_size } else { 0 }
+      free > 0 and left(state, deliveries, offer.gift) < paid + free
+    }
+  }
 }

@@ -166,16 +166,16 @@ pub spec fn Demand.earns(self, packs: Int) -> Int {
 }
 
 // The paid and free units of one product that this many packs take.
-spec fn Demand.takes(self, packs: Int, product: Int) -> Int {
+pub spec fn Demand.takes(self, packs: Int, product: Int) -> Int {
   paid = if @product == product { packs * @pack_size } else { 0 }
   free = if @bonus is some(bonus) and bonus.gift == product { @earns(packs) } else { 0 }
   paid + free
 }
 
-spec fn Line.drawn(self, product: Int) -> Int { @demand.takes(@packs, product) }
+pub spec fn Line.drawn(self, product: Int) -> Int { @demand.takes(@packs, product) }
 
 // In paise.
-spec fn Line.spent(self, shop: Int) -> Int {
+pub spec fn Line.spent(self, shop: Int) -> Int {
   if @demand.shop == shop { @packs * @demand.pack_price.units } else { 0 }
 }
 
