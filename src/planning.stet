@@ -24,6 +24,8 @@ pub fn plan(state: State, date: Date) -> Plan {
 
 // Carries out the plan as things stand, and returns its value. The store audits that as it's saved.
 pub fn commit(edit state: State, date: Date, take record: Commit) -> Rupees {
+  claim promises.is_sound_commit(old state, state, date)
+
   made = work_out(state, date)
   value = made.deliveries.sum(((_, delivery)) => delivery.value)
   carry_out(edit state, date, made, record)
@@ -261,12 +263,38 @@ fn Turn.shortage(self) -> Shortage {
 
 // Takes the plan's goods out of stock, charges the shops, files the plan and ends the evening.
 fn carry_out(edit state: State, date: Date, take made: Plan, take record: Commit) {
-  for code, shelf in made.shelves {
+  claim if promises.is_sound(old state, old made) {
+    promises.is_carried_out(old state, state, date, old made)
+  }
+
+  take_stock(edit state, made.shelves)
+  deliver(edit state, date, take made.deliveries)
+  state.shelves.insert(date, made.shelves)
+  state.commits.insert(date, record)
+  _ = state.orders.remove_range(:all)
+  _ = state.adjustments.remove_range(:all)
+  state.evening = none
+}
+
+fn take_stock(edit state: State, taken: Shelves) {
+  claim every code: Code {
+    promises.has_stock(old state, state, code, stock_after(old state, taken, code))
+  }
+
+  for code, shelf in taken {
     found = state.products.update(code, product => { product.stock -= shelf.paid + shelf.free })
     if not found { panic("products are never removed") }
   }
+}
 
-  for (code, delivery) in take made.deliveries {
+fn deliver(edit state: State, date: Date, take all: List<(Code, Delivery)>) {
+  claim if are_for(old state, old all) { are_delivered(old state, state, date, old all) }
+
+  for at, (code, delivery) in take all {
+    invariant if are_for(old state, old all) {
+      are_delivered(old state, state, date, (old all)[..at])
+    }
+
     found = state.shops.update(code, shop => {
       shop.owes += delivery.value
       shop.last_evening = date
@@ -275,10 +303,4 @@ fn carry_out(edit state: State, date: Date, take made: Plan, take record: Commit
     if not found { panic("shops are never removed") }
     state.deliveries.insert((date, code), delivery)
   }
-
-  state.shelves.insert(date, made.shelves)
-  state.commits.insert(date, record)
-  _ = state.orders.remove_range(:all)
-  _ = state.adjustments.remove_range(:all)
-  state.evening = none
 }

@@ -1,6 +1,7 @@
-// What a plan promises, in terms of the stored orders, products and shops. These are the terms of
+// What a plan and a commit promise, in terms of the stored orders, products and shops. These are the terms of
 // the claims in src/planning.stet. They never run, and call none of the code that makes a plan.
-import ./catalog { Code, Product }
+import time { Date }
+import ./catalog { Code, Product, Shop }
 import ./delivery { Delivery, Item, Plan }
 import ./evening { OrderLine }
 import ./state { State }
@@ -119,4 +120,41 @@ pub spec fn has_true_reason(
       free > 0 and left(state, deliveries, offer.gift) < paid + free
     }
   }
+}
+
+// The change from `before` to `after` carries out a sound plan.
+pub spec fn is_sound_commit(before: State, after: State, date: Date) -> Bool {
+  any plan: Plan { is_sound(before, plan) and is_carried_out(before, after, date, plan) }
+}
+
+// The plan is filed as it is, and its goods and its charges are the only change to the books.
+pub spec fn is_carried_out(before: State, after: State, date: Date, plan: Plan) -> Bool {
+  identical(after.shelves.row(date), some(plan.shelves))
+    and (every code: Code {
+      has_stock(before, after, code, left(before, plan.deliveries, code))
+    })
+    and (every (code, delivery) in plan.deliveries { is_delivered(after, date, code, delivery) })
+    and every code: Code {
+      before.orders.row(code) is not none or is_passed_over(before, after, date, code)
+    }
+}
+
+// The product is as it was, except that it has this much stock.
+pub spec fn has_stock(before: State, after: State, code: Code, stock: Int) -> Bool {
+  was = before.products.row(code) else return after.products.row(code) is none
+  after.products.row(code) is some(now) and now.stock == stock and Product { ..now, stock: was.stock } == was
+}
+
+// The delivery is filed, and its shop is as it was, except for the charge and the date.
+pub spec fn is_delivered(after: State, date: Date, code: Code, delivery: Delivery) -> Bool {
+  was = delivery.shop
+  after.deliveries.row((date, code)) == delivery
+    and after.shops.row(code) is some(now)
+    and now.owes.units == was.owes.units + delivery.value.units
+    and now == Shop { ..was, owes: now.owes, last_evening: date }
+}
+
+pub spec fn is_passed_over(before: State, after: State, date: Date, code: Code) -> Bool {
+  after.shops.row(code) == before.shops.row(code)
+    and after.deliveries.row((date, code)) == before.deliveries.row((date, code))
 }
