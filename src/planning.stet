@@ -25,6 +25,7 @@ pub fn plan(state: State, date: Date) -> Plan {
 // Carries out the plan as things stand, and returns its value. The store audits that as it's saved.
 pub fn commit(edit state: State, date: Date, take record: Commit) -> Rupees {
   claim promises.is_sound_commit(old state, state, date)
+  claim only_files_under(old state, state, date)
 
   made = work_out(state, date)
   value = made.deliveries.sum(((_, delivery)) => delivery.value)
@@ -267,6 +268,8 @@ fn carry_out(edit state: State, date: Date, take made: Plan, take record: Commit
     promises.is_carried_out(old state, state, date, old made)
   }
 
+  claim only_files_under(old state, state, date)
+
   take_stock(edit state, made.shelves)
   deliver(edit state, date, take made.deliveries)
   state.shelves.insert(date, made.shelves)
@@ -289,8 +292,10 @@ fn take_stock(edit state: State, taken: Shelves) {
 
 fn deliver(edit state: State, date: Date, take all: List<(Code, Delivery)>) {
   claim if are_for(old state, old all) { are_delivered(old state, state, date, old all) }
+  claim only_files_under(old state, state, date)
 
   for at, (code, delivery) in take all {
+    invariant only_files_under(old state, state, date)
     invariant if are_for(old state, old all) {
       are_delivered(old state, state, date, (old all)[..at])
     }

@@ -275,3 +275,11 @@ spec fn are_delivered(before: State, after: State, date: Date, all: [(Code, Deli
       (any entry in all { entry.0 == code }) or promises.is_passed_over(before, after, date, code)
     }
 }
+
+// No delivery is changed or removed, and any new one is under this date.
+spec fn only_files_under(before: State, after: State, date: Date) -> Bool {
+  every key: (Date, Code) {
+    was = before.deliveries.row(key)
+    identical(after.deliveries.row(key), was) or (was is none and key.0 == date)
+  }
+}

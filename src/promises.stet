@@ -1,5 +1,6 @@
-// What a plan and a commit promise, in terms of the stored orders, products and shops. These are the terms of
-// the claims in src/planning.stet. They never run, and call none of the code that makes a plan.
+// What a plan and a commit promise, in terms of the stored orders, products and shops. These are
+// the terms of the claims in src/planning.stet. They never run, and call none of the code that
+// makes a plan.
 import time { Date }
 import ./catalog { Code, Product, Shop }
 import ./delivery { Delivery, Item, Plan }
@@ -51,7 +52,8 @@ pub spec fn earned(product: Product, packs: Int) -> Int {
   if product.offer is some(offer) { packs * product.pack_size / offer.buy * offer.free } else { 0 }
 }
 
-// The shop is charged for its paid packs. That's nothing, or else it leaves the shop within its limit.
+// The shop is charged for its paid packs. That's nothing, or else it leaves the shop within its
+// limit.
 pub spec fn is_within_credit(state: State, code: Code, delivery: Delivery) -> Bool {
   shop = state.shops.row(code) else return false
   delivery.shop == shop
@@ -78,7 +80,12 @@ pub spec fn left(state: State, deliveries: [(Code, Delivery)], code: Code) -> In
 pub type Measure = ordered | paid | free
 
 // How many units of one product the deliveries have.
-pub spec fn total(state: State, deliveries: [(Code, Delivery)], measure: Measure, code: Code) -> Int {
+pub spec fn total(
+  state: State,
+  deliveries: [(Code, Delivery)],
+  measure: Measure,
+  code: Code,
+) -> Int {
   deliveries.sum(entry => entry.1.items.sum(item => units(state, item, measure, code)))
 }
 
@@ -124,7 +131,9 @@ pub spec fn has_true_reason(
 
 // The change from `before` to `after` carries out a sound plan.
 pub spec fn is_sound_commit(before: State, after: State, date: Date) -> Bool {
-  any plan: Plan { is_sound(before, plan) and is_carried_out(before, after, date, plan) }
+  any plan: Plan {
+    is_sound(before, plan) and is_carried_out(before, after, date, plan)
+  }
 }
 
 // The plan is filed as it is, and its goods and its charges are the only change to the books.
@@ -142,7 +151,9 @@ pub spec fn is_carried_out(before: State, after: State, date: Date, plan: Plan) 
 // The product is as it was, except that it has this much stock.
 pub spec fn has_stock(before: State, after: State, code: Code, stock: Int) -> Bool {
   was = before.products.row(code) else return after.products.row(code) is none
-  after.products.row(code) is some(now) and now.stock == stock and Product { ..now, stock: was.stock } == was
+  after.products.row(code) is some(now)
+    and now.stock == stock
+    and Product { ..now, stock: was.stock } == was
 }
 
 // The delivery is filed, and its shop is as it was, except for the charge and the date.

@@ -6,6 +6,7 @@ import ./audit
 import ./catalog { Code, Product, Route, Shop }
 import ./delivery { Delivery, Shelves }
 import ./evening { Adjustment, Commit, Evening, Order }
+import ./promises
 
 // The members' role for a depot manager. Every other member is a salesperson.
 pub const manager_role = 1
@@ -63,6 +64,11 @@ pub State is saved_state.Stored {
     committed = committed_date(before, after)
     if committed is some(date) {
       audit.check_commit(before, after, date) catch broken { tx.guard_rule(broken.rule, false) }
+
+      // This is proved of every route, including any that's added later.
+      if not tx.skips_proof {
+        proved require promises.is_sound_commit(before, after, date)
+      }
     }
 
     history_is_fixed = commits.all_changes(
@@ -74,13 +80,16 @@ pub State is saved_state.Stored {
         before.deliveries,
         ((date, _), was, _) => was is none and committed == date,
       )
-    tx.guard_rule("only a commit adds to the history, and nothing alters it", history_is_fixed)
+    kept_history_is_fixed =
+      tx.keeps_rule("only a commit adds to the history, and nothing alters it", history_is_fixed)
+    proved require kept_history_is_fixed
 
     in_time = orders.all_changes(before.orders, (_, _, now) => {
       before.evening?.takes_orders == true or (committed is not none and now is none)
     })
 
-    tx.guard_rule("orders change only while the evening takes them", in_time)
+    kept_in_time = tx.keeps_rule("orders change only while the evening takes them", in_time)
+    proved require kept_in_time
 
     is_tidy = after.evening is not none or (orders.size() == 0 and adjustments.size() == 0)
     tx.guard_rule("no order or adjustment outlasts its evening", is_tidy)
