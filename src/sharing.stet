@@ -61,7 +61,7 @@ fn Line.serve(edit self, edit stock: List<Stock>, edit credit: List<Credit>) {
   }
 
   claim if (old self).is_justified(old stock, old credit) { @is_justified(stock, credit) }
-  claim if not (old self).is_waiting() { self == old self }
+  claim @is_served(old self, old stock)
 
   if not @is_waiting() { return }
   Demand { shop, product, pack_size, pack_price, bonus, .. } = @demand
@@ -93,11 +93,35 @@ fn Line.serve(edit self, edit stock: List<Stock>, edit credit: List<Credit>) {
 
 fn Deal.serve(edit self, at: Size) {
   claim @follows(old self)
+  claim @lines[at].is_served((old @lines)[at], old @stock)
+  claim every i in 0..@lines.size { i == at or @lines[i] == (old @lines)[i] }
+
+  @lines[at].serve(edit @stock, edit @credit)
+}
+
+// Serves each line at these positions that was shorted by at least this many packs.
+fn Deal.go_round(edit self, positions: [Size], shorted: Int) {
+  claim @follows(old self)
   claim every i in 0..@lines.size {
     if @lines[i].is_waiting() { (old @lines)[i].is_waiting() }
   }
 
-  @lines[at].serve(edit @stock, edit @credit)
+  claim if (old self).is_ready_for(positions) { @is_ready_for(positions) }
+
+  for done, at in positions {
+    invariant @follows(old self)
+    invariant every i in 0..@lines.size {
+      if @lines[i].is_waiting() { (old @lines)[i].is_waiting() }
+    }
+
+    invariant if (old self).is_ready_for(positions) {
+      @is_ready_for(positions) and @has_served(positions[..done], shorted)
+    }
+
+    spec before = self
+    if shorted <= @lines[at].demand.shorted { @serve(at) }
+    proof turn_keeps_favor(before, self, positions, done, shorted)
+  }
 }
 
 // Deals until none of the lines at these positions is waiting. In each round they all get a pack,
@@ -108,6 +132,8 @@ fn Deal.deal_to(edit self, take positions: List<Size>) {
     if (old positions).has(i) { not @lines[i].is_waiting() }
   }
 
+  claim if (old self).is_ready_for(old positions) { @is_fair() }
+
   var round = 0
   while not positions.is_empty() {
     invariant @follows(old self)
@@ -115,13 +141,11 @@ fn Deal.deal_to(edit self, take positions: List<Size>) {
       if (old positions).has(i) and @lines[i].is_waiting() { positions.has(i) }
     }
 
+    invariant if (old self).is_ready_for(old positions) { @is_ready_for(positions) }
+
     round += 1
-    for at in positions { @serve(at) }
-
-    for at in positions {
-      if round <= @lines[at].demand.shorted { @serve(at) }
-    }
-
+    @go_round(positions, shorted: 0)
+    @go_round(positions, shorted: round)
     positions.retain(at => @lines[at].is_waiting())
   }
 }
@@ -151,6 +175,10 @@ pub fn deal(demands: [Demand], stock: [Stock], credit: [Credit]) -> Deal {
     (line.packs < line.demand.packs) == (line.stopped_by is not none)
       and line.is_justified(result.stock, result.credit)
   }
+
+  // No line passes an earlier one for the same goods that was shorted at least as much, unless the
+  // manager fixed it, or the earlier one is filled or out of credit.
+  claim is_favor_kept(result.lines)
 
   var dealt = Deal { lines: demands.map(demand => Line { demand }), stock, credit }
   everyone = List<Size>.filled_by(demands.size, at => at)
@@ -211,4 +239,97 @@ spec fn Deal.follows(self, earlier: Deal) -> Bool {
         @lines[at].is_justified(@stock, @credit)
       }
     })
+}
+
+// Whether the stock is too little for the pack that comes after this many.
+spec fn Demand.is_blocked(self, packs: Int, stock: [Stock]) -> Bool {
+  (@product < stock.size and stock[@product] < @pack_size)
+    or (@bonus is some(Bonus { gift, .. })
+      and gift < stock.size
+      and stock[gift] < @takes(packs + 1, gift) - @takes(packs, gift))
+}
+
+// Whether this is the line after its turn. If it was waiting, it has had one pack or been stopped.
+spec fn Line.is_served(self, before: Line, stock: [Stock]) -> Bool {
+  if not before.is_waiting() { return self == before }
+  if @stopped_by is not none { return @packs == before.packs }
+  @packs == before.packs + 1 and not before.demand.is_blocked(before.packs, stock)
+}
+
+// Whether this demand is owed as much as a later one.
+pub spec fn Demand.outranks(self, later: Demand) -> Bool {
+  (@product, @pack_size, @bonus) == (later.product, later.pack_size, later.bonus)
+    and @shorted >= later.shorted
+    and not later.is_fixed
+}
+
+pub spec fn Line.keeps_up_with(self, other: Line) -> Bool {
+  @packs >= min(other.packs, @demand.packs) or @stopped_by == :credit
+}
+
+pub spec fn is_favor_kept(lines: [Line]) -> Bool {
+  every j in 0..lines.size {
+    every i in 0..j {
+      if lines[i].demand.outranks(lines[j].demand) { lines[i].keeps_up_with(lines[j]) }
+    }
+  }
+}
+
+spec fn Deal.is_fair(self) -> Bool {
+  is_favor_kept(@lines) and every line in @lines { line.is_justified(@stock, @credit) }
+}
+
+// The deal is fair so far, and these positions are in order, and leave out no waiting line that
+// outranks one of them.
+spec fn Deal.is_ready_for(self, positions: [Size]) -> Bool {
+  @is_fair()
+    and (every n in 0..positions.size {
+      every m in 0..n { positions[m] < positions[n] }
+    })
+    and every j in 0..@lines.size {
+      every i in 0..j {
+        if positions.has(j)
+            and @lines[i].is_waiting()
+            and @lines[i].demand.outranks(@lines[j].demand) {
+          positions.has(i)
+        }
+      }
+    }
+}
+
+// Each waiting line that has had its turn is a pack ahead of those that it outranks and that
+// haven't.
+spec fn Deal.has_served(self, done: [Size], shorted: Int) -> Bool {
+  every j in 0..@lines.size {
+    every i in 0..j {
+      (first, later) = (@lines[i], @lines[j])
+      if done.has(i)
+          and not done.has(j)
+          and shorted <= first.demand.shorted
+          and first.is_waiting()
+          and first.demand.outranks(later.demand) {
+        first.packs > later.packs
+      }
+    }
+  }
+}
+
+// A line can only draw level with one that outranks it. If that one was stopped for want of goods,
+// the same pack is still out of reach, since stock only falls.
+proof fn turn_keeps_favor(before: Deal, after: Deal, positions: [Size], done: Int, shorted: Int) {
+  require 0 <= done < positions.size and positions[done] < before.lines.size
+  require after.follows(before)
+  require every i in 0..after.lines.size {
+    i == positions[done] or after.lines[i] == before.lines[i]
+  }
+
+  require if shorted <= before.lines[positions[done]].demand.shorted {
+    after.lines[positions[done]].is_served(before.lines[positions[done]], before.stock)
+  } else {
+    after.lines[positions[done]] == before.lines[positions[done]]
+  }
+
+  claim if before.is_ready_for(positions) and before.has_served(positions[..done], shorted) {
+    after.is_ready_for(positions) and after.has_served(positions[..done + 1], shorted)
+  }
 }
