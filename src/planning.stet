@@ -104,7 +104,9 @@ fn draw_lot(date: Date, shop: Code, product: Code) -> u64 { xxh.xxh64("{date} {s
 
 // Every line of these shops' orders, in the order of their turns.
 fn line_up(state: State, date: Date, shops: [(Code, Shop)], edit roster: Roster) -> List<Turn> {
+  proved require every (code, shop) in shops { state.shops.row(code) == shop }
   claim roster.extends(old roster, state)
+  claim are_shorted_first(result)
   claim every turn in result { turn.is_from(state, roster.products, shops) }
   claim every number in 0..shops.size { has_turns(state, shops[number].0, number, result) }
 
@@ -132,6 +134,7 @@ fn turns_of(
   shop: Shop,
   edit roster: Roster,
 ) -> List<Turn> {
+  proved require state.shops.row(code) == shop
   claim roster.extends(old roster, state)
   claim has_turns(state, code, number, result)
   claim every turn in result {
@@ -176,6 +179,7 @@ fn deal(edit turns: List<Turn>, roster: Roster, shops: [(Code, Shop)]) {
   claim every number in 0..roster.products.size { stock_left(roster.products, turns, number) >= 0 }
   claim every number in 0..shops.size { credit_left(shops, turns, number) >= 0 }
   claim every turn in turns { turn.is_justified(roster.products, shops, turns) }
+  claim sharing.is_favor_kept(turns.map(turn => turn.share))
 
   dealt = sharing.deal(
     turns.map(turn => turn.share.demand),

@@ -33,6 +33,17 @@ spec fn Turn.asks_for(self, state: State, products: [(Code, Product)], shop: Cod
   has_terms_of(products, @line.product, @share.demand)
     and @adjustment == state.adjustments.row((shop, @line.product))
     and @share.demand.packs == min(@line.packs, @adjustment?.packs else @line.packs)
+    and @share.demand.is_fixed == (@adjustment is not none)
+    and @last_time == promises.last_shortage(state, shop, @line.product)
+    and @share.demand.shorted == @last_time.packs
+}
+
+spec fn are_shorted_first(turns: [Turn]) -> Bool {
+  every j in 0..turns.size {
+    every i in 0..j {
+      turns[i].last_time != Shortage {} or turns[j].last_time.packs == 0
+    }
+  }
 }
 
 spec fn Turn.is_from(
@@ -58,6 +69,7 @@ spec fn has_turns(state: State, code: Code, number: Int, turns: [Turn]) -> Bool 
 spec fn Turn.is_dealt(self, before: Turn) -> Bool {
   @line == before.line
     and @adjustment == before.adjustment
+    and @last_time == before.last_time
     and @share.demand == before.share.demand
     and @share.packs <= @share.demand.packs
     and (@share.packs < @share.demand.packs) == (@share.stopped_by is not none)
@@ -71,6 +83,13 @@ spec fn Turn.has_item(self, item: Item) -> Bool {
     and item.stopped_by == @share.stopped_by
     and item.free_units == @share.demand.earns(@share.packs)
     and item.free_units + item.free_units_lost == @share.demand.earns(@line.packs)
+    and if @share.stopped_by == :credit {
+      item.shortage == Shortage {}
+    } else {
+      item.shortage.packs == @line.packs - @share.packs
+        and item.shortage.empty_evenings
+          == if @share.packs == 0 { @last_time.empty_evenings + 1 } else { 0 }
+    }
 }
 
 // What the deal leaves of a product's stock, and of a shop's credit in paise.
@@ -204,6 +223,33 @@ proof fn drawn_is_paid_and_free(turns: [Turn], number: Int) {
       + turns.sum(turn => turn.numbered_units(:free, number))
 }
 
+// A shorted shop's turn comes before that of one that wasn't, and outranks it in the deal.
+proof fn shorted_are_favored(
+  state: State,
+  roster: Roster,
+  shops: [(Code, Shop)],
+  turns: [Turn],
+  all: [(Code, Delivery)],
+) {
+  require are_from(state, roster, shops, turns) and are_gathered(state, all, shops, turns)
+  require are_shorted_first(turns) and sharing.is_favor_kept(turns.map(turn => turn.share))
+  claim promises.favors_the_shorted(state, all)
+
+  spec lines = turns.map(turn => turn.share)
+  prove every i, turn in turns {
+    every j, other in turns {
+      if turn.line.product == other.line.product
+          and turn.last_time.packs > 0
+          and other.last_time == Shortage {}
+          and other.adjustment is none {
+        i < j
+          and lines[i].demand.outranks(lines[j].demand)
+          and turn.share.keeps_up_with(other.share)
+      }
+    }
+  }
+}
+
 // What the steps of a plan claim adds up to what it promises.
 proof fn steps_are_sound(
   state: State,
@@ -231,8 +277,10 @@ proof fn steps_are_sound(
 
   require every code, _ in made.shelves { roster.numbers.has(code) }
   require are_gathered(state, made.deliveries, shops, turns)
+  require are_shorted_first(turns) and sharing.is_favor_kept(turns.map(turn => turn.share))
   claim promises.is_sound(state, made)
 
+  shorted_are_favored(state, roster, shops, turns, made.deliveries)
   prove made.deliveries.map(entry => entry.0) == shops.map(entry => entry.0)
   prove every code: Code {
     promises.left(state, made.deliveries, code) == match roster.numbers.get(code) {

@@ -3,19 +3,20 @@
 // makes a plan.
 import time { Date }
 import ./catalog { Code, Product, Shop }
-import ./delivery { Delivery, Item, Plan }
+import ./delivery { Delivery, Item, Plan, Shortage }
 import ./evening { OrderLine }
 import ./state { State }
 
 pub spec fn is_sound(state: State, plan: Plan) -> Bool {
   is_for_each_order(state, plan.deliveries.map(entry => entry.0))
     and is_within_stock(state, plan.deliveries)
+    and favors_the_shorted(state, plan.deliveries)
     and (every code: Code { has_true_total(state, plan, code) })
     and every (code, delivery) in plan.deliveries {
       has_each_line(state, code, delivery.items)
         and is_within_credit(state, code, delivery)
         and every item in delivery.items {
-          is_right(state, code, item) and has_true_reason(state, plan.deliveries, delivery, item)
+          is_right(state, code, item) and has_true_shortage(state, code, item) and has_true_reason(state, plan.deliveries, delivery, item)
         }
     }
 }
@@ -39,13 +40,14 @@ pub spec fn has_each_line(state: State, shop: Code, items: [Item]) -> Bool {
 // those, and its free goods follow what's supplied.
 pub spec fn is_right(state: State, shop: Code, item: Item) -> Bool {
   product = state.products.row(item.product) else return false
-  wanted = min(item.ordered, item.adjustment?.packs else item.ordered)
   item.adjustment == state.adjustments.row((shop, item.product))
-    and item.packs <= wanted
-    and (item.packs < wanted) == (item.stopped_by is not none)
+    and item.packs <= wanted(item)
+    and (item.packs < wanted(item)) == (item.stopped_by is not none)
     and item.free_units == earned(product, item.packs)
     and item.free_units + item.free_units_lost == earned(product, item.ordered)
 }
+
+pub spec fn wanted(item: Item) -> Int { min(item.ordered, item.adjustment?.packs else item.ordered) }
 
 // The free units for every full multiple of the product's offer.
 pub spec fn earned(product: Product, packs: Int) -> Int {
@@ -127,6 +129,43 @@ pub spec fn has_true_reason(
       free > 0 and left(state, deliveries, offer.gift) < paid + free
     }
   }
+}
+
+// What the shop went without, of this product, in its latest committed order.
+pub spec fn last_shortage(state: State, shop: Code, product: Code) -> Shortage {
+  date = state.shops.row(shop)?.last_evening else return Shortage {}
+  delivery = state.deliveries.row((date, shop)) else return Shortage {}
+  delivery.items.first_where(item => item.product == product)?.shortage else Shortage {}
+}
+
+// The item records all that it went without, unless credit stopped it.
+pub spec fn has_true_shortage(state: State, shop: Code, item: Item) -> Bool {
+  Shortage { packs, empty_evenings } = item.shortage
+  if item.stopped_by == :credit { return packs == 0 and empty_evenings == 0 }
+  run = last_shortage(state, shop, item.product).empty_evenings + 1
+  packs == item.ordered - item.packs and empty_evenings == if item.packs == 0 { run } else { 0 }
+}
+
+pub spec fn favors_the_shorted(state: State, deliveries: [(Code, Delivery)]) -> Bool {
+  every (shop, delivery) in deliveries {
+    every (other_shop, other_delivery) in deliveries {
+      every item in delivery.items {
+        every other in other_delivery.items { is_favored(state, shop, item, other_shop, other) }
+      }
+    }
+  }
+}
+
+// A shop that was shorted of a product gets at least as much of it as one that wasn't, unless it
+// gets all that it wants, its credit stops it, or the manager fixed the other's quantity.
+pub spec fn is_favored(state: State, shop: Code, item: Item, other_shop: Code, other: Item) -> Bool {
+  is_owed = item.product == other.product
+    and last_shortage(state, shop, item.product).packs > 0
+    and last_shortage(state, other_shop, other.product) == Shortage {}
+  not is_owed
+    or item.packs >= min(other.packs, wanted(item))
+    or item.stopped_by == :credit
+    or other.adjustment is not none
 }
 
 // The change from `before` to `after` carries out a sound plan.
