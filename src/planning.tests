@@ -1,5 +1,5 @@
 import ./catalog { Packs, Route, Stock }
-import ./evening { Order, OrderedPacks }
+import ./evening { Evening, Order, OrderedPacks }
 import ./sharing { Obstacle }
 
 fn day(number: Int) -> Date {
@@ -172,7 +172,7 @@ data Night { goods: [Goods; 3], buyers: [Buyer; 3] }
 
 const product_codes: List<Code> = ["oil", "soap", "tea"]
 
-// Commits the night's orders, and returns the plan that was shown for them.
+// Commits the night's orders, and returns the plan that was shown for them, which is what's saved.
 fn run_night(edit state: State, pack_sizes: [Few], night: Night) -> Plan {
   for at, Goods { price, offer: terms, stock } in night.goods {
     offer = terms.map(((buy, free, gift)) => Offer { buy, free, gift: product_codes[gift] })
@@ -203,8 +203,13 @@ fn run_night(edit state: State, pack_sizes: [Few], night: Night) -> Plan {
   }
 
   date = day(state.commits.size())
-  shown = plan(state, date)
+  state.evening = Evening { date, takes_orders: false }
+  (before, shown) = (copy state, plan(state, date))
   _ = commit(edit state, date, Commit { at: Moment.epoch(), by: "meera" })
+  expect audit.check_commit(before, state, date) succeeds
+  expect state.deliveries.all().under(date).map(row => (row.key().1, row.value()))
+    == shown.deliveries
+  expect state.shelves.get(date) == shown.shelves
   shown
 }
 
