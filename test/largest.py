@@ -71,6 +71,14 @@ def order_of(shop):
     return {"shop": code(shop), "lines": [{"product": p, "packs": PACKS} for p in products]}
 
 
+def adjust_after_write_off(server, evening):
+    """This takes the most memory, since the plan is worked out with the adjustment and without."""
+    stock = server.call("GET", "/products?limit=1")["products"][0]["stock"]
+    server.call("POST", f"/products/{code(0)}/stock", {"units": -stock})
+    server.call("PUT", f"{evening}/adjustments/{code(0)}/{code(0)}", {"packs": 6, "note": "No."})
+    server.call("POST", f"/products/{code(0)}/stock", {"units": stock})
+
+
 def run_evening(server, evening):
     """Returns the shelves of the plan that was committed."""
     server.call("POST", f"{evening}/open")
@@ -80,6 +88,7 @@ def run_evening(server, evening):
     assert len(server.call("GET", f"{evening}/orders?limit=500")["orders"]) > 0
     server.call("POST", f"{evening}/close")
     server.call("PUT", f"{evening}/adjustments/{code(0)}/{code(0)}", {"packs": 7, "note": "No."})
+    adjust_after_write_off(server, evening)
     plan = server.call("GET", f"{evening}/plan?limit=500")
     committed = server.call("POST", f"{evening}/commit", {"revision": plan["revision"]})
     assert committed["shops"] == SHOPS
