@@ -213,6 +213,7 @@ proof fn code_counts_as_number(
       turn.units(state, measure, code) == turn.numbered_units(measure, number)
     }
   } else {
+    // Every product that's ordered, or is the gift of one, has a number.
     prove every turn in turns { turn.units(state, measure, code) == 0 }
   }
 }

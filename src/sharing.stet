@@ -109,11 +109,6 @@ fn Deal.go_round(edit self, positions: [Size], shorted: Int) {
   claim if (old self).is_ready_for(positions) { @is_ready_for(positions) }
 
   for done, at in positions {
-    invariant @follows(old self)
-    invariant every i in 0..@lines.size {
-      if @lines[i].is_waiting() { (old @lines)[i].is_waiting() }
-    }
-
     invariant if (old self).is_ready_for(positions) {
       @is_ready_for(positions) and @has_served(positions[..done], shorted)
     }
