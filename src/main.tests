@@ -610,6 +610,32 @@ test "the rest is shared again around an adjustment, and free goods follow it" {
   })
 }
 
+// The proofs stop at the plan, so this looks at every field that's made from it.
+test "a delivery is shown in full, the same before and after the commit" {
+  with_server(() => {
+    Staffed { meera, ravi, .. } = set_up_depot(7)
+    stock_up(meera, "tea", 10, 50, Offer { buy: 20, free: 3, gift: "soap" }, stock: 500)
+    _ = meera.post("{monday}/open", "")
+    upload(ravi, [("bala", [OrderLine { product: "tea", packs: 11 }])])
+    adjusted = meera.put("{monday}/adjustments/bala/tea", `{"packs":5,"note":"Half now."}`)
+    _ = meera.post("/products/soap/stock", `{"units":-2}`)
+    plan = meera.get("{monday}/plan")
+    commit(meera, monday)
+
+    expected = `{"shop":"bala","name":"bala stores","route":"north","van":"van-1","value":150.00,`
+      + `"items":[{"product":"tea","name":"tea","ordered_packs":11,"adjusted_packs":5,"packs":3,`
+      + `"paid_units":30,"value":150.00,"free":{"product":"soap","units":3,"units_lost_to_cuts":12},`
+      + `"cuts":[{"packs":6,"reason":"manager","explanation":"Half now."},`
+      + `{"packs":2,"reason":"free_goods","explanation":"Too little was left for another pack and`
+      + ` the free goods that it earns. Soap had 5 in stock and 0 on order, in units: 0 went to`
+      + ` paid packs and 3 to offers."}]}]}`
+    expect adjusted.int_at("items.0.paid_units") == 50
+    expect plan.json_at("deliveries.0") == expected
+    expect ravi.get("{monday}/deliveries").json_at("deliveries.0") == expected
+    expect meera.get("{monday}/vans/van-1").json_at("drops.0.value") == "150.00"
+  })
+}
+
 test "an adjustment can't exceed the order, the credit or the stock" {
   with_server(() => {
     meera = take_orders(stock: 64).meera
