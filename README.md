@@ -73,23 +73,44 @@ safely, such as a payment, send an `idempotency-key` header.
 | `GET /evenings/:date/vans/:van` | The van's load, and its drops in order |
 
 ## What's proved, checked and tested
-**Proved,** of the deal in src/sharing.stet, for any order lines, stock and credit that it's given:
+**Proved,** of every plan and every commit, for any stored orders, products and shops.
+src/promises.stet has the exact terms.
 - Paid and free units together never exceed any product's stock.
-- No line gets more packs than it asked for, and no shop spends more than its credit.
-- The free units that a quantity earns are those of the offer's full multiples, and no more.
-- A line is cut only if its next pack can't be had, and the obstacle that it names is really there.
+- Each order has one delivery, with an item for each line. No item gets more packs than were ordered,
+  or than the manager fixed.
+- An item's free units are those that its supplied packs earn, by the offer's full multiples.
+- A shop is charged for its paid packs, and no delivery takes it past its credit limit.
+- An item gets less than its order, or the manager's quantity, only if the obstacle that it names
+  really rules out another pack. The product totals are those of the deliveries.
+- A shop that was shorted of a product isn't passed by one that wasn't, with the three exceptions in
+  rule 5 of NOTES.md. Each item records its shortage for the shop's next order.
+- A commit saves such a plan, lowers the stock by just its units and charges just its shops.
 
-Feeding the deal from the stored data, and turning its result into deliveries, isn't proved.
+The last is proved of every route, including any that's added later. So is that only a commit adds
+to the history, that nothing alters the history, and that orders change only while the evening is
+open or as a commit clears them.
 
-**Checked on every commit,** by separate code in src/audit.stet, which refuses to save a wrong one:
-stock falls by exactly the paid and free units, free goods follow what's supplied, no shop gets more
-than it ordered, each is charged for its paid packs and within its limit, and each cut has a reason.
-Every change is also checked to leave committed evenings alone.
+**Where the proofs stop.** They begin at the stored data and end at the plan or at what's saved, so
+storing an upload, and turning a plan into replies, explanations and loading lists, are only tested.
+They cover calls that return, so it's only tested that a plan is made and a commit is accepted. They
+take the store's word for how its tables behave.
 
-**Only tested:** that shares are equal (against a plain model), that shorted shops are favored, that
-the order of uploads makes no difference (no upload time is stored), that a commit is of the plan
-that was shown, the explanations' words, the loading lists, who may see what, and races and crashes.
+**Checked on every plan that's shown and every commit,** by separate code in src/audit.stet, which
+refuses a wrong one: all of the list above except for who is favored, that each delivery is on its
+route's van, and that a commit ends a closed evening. Every change is also checked to leave no order
+or adjustment without an evening, to keep pack sizes, and to stay within the quotas.
+
+**Only tested:**
+- That shares are equal, that adjusted lines are dealt first, and the order among shorted shops. A
+  plain model checks these over runs of evenings with several products, offers and credit limits.
+- That a plan doesn't depend on when orders were sent, in what order, or what they replaced. No
+  upload time is stored.
+- That a commit is of the plan that the manager looked at.
+- Who may see what, and that no reply tells a salesperson of another's shops or orders, or of an
+  adjustment, before the commit. After it, a cut's explanation quotes the whole depot's totals.
+- Races and crashes.
 
 test/largest.py runs the most that the limits allow: 3,000 shops with 100 lines each. A plan or a
 commit then takes about a second, and the server about 500 MB. With 1,000 packs on every line, as in
-slow/most_packs.sh, it takes 10 to 20 seconds, and other writes wait for a commit or an adjustment.
+slow/most_packs.sh, it takes 5 to 20 seconds, and other writes wait for a commit or an adjustment.
+An adjustment takes twice as long if any of the manager's quantities can't be met.

@@ -16,7 +16,9 @@ pub spec fn is_sound(state: State, plan: Plan) -> Bool {
       has_each_line(state, code, delivery.items)
         and is_within_credit(state, code, delivery)
         and every item in delivery.items {
-          is_right(state, code, item) and has_true_shortage(state, code, item) and has_true_reason(state, plan.deliveries, delivery, item)
+          is_right(state, code, item)
+            and has_true_shortage(state, code, item)
+            and has_true_reason(state, plan.deliveries, delivery, item)
         }
     }
 }
@@ -47,7 +49,9 @@ pub spec fn is_right(state: State, shop: Code, item: Item) -> Bool {
     and item.free_units + item.free_units_lost == earned(product, item.ordered)
 }
 
-pub spec fn wanted(item: Item) -> Int { min(item.ordered, item.adjustment?.packs else item.ordered) }
+pub spec fn wanted(item: Item) -> Int {
+  min(item.ordered, item.adjustment?.packs else item.ordered)
+}
 
 // The free units for every full multiple of the product's offer.
 pub spec fn earned(product: Product, packs: Int) -> Int {
@@ -158,7 +162,13 @@ pub spec fn favors_the_shorted(state: State, deliveries: [(Code, Delivery)]) -> 
 
 // A shop that was shorted of a product gets at least as much of it as one that wasn't, unless it
 // gets all that it wants, its credit stops it, or the manager fixed the other's quantity.
-pub spec fn is_favored(state: State, shop: Code, item: Item, other_shop: Code, other: Item) -> Bool {
+pub spec fn is_favored(
+  state: State,
+  shop: Code,
+  item: Item,
+  other_shop: Code,
+  other: Item,
+) -> Bool {
   is_owed = item.product == other.product
     and last_shortage(state, shop, item.product).packs > 0
     and last_shortage(state, other_shop, other.product) == Shortage {}
