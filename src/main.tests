@@ -585,10 +585,10 @@ test "a van's list has its paid and free goods, and its drops in order" {
   })
 }
 
-// Fixes a shop's soap on Monday.
-fn adjust(manager: TestClient, shop: Str, packs: Int) -> Reply {
+// Fixes a line of a shop's order on Monday.
+fn adjust(manager: TestClient, shop: Str, packs: Int, product: Str = "soap") -> Reply {
   form = json.object().put("packs", packs).put("note", "Kept for a wedding.").finish()
-  manager.put("{monday}/adjustments/{shop}/soap", form)
+  manager.put("{monday}/adjustments/{shop}/{product}", form)
 }
 
 test "the rest is shared again around an adjustment, and free goods follow it" {
@@ -663,6 +663,40 @@ test "an adjustment gives way to a later write-off or a smaller order" {
     plan_now = meera.get("{monday}/plan")
     expect packs_in(plan_now) == [1, 2, 1] and cuts_in(plan_now, 0).is_empty()
     commit(meera, monday)
+  })
+}
+
+// Bala was promised two packs of oil and the only pack of tea, but then its limit was lowered.
+test "an adjustment can't take another's pack, even when some other one no longer fits" {
+  with_server(() => {
+    meera = set_up_depot(0).meera
+    stock_up(meera, "oil", 1, 100, none, stock: 99)
+    stock_up(meera, "tea", 1, 100, none, stock: 1)
+    _ = meera.post("{monday}/open", "")
+    (oil, tea) = (OrderLine { product: "oil", packs: 2 }, OrderLine { product: "tea", packs: 1 })
+    upload(meera, [("anand", [tea]), ("bala", [oil, tea]), ("chand", [tea])])
+    expect adjust(meera, "bala", 2, "oil").status() == 200
+    expect adjust(meera, "bala", 1, "tea").status() == 200
+    _ = save_shop(meera, "bala", "north", 1, 200)
+
+    expect adjust(meera, each("anand", "chand"), 1, "tea").status() == 409
+    expect meera.get("{monday}/plan").int_at("deliveries.1.items.1.packs") == 1
+  })
+}
+
+// What's saved on tea pays for more oil, which leaves less for the cheaper salt.
+test "an adjustment can be lowered, even when the others no longer fit" {
+  with_server(() => {
+    meera = set_up_depot(0).meera
+    wanted = [("oil", 50, 4), ("salt", 10, 6), ("tea", 10, 3)]
+    for (code, price, _) in wanted { stock_up(meera, code, 1, price, none, stock: 99) }
+    _ = meera.post("{monday}/open", "")
+    upload(meera, [("bala", wanted.map(((product, _, packs)) => OrderLine { product, packs }))])
+    for (code, _, packs) in wanted { expect adjust(meera, "bala", packs, code).status() == 200 }
+    _ = save_shop(meera, "bala", "north", 1, 240)
+
+    lowered = adjust(meera, "bala", 1, "tea")
+    expect lowered.status() == 200 and lowered.int_at("items.2.packs") == 1
   })
 }
 
