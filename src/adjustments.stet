@@ -12,7 +12,7 @@ import ./evenings
 import ./paging { Paging }
 import ./planning
 import ./plans
-import ./state { database }
+import ./state { database, State }
 import ./views
 
 pub fn add_routes(edit router: http.Router<Text>) {
@@ -50,30 +50,43 @@ fn save(
 ) -> Response {
   database.write(request, caller, (state, _) => {
     _ = evenings.under_way(state, date)
-    order = error.found(state.orders.get(shop))
-    line = error.found(order.lines.first_where(it => it.product == product))
-    if form.packs > line.packs {
-      fail error.conflict("The shop ordered only {line.packs}.", code: "more_than_ordered")
-    }
-
-    before = copy state
-    state.adjustments.put((shop, product), Adjustment { packs: form.packs, note: form.note })
-    plan = planning.plan(state, date)
-
-    // Earlier adjustments may have stopped fitting, as after a write-off. That mustn't block this
-    // one, unless it makes matters worse.
-    unmet = unmet_packs(plan)
-    if unmet > 0 and unmet > unmet_packs(planning.plan(before, date)) {
-      fail error.conflict(
-        "The stock or the shop's credit can't cover that, with the other adjustments.",
-        code: "does_not_fit",
-      )
-    }
-
+    plan =
+      adjust(edit state, date, shop, product, Adjustment { packs: form.packs, note: form.note })
     (_, delivery) = plan.deliveries.first_where(((code, _)) => code == shop)
       else panic("every order has a delivery")
     http.json_of(200, views.of_delivery(shop, delivery, plan.shelves))
   })
+}
+
+// Saves the adjustment and returns the new plan. If it fails, the change has to be thrown away.
+fn adjust(
+  edit state: State,
+  date: Date,
+  shop: Code,
+  product: Code,
+  adjustment: Adjustment,
+) -> Plan {
+  order = error.found(state.orders.get(shop))
+  line = error.found(order.lines.first_where(it => it.product == product))
+  if adjustment.packs > line.packs {
+    fail error.conflict("The shop ordered only {line.packs}.", code: "more_than_ordered")
+  }
+
+  before = copy state
+  state.adjustments.put((shop, product), adjustment)
+  plan = planning.plan(state, date)
+
+  // Earlier adjustments may have stopped fitting, as after a write-off. That mustn't block this
+  // one, unless it makes matters worse.
+  unmet = unmet_packs(plan)
+  if unmet > 0 and unmet > unmet_packs(planning.plan(before, date)) {
+    fail error.conflict(
+      "The stock or the shop's credit can't cover that, with the other adjustments.",
+      code: "does_not_fit",
+    )
+  }
+
+  plan
 }
 
 // How many of the packs that the manager asked for the plan can't give.
