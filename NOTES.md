@@ -34,8 +34,9 @@
   nothing and may be loose units. A price is all that the shop pays, so it includes any tax.
 - A shop is charged at the commit. It may pay ahead, which adds to its credit.
 - An upload with any mistake saves nothing, and the reply names the field.
-- An adjusted line is dealt before all others, and the rest is shared again. An adjustment is refused
-  if it doesn't fit alongside the others. If stock or credit falls later, the line is cut and says so.
+- An adjusted line is dealt before all others, and the rest is shared again. A new or raised quantity
+  is refused unless it can be met in full without taking a pack from another adjusted line. Lowering
+  one is always accepted. If stock or credit falls later, the line is cut and says so.
 - An adjustment lasts until it's removed or the evening ends, even if the order is uploaded again. It
   never gives more than the new order. Its note explains all of the cut down to its quantity.
 - Any change to products, routes, shops, orders or adjustments, and opening or closing the evening,

@@ -76,10 +76,8 @@ fn adjust(
   state.adjustments.put((shop, product), adjustment)
   plan = planning.plan(state, date)
 
-  // Earlier adjustments may have stopped fitting, as after a write-off. That mustn't block this
-  // one, unless it makes matters worse.
-  unmet = unmet_packs(plan)
-  if unmet > 0 and unmet > unmet_packs(planning.plan(before, date)) {
+  asks_for_more = adjustment.packs > (before.adjustments.get((shop, product))?.packs else 0)
+  if asks_for_more and not fits(before, date, (shop, product), plan) {
     fail error.conflict(
       "The stock or the shop's credit can't cover that, with the other adjustments.",
       code: "does_not_fit",
@@ -89,11 +87,28 @@ fn adjust(
   plan
 }
 
-// How many of the packs that the manager asked for the plan can't give.
-fn unmet_packs(plan: Plan) -> Int {
-  plan.deliveries.sum(((_, delivery)) => {
-    delivery.items.sum(item => if item.adjustment is none { 0 } else { item.wanted() - item.packs })
-  })
+// Whether the plan meets this line's adjustment, and takes nothing from any other. Those may have
+// been short already, as after a write-off, which mustn't block this one.
+fn fits(before: State, date: Date, line: (Code, Code), plan: Plan) -> Bool {
+  unmet = unmet_packs(plan)
+  if unmet.has(line) { return false }
+  if unmet.is_empty() { return true }
+  already = unmet_packs(planning.plan(before, date))
+  unmet.all((other, packs) => packs <= (already.get(other) else 0))
+}
+
+// By shop and product, how many of the packs that the manager asked for the plan can't give.
+fn unmet_packs(plan: Plan) -> Map<(Code, Code), Int> {
+  var unmet = Map<(Code, Code), Int>()
+  for (shop, delivery) in plan.deliveries {
+    for item in delivery.items {
+      if item.adjustment is not none and item.packs < item.wanted() {
+        unmet[(shop, item.product)] = item.wanted() - item.packs
+      }
+    }
+  }
+
+  unmet
 }
 
 fn remove(

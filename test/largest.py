@@ -75,7 +75,7 @@ def adjust_after_write_off(server, evening):
     """This takes the most memory, since the plan is worked out with the adjustment and without."""
     stock = server.call("GET", "/products?limit=1")["products"][0]["stock"]
     server.call("POST", f"/products/{code(0)}/stock", {"units": -stock})
-    server.call("PUT", f"{evening}/adjustments/{code(0)}/{code(0)}", {"packs": 6, "note": "No."})
+    server.call("PUT", f"{evening}/adjustments/{code(0)}/{code(2)}", {"packs": 6, "note": "No."})
     server.call("POST", f"/products/{code(0)}/stock", {"units": stock})
 
 
