@@ -448,10 +448,13 @@ test "when uploads race the close, the plan has just those that were acknowledge
   })
 }
 
-// The body of a commit of the plan as it is now.
-fn review(manager: TestClient, evening: Str) -> Text {
-  json.object().put("revision", manager.get("{evening}/plan").text_at("revision")).finish()
+// The body of a commit of the plan that this page is from.
+fn approval_of(page: Reply) -> Text {
+  json.object().put("revision", page.text_at("revision")).finish()
 }
+
+// The same for the plan as it is now.
+fn review(manager: TestClient, evening: Str) -> Text { approval_of(manager.get("{evening}/plan")) }
 
 fn close_and_review(manager: TestClient, evening: Str) -> Text {
   expect manager.post("{evening}/close", "").status() == 200
@@ -506,6 +509,20 @@ test "a commit is refused if anything has changed since the manager looked" {
     approved_again = review(meera, monday)
     _ = log_in("sita")  // That isn't a change to the plan.
     expect meera.post("{monday}/commit", approved_again).status() == 200
+  })
+}
+
+test "a commit is refused if something changed between two pages of the plan" {
+  with_server(() => {
+    meera = take_orders(stock: 100).meera
+    _ = meera.post("{monday}/close", "")
+    first = meera.get("{monday}/plan?limit=2")
+    _ = meera.post("/products/soap/stock", `{"units":-61}`)
+    last = meera.get("{monday}/plan?limit=2&from={first.text_at("next")}")
+
+    // That's seven packs, and there's now stock for three.
+    expect packs_in(first) + packs_in(last) == [4, 2, 1]
+    expect meera.post("{monday}/commit", approval_of(last)).status() == 409
   })
 }
 
