@@ -487,24 +487,33 @@ test "a commit takes the stock, charges the shops and ends the evening for good"
   })
 }
 
+type Change = write_off | new_price | payment | new_van | adjustment | late_order
+
+// Changes something that Monday's plan depends on, after the evening has closed.
+fn make_change(staff: Staffed, change: Change) {
+  Staffed { meera, ravi, .. } = staff
+  reply = match change {
+    :write_off => meera.post("/products/soap/stock", `{"units":-1}`)
+    :new_price => meera.put("/products/soap", soap.replace("120", "121"))
+    :payment => meera.post("/shops/bala/payments", `{"amount":100}`)
+    :new_van => save_route(meera, "north", hire(meera, "uma"), "van-3")
+    :adjustment => adjust(meera, "anand", 1)
+    :late_order => {
+      _ = meera.post("{monday}/open", "")
+      _ = order(ravi, monday, [("anand", 1)])
+      meera.post("{monday}/close", "")
+    }
+  }
+
+  expect reply.status() == 200
+}
+
 test "a commit is refused if anything has changed since the manager looked" {
   with_server(() => {
-    Staffed { meera, ravi, .. } = take_orders(stock: 100)
+    staff = take_orders(stock: 100)
+    meera = staff.meera
     approval = close_and_review(meera, monday)
-    reply = match each(0..6) {
-      0 => meera.post("/products/soap/stock", `{"units":-1}`)
-      1 => meera.put("/products/soap", soap.replace("120", "121"))
-      2 => meera.post("/shops/bala/payments", `{"amount":100}`)
-      3 => save_route(meera, "north", hire(meera, "uma"), "van-3")
-      4 => adjust(meera, "anand", 1)
-      else => {
-        _ = meera.post("{monday}/open", "")
-        _ = order(ravi, monday, [("anand", 1)])
-        meera.post("{monday}/close", "")
-      }
-    }
-
-    expect reply.status() == 200
+    make_change(staff, each(Change.all))
     expect meera.post("{monday}/commit", approval).text_at("error") == "stale"
     approved_again = review(meera, monday)
     _ = log_in("sita")  // That isn't a change to the plan.
@@ -523,6 +532,32 @@ test "a commit is refused if something changed between two pages of the plan" {
     // That's seven packs, and there's now stock for three.
     expect packs_in(first) + packs_in(last) == [4, 2, 1]
     expect meera.post("{monday}/commit", approval_of(last)).status() == 409
+  })
+}
+
+// The three shops are on pages 0 to 2, so nothing changes if `changed_after` is 3.
+test "any page's revision commits the pages that were read, unless something has changed" {
+  with_server(() => {
+    staff = take_orders(stock: 100)
+    meera = staff.meera
+    _ = meera.post("{monday}/close", "")
+    changed_after = each(0..=3)
+    var pages = List<Reply>()
+    for number in 0..3 {
+      from = pages.last()?.text_at("next") else ""
+      pages.push(meera.get("{monday}/plan?limit=1&from={from}"))
+      if number == changed_after { make_change(staff, each(Change.all)) }
+    }
+
+    reply = meera.post("{monday}/commit", approval_of(pages[each(0..3)]))
+    if changed_after < 3 {
+      expect reply.status() == 409 and reply.text_at("error") == "stale"
+    } else {
+      saved = meera.get("{monday}/deliveries")
+      for at, page in pages {
+        expect saved.json_at("deliveries.{at}") == page.json_at("deliveries.0")
+      }
+    }
   })
 }
 
