@@ -41,6 +41,8 @@
   never gives more than the new order. Its note explains all of the cut down to its quantity.
 - Any change to products, routes, shops, orders or adjustments, and opening or closing the evening,
   makes a new revision, so the manager has to look at the plan again before committing.
+- If that happens while the manager is reading a plan's pages, the later ones show the new plan with
+  the revision `stale`, which can't be committed. The manager starts again from the first page.
 - Only a manager sees a plan before it's committed. A salesperson sees the orders and the deliveries,
   past ones too, of the shops that are on their routes now.
 - A van that serves several routes takes them in the order of their codes. A shop that gets nothing

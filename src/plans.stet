@@ -30,18 +30,22 @@ data PlanView is Json {
   next: Text?,
 }
 
-// The plan isn't stored until it's committed, so it's never out of date.
+// The plan isn't stored until it's committed, so it's never out of date. But two pages may then be
+// of different plans, so the cursor has the first page's revision after the next shop's code. If
+// that has changed, the manager can read on, but isn't given a revision that would commit.
 fn show(_: Staff<Text>, request: Request, date: Date, paging: Paging) -> PlanView {
   database.read(request, state => {
     _ = evenings.under_way(state, date)
     Plan { shelves, deliveries } = planning.plan(state, date)
-    rest = deliveries[deliveries.partition_point(((shop, _)) => shop < paging.from)..]
+    (first_shop, carried) = paging.from.cut('.')
+    began_at = carried else state.revision
+    rest = deliveries[deliveries.partition_point(((shop, _)) => shop < first_shop)..]
     page = rest.first_items(paging.limit)
     PlanView {
-      revision: state.revision,
+      revision: if began_at == state.revision { state.revision } else { "stale" },
       shelves: views.of_shelves(shelves),
       deliveries: page.map(((shop, delivery)) => views.of_delivery(shop, delivery, shelves)),
-      next: rest.get(paging.limit).map(((shop, _)) => Text(shop)),
+      next: rest.get(paging.limit).map(((shop, _)) => "{shop}.{began_at}"),
     }
   })
 }
