@@ -52,13 +52,19 @@ def code(number):
     return f"{number:032}"
 
 
+def save_products(server, name):
+    """No shop orders any of its own gifts, so each drop has 200 kinds of goods."""
+    for n in range(PRODUCTS):
+        offer = {"buy": 12, "free": 1, "gift": code((n + LINES) % PRODUCTS)}
+        product = {"name": name, "pack_size": 5, "pack_price": 10, "offer": offer}
+        server.call("PUT", f"/products/{code(n)}", product)
+
+
 def set_up(server):
     seller = server.call("POST", "/salespeople", {"name": "ravi", "password": PASSWORD})["id"]
     server.call("PUT", "/routes/north", {"salesperson": seller, "van": "van-1"})
     for n in range(PRODUCTS):
-        offer = {"buy": 12, "free": 1, "gift": code(n - n % 2)}
-        product = {"name": "स" * 100, "pack_size": 5, "pack_price": 10, "offer": offer}
-        server.call("PUT", f"/products/{code(n)}", product)
+        server.call("PUT", f"/products/{code(n)}", {"name": "New", "pack_size": 5, "pack_price": 10})
         # That's nearly enough for both evenings' orders, were there no offers.
         server.call("POST", f"/products/{code(n)}/stock", {"units": 2 * 59 * PACKS * 5})
     for n in range(SHOPS):
@@ -107,6 +113,7 @@ def check_evening(server, evening, shelves):
 with Server() as server:
     server.log_in()
     set_up(server)
+    save_products(server, "स" * 100)
     monday = run_evening(server, "/evenings/2027-03-01")
 
 with Server() as server:
