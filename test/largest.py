@@ -13,6 +13,9 @@ SHOPS, PRODUCTS, LINES = 3_000, 5_000, 100
 PACKS = int(os.environ.get("PACKS", 10))  # slow/most_packs.sh raises this to the limit
 PASSWORD = "a long password"
 
+# The names that take the most bytes in memory, and the most in JSON.
+WIDEST, MOST_ESCAPED = "\U0001f9fc" * 100, "\x01" * 100
+
 
 class Server:
     def __init__(self):
@@ -68,13 +71,23 @@ def set_up(server):
         # That's nearly enough for both evenings' orders, were there no offers.
         server.call("POST", f"/products/{code(n)}/stock", {"units": 2 * 59 * PACKS * 5})
     for n in range(SHOPS):
-        shop = {"name": "स" * 100, "route": "north", "stop": n + 1, "credit_limit": 1_900 * PACKS}
+        shop = {"name": WIDEST, "route": "north", "stop": n + 1, "credit_limit": 1_900 * PACKS}
         server.call("PUT", f"/shops/{code(n)}", shop)
 
 
 def order_of(shop):
     products = (code((shop * LINES + n) % PRODUCTS) for n in range(LINES))
     return {"shop": code(shop), "lines": [{"product": p, "packs": PACKS} for p in products]}
+
+
+def check_list(server, path, size):
+    """Reads all of a list, in the largest pages."""
+    seen, cursor = 0, ""
+    while cursor is not None:
+        page = server.call("GET", f"{path}?limit=500&from={cursor}")
+        seen += len(page[path.split("/")[-1]])
+        cursor = page.get("next")
+    assert seen == size, (path, seen)
 
 
 def adjust_after_write_off(server, evening):
@@ -91,7 +104,7 @@ def run_evening(server, evening):
     for first in range(0, SHOPS, 300):
         orders = [order_of(shop) for shop in range(first, first + 300)]
         server.call("POST", f"{evening}/orders", {"orders": orders})
-    assert len(server.call("GET", f"{evening}/orders?limit=500")["orders"]) > 0
+    check_list(server, f"{evening}/orders", SHOPS)
     server.call("POST", f"{evening}/close")
     server.call("PUT", f"{evening}/adjustments/{code(0)}/{code(0)}", {"packs": 7, "note": "No."})
     adjust_after_write_off(server, evening)
@@ -103,7 +116,9 @@ def run_evening(server, evening):
 
 def check_evening(server, evening, shelves):
     assert server.call("GET", evening) == {"vans": ["van-1"], "shelves": shelves}
-    assert len(server.call("GET", f"{evening}/deliveries?limit=500")["deliveries"]) > 0
+    check_list(server, f"{evening}/deliveries", SHOPS)
+    check_list(server, "/shops", SHOPS)
+    check_list(server, "/products", PRODUCTS)
     van = server.call("GET", f"{evening}/vans/van-1")
     assert len(van["drops"]) == SHOPS
     assert [line["units"] for line in van["load"]] == [s["stock"] - s["left"] for s in shelves]
@@ -113,12 +128,13 @@ def check_evening(server, evening, shelves):
 with Server() as server:
     server.log_in()
     set_up(server)
-    save_products(server, "स" * 100)
+    save_products(server, WIDEST)
     monday = run_evening(server, "/evenings/2027-03-01")
 
 with Server() as server:
     server.log_in()
     check_evening(server, "/evenings/2027-03-01", monday)
+    save_products(server, MOST_ESCAPED)
     tuesday = run_evening(server, "/evenings/2027-03-02")
     check_evening(server, "/evenings/2027-03-02", tuesday)
     assert [shelf["stock"] for shelf in tuesday] == [shelf["left"] for shelf in monday]
