@@ -16,8 +16,8 @@ pub fn add_routes(edit router: http.Router<Text>) {
   router.read("GET /evenings/:date", summarize)
   router.read("GET /evenings/:date/deliveries", list_deliveries)
 
-  // One van may carry every line of the evening.
-  router.with(http.Options { memory: 1 << 30 }, group => {
+  // One van may carry every line of the evening, and its list is written out in one stretch.
+  router.with(http.Options { memory: 1 << 30, cpu: 10s }, group => {
     group.read("GET /evenings/:date/vans/:van", show_van)
   })
 }
