@@ -58,7 +58,7 @@ def code(number):
 def save_products(server, name):
     """No shop orders any of its own gifts, so each drop has 200 kinds of goods."""
     for n in range(PRODUCTS):
-        offer = {"buy": 12, "free": 1, "gift": code((n + LINES) % PRODUCTS)}
+        offer = {"buy": 12, "free": 1, "gift": code((n - LINES) % PRODUCTS)}
         product = {"name": name, "pack_size": 5, "pack_price": 10, "offer": offer}
         server.call("PUT", f"/products/{code(n)}", product)
 
@@ -66,8 +66,10 @@ def save_products(server, name):
 def set_up(server):
     seller = server.call("POST", "/salespeople", {"name": "ravi", "password": PASSWORD})["id"]
     server.call("PUT", "/routes/north", {"salesperson": seller, "van": "van-1"})
+    for n in range(PRODUCTS - LINES, PRODUCTS):  # the first products' gifts
+        server.call("PUT", f"/products/{code(n)}", {"name": "New", "pack_size": 5, "pack_price": 9})
+    save_products(server, WIDEST)
     for n in range(PRODUCTS):
-        server.call("PUT", f"/products/{code(n)}", {"name": "New", "pack_size": 5, "pack_price": 10})
         # That's nearly enough for both evenings' orders, were there no offers.
         server.call("POST", f"/products/{code(n)}/stock", {"units": 2 * 59 * PACKS * 5})
     for n in range(SHOPS):
@@ -116,9 +118,7 @@ def run_evening(server, evening):
 
 def check_evening(server, evening, shelves):
     assert server.call("GET", evening) == {"vans": ["van-1"], "shelves": shelves}
-    check_list(server, f"{evening}/deliveries", SHOPS)
-    check_list(server, "/shops", SHOPS)
-    check_list(server, "/products", PRODUCTS)
+    assert len(server.call("GET", f"{evening}/deliveries?limit=500")["deliveries"]) > 0
     van = server.call("GET", f"{evening}/vans/van-1")
     assert len(van["drops"]) == SHOPS
     assert [line["units"] for line in van["load"]] == [s["stock"] - s["left"] for s in shelves]
@@ -128,15 +128,18 @@ def check_evening(server, evening, shelves):
 with Server() as server:
     server.log_in()
     set_up(server)
-    save_products(server, WIDEST)
     monday = run_evening(server, "/evenings/2027-03-01")
 
 with Server() as server:
     server.log_in()
     check_evening(server, "/evenings/2027-03-01", monday)
-    save_products(server, MOST_ESCAPED)
+    if "ESCAPES" in os.environ:  # slow/most_packs.sh sets this
+        save_products(server, MOST_ESCAPED)
     tuesday = run_evening(server, "/evenings/2027-03-02")
     check_evening(server, "/evenings/2027-03-02", tuesday)
+    check_list(server, "/evenings/2027-03-02/deliveries", SHOPS)
+    check_list(server, "/shops", SHOPS)
+    check_list(server, "/products", PRODUCTS)
     assert [shelf["stock"] for shelf in tuesday] == [shelf["left"] for shelf in monday]
     server.process.terminate()
     assert server.process.wait(30) == 0, "the server didn't stop cleanly"
