@@ -613,6 +613,28 @@ test "what's committed is what was shown, even after a power cut and new prices"
   })
 }
 
+// The proofs begin at the stored shop, so they'd hold even if a route wiped its last evening.
+test "a shorted shop keeps its favor when it's edited, pays and is charged, and after a restart" {
+  with_server(() => {
+    meera = set_up_depot(13 * 4).meera
+    _ = meera.post("{monday}/open", "")
+    _ = order(meera, monday, [("anand", 1), ("bala", 6)])
+    commit(meera, monday)
+
+    expect save_shop(meera, "bala", "south", 9, 20_000).status() == 200
+    for entry in ["payments", "charges"] {
+      expect meera.post("/shops/bala/{entry}", `{"amount":50}`).status() == 200
+    }
+
+    power_loss()
+    start([])
+    _ = meera.post("/products/soap/stock", `{"units":117}`)
+    _ = meera.post("{tuesday}/open", "")
+    _ = order(meera, tuesday, [("anand", 9), ("bala", 9)])
+    expect packs_in(meera.get("{tuesday}/plan")) == [3, 6]
+  })
+}
+
 test "a van's list has its paid and free goods, and its drops in order" {
   with_server(() => {
     Staffed { meera, ravi, .. } = take_orders(stock: 100)
