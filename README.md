@@ -65,7 +65,7 @@ safely, such as a payment, send an `idempotency-key` header.
 | `POST /shops/:code/payments`, `/charges` | Lowers or raises what it owes by `amount` |
 | `POST /evenings/:date/open`, `/close` | Starts or stops taking orders. A closed evening can be reopened |
 | `DELETE /evenings/:date` | Cancels an evening that has no orders |
-| `GET /evenings/:date/plan` | The plan as things stand, and its `revision` |
+| `GET /evenings/:date/plan` | The plan as things stand, and its `revision`, which is `stale` if it has changed since the first page |
 | `GET /evenings/:date/adjustments` | The quantities that the manager has fixed |
 | `PUT`, `DELETE /evenings/:date/adjustments/:shop/:product` | Fixes a line's `packs`, with a `note` for the shop |
 | `POST /evenings/:date/commit` | Takes the stock and charges the shops, if `revision` is still current |
@@ -82,8 +82,8 @@ src/promises.stet has the exact terms.
 - A shop is charged for its paid packs, and no delivery takes it past its credit limit.
 - An item gets less than its order, or the manager's quantity, only if the obstacle that it names
   really rules out another pack. The product totals are those of the deliveries.
-- A shop that was shorted of a product isn't passed by one that wasn't, with the three exceptions in
-  rule 5 of NOTES.md. Each item records its shortage for the shop's next order.
+- A shop that was shorted of a product gets no less of it than one that wasn't, with the three
+  exceptions in rule 5 of NOTES.md. Each item records its shortage.
 - A commit saves such a plan, lowers the stock by just its units and charges just its shops.
 
 The last is proved of every route, including any that's added later. So is that only a commit adds
@@ -96,21 +96,25 @@ They cover calls that return, so it's only tested that a plan is made and a comm
 take the store's word for how its tables behave.
 
 **Checked on every plan that's shown and every commit,** by separate code in src/audit.stet, which
-refuses a wrong one: all of the list above except for who is favored, that each delivery is on its
-route's van, and that a commit ends a closed evening. Every change is also checked to leave no order
-or adjustment without an evening, to keep pack sizes, and to stay within the quotas.
+refuses a wrong one: all of the list above, except for who is favored. It also checks that each
+delivery is on its route's van, and that a commit ends a closed evening. Every change is checked to
+leave no order or adjustment without an evening, to keep pack sizes, and to stay within the quotas.
 
 **Only tested:**
-- That shares are equal, that adjusted lines are dealt first, and the order among shorted shops. A
-  plain model checks these over runs of evenings with several products, offers and credit limits.
+- That shares are equal, that adjusted lines are dealt first, that a shorted shop gets its second
+  pack a round, and the order among shorted shops. A plain model checks these over runs of evenings
+  with several products, offers and credit limits.
+- That a shop's debt and its favor outlast an edit of the shop.
+- Which adjustments are accepted.
 - That a plan doesn't depend on when orders were sent, in what order, or what they replaced. No
   upload time is stored.
-- That a commit is of the plan that the manager looked at.
+- That a commit is of the plan that the manager looked at, on all of its pages.
 - Who may see what, and that no reply tells a salesperson of another's shops or orders, or of an
   adjustment, before the commit. After it, a cut's explanation quotes the whole depot's totals.
 - Races and crashes.
 
 test/largest.py runs the most that the limits allow: 3,000 shops with 100 lines each. A plan or a
-commit then takes about a second, and the server about 500 MB. With 1,000 packs on every line, as in
-slow/most_packs.sh, it takes 5 to 20 seconds, and other writes wait for a commit or an adjustment.
-An adjustment takes twice as long if any of the manager's quantities can't be met.
+commit then takes a second or two, and the server up to 1 GB. With 1,000 packs on every line, as in
+slow/most_packs.sh, it takes 5 to 25 seconds. A new or raised adjustment takes twice as long if
+another can't be met. Other writes wait for a commit or an adjustment, but after 10 seconds they go
+first, and it's refused with 503.
