@@ -7,7 +7,7 @@ commits the plan, and gets a loading list for each van and an explanation for ea
 Stock is dealt like cards. In each round, every order line that isn't yet filled gets one pack with
 the free goods that it earns, if the stock and the shop's credit allow. A shop that was shorted last
 time goes first, and gets two packs a round until it has made that up. Lots settle ties. NOTES.md
-has the finer rules, and the questions for the owner.
+has the finer rules.
 
 ## Running it
 
@@ -43,8 +43,8 @@ call GET $evening/deliveries
 
 ## Routes
 Money is in rupees. Orders are in packs, and stock and offers are in units. A list, apart from the
-salespeople's, takes `limit` and `from`, which is the `next` of the page before. To retry a write
-safely, such as a payment, send an `idempotency-key` header.
+managers' and the salespeople's, takes `limit` and `from`, which is the `next` of the page before.
+To retry a write safely, such as a payment, send an `idempotency-key` header.
 
 | For anyone with an account | |
 |-|-|
@@ -58,6 +58,7 @@ safely, such as a payment, send an `idempotency-key` header.
 
 | For a manager | |
 |-|-|
+| `GET /managers` | Each one's `id` and `name`, and whether they're `disabled` |
 | `GET`, `POST /salespeople` | `name`, `password` |
 | `POST /salespeople/:id/disable` | Shuts them out, until `PUT /salespeople/:id/password` sets a `password` |
 | `PUT /products/:code`, `/routes/:code`, `/shops/:code` | Adds or edits one. A product without `offer` has none |

@@ -14,6 +14,7 @@ import ./accounts
 import ./adjustments
 import ./evenings
 import ./history
+import ./managers
 import ./orders
 import ./plans
 import ./products
@@ -22,6 +23,7 @@ import ./state { database, manager_role }
 
 fn add_routes(edit router: http.Router<Text>) {
   accounts.add_routes(edit router)
+  managers.add_routes(edit router)
   products.add_routes(edit router)
   shops.add_routes(edit router)
   evenings.add_routes(edit router)

@@ -15,10 +15,11 @@ fn with_server(scene: fn()) {
   scenarios.run(main, settings: ["MANAGER_NAME=meera", "MANAGER_PASSWORD=meera password"], scene)
 }
 
-fn log_in(name: Str) -> TestClient {
-  as_user(name)
-    .with_login(anonymous().post("/login", "name={name}&password={name}+password", :form))
+fn try_login(name: Str) -> Reply {
+  anonymous().post("/login", "name={name}&password={name}+password", :form)
 }
+
+fn log_in(name: Str) -> TestClient { as_user(name).with_login(try_login(name)) }
 
 // Twelve units in a pack at Rs 120, and one free with every twelve.
 const soap =
@@ -72,6 +73,24 @@ test "the manager adds a salesperson, shuts them out and lets them back in" {
     change = `{"old_password":"ravi password","password":"only ravi knows"}`
     expect log_in("ravi").put("/me/password", change).status() == 200
     expect anonymous().post("/login", `{"name":"ravi","password":"ravi password"}`).status() == 401
+  })
+}
+
+// Restarts the server with this manager's name and password among its settings.
+fn start_with_manager(name: Str) {
+  start(["MANAGER_NAME={name}", "MANAGER_PASSWORD={name} password"])
+}
+
+test "the managers are listed, to managers alone" {
+  with_server(() => {
+    _ = hire(log_in("meera"), "ravi")
+    start_with_manager("nina")
+    ids = ["meera", "nina"].map(name => try_login(name).text_at("id"))
+    expect log_in("nina").get("/managers").body
+      == "\{\"managers\":[\{\"id\":\"{ids[0]}\",\"name\":\"meera\",\"disabled\":false},"
+        + "\{\"id\":\"{ids[1]}\",\"name\":\"nina\",\"disabled\":false}]}"
+    expect log_in("ravi").get("/managers").status() == 403
+    expect anonymous().get("/managers").status() == 401
   })
 }
 
@@ -798,6 +817,7 @@ fn salesperson_on(evening: Str, name: Str) -> Customer {
     people: [seller],
     staff: [meera],
     staff_only: [
+      "/managers",
       "/salespeople/*",
       "PUT POST /products/*",
       "PUT /routes/*",
