@@ -41,6 +41,21 @@ call GET $evening/vans/van-1
 call GET $evening/deliveries
 ```
 
+## When a manager leaves
+Start the server with their name in `SHUT_OUT_MANAGER`. This puts Nina in Meera's place:
+
+    MANAGER_NAME=nina MANAGER_PASSWORD='her own password' SHUT_OUT_MANAGER=meera tmp/main
+
+Before any request is served, Nina is added and then Meera is shut out. Her tokens get 401, and her
+login gets 403 `shut_out`. **It's for good:** no request and no later start lets her back, even with
+her name in `MANAGER_NAME`. It's harmless to leave the setting in place. If the name isn't a
+manager's, or no manager would be left, the server says which, shuts nobody out and exits with 2.
+
+Then **reset any salesperson's password that the manager knew,** by `PUT /salespeople/:id/password`,
+or they could still log in as that salesperson.
+
+A manager who forgets their password is replaced in the same way, under a new name.
+
 ## Routes
 Money is in rupees. Orders are in packs, and stock and offers are in units. A list, apart from the
 managers' and the salespeople's, takes `limit` and `from`, which is the `next` of the page before.
@@ -112,6 +127,7 @@ leave no order or adjustment without an evening, to keep pack sizes, and to stay
 - That a commit is of the plan that the manager looked at, on all of its pages.
 - Who may see what, and that no reply tells a salesperson of another's shops or orders, or of an
   adjustment, before the commit. After it, a cut's explanation quotes the whole depot's totals.
+- That a manager who's shut out stays out, and that the last one can't be shut out.
 - Races and crashes.
 
 test/largest.py runs the most that the limits allow: 3,000 shops with 100 lines each. A plan or a

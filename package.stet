@@ -7,3 +7,6 @@ limits src/main.stet
   // `including` lets an operator link a subfolder to another disk, which they name in MORE_DATA.
   may edit ($DATA or data) including $MORE_DATA
   nobody may use saved_state.Tx.skip_proof
+  // Only a start may shut a manager out, and nothing else may reach past the caller's role.
+  only src/main may use src/managers.shut_out
+  only src/managers may use members.allowed_by_app

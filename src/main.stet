@@ -42,6 +42,7 @@ fn main() {
   system.private_file_modes()  // so that this machine's other users can't read what it saves
   host = settings.host("HOST") else "127.0.0.1"
   port = settings.port("PORT") else 8080
+  leaver = settings.text("SHUT_OUT_MANAGER") else ""
   http_config = http.Config {
     max_body: 65_536,
     staff_role: manager_role,
@@ -52,6 +53,7 @@ fn main() {
   http_config.validate(host)
   with saved_state.Store = saved_state_disk.open(database) {
     members.add_admin_from_env("MANAGER_NAME", "MANAGER_PASSWORD", database, manager_role)
+    if not leaver.is_empty() { managers.shut_out(leaver) }
     cores.each(config.core_count(port), _ => {
       http.serve(
         host,
