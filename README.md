@@ -5,9 +5,9 @@ the shops, within their credit and with the free goods that they earn. The manag
 commits the plan, and gets a loading list for each van and an explanation for each cut.
 
 Stock is dealt like cards. In each round, every order line that isn't yet filled gets one pack with
-the free goods that it earns, if the stock and the shop's credit allow. A shop that was shorted last
-time goes first, and gets two packs a round until it has made that up. Lots settle ties. NOTES.md
-has the finer rules.
+the free goods that it earns, if the stock and the shop's credit allow. A shop that was shorted the
+last time that it ordered the product, however long ago, goes first, and gets two packs a round until
+it has made that up. Lots settle ties. NOTES.md has the finer rules.
 
 ## Running it
 

@@ -78,7 +78,7 @@ fn Books.add_delivery(edit self, state: State, code: Code, delivery: Delivery) {
   is_addressed = delivery.shop == shop and delivery.van == state.routes.get(shop.route)?.van
   check("a delivery has its shop's details and van", is_addressed)
 
-  runs = empty_runs(state, code, shop)
+  recent = last_shortages(state, code, shop)
   spare = shop.credit_limit - shop.owes - delivery.value
   var value: Rupees = 0
   for item in delivery.items {
@@ -87,7 +87,7 @@ fn Books.add_delivery(edit self, state: State, code: Code, delivery: Delivery) {
     value += price * item.packs
     @add_item(state, item)
     if item.stopped_by is some(:credit) { check("a cut's reason is true", spare < price) }
-    check_shortage(item, runs.get(item.product) else 0)
+    check_shortage(item, () => shortage_of(state, code, recent, item.product).empty_evenings)
   }
 
   check("a shop is charged for its paid packs", delivery.value == value)
@@ -116,23 +116,23 @@ fn check_adjustment(state: State, shop: Code, item: Item) {
   check("every cut has a reason", is_whole == (item.stopped_by is none))
 }
 
-// For each product that the shop got none of last time, how many orders in a row that makes.
-fn empty_runs(state: State, code: Code, shop: Shop) -> Map<Code, Int> {
-  var runs = Map<Code, Int>()
-  date = shop.last_evening else return runs
+// By product, what the shop's last delivery recorded.
+fn last_shortages(state: State, code: Code, shop: Shop) -> Map<Code, Shortage> {
+  date = shop.last_evening else return Map()
   last = state.deliveries.get((date, code)) else panic("deliveries are never removed")
-  for item in last.items {
-    if item.shortage.empty_evenings > 0 { runs[item.product] = item.shortage.empty_evenings }
-  }
-
-  runs
+  Map.of(last.items, item => (item.product, item.shortage))
 }
 
-fn check_shortage(item: Item, earlier_run: Int) {
+fn shortage_of(state: State, code: Code, recent: Map<Code, Shortage>, product: Code) -> Shortage {
+  recent.get(product) else state.older_shortages.get((code, product)) else Shortage {}
+}
+
+// `earlier_run` may read the disk, so it's called only for an item that got nothing.
+fn check_shortage(item: Item, earlier_run: fn() -> Int) {
   Shortage { packs, empty_evenings } = item.shortage
   expected = match (item.stopped_by, item.packs) {
     (some(:credit), _) => (0, 0)
-    (_, 0) => (Int(item.ordered), earlier_run + 1)
+    (_, 0) => (Int(item.ordered), earlier_run() + 1)
     else => (item.ordered - item.packs, 0)
   }
 

@@ -7,8 +7,8 @@ import ./sharing { Obstacle }
 // A product as it was before the evening, and how many units were ordered, sold and given free.
 pub data Shelf { product: Product, ordered: Int = 0, paid: Int = 0, free: Int = 0 }
 
-// What a shop went without, unless for credit, which earns it a better turn in its next order.
-// `empty_evenings` counts the orders in a row in which it got none at all.
+// What a shop went without, unless for credit, which earns it a better turn when it next orders
+// that product. `empty_evenings` counts its orders of the product in a row that got none at all.
 pub data Shortage { packs: Packs = 0, empty_evenings: Size = 0 }
 
 // What became of one line of an order. The free units are of the gift in the product's offer.

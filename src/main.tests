@@ -656,6 +656,95 @@ test "a shorted shop keeps its favor when it's edited, pays and is charged, and 
   })
 }
 
+// Oil and tea are sold singly at Rs 10. There's plenty of tea, and no oil. Returns the manager.
+fn set_up_oil_and_tea() -> TestClient {
+  meera = set_up_depot(0).meera
+  stock_up(meera, "oil", 1, 10, none, stock: 0)
+  stock_up(meera, "tea", 1, 10, none, stock: 999)
+  meera
+}
+
+// Adds this much oil, and commits the next evening with these orders, each of a shop, a product and
+// its packs. A shop's later order replaces its earlier one. Returns what each shop gets.
+fn run_evening(meera: TestClient, oil: Int, wanted: [(Str, Str, Int)]) -> List<Int> {
+  evening = "/evenings/2027-03-0{meera.get("/evenings").int_at("committed.size") + 1}"
+  stock_up(meera, "oil", 1, 10, none, stock: oil)
+  expect meera.post("{evening}/open", "").status() == 200
+  for (shop, product, packs) in wanted {
+    sent = soap_orders([(shop, packs)]).replace("soap", product)
+    expect meera.post("{evening}/orders", sent).status() == 200
+  }
+
+  commit(meera, evening)
+  packs_in(meera.get("{evening}/deliveries"))
+}
+
+// Anand gets none of these packs of oil, and orders only tea the next time.
+fn short_anand(packs: Int) -> TestClient {
+  meera = set_up_oil_and_tea()
+  expect run_evening(meera, oil: 0, [("anand", "oil", packs)]) == [0]
+  expect run_evening(meera, oil: 0, [("anand", "tea", 1)]) == [1]
+  meera
+}
+
+const six_each: List<(Str, Str, Int)> = [("anand", "oil", 6), ("bala", "oil", 6)]
+
+test "a shortage outlasts an order without its product, an edit of the shop and a restart" {
+  with_server(() => {
+    meera = short_anand(4)
+    expect save_shop(meera, "anand", "south", 9, 20_000).status() == 200
+    power_loss()
+    start([])
+    expect run_evening(meera, oil: 6, six_each) == [4, 2]
+  })
+}
+
+test "a line that's filled ends an older shortage for good" {
+  with_server(() => {
+    meera = short_anand(4)
+    expect run_evening(meera, oil: 1, [("anand", "oil", 1)]) == [1]
+    expect run_evening(meera, oil: 0, [("anand", "tea", 1)]) == [1]
+    expect run_evening(meera, oil: 6, six_each) == [3, 3]
+  })
+}
+
+test "a run of orders that got none goes on past an order without the product" {
+  with_server(() => {
+    meera = short_anand(1)
+    expect run_evening(meera, oil: 0, [("anand", "oil", 1), ("bala", "oil", 5)]) == [0, 0]
+    expect run_evening(meera, oil: 1, [("anand", "oil", 1), ("bala", "oil", 1)]) == [1, 0]
+  })
+}
+
+test "a line that's stopped by credit ends an older shortage" {
+  with_server(() => {
+    meera = short_anand(4)
+    _ = save_shop(meera, "anand", "north", 2, 0)
+    expect run_evening(meera, oil: 6, [("anand", "oil", 4)]) == [0]
+    expect meera.get("/evenings/2027-03-03/deliveries")
+        .text_at("deliveries.0.items.0.cuts.0.reason")
+      == "credit"
+    _ = save_shop(meera, "anand", "north", 2, 10_000)
+    expect run_evening(meera, oil: 0, six_each) == [3, 3]
+  })
+}
+
+test "a line that's replaced or withdrawn before the commit leaves the shortage as it was" {
+  with_server(() => {
+    meera = short_anand(4)
+    expect run_evening(meera, oil: 6, [("anand", "oil", 4), ("anand", "tea", 1)]) == [1]
+
+    evening = "/evenings/2027-03-04"
+    _ = meera.post("{evening}/open", "")
+    _ = meera.post("{evening}/orders", soap_orders([("anand", 4)]).replace("soap", "oil"))
+    expect meera.get("{evening}/plan").int_at("deliveries.0.items.0.packs") == 4
+    expect meera.delete("{evening}/orders/anand").status() == 204
+    commit(meera, evening)
+
+    expect run_evening(meera, oil: 0, six_each) == [4, 2]
+  })
+}
+
 test "a van's list has its paid and free goods, and its drops in order" {
   with_server(() => {
     Staffed { meera, ravi, .. } = take_orders(stock: 100)

@@ -151,7 +151,7 @@ fn turns_of(
       turn.share.demand.shop == number and turn.asks_for(state, roster.products, code)
     }
 
-    last_time = earlier.first_where(item => item.product == line.product)?.shortage else Shortage {}
+    last_time = last_shortage(state, code, earlier, line.product)
     adjustment = state.adjustments.get((code, line.product))
     demand = Demand {
       ..roster.demand(state, number, line),
@@ -170,6 +170,12 @@ fn turns_of(
 fn last_items(state: State, code: Code, shop: Shop) -> List<Item> {
   date = shop.last_evening else return []
   (state.deliveries.get((date, code)) else panic("deliveries are never removed")).items
+}
+
+// From the shop's latest committed order that had this product. `earlier` is its last delivery.
+fn last_shortage(state: State, code: Code, earlier: [Item], product: Code) -> Shortage {
+  if earlier.first_where(item => item.product == product) is some(item) { return item.shortage }
+  state.older_shortages.get((code, product)) else Shortage {}
 }
 
 // Gives each turn its share.
@@ -304,6 +310,7 @@ fn deliver(edit state: State, date: Date, take all: List<(Code, Delivery)>) {
       are_delivered(old state, state, date, (old all)[..at])
     }
 
+    keep_shortages(edit state, code, delivery)
     found = state.shops.update(code, shop => {
       shop.owes += delivery.value
       shop.last_evening = date
@@ -311,5 +318,18 @@ fn deliver(edit state: State, date: Date, take all: List<(Code, Delivery)>) {
 
     if not found { panic("shops are never removed") }
     state.deliveries.insert((date, code), delivery)
+  }
+}
+
+// This delivery is about to become the shop's last, so the one before it won't be read again. What
+// that recorded of the products that this one lacks is kept with the older shortages.
+fn keep_shortages(edit state: State, code: Code, delivery: Delivery) {
+  for Item { product, shortage, .. } in last_items(state, code, delivery.shop) {
+    if delivery.items.any(item => item.product == product) { continue }
+    if shortage == Shortage {} {
+      state.older_shortages.remove((code, product))
+    } else {
+      state.older_shortages.put((code, product), shortage)
+    }
   }
 }

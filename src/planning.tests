@@ -271,9 +271,9 @@ fn Model.run_night(edit self, date: Date, sizes: [Few], night: Night) -> [[Share
   }
 
   for shop, buyer in night.buyers {
-    if buyer.wishes.all(wish => wish is none) { continue }  // It keeps its place.
     for product, Share { packs, stopped_by } in shares[shop] {
-      short = if stopped_by == :credit { 0 } else { (buyer.wishes[product]?.packs else 0) - packs }
+      wish = buyer.wishes[product] else continue  // An order without the product changes nothing.
+      short = if stopped_by == :credit { 0 } else { wish.packs - packs }
       @packs_short[shop][product] = short
       edit run = @empty_runs[shop][product]
       run = if short > 0 and packs == 0 { run + 1 } else { 0 }
@@ -283,7 +283,7 @@ fn Model.run_night(edit self, date: Date, sizes: [Few], night: Night) -> [[Share
   shares
 }
 
-test "a run of evenings agrees with a plain model" (pack_sizes: [Few; 3], nights: [Night; 4]) {
+test "a run of evenings agrees with a plain model" (pack_sizes: [Few; 3], nights: [Night; 6]) {
   var state = depot(tea: 0), model = Model {}
   for number, night in nights {
     made = run_night(edit state, pack_sizes, night)
@@ -297,29 +297,33 @@ test "a run of evenings agrees with a plain model" (pack_sizes: [Few; 3], nights
   }
 }
 
-// This is rule 5 of NOTES.md. Who was shorted is read from what the shops got, and not from the
-// saved shortages.
+// This is rule 5 of NOTES.md. Who was shorted is read from what the shops got when they last
+// ordered the product, and not from the saved shortages.
 test "on any product, a shorted shop isn't passed by one that wasn't" (
   pack_sizes: [Few; 3],
-  first: Night,
-  second: Night,
+  nights: [Night; 4],
 ) {
-  var state = depot(tea: 0)
-  earlier = run_night(edit state, pack_sizes, first)
-  later = run_night(edit state, pack_sizes, second)
-  for product in 0..3 {
-    was_shorted = [0, 1, 2].map(shop => {
-      earlier.item(shop, product) is some(it) and it.packs < it.ordered and it.stopped_by != :credit
-    })
+  var state = depot(tea: 0), earlier = List<Plan>()
+  for night in nights {
+    later = run_night(edit state, pack_sizes, night)
+    for product in 0..3 { expect_favor(earlier, later, product) }
+    earlier.push(later)
+  }
+}
 
-    for shorted in 0..3 {
-      mine = later.item(shorted, product) else continue
-      if not was_shorted[shorted] or mine.stopped_by == :credit { continue }
-      for other in 0..3 {
-        theirs = later.item(other, product) else continue
-        if was_shorted[other] or theirs.adjustment is not none { continue }
-        expect mine.packs >= min(theirs.packs, mine.wanted())
-      }
+fn expect_favor(earlier: [Plan], later: Plan, product: Int) {
+  was_shorted = [0, 1, 2].map(shop => {
+    items = earlier.filter_map(made => made.item(shop, product))
+    items.last() is some(it) and it.packs < it.ordered and it.stopped_by != :credit
+  })
+
+  for shorted in 0..3 {
+    mine = later.item(shorted, product) else continue
+    if not was_shorted[shorted] or mine.stopped_by == :credit { continue }
+    for other in 0..3 {
+      theirs = later.item(other, product) else continue
+      if was_shorted[other] or theirs.adjustment is not none { continue }
+      expect mine.packs >= min(theirs.packs, mine.wanted())
     }
   }
 }

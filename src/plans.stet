@@ -19,7 +19,11 @@ pub const limits = http.Options { time_limit: 120s, cpu: 60s }
 pub fn add_routes(edit router: http.Router<Text>) {
   router.with(limits, group => {
     group.read("GET /evenings/:date/plan", show)
-    group.write("POST /evenings/:date/commit", commit)
+
+    // A commit may also keep a shortage for every line of each shop's order before this one.
+    group.with(http.Options { memory: 1 << 30 }, larger => {
+      larger.write("POST /evenings/:date/commit", commit)
+    })
   })
 }
 

@@ -4,7 +4,7 @@ import server/saved_state { Tx }
 import server/store
 import ./audit
 import ./catalog { Code, Product, Route, Shop }
-import ./delivery { Delivery, Shelves }
+import ./delivery { Delivery, Shelves, Shortage }
 import ./evening { Adjustment, Commit, Evening, Order }
 import ./promises
 
@@ -26,6 +26,11 @@ pub type State {
   pub commits: store.Table<Date, Commit> = store.Table(),
   pub shelves: store.Table<Date, Shelves, store.OnDisk> = store.Table(),
   pub deliveries: store.Table<(Date, Code), Delivery, store.OnDisk> = store.Table(),
+
+  // By shop and product, the shortages from before a shop's last delivery. A row counts only while
+  // that delivery lacks its product. There may be one for every shop and product, so a plan looks
+  // up just those that are ordered.
+  pub older_shortages: store.Table<(Code, Code), Shortage, store.OnDisk> = store.Table(),
 }
 
 pub State is store.Tables
@@ -59,6 +64,7 @@ pub State is saved_state.Stored {
       commits,
       shelves,
       deliveries,
+      older_shortages: _,
     } = after
 
     committed = committed_date(before, after)

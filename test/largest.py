@@ -1,5 +1,5 @@
 #!/usr/bin/env python3
-"""Runs two evenings of the largest size through the built server, and kills it in between.
+"""Runs three evenings of the largest size through the built server, and kills it after the first.
 
 Every one of 3,000 shops orders 100 of 5,000 products, and all of it goes on one van.
 """
@@ -77,9 +77,16 @@ def set_up(server):
         server.call("PUT", f"/shops/{code(n)}", shop)
 
 
-def order_of(shop):
-    products = (code((shop * LINES + n) % PRODUCTS) for n in range(LINES))
+def order_of(shop, shift):
+    products = (code((shop * LINES + shift + n) % PRODUCTS) for n in range(LINES))
     return {"shop": code(shop), "lines": [{"product": p, "packs": PACKS} for p in products]}
+
+
+def take_orders(server, evening, shift=0):
+    server.call("POST", f"{evening}/open")
+    for first in range(0, SHOPS, 300):
+        orders = [order_of(shop, shift) for shop in range(first, first + 300)]
+        server.call("POST", f"{evening}/orders", {"orders": orders})
 
 
 def check_list(server, path, size):
@@ -102,10 +109,7 @@ def adjust_after_write_off(server, evening):
 
 def run_evening(server, evening):
     """Returns the shelves of the plan that was committed."""
-    server.call("POST", f"{evening}/open")
-    for first in range(0, SHOPS, 300):
-        orders = [order_of(shop) for shop in range(first, first + 300)]
-        server.call("POST", f"{evening}/orders", {"orders": orders})
+    take_orders(server, evening)
     check_list(server, f"{evening}/orders", SHOPS)
     server.call("POST", f"{evening}/close")
     server.call("PUT", f"{evening}/adjustments/{code(0)}/{code(0)}", {"packs": 7, "note": "No."})
@@ -114,6 +118,14 @@ def run_evening(server, evening):
     committed = server.call("POST", f"{evening}/commit", {"revision": plan["revision"]})
     assert committed["shops"] == SHOPS
     return plan["shelves"]
+
+
+def order_other_products(server, evening):
+    """This is the largest commit, since it also keeps the shortages of all the earlier lines."""
+    take_orders(server, evening, shift=LINES)
+    server.call("POST", f"{evening}/close")
+    revision = server.call("GET", f"{evening}/plan?limit=1")["revision"]
+    assert server.call("POST", f"{evening}/commit", {"revision": revision})["shops"] == SHOPS
 
 
 def check_evening(server, evening, shelves):
@@ -141,5 +153,6 @@ with Server() as server:
     check_list(server, "/shops", SHOPS)
     check_list(server, "/products", PRODUCTS)
     assert [shelf["stock"] for shelf in tuesday] == [shelf["left"] for shelf in monday]
+    order_other_products(server, "/evenings/2027-03-03")
     server.process.terminate()
     assert server.process.wait(30) == 0, "the server didn't stop cleanly"
