@@ -29,13 +29,17 @@ pub fn check_commit(before: State, after: State, date: Date) {
   check("a commit ends a closed evening", is_over)
   check("every order is accounted for", after.deliveries.count_under(date) == before.orders.size())
 
-  var books = Books {}
+  var books = Books {}, left_out = Map<(Code, Code), Shortage>()
   for row in after.deliveries.all().under(date) {
     ((_, code), delivery) = (row.key(), row.value())
     books.add_delivery(before, code, delivery)
     now = after.shops.get(code) else panic("shops are never removed")
     check("a shop is charged for its paid packs", now.owes == delivery.shop.owes + delivery.value)
     check("a shop's shortages are saved for its next order", now.last_evening == date)
+
+    var recent = last_shortages(before, code, delivery.shop)
+    for item in delivery.items { _ = recent.swap_remove(item.product) }
+    for product, shortage in recent { left_out[(code, product)] = shortage }
   }
 
   only_customers = after.shops.all_changes(before.shops, (code, _, _) => before.orders.has(code))
@@ -47,6 +51,17 @@ pub fn check_commit(before: State, after: State, date: Date) {
   })
 
   check("the stock falls by the paid and free units", stock_adds_up)
+  check_older_shortages(before, after, left_out)
+}
+
+// `left_out` is what the shops' last deliveries recorded of the products that they didn't order
+// now.
+fn check_older_shortages(before: State, after: State, left_out: Map<(Code, Code), Shortage>) {
+  are_kept =
+    left_out.all((key, shortage) => (after.older_shortages.get(key) else Shortage {}) == shortage)
+  no_others =
+    after.older_shortages.all_changes(before.older_shortages, (key, _, _) => left_out.has(key))
+  check("a shortage is kept until its product is next ordered", are_kept and no_others)
 }
 
 // One product's units in the deliveries so far. `refused` is the fewest that a line was said to

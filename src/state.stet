@@ -64,7 +64,7 @@ pub State is saved_state.Stored {
       commits,
       shelves,
       deliveries,
-      older_shortages: _,
+      older_shortages,
     } = after
 
     committed = committed_date(before, after)
@@ -89,6 +89,15 @@ pub State is saved_state.Stored {
     kept_history_is_fixed =
       tx.keeps_rule("only a commit adds to the history, and nothing alters it", history_is_fixed)
     proved require kept_history_is_fixed
+
+    // The audit checks whose favor a commit changes.
+    favor_is_kept = committed is not none
+      or (older_shortages.all_changes(before.older_shortages, (_, _, _) => false)
+        and shops.all_changes(
+          before.shops,
+          (_, was, now) => was?.last_evening == now?.last_evening,
+        ))
+    tx.guard_rule("only a commit changes a shop's favor", favor_is_kept)
 
     in_time = orders.all_changes(before.orders, (_, _, now) => {
       before.evening?.takes_orders == true or (committed is not none and now is none)

@@ -179,19 +179,67 @@ test "the audit refuses a wrong shortage" {
   expect broken_rule(before, after) == rule
 }
 
-test "the audit follows a run of evenings with nothing" {
-  var before = evening_with(0, 360)
+const fourth_miss = Shortage { packs: 3, empty_evenings: 4 }
+
+// The closed evening with no soap, after a Sunday on which Anand ordered only this product.
+fn after_sunday(product: Code, shortage: Shortage) -> State {
+  var state = evening_with(0, 360)
   sunday = monday().plus_days(-1) else panic("that's a date")
-  var last_time = committed(before).deliveries.get((monday(), "anand")) else panic("Anand ordered")
-  last_time.items[0].shortage.empty_evenings = 4
-  before.deliveries.put((sunday, "anand"), last_time)
-  _ = before.shops.update("anand", shop => shop.last_evening = sunday)
+  var last_time = committed(state).deliveries.get((monday(), "anand")) else panic("Anand ordered")
+  last_time.items[0].product = product
+  last_time.items[0].shortage = shortage
+  state.deliveries.put((sunday, "anand"), last_time)
+  _ = state.shops.update("anand", shop => shop.last_evening = sunday)
+  state
+}
+
+test "the audit follows a run of evenings with nothing" {
+  // The older shortage counts only if Sunday's order had no soap.
+  (product, older_run) = each(("soap", 0), ("soap", 3), ("tea", 4))
+  var before = after_sunday(product, fourth_miss)
+  if older_run > 0 {
+    before.older_shortages.put(("anand", "soap"), Shortage { packs: 1, empty_evenings: older_run })
+  }
 
   run = each(0, 1, 4, 5, 6)
   var after = committed(before)
   _ = after.deliveries.update((monday(), "anand"), it => it.items[0].shortage.empty_evenings = run)
   expect broken_rule(before, after)
     == if run == 5 { "" } else { "a shop's shortages are saved for its next order" }
+}
+
+test "the audit refuses a commit that loses, invents or revives a shortage" {
+  on_sunday = each(fourth_miss, Shortage {})
+  var before = after_sunday("tea", on_sunday)
+  for key in [("anand", "tea"), ("anand", "oil"), ("bala", "oil")] {
+    before.older_shortages.put((key.0, key.1), Shortage { packs: 1 })
+  }
+
+  var after = committed(before)
+  expect broken_rule(before, copy after) == ""
+  match each(0..5) {
+    0 => after.older_shortages = copy before.older_shortages
+    1 => after.older_shortages.put(("anand", "tea"), Shortage { packs: 3 })
+    2 => after.older_shortages.remove(("anand", "oil"))
+    3 => after.older_shortages.remove(("bala", "oil"))
+    else => after.older_shortages.put(("anand", "salt"), fourth_miss)
+  }
+
+  expect broken_rule(before, after) == "a shortage is kept until its product is next ordered"
+}
+
+test "nothing but a commit changes a shop's favor" {
+  var before = after_sunday("tea", fourth_miss)
+  before.older_shortages.put(("anand", "oil"), fourth_miss)
+  var after = copy before
+  match each(0..4) {
+    0 => after.older_shortages.remove(("anand", "oil"))
+    1 => after.older_shortages.put(("anand", "soap"), fourth_miss)
+    2 => after.shops.remove("anand")
+    else => _ = after.shops.update("anand", shop => shop.last_evening = none)
+  }
+
+  expect broken_rule(before, after) == "only a commit changes a shop's favor"
 }
 
 fn with_bad_shelves(tamper: fn(edit Shelves)) -> Text {
