@@ -41,6 +41,10 @@ call GET $evening/vans/van-1
 call GET $evening/deliveries
 ```
 
+Data from the version that forgot a shortage at the shop's next order opens as it is. Each shop keeps
+the favor that it had, and **the shortages that were already forgotten don't come back.** Back up
+data/ first, since that version refuses it once an older shortage has been saved.
+
 ## When a manager leaves
 Start the server with their name in `SHUT_OUT_MANAGER`. This puts Nina in Meera's place:
 

@@ -3,51 +3,15 @@
 
 Every one of 3,000 shops orders 100 of 5,000 products, and all of it goes on one van.
 """
-import http.client
-import json
 import os
-import subprocess
-import time
+
+from harness import PASSWORD, Server
 
 SHOPS, PRODUCTS, LINES = 3_000, 5_000, 100
 PACKS = int(os.environ.get("PACKS", 10))  # slow/most_packs.sh raises this to the limit
-PASSWORD = "a long password"
 
 # The names that take the most bytes in memory, and the most in JSON.
 WIDEST, MOST_ESCAPED = "\U0001f9fc" * 100, "\x01" * 100
-
-
-class Server:
-    def __init__(self):
-        settings = dict(os.environ, MANAGER_NAME="meera", MANAGER_PASSWORD=PASSWORD)
-        self.process = subprocess.Popen(
-            [os.environ["PROGRAM"]], env=settings, stdout=subprocess.PIPE, stderr=open("log", "a")
-        )
-        assert self.process.stdout.readline(), "the server didn't start"
-        self.connection = http.client.HTTPConnection("127.0.0.1", int(os.environ["PORT"]))
-        self.headers = {"content-type": "application/json"}
-
-    def log_in(self):
-        token = self.call("POST", "/login", {"name": "meera", "password": PASSWORD})["token"]
-        self.headers["authorization"] = f"Bearer {token}"
-
-    def call(self, method, path, body=None):
-        began = time.monotonic()
-        self.connection.request(method, path, body and json.dumps(body), self.headers)
-        reply = self.connection.getresponse()
-        text = reply.read()
-        took = time.monotonic() - began
-        if took > 0.3:
-            print(f"{took:.1f} s, {len(text):,} bytes: {method} {path}", flush=True)
-        assert reply.status < 300, (method, path, reply.status, text[:300])
-        return json.loads(text) if text else None
-
-    def __enter__(self):
-        return self
-
-    def __exit__(self, *_):
-        self.process.kill()
-        self.process.wait()
 
 
 def code(number):
