@@ -102,13 +102,15 @@ src/promises.stet has the exact terms.
 - A shop is charged for its paid packs, and no delivery takes it past its credit limit.
 - An item gets less than its order, or the manager's quantity, only if the obstacle that it names
   really rules out another pack. The product totals are those of the deliveries.
-- A shop that was shorted of a product gets no less of it than one that wasn't, with the three
-  exceptions in rule 5 of NOTES.md. Each item records its shortage.
-- A commit saves such a plan, lowers the stock by just its units and charges just its shops.
+- A shop that was shorted of a product, in its latest committed order that had it, gets no less of it
+  than one that wasn't, with the three exceptions in rule 5 of NOTES.md. Each item records its
+  shortage, and its run of orders that got none.
+- A commit saves such a plan, lowers the stock by just its units and charges just its shops. Each
+  item's shortage replaces the shop's earlier one of that product, and all others stay as they were.
 
-The last is proved of every route, including any that's added later. So is that only a commit adds
-to the history, that nothing alters the history, and that orders change only while the evening is
-open or as a commit clears them.
+The last is proved of every route, including any that's added later. So is that nothing but a commit
+changes a shop's favor, that only a commit adds to the history, that nothing alters the history, and
+that orders change only while the evening is open or as a commit clears them.
 
 **Where the proofs stop.** They begin at the stored data and end at the plan or at what's saved, so
 storing an upload, and turning a plan into replies, explanations and loading lists, are only tested.
@@ -124,7 +126,7 @@ leave no order or adjustment without an evening, to keep pack sizes, and to stay
 - That shares are equal, that adjusted lines are dealt first, that a shorted shop gets its second
   pack a round, and the order among shorted shops. A plain model checks these over runs of evenings
   with several products, offers and credit limits.
-- That a shop's debt and its favor outlast an edit of the shop.
+- That a shop's debt outlasts an edit of the shop, and that earlier data opens with its favor.
 - Which adjustments are accepted.
 - That a plan doesn't depend on when orders were sent, in what order, or what they replaced. No
   upload time is stored.

@@ -324,7 +324,33 @@ fn deliver(edit state: State, date: Date, take all: List<(Code, Delivery)>) {
 // This delivery is about to become the shop's last, so the one before it won't be read again. What
 // that recorded of the products that this one lacks is kept with the older shortages.
 fn keep_shortages(edit state: State, code: Code, delivery: Delivery) {
-  for Item { product, shortage, .. } in last_items(state, code, delivery.shop) {
+  claim every key: (Code, Code) {
+    key.0 == code or state.older_shortages.row(key) == (old state).older_shortages.row(key)
+  }
+
+  claim if state.shops.row(code) == delivery.shop {
+    every product: Code {
+      promises.shortage_in(delivery.items, product) is not none
+        or (state.older_shortages.row((code, product)) else Shortage {})
+          == promises.last_shortage(old state, code, product)
+    }
+  }
+
+  // It goes backward so that a product's first item would count, as it does in a plan.
+  earlier = last_items(state, code, delivery.shop)
+  for at, Item { product, shortage, .. } in reverse earlier {
+    invariant every key: (Code, Code) {
+      key.0 == code or state.older_shortages.row(key) == (old state).older_shortages.row(key)
+    }
+
+    invariant every other: Code {
+      promises.shortage_in(delivery.items, other) is not none
+        or (state.older_shortages.row((code, other)) else Shortage {})
+          == (promises.shortage_in(earlier[at..], other)
+            else (old state).older_shortages.row((code, other))
+            else Shortage {})
+    }
+
     if delivery.items.any(item => item.product == product) { continue }
     if shortage == Shortage {} {
       state.older_shortages.remove((code, product))

@@ -319,9 +319,14 @@ spec fn are_for(state: State, all: [(Code, Delivery)]) -> Bool {
 }
 
 spec fn are_delivered(before: State, after: State, date: Date, all: [(Code, Delivery)]) -> Bool {
-  (every (code, delivery) in all { promises.is_delivered(after, date, code, delivery) })
+  (every (code, delivery) in all {
+    promises.is_delivered(after, date, code, delivery)
+      and promises.is_remembered(before, after, code, delivery.items)
+  })
     and every code: Code {
-      (any entry in all { entry.0 == code }) or promises.is_passed_over(before, after, date, code)
+      (any entry in all { entry.0 == code })
+        or (promises.is_passed_over(before, after, date, code)
+          and promises.has_same_favor(before, after, code))
     }
 }
 

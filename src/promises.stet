@@ -135,11 +135,36 @@ pub spec fn has_true_reason(
   }
 }
 
-// What the shop went without, of this product, in its latest committed order.
+// What the shop went without in its latest committed order that had this product. This only says
+// where that's stored. It has that meaning since a commit keeps `is_remembered` for each shop that
+// ordered, and every change keeps `has_same_favor` for all the others.
 pub spec fn last_shortage(state: State, shop: Code, product: Code) -> Shortage {
-  date = state.shops.row(shop)?.last_evening else return Shortage {}
-  delivery = state.deliveries.row((date, shop)) else return Shortage {}
-  delivery.items.first_where(item => item.product == product)?.shortage else Shortage {}
+  if state.shops.row(shop)?.last_evening is some(date)
+      and state.deliveries.row((date, shop)) is some(delivery)
+      and shortage_in(delivery.items, product) is some(shortage) {
+    return shortage
+  }
+
+  state.older_shortages.row((shop, product)) else Shortage {}
+}
+
+pub spec fn shortage_in(items: [Item], product: Code) -> Shortage? {
+  items.first_where(item => item.product == product)?.shortage
+}
+
+// Each of these items replaces the shop's shortage of its product, and the others stay as they
+// were.
+pub spec fn is_remembered(before: State, after: State, shop: Code, items: [Item]) -> Bool {
+  every product: Code {
+    last_shortage(after, shop, product)
+      == (shortage_in(items, product) else last_shortage(before, shop, product))
+  }
+}
+
+pub spec fn has_same_favor(before: State, after: State, shop: Code) -> Bool {
+  every product: Code {
+    last_shortage(after, shop, product) == last_shortage(before, shop, product)
+  }
 }
 
 // The item records all that it went without, unless credit stopped it.
@@ -185,15 +210,20 @@ pub spec fn is_sound_commit(before: State, after: State, date: Date) -> Bool {
   }
 }
 
-// The plan is filed as it is, and its goods and its charges are the only change to the books.
+// The plan is filed as it is, and its goods, charges and shortages are the only change to the
+// books.
 pub spec fn is_carried_out(before: State, after: State, date: Date, plan: Plan) -> Bool {
   identical(after.shelves.row(date), some(plan.shelves))
     and (every code: Code {
       has_stock(before, after, code, left(before, plan.deliveries, code))
     })
-    and (every (code, delivery) in plan.deliveries { is_delivered(after, date, code, delivery) })
+    and (every (code, delivery) in plan.deliveries {
+      is_delivered(after, date, code, delivery)
+        and is_remembered(before, after, code, delivery.items)
+    })
     and every code: Code {
-      before.orders.row(code) is not none or is_passed_over(before, after, date, code)
+      before.orders.row(code) is not none
+        or (is_passed_over(before, after, date, code) and has_same_favor(before, after, code))
     }
 }
 
@@ -217,4 +247,40 @@ pub spec fn is_delivered(after: State, date: Date, code: Code, delivery: Deliver
 pub spec fn is_passed_over(before: State, after: State, date: Date, code: Code) -> Bool {
   after.shops.row(code) == before.shops.row(code)
     and after.deliveries.row((date, code)) == before.deliveries.row((date, code))
+}
+
+// Rule 8 of NOTES.md, in terms of the shop's own order, and not of the plan.
+pub proof fn commit_spares_other_favor(
+  before: State,
+  after: State,
+  date: Date,
+  plan: Plan,
+  shop: Code,
+  product: Code,
+) {
+  require is_sound(before, plan) and is_carried_out(before, after, date, plan)
+  claim last_shortage(after, shop, product) == last_shortage(before, shop, product)
+    or has_ordered(before, shop, product)
+
+  if plan.deliveries.first_where(entry => entry.0 == shop) is some((_, delivery))
+      and delivery.items.first_where(item => item.product == product) is some(item) {
+    items_are_ordered(before, shop, delivery.items, item)
+  }
+}
+
+pub spec fn has_ordered(state: State, shop: Code, product: Code) -> Bool {
+  state.orders.row(shop) is some(order) and any line in order.lines { line.product == product }
+}
+
+proof fn items_are_ordered(state: State, shop: Code, items: [Item], item: Item) {
+  require has_each_line(state, shop, items) and items.has(item)
+  claim has_ordered(state, shop, item.product)
+
+  spec line = OrderLine { product: item.product, packs: item.ordered }
+  prove items.count(it => it.product == line.product and it.ordered == line.packs) > 0
+  prove state.orders.row(shop) is some(order) and order.lines.count_of(line) > 0
+}
+
+pub proof fn nobody_begins_with_favor(shop: Code, product: Code) {
+  claim last_shortage(State {}, shop, product) == Shortage {}
 }

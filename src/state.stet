@@ -98,6 +98,9 @@ pub State is saved_state.Stored {
           (_, was, now) => was?.last_evening == now?.last_evening,
         ))
     tx.guard_rule("only a commit changes a shop's favor", favor_is_kept)
+    if committed is none and not tx.skips_proof {
+      proved require every shop: Code { promises.has_same_favor(before, after, shop) }
+    }
 
     in_time = orders.all_changes(before.orders, (_, _, now) => {
       before.evening?.takes_orders == true or (committed is not none and now is none)
