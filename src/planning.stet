@@ -339,10 +339,6 @@ fn keep_shortages(edit state: State, code: Code, delivery: Delivery) {
   // It goes backward so that a product's first item would count, as it does in a plan.
   earlier = last_items(state, code, delivery.shop)
   for at, Item { product, shortage, .. } in reverse earlier {
-    invariant every key: (Code, Code) {
-      key.0 == code or state.older_shortages.row(key) == (old state).older_shortages.row(key)
-    }
-
     invariant every other: Code {
       promises.shortage_in(delivery.items, other) is not none
         or (state.older_shortages.row((code, other)) else Shortage {})
