@@ -137,7 +137,13 @@ leave no order or adjustment without an evening, to keep pack sizes, and to stay
 - Races and crashes.
 
 test/largest.py runs the most that the limits allow: 3,000 shops with 100 lines each. A plan or a
-commit then takes a second or two, and the server up to 1 GB. With 1,000 packs on every line, as in
-slow/most_packs.sh, it takes 5 to 25 seconds. A new or raised adjustment takes twice as long if
-another can't be met. Other writes wait for a commit or an adjustment, but after 10 seconds they go
-first, and it's refused with 503.
+commit then takes a second or two, and the server up to 1 GB. A commit takes about 4 seconds if every
+shop orders other products than last time. With 1,000 packs on every line, as in slow/most_packs.sh,
+either takes 5 to 25 seconds. A new or raised adjustment takes twice as long if another can't be met.
+Other writes wait for a commit or an adjustment, but after 10 seconds they go first, and it's refused
+with 503.
+
+A plan reads each shop's last delivery, and one row for each line that it lacks, however long the
+history is. Timed by hand, 6,000 lines took about 20 ms on the 5th evening and on the 1,000th. Those
+rows are slower to find when there are millions: as some 10 million shortages built up among 3,000
+shops and 5,000 products, the largest plan went from under a second to about 2.
