@@ -1030,7 +1030,9 @@ test "whatever fails in the start that replaces a manager, it never serves them"
 
     expect reply.end is not :status(200)
     expect is_shut_out(meera, "meera")
-    expect managers_seen_by(log_in("nina")) == ["meera true", "nina false"]
+
+    // Nina is listed first if the clock was set back before she was added.
+    expect managers_seen_by(log_in("nina")).sorted() == ["meera true", "nina false"]
   })
 }
 
