@@ -13,9 +13,14 @@ None.
    the manager fixed for it), its own credit stops it, or the manager fixed the other shop's line.
 6. Every pack that's cut has a reason, and the reason is true.
 7. What's committed is what the manager looked at. It's committed once, and never changes.
-8. A shop's favor for a product changes only when an order of its own with that product is committed.
+8. A shop's favor for a product changes only when an order of its own with that product is committed,
+   or when the missed or damaged packs of the latest such order are recorded, corrected or removed.
 9. A manager who has been shut out can never read or change anything again, and the depot always has
    a manager who isn't shut out.
+10. For any delivery, a shop pays for exactly the packs that it kept, keeps exactly the free goods that
+    those earn, and never returns more than it was supplied.
+11. However often a return is repeated, corrected or removed, stock and debts have moved by just what
+    it says now.
 
 ## Other rules
 - One evening is under way at a time. Its date is only a name: it isn't compared with the clock, and
@@ -43,13 +48,29 @@ None.
 - If adjusted lines no longer fit, lowering or removing one may move packs among the others.
 - An adjustment lasts until it's removed or the evening ends, even if the order is uploaded again. It
   never gives more than the new order. Its note explains all of the cut down to its quantity.
-- Any change to products, routes, shops, orders or adjustments, and opening or closing the evening,
-  makes a new revision, so the manager has to look at the plan again before committing.
+- Any change to products, routes, shops, orders, adjustments or returns, and opening or closing the
+  evening, makes a new revision, so the manager has to look at the plan again before committing.
 - If that happens while the manager is reading a plan's pages, the later ones show the new plan with
   the revision `stale`, which can't be committed. The manager starts again from the first page.
-- Only a manager sees a plan before it's committed. A salesperson sees the orders and the deliveries,
-  past ones too, of the shops that are on their routes now.
+- Only a manager sees a plan before it's committed. A salesperson sees the orders, deliveries and
+  returns, past ones too, of the shops that are on their routes now.
 - Explanations quote the whole depot's totals, which are the reason for the cut. They name no shop.
+- A return is settled at the prices and offers of its evening's commit. Every returned pack is taken
+  off the shop's debt, even to below zero. Refused and missed packs go back into stock, and damaged
+  ones don't. Free goods that the kept packs don't earn go back into stock, whatever the reason.
+- A return with any mistake saves nothing, and the reply names the field. Each line names a different
+  product, and returns from one pack up to all that were supplied. Free goods can't be named.
+- A correction moves stock and debt only by its difference from the return that it replaces. It, a
+  first return or a removal is refused if that would take a stock or a balance out of its range, but
+  may leave a shop owing more than its limit. Sending the same return again changes nothing.
+- Missed and damaged packs add to their line's shortage, even if credit stopped the line, whose cut
+  still earns nothing. If they're all that was supplied, the order got none, and continues the shop's
+  earlier run. Refused packs change no favor.
+- Once the shop's next order of the product is committed, a return changes no favor for it. If that
+  order continued a run, the run stands even if the return is then corrected or removed.
+- On an evening that was committed before returns could be recorded, such a run begins again at one.
+  A return doesn't bring back a shortage that an earlier version forgot, and adds only its own packs.
+- A return counts against the van that carried the delivery, under the products' names of that evening.
 - Managers are added, and then shut out, only as the server starts. No request shuts out or restores
   one. Shutting one out leaves the evening under way, its adjustments and the history as they are.
 - If `SHUT_OUT_MANAGER` isn't a manager's name, or no manager would be left, the server says which,
