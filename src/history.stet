@@ -22,7 +22,7 @@ pub fn add_routes(edit router: http.Router<Text>) {
   })
 }
 
-fn shelves_on(state: State, date: Date) -> Shelves {
+pub fn shelves_on(state: State, date: Date) -> Shelves {
   state.shelves.get(date)
     else fail error.new(404, "No such evening has been committed.", code: "not_found")
 }

@@ -18,6 +18,7 @@ import ./managers
 import ./orders
 import ./plans
 import ./products
+import ./returns
 import ./shops
 import ./state { database, manager_role }
 
@@ -31,6 +32,7 @@ fn add_routes(edit router: http.Router<Text>) {
   plans.add_routes(edit router)
   adjustments.add_routes(edit router)
   history.add_routes(edit router)
+  returns.add_routes(edit router)
   router.health("/healthz", () => true)
 }
 

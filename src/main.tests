@@ -884,6 +884,137 @@ test "an adjustment can be lowered, even when the others no longer fit" {
   })
 }
 
+// On Monday Anand alone orders, and gets 5 packs of soap and 5 of tea, with 5 soap and 2 mugs free.
+fn deliver_soap_and_tea() -> Staffed {
+  staff = set_up_depot(100)
+  stock_up(staff.meera, "mug", 1, 30, none, stock: 10)
+  stock_up(staff.meera, "tea", 10, 100, Offer { buy: 25, free: 1, gift: "mug" }, stock: 100)
+  _ = staff.meera.post("{monday}/open", "")
+  upload(staff.ravi, [
+    ("anand", [OrderLine { product: "soap", packs: 5 }, OrderLine { product: "tea", packs: 5 }]),
+  ])
+  commit(staff.meera, monday)
+  expect all_books(staff.meera) == (35, 50, 8, "1100.00")
+  staff
+}
+
+// The stock of soap, tea and mugs, and what Anand owes.
+fn all_books(manager: TestClient) -> (Int, Int, Int, Text) {
+  listed = manager.get("/products")
+  [mugs, soaps, teas] =
+    [0, 1, 2].map(at => listed.int_at("products.{at}.stock")) else panic("that's three")
+  (soaps, teas, mugs, manager.get("/shops").json_at("shops.0.owes"))
+}
+
+const anands_return = "/evenings/2027-03-01/returns/anand"
+
+const some_back = `{"note":"Wet.","lines":[{"product":"tea","refused":1},`
+  + `{"product":"soap","refused":1,"damaged":1}]}`
+
+fn all_back(reason: Str) -> Text {
+  json.object().put("note", "All.").put("all", reason).finish()
+}
+
+test "a return is settled once, at its evening's prices and offers, and leaves the history alone" {
+  with_server(() => {
+    meera = deliver_soap_and_tea().meera
+    history: List<Text> = [monday, "{monday}/deliveries", "{monday}/vans/van-1"]
+    shown = history.map(path => meera.get(path).body)
+    expect meera.put("/products/soap", soap.replace("120", "150")).status() == 200
+    stock_up(meera, "tea", 10, 100, none, stock: 0)
+
+    expected = `{"shop":"anand","note":"Wet.","credit":340.00,"items":[`
+      + `{"product":"soap","refused":1,"missed":0,"damaged":1,"kept_packs":3,"credit":240.00,`
+      + `"free_back":{"product":"soap","units":2}},`
+      + `{"product":"tea","refused":1,"missed":0,"damaged":0,"kept_packs":4,"credit":100.00,`
+      + `"free_back":{"product":"mug","units":1}}]}`
+    for _ in 0..2 {
+      expect meera.put(anands_return, some_back).body == expected
+      power_loss()
+      start([])
+      expect all_books(meera) == (49, 60, 9, "760.00")
+      expect history.map(path => meera.get(path).body) == shown
+    }
+  })
+}
+
+test "a whole delivery comes back with its free goods, and only damaged packs stay out of stock" {
+  with_server(() => {
+    meera = deliver_soap_and_tea().meera
+    reason = each("refused", "missed", "damaged")
+    reply = meera.put(anands_return, all_back(reason))
+    expect [0, 1].all(at => reply.int_at("items.{at}.{reason}") == 5)
+    expect all_books(meera)
+      == if reason == "damaged" { (40, 50, 10, "0.00") } else { (100, 100, 10, "0.00") }
+  })
+}
+
+test "a return with a mistake changes nothing, and says where the mistake is" {
+  with_server(() => {
+    Staffed { meera, ravi, .. } = deliver_soap_and_tea()
+    _ = meera.put(anands_return, some_back)
+    _ = meera.post("{tuesday}/open", "")
+    _ = order(ravi, tuesday, [("anand", 1)])
+    approval = review(meera, tuesday)
+    for (body, field) in [
+      (`{"note":"No.","lines":[{"product":"soap","refused":4,"damaged":2}]}`, "lines[0]"),
+      (`{"note":"No.","lines":[{"product":"mug","refused":1}]}`, "lines[0].product"),
+      (
+        `{"note":"No.","lines":[{"product":"soap","missed":1},{"product":"soap","damaged":1}]}`,
+        "lines[1].product",
+      ),
+      (
+        `{"note":"No.","lines":[{"product":"soap","refused":0,"missed":0,"damaged":0}]}`,
+        "lines[0]",
+      ),
+      (`{"note":"No.","lines":[{"product":"soap","refused":2,"missed":-1}]}`, "lines[0].missed"),
+      (`{"note":"No.","all":"missed","lines":[{"product":"soap","missed":1}]}`, "all"),
+      (`{"note":"No.","all":"stolen"}`, "all"),
+      (`{"note":"No.","lines":[]}`, "lines"),
+      (`{"note":"No."}`, "lines"),
+      (`{"note":" ","all":"missed"}`, "note"),
+    ] {
+      reply = meera.put(anands_return, body)
+      expect reply.status() == 400 and reply.text_at("field") == field
+    }
+
+    expect meera.put("{monday}/returns/bala", some_back).status() == 404
+    expect meera.put("{tuesday}/returns/anand", some_back).status() == 404
+    expect ravi.put(anands_return, all_back("missed")).status() == 403
+    expect all_books(meera) == (49, 60, 9, "760.00") and review(meera, tuesday) == approval
+  })
+}
+
+test "only what was supplied can come back" {
+  with_server(() => {
+    meera = set_up_oil_and_tea()
+    _ = meera.post("{monday}/open", "")
+    (oil, tea) = (OrderLine { product: "oil", packs: 2 }, OrderLine { product: "tea", packs: 2 })
+    upload(meera, [("anand", [oil, tea]), ("bala", [oil])])
+    commit(meera, monday)
+
+    expect meera.put("{monday}/returns/bala", all_back("missed")).status() == 404
+    expect meera.put(anands_return, some_back.replace("soap", "oil")).text_at("field")
+      == "lines[1].product"
+    expect meera.put(anands_return, all_back("missed")).json_at("items")
+      == `[{"product":"tea","refused":0,"missed":2,"damaged":0,"kept_packs":0,"credit":20.00,`
+        + `"free_back":null}]`
+  })
+}
+
+test "any change to a return makes a new revision, even of its note alone" {
+  with_server(() => {
+    meera = deliver_soap_and_tea().meera
+    _ = meera.put(anands_return, some_back)
+    _ = meera.post("{tuesday}/open", "")
+    approval = close_and_review(meera, tuesday)
+    expect meera.put(anands_return, some_back).status() == 200
+      and review(meera, tuesday) == approval
+    expect meera.put(anands_return, some_back.replace("Wet", "Torn")).status() == 200
+    expect meera.post("{tuesday}/commit", approval).text_at("error") == "stale"
+  })
+}
+
 // Restarts the server with Nina in Meera's place.
 fn replace_meera() {
   start(["MANAGER_NAME=nina", "MANAGER_PASSWORD=nina password", "SHUT_OUT_MANAGER=meera"])
@@ -1072,17 +1203,30 @@ fn salesperson_on(evening: Str, name: Str) -> Customer {
       "/evenings/:date/commit",
       "/evenings/:date/adjustments/*",
       "/evenings/:date/vans/*",
+      "/evenings/:date/returns/:shop",
     ],
     leavers: [(spare, spare.new_request("POST", "/logout", ""))],
   }
 }
 
-// The same, after that evening has been committed.
+// The same, after that evening has been committed, and a pack has come back.
 fn salesperson_with_delivery(name: Str) -> Customer {
   evening = if name == access_test.names[0] { monday } else { tuesday }
   customer = salesperson_on(evening, name)
-  commit(customer.staff[0], evening)
+  meera = customer.staff[0]
+  _ = meera.get("{evening}/adjustments")
+  commit(meera, evening)
+  return_soap(meera, evening, name)
+  _ = meera.post("/evenings/2027-03-03/open", "")
+  _ = meera.delete("/evenings/2027-03-03")
   customer
+}
+
+fn return_soap(manager: TestClient, evening: Str, name: Str) {
+  path = "{evening}/returns/{name}-shop"
+  expect manager.put(path, all_back("missed")).status() == 200
+  expect manager.put(path, `{"note":"Wet.","lines":[{"product":"soap","damaged":1}]}`).status()
+    == 200
 }
 
 // Each of these two covers the routes that the other lists as untested.
@@ -1093,6 +1237,7 @@ test "salespeople are kept apart while orders come in" {
     :shared("GET /evenings"),
     :untested("/evenings/:date/deliveries"),
     :untested("/evenings/:date/commit"),
+    :untested("/evenings/:date/returns/*"),
   ])
 }
 
@@ -1114,6 +1259,7 @@ test "no sequence of requests breaks a rule" (seed: request_search.Seed) {
       if name == access_test.names[0] {
         meera = salesperson_on(monday, "uma").staff[0]
         commit(meera, monday)
+        return_soap(meera, monday, "uma")
         _ = meera.post("{tuesday}/open", "")
         _ = meera.delete(tuesday)
       }
@@ -1142,6 +1288,7 @@ const managers_writes: List<Str> = [
   "POST /evenings/:date/commit",
   "PUT /evenings/:date/adjustments/:shop/:product",
   "DELETE /evenings/:date/adjustments/:shop/:product",
+  "PUT /evenings/:date/returns/:shop",
 ]
 
 // These play a scene with a secret and without it, and compare all that an outsider is sent.

@@ -66,7 +66,7 @@ fn check_lines(state: State, lines: [OrderLine], path: Str) {
   }
 }
 
-fn repeated(field: Str) -> error.Error {
+pub fn repeated(field: Str) -> error.Error {
   error.with_field(error.bad_request("is listed twice", code: "repeated"), field)
 }
 

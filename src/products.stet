@@ -5,7 +5,7 @@ import server/http { Request, Response, SignedIn, Staff }
 import server/verbs { Verbs }
 import ./catalog { Code, Name, Offer, Price, Product, Stock, Units }
 import ./paging { Paging }
-import ./state { database }
+import ./state { database, State }
 
 pub fn add_routes(edit router: http.Router<Text>) {
   router.read("GET /products", list)
@@ -63,10 +63,14 @@ fn change_stock(
   change: StockChange,
 ) -> Response {
   database.write(request, caller, (state, _) => {
-    var product = error.found(state.products.get(code))
-    product.stock = Stock.of(i128(product.stock) + change.units)
-      else fail error.conflict("Stock has to stay from 0 to 1,000,000,000.", code: "out_of_range")
-    state.products.put(code, product)
-    http.json_of(200, view(code, product))
+    http.json_of(200, view(code, add_stock(edit state, code, change.units)))
   })
+}
+
+pub fn add_stock(edit state: State, code: Code, units: Int) -> Product {
+  var product = error.found(state.products.get(code))
+  product.stock = Stock.of(i128(product.stock) + units)
+    else fail error.conflict("Stock has to stay from 0 to 1,000,000,000.", code: "out_of_range")
+  state.products.put(code, product)
+  product
 }

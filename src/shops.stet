@@ -6,7 +6,7 @@ import server/verbs { Verbs }
 import ./access
 import ./catalog { Balance, Code, Credit, CreditLimit, Name, Route, Rupees, Shop, Stop }
 import ./paging { Paging }
-import ./state { database }
+import ./state { database, State }
 
 pub fn add_routes(edit router: http.Router<Text>) {
   router.read("GET /routes", list_routes)
@@ -91,20 +91,24 @@ type Amount = Rupees where 0 < it <= 1_000_000_000
 data Entry is Json { amount: Amount }
 
 fn record_payment(caller: Staff<Text>, request: Request, code: Code, entry: Entry) -> Response {
-  add_to_debt(caller, request, code, -entry.amount)
+  record_entry(caller, request, code, -entry.amount)
 }
 
 // For a debt that no evening here made, such as an opening balance or a bounced check.
 fn record_charge(caller: Staff<Text>, request: Request, code: Code, entry: Entry) -> Response {
-  add_to_debt(caller, request, code, entry.amount)
+  record_entry(caller, request, code, entry.amount)
 }
 
-fn add_to_debt(caller: Staff<Text>, request: Request, code: Code, amount: Rupees) -> Response {
+fn record_entry(caller: Staff<Text>, request: Request, code: Code, amount: Rupees) -> Response {
   database.write(request, caller, (state, _) => {
-    var shop = error.found(state.shops.get(code))
-    shop.owes = Balance.of(shop.owes + amount)
-      else fail error.conflict("A balance can't go past Rs 1,000,000,000.", code: "out_of_range")
-    state.shops.put(code, shop)
-    http.json_of(200, view(code, shop))
+    http.json_of(200, view(code, add_debt(edit state, code, amount)))
   })
+}
+
+pub fn add_debt(edit state: State, code: Code, amount: Rupees) -> Shop {
+  var shop = error.found(state.shops.get(code))
+  shop.owes = Balance.of(shop.owes + amount)
+    else fail error.conflict("A balance can't go past Rs 1,000,000,000.", code: "out_of_range")
+  state.shops.put(code, shop)
+  shop
 }

@@ -7,6 +7,7 @@ import ./catalog { Code, Product, Route, Shop }
 import ./delivery { Delivery, Shelves, Shortage }
 import ./evening { Adjustment, Commit, Evening, Order }
 import ./promises
+import ./returned { Return }
 
 // The members' role for a depot manager. Every other member is a salesperson.
 pub const manager_role = 1
@@ -19,7 +20,7 @@ pub type State {
   pub orders: store.Table<Code, Order> = store.Table(),  // this evening's, by shop
   pub adjustments: store.Table<(Code, Code), Adjustment> = store.Table(),  // by shop and product
 
-  // A new id whenever anything above changes, so a commit can say which plan it's for.
+  // A new id whenever anything above or a return changes, so a commit can say which plan it's for.
   pub revision: Text = "",
 
   // The committed evenings. Their details grow for as long as the depot trades, so they're on disk.
@@ -31,6 +32,9 @@ pub type State {
   // that delivery lacks its product. There may be one for every shop and product, so a plan looks
   // up just those that are ordered.
   pub older_shortages: store.Table<(Code, Code), Shortage, store.OnDisk> = store.Table(),
+
+  // What came back from each delivery, under the same key.
+  pub returns: store.Table<(Date, Code), Return, store.OnDisk> = store.Table(),
 }
 
 pub State is store.Tables
@@ -47,6 +51,7 @@ pub State is saved_state.Stored {
       and after.shops.all_changes(before.shops, (_, _, _) => false)
       and after.orders.all_changes(before.orders, (_, _, _) => false)
       and after.adjustments.all_changes(before.adjustments, (_, _, _) => false)
+      and after.returns.all_changes(before.returns, (_, _, _) => false)
     if not is_same { after.revision = tx.new_id() }
   }
 
@@ -65,6 +70,7 @@ pub State is saved_state.Stored {
       shelves,
       deliveries,
       older_shortages,
+      returns: _,
     } = after
 
     committed = committed_date(before, after)

@@ -1,0 +1,89 @@
+// Works out what a return comes to, and keeps the books in step with it.
+import error
+import time { Date }
+import ./catalog { Code, Product }
+import ./delivery { Delivery, Item, Shelves }
+import ./evening { Note }
+import ./history
+import ./orders
+import ./products
+import ./returned { FreeUnits, Return, ReturnedItem, ReturnLine }
+import ./shops
+import ./state { State }
+
+// Fails unless the shop got something on this evening.
+pub fn delivery_to(state: State, date: Date, shop: Code) -> Delivery {
+  if state.deliveries.get((date, shop)) is some(delivery) and not delivery.is_empty() {
+    return delivery
+  }
+
+  fail error.new(404, "Nothing was committed for that shop on that evening.", code: "not_found")
+}
+
+// Replaces any return of this delivery. If it fails, the change has to be thrown away.
+pub fn record(
+  edit state: State,
+  date: Date,
+  shop: Code,
+  note: Note,
+  lines: [ReturnLine],
+) -> Return {
+  shelves = history.shelves_on(state, date)
+  items = work_out(delivery_to(state, date, shop), shelves, lines)
+  was = state.returns.get((date, shop))?.items else []
+  move_books(edit state, shop, shelves, was, items)
+  saved = Return { note, items }
+  state.returns.put((date, shop), saved)
+  saved
+}
+
+fn work_out(delivery: Delivery, shelves: Shelves, lines: [ReturnLine]) -> List<ReturnedItem> {
+  var items = List<ReturnedItem>()
+  for at, line in lines {
+    field = "lines[{at}]"
+    supplied = delivery.items.first_where(it => it.product == line.product and it.packs > 0)
+    item = error.check_field("{field}.product", supplied, "isn't one that the shop got packs of")
+    if items.any(earlier => earlier.line.product == line.product) {
+      fail orders.repeated("{field}.product")
+    }
+
+    if not (1 <= line.refused + line.missed + line.damaged <= item.packs) {
+      mistake = error.bad_request("must return from 1 pack to the {item.packs} supplied")
+      fail error.with_field(mistake, field)
+    }
+
+    items.push(settle(item, shelves[item.product].product, line))
+  }
+
+  items.sort_by(item => item.line.product[..])
+  items
+}
+
+// `product` is as it was at the commit.
+fn settle(item: Item, product: Product, line: ReturnLine) -> ReturnedItem {
+  packs = line.refused + line.missed + line.damaged
+  kept_packs = item.packs - packs
+  credit = product.pack_price * packs
+  ReturnedItem { line, kept_packs, credit, free_back: unearned(item, product, kept_packs) }
+}
+
+fn unearned(item: Item, product: Product, kept_packs: Int) -> FreeUnits? {
+  offer = try product.offer
+  units = item.free_units - kept_packs * product.pack_size / offer.buy * offer.free
+  if units == 0 { none } else { FreeUnits { product: offer.gift, units } }
+}
+
+// Only the difference is applied. Undoing the old return first could take a stock below zero, where
+// the corrected one wouldn't.
+fn move_books(
+  edit state: State,
+  shop: Code,
+  shelves: Shelves,
+  was: [ReturnedItem],
+  now: [ReturnedItem],
+) {
+  var moves = returned.to_stock(now, shelves)
+  for code, units in returned.to_stock(was, shelves) { moves.get_or_insert(code, 0) -= units }
+  for code, units in moves { _ = products.add_stock(edit state, code, units) }
+  _ = shops.add_debt(edit state, shop, returned.credit_for(was) - returned.credit_for(now))
+}
