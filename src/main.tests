@@ -981,6 +981,8 @@ test "a return with a mistake changes nothing, and says where the mistake is" {
     expect meera.put("{monday}/returns/bala", some_back).status() == 404
     expect meera.put("{tuesday}/returns/anand", some_back).status() == 404
     expect ravi.put(anands_return, all_back("missed")).status() == 403
+    expect ravi.delete(anands_return).status() == 403
+    expect meera.get("{monday}/returns").text_at("returns.0.note") == "Wet."
     expect all_books(meera) == (49, 60, 9, "760.00") and review(meera, tuesday) == approval
   })
 }
@@ -1012,6 +1014,87 @@ test "any change to a return makes a new revision, even of its note alone" {
       and review(meera, tuesday) == approval
     expect meera.put(anands_return, some_back.replace("Wet", "Torn")).status() == 200
     expect meera.post("{tuesday}/commit", approval).text_at("error") == "stale"
+  })
+}
+
+test "a return is replaced and then removed, and the books follow" {
+  with_server(() => {
+    meera = deliver_soap_and_tea().meera
+    _ = meera.put(anands_return, some_back)
+    _ = meera.post("/shops/anand/payments", `{"amount":760}`)
+    expect meera.put(anands_return, all_back("refused")).status() == 200
+    expect all_books(meera) == (100, 100, 10, "-760.00")
+
+    _ = save_shop(meera, "anand", "north", 2, 0)  // A correction may go past the limit.
+    expect meera.delete(anands_return).status() == 204
+    expect all_books(meera) == (35, 50, 8, "340.00")
+    expect meera.get("{monday}/returns").body == `{"returns":[]}`
+    expect meera.delete(anands_return).status() == 404
+  })
+}
+
+test "a return stays once its goods have been sold again, but can be corrected by what's left" {
+  with_server(() => {
+    meera = deliver_soap_and_tea().meera
+    saved = meera.put(anands_return, all_back("refused"))
+    _ = meera.post("{tuesday}/open", "")
+    _ = order(meera, tuesday, [("bala", 7)])
+    commit(meera, tuesday)
+
+    for reply in [meera.delete(anands_return), meera.put(anands_return, all_back("damaged"))] {
+      expect reply.status() == 409 and reply.text_at("error") == "out_of_range"
+    }
+
+    expect meera.get("{monday}/returns").json_at("returns.0") == saved.body
+    expect all_books(meera) == (9, 100, 10, "0.00")
+
+    only_soap = `{"note":"He kept the tea.","lines":[{"product":"soap","missed":5}]}`
+    expect meera.put(anands_return, only_soap).status() == 200
+    expect all_books(meera) == (9, 50, 8, "500.00")
+  })
+}
+
+test "a return may take a stock or a balance to its limit, and no further" {
+  with_server(() => {
+    meera = deliver_soap_and_tea().meera
+    excess = each(0, 1)
+    if each(false, true) {
+      _ = meera.post("/products/mug/stock", "\{\"units\":{999_999_990 + excess}}")
+    } else {
+      _ = meera.post("/shops/anand/payments", `{"amount":1000000000}`)
+      if excess > 0 { _ = meera.post("/shops/anand/payments", `{"amount":0.01}`) }
+    }
+
+    was = all_books(meera)
+    reply = meera.put(anands_return, all_back("missed"))
+    if excess == 0 {
+      expect reply.status() == 200
+    } else {
+      expect reply.status() == 409 and reply.text_at("error") == "out_of_range"
+      expect all_books(meera) == was and meera.get("{monday}/returns").int_at("returns.size") == 0
+    }
+  })
+}
+
+fn shops_in(returns: Reply) -> List<Text> {
+  List.filled_by(returns.int_at("returns.size"), at => returns.text_at("returns.{at}.shop"))
+}
+
+test "returns are listed by shop, a page at a time, to whoever has the shop's route now" {
+  with_server(() => {
+    Staffed { meera, ravi, sita } = take_orders(stock: 100)
+    listed = "{monday}/returns"
+    expect meera.get(listed).status() == 404
+    commit(meera, monday)
+    for shop in ["bala", "anand"] { _ = meera.put("{listed}/{shop}", all_back("refused")) }
+
+    first = meera.get("{listed}?limit=1")
+    expect shops_in(first) == ["anand"]
+    expect shops_in(meera.get("{listed}?from={first.text_at("next")}")) == ["bala"]
+    expect shops_in(ravi.get(listed)) == ["anand", "bala"]
+    expect sita.get(listed).body == `{"returns":[]}`
+    _ = save_shop(meera, "bala", "south", 2, 300)
+    expect shops_in(ravi.get(listed)) == ["anand"] and shops_in(sita.get(listed)) == ["bala"]
   })
 }
 
@@ -1225,6 +1308,7 @@ fn salesperson_with_delivery(name: Str) -> Customer {
 fn return_soap(manager: TestClient, evening: Str, name: Str) {
   path = "{evening}/returns/{name}-shop"
   expect manager.put(path, all_back("missed")).status() == 200
+  expect manager.delete(path).status() == 204
   expect manager.put(path, `{"note":"Wet.","lines":[{"product":"soap","damaged":1}]}`).status()
     == 200
 }
@@ -1289,6 +1373,7 @@ const managers_writes: List<Str> = [
   "PUT /evenings/:date/adjustments/:shop/:product",
   "DELETE /evenings/:date/adjustments/:shop/:product",
   "PUT /evenings/:date/returns/:shop",
+  "DELETE /evenings/:date/returns/:shop",
 ]
 
 // These play a scene with a secret and without it, and compare all that an outsider is sent.

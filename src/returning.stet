@@ -37,6 +37,13 @@ pub fn record(
   saved
 }
 
+// If it fails, the change has to be thrown away.
+pub fn remove(edit state: State, date: Date, shop: Code) {
+  was = error.found(state.returns.get((date, shop))).items
+  move_books(edit state, shop, history.shelves_on(state, date), was, [])
+  state.returns.remove((date, shop))
+}
+
 fn work_out(delivery: Delivery, shelves: Shelves, lines: [ReturnLine]) -> List<ReturnedItem> {
   var items = List<ReturnedItem>()
   for at, line in lines {

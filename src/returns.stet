@@ -2,17 +2,22 @@
 import error
 import json { Json }
 import time { Date }
-import server/http { Request, Response, Staff }
+import server/http { Request, Response, SignedIn, Staff }
 import server/verbs { Verbs }
+import ./access
 import ./catalog { Code, Packs, Rupees }
 import ./delivery { Delivery }
 import ./evening { Note }
+import ./history
+import ./paging { Paging }
 import ./returned { FreeUnits, Return, ReturnedItem, ReturnLine }
 import ./returning
 import ./state { database }
 
 pub fn add_routes(edit router: http.Router<Text>) {
+  router.read("GET /evenings/:date/returns", list)
   router.write("PUT /evenings/:date/returns/:shop", save)
+  router.write("DELETE /evenings/:date/returns/:shop", remove)
 }
 
 data ItemView {
@@ -36,6 +41,21 @@ fn view(shop: Code, saved: Return) -> ReturnView {
   })
 
   ReturnView { shop, note: saved.note, credit: returned.credit_for(saved.items), items }
+}
+
+data Returns is Json { returns: List<ReturnView>, next: Text? }
+
+fn list(caller: SignedIn<Text>, request: Request, date: Date, paging: Paging) -> Returns {
+  database.read(request, state => {
+    _ = history.shelves_on(state, date)
+    viewer = access.viewer_for(caller)
+    page = state.returns.all().under(date).page(paging.from, paging.limit, ((_, shop), saved) => {
+      _ = try viewer.shop(state, shop)
+      view(shop, saved)
+    })
+
+    Returns { returns: page.items, next: page.next }
+  })
 }
 
 type Reason = refused | missed | damaged
@@ -65,5 +85,12 @@ fn save(
   database.write(request, caller, (state, _) => {
     lines = form.lines_for(returning.delivery_to(state, date, shop))
     http.json_of(200, view(shop, returning.record(edit state, date, shop, form.note, lines)))
+  })
+}
+
+fn remove(caller: Staff<Text>, request: Request, date: Date, shop: Code) -> Response {
+  database.write(request, caller, (state, _) => {
+    returning.remove(edit state, date, shop)
+    http.empty(204)
   })
 }
