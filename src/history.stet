@@ -1,4 +1,4 @@
-// The routes that show a committed evening: each shop's delivery, and each van's loading list.
+// The routes that show a committed evening: each shop's delivery, and each van's lists.
 import error
 import json { Json }
 import time { Date }
@@ -7,7 +7,7 @@ import server/verbs { Verbs }
 import ./access
 import ./catalog { Code }
 import ./delivery { Delivery, Shelves }
-import ./loading { LoadingList }
+import ./loading { LoadingList, UnloadingList }
 import ./paging { Paging }
 import ./state { database, State }
 import ./views { DeliveryView, ShelfView }
@@ -19,6 +19,7 @@ pub fn add_routes(edit router: http.Router<Text>) {
   // One van may carry every line of the evening, and its list is written out in one stretch.
   router.with(http.Options { memory: 1 << 30, cpu: 10s }, group => {
     group.read("GET /evenings/:date/vans/:van", show_van)
+    group.read("GET /evenings/:date/vans/:van/returns", show_van_returns)
   })
 }
 
@@ -67,17 +68,29 @@ fn list_deliveries(
 fn show_van(_: Staff<Text>, request: Request, date: Date, van: Code) -> LoadingList {
   database.read(request, state => {
     shelves = shelves_on(state, date)
-    var carried = List<(Code, Delivery)>()
-    for row in state.deliveries.all().under(date) {
-      delivery = row.value()
-      if delivery.van == van { carried.push((row.key().1, delivery)) }
-    }
-
-    list = loading.list_for(carried, shelves)
-    if list.drops.is_empty() {
-      fail error.new(404, "That van has nothing to carry.", code: "not_found")
-    }
-
-    list
+    loading.list_for(carried_by(state, date, van), shelves)
   })
+}
+
+fn show_van_returns(_: Staff<Text>, request: Request, date: Date, van: Code) -> UnloadingList {
+  database.read(request, state => {
+    shelves = shelves_on(state, date)
+    items = carried_by(state, date, van)
+      .flat_map(((shop, _)) => state.returns.get((date, shop))?.items else [])
+    loading.unloading_list(items, shelves)
+  })
+}
+
+fn carried_by(state: State, date: Date, van: Code) -> List<(Code, Delivery)> {
+  var carried = List<(Code, Delivery)>()
+  for row in state.deliveries.all().under(date) {
+    delivery = row.value()
+    if delivery.van == van { carried.push((row.key().1, delivery)) }
+  }
+
+  if carried.all(((_, delivery)) => delivery.is_empty()) {
+    fail error.new(404, "That van has nothing to carry.", code: "not_found")
+  }
+
+  carried
 }

@@ -1,7 +1,9 @@
-// Turns a van's deliveries into the list that it's loaded from.
+// Turns a van's deliveries into the list that it's loaded from, and their returns into the one that
+// it's unloaded by.
 import json { Json }
 import ./catalog { Code, Name, Product, Rupees, Shop, Stop }
 import ./delivery { Delivery, Shelves }
+import ./returned { ReturnedItem }
 
 // `packs` are paid for, `free_units` aren't, and `units` counts both.
 pub data Goods is Json { product: Code, name: Name, packs: Int, free_units: Int, units: Int }
@@ -57,4 +59,23 @@ fn Tally.goods(self, shelves: Shelves) -> List<Goods> {
 
   goods.sort_by(line => line.product[..])
   goods
+}
+
+// The amounts are in units, and `to_stock` includes free goods.
+pub data GoodsBack is Json { product: Code, name: Name, to_stock: Int, damaged: Int }
+pub data UnloadingList is Json { credit: Rupees, goods: List<GoodsBack> }
+
+pub fn unloading_list(items: [ReturnedItem], shelves: Shelves) -> UnloadingList {
+  var damaged_packs = Map<Code, Int>()
+  for item in items {
+    damaged_packs.get_or_insert(item.line.product, 0) += item.line.damaged
+  }
+
+  var goods = returned.to_stock(items, shelves).map((product, to_stock) => {
+    Product { name, pack_size, .. } = shelves[product].product
+    GoodsBack { product, name, to_stock, damaged: (damaged_packs.get(product) else 0) * pack_size }
+  })
+
+  goods.sort_by(line => line.product[..])
+  UnloadingList { credit: returned.credit_for(items), goods }
 }

@@ -907,6 +907,7 @@ fn all_books(manager: TestClient) -> (Int, Int, Int, Text) {
 }
 
 const anands_return = "/evenings/2027-03-01/returns/anand"
+const van_returns = "/evenings/2027-03-01/vans/van-1/returns"
 
 const some_back = `{"note":"Wet.","lines":[{"product":"tea","refused":1},`
   + `{"product":"soap","refused":1,"damaged":1}]}`
@@ -933,6 +934,11 @@ test "a return is settled once, at its evening's prices and offers, and leaves t
       power_loss()
       start([])
       expect all_books(meera) == (49, 60, 9, "760.00")
+      expect meera.get(van_returns).body
+        == `{"credit":340.00,"goods":[`
+          + `{"product":"mug","name":"mug","to_stock":1,"damaged":0},`
+          + `{"product":"soap","name":"Soap","to_stock":14,"damaged":12},`
+          + `{"product":"tea","name":"tea","to_stock":10,"damaged":0}]}`
       expect history.map(path => meera.get(path).body) == shown
     }
   })
@@ -981,7 +987,7 @@ test "a return with a mistake changes nothing, and says where the mistake is" {
     expect meera.put("{monday}/returns/bala", some_back).status() == 404
     expect meera.put("{tuesday}/returns/anand", some_back).status() == 404
     expect ravi.put(anands_return, all_back("missed")).status() == 403
-    expect ravi.delete(anands_return).status() == 403
+    expect ravi.delete(anands_return).status() == 403 and ravi.get(van_returns).status() == 403
     expect meera.get("{monday}/returns").text_at("returns.0.note") == "Wet."
     expect all_books(meera) == (49, 60, 9, "760.00") and review(meera, tuesday) == approval
   })
@@ -1029,6 +1035,7 @@ test "a return is replaced and then removed, and the books follow" {
     expect meera.delete(anands_return).status() == 204
     expect all_books(meera) == (35, 50, 8, "340.00")
     expect meera.get("{monday}/returns").body == `{"returns":[]}`
+    expect meera.get(van_returns).body == `{"credit":0.00,"goods":[]}`
     expect meera.delete(anands_return).status() == 404
   })
 }
@@ -1095,6 +1102,33 @@ test "returns are listed by shop, a page at a time, to whoever has the shop's ro
     expect sita.get(listed).body == `{"returns":[]}`
     _ = save_shop(meera, "bala", "south", 2, 300)
     expect shops_in(ravi.get(listed)) == ["anand"] and shops_in(sita.get(listed)) == ["bala"]
+  })
+}
+
+test "a van's returns are those of the deliveries that it carried, wherever the shops are now" {
+  with_server(() => {
+    meera = take_orders(stock: 100).meera
+    expect meera.get(van_returns).status() == 404
+    commit(meera, monday)
+    _ = save_shop(meera, "bala", "south", 2, 300)
+    for (shop, reason) in [("anand", "missed"), ("bala", "damaged"), ("chand", "refused")] {
+      expect meera.put("{monday}/returns/{shop}", all_back(reason)).status() == 200
+    }
+
+    expect meera.get(van_returns).body
+      == `{"credit":720.00,"goods":[{"product":"soap","name":"Soap","to_stock":54,"damaged":24}]}`
+    expect meera.get("{monday}/vans/van-2/returns").int_at("goods.0.to_stock") == 13
+  })
+}
+
+test "a van's returns have goods that were all damaged, and a van that carried nothing has none" {
+  with_server(() => {
+    meera = set_up_oil_and_tea()
+    expect run_evening(meera, oil: 0, [("anand", "tea", 2), ("chand", "oil", 1)]) == [2, 0]
+    _ = meera.put(anands_return, all_back("damaged"))
+    expect meera.get(van_returns).json_at("goods")
+      == `[{"product":"tea","name":"tea","to_stock":0,"damaged":2}]`
+    expect meera.get("{monday}/vans/{each("van-2", "van-9")}/returns").status() == 404
   })
 }
 

@@ -22,7 +22,8 @@ pub data Return { note: Note, items: List<ReturnedItem> }
 
 pub fn credit_for(items: [ReturnedItem]) -> Rupees { items.sum(item => item.credit) }
 
-// By product, the paid and free units that go back into stock.
+// For each product that came back, even if only damaged, the paid and free units that go into
+// stock.
 pub fn to_stock(items: [ReturnedItem], shelves: Shelves) -> Map<Code, Int> {
   var units = Map<Code, Int>()
   for ReturnedItem { line, free_back, .. } in items {
