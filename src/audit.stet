@@ -44,6 +44,7 @@ pub fn check_commit(before: State, after: State, date: Date) {
 
   only_customers = after.shops.all_changes(before.shops, (code, _, _) => before.orders.has(code))
   check("a shop that didn't order is left alone", only_customers)
+  check("a commit changes no return", after.returns.all_changes(before.returns, (_, _, _) => false))
 
   books.check_totals(after.shelves.get(date))
   stock_adds_up = before.products.all().to_list().all(((code, was)) => {
@@ -131,11 +132,16 @@ fn check_adjustment(state: State, shop: Code, item: Item) {
   check("every cut has a reason", is_whole == (item.stopped_by is none))
 }
 
-// By product, what the shop's last delivery recorded.
+// By product, what the shop's last delivery recorded, or its return.
 fn last_shortages(state: State, code: Code, shop: Shop) -> Map<Code, Shortage> {
   date = shop.last_evening else return Map()
   last = state.deliveries.get((date, code)) else panic("deliveries are never removed")
-  Map.of(last.items, item => (item.product, item.shortage))
+  var shortages = Map.of(last.items, item => (item.product, item.shortage))
+  if state.returns.get((date, code)) is some(back) {
+    for item in back.items { shortages[item.line.product] = item.shortage }
+  }
+
+  shortages
 }
 
 fn shortage_of(state: State, code: Code, recent: Map<Code, Shortage>, product: Code) -> Shortage {

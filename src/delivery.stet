@@ -21,6 +21,10 @@ pub data Item {
   free_units_lost: Int,  // how many more the whole order would have earned
   stopped_by: Obstacle?,
   shortage: Shortage,
+
+  // The shop's `empty_evenings` before this order, which go on if none of these packs arrives. It's
+  // 0 in an item that was saved before returns could be recorded.
+  earlier_run: Size = 0,
 }
 
 pub fn Item.wanted(self) -> Packs { packs_wanted(@ordered, @adjustment) }

@@ -1132,6 +1132,47 @@ test "a van's returns have goods that were all damaged, and a van that carried n
   })
 }
 
+test "an order whose packs were all damaged continues the shop's run of orders that got none" {
+  with_server(() => {
+    meera = set_up_oil_and_tea()
+    expect run_evening(meera, oil: 0, [("anand", "oil", 1)]) == [0]
+    expect run_evening(meera, oil: 1, [("anand", "oil", 1), ("bala", "oil", 5)]) == [1, 0]
+    expect meera.put("{tuesday}/returns/anand", all_back("damaged")).status() == 200
+    expect books(meera) == (0, "0.00")
+    if each(false, true) {
+      expect run_evening(meera, oil: 0, [("anand", "tea", 1)]) == [1]
+    }
+
+    expect run_evening(meera, oil: 1, [("anand", "oil", 1), ("bala", "oil", 1)]) == [1, 0]
+  })
+}
+
+test "missed packs earn favor on a line that credit stopped, but its cut and refused packs don't" {
+  with_server(() => {
+    meera = set_up_oil_and_tea()
+    _ = save_shop(meera, "anand", "north", 2, 30)
+    expect run_evening(meera, oil: 3, [("anand", "oil", 9)]) == [3]
+    _ = meera.put(
+      anands_return,
+      `{"note":"Late.","lines":[{"product":"oil","refused":1,"missed":2}]}`,
+    )
+    _ = save_shop(meera, "anand", "north", 2, 10_000)
+    expect run_evening(meera, oil: 9, [("anand", "oil", 9), ("bala", "oil", 9)]) == [7, 5]
+  })
+}
+
+test "the evening under way has the credit that a return frees" {
+  with_server(() => {
+    meera = deliver_soap_and_tea().meera
+    _ = save_shop(meera, "anand", "north", 2, 1_100)
+    _ = meera.post("{tuesday}/open", "")
+    _ = order(meera, tuesday, [("anand", 3)])
+    expect packs_in(meera.get("{tuesday}/plan")) == [0]
+    _ = meera.put(anands_return, some_back)
+    expect packs_in(meera.get("{tuesday}/plan")) == [2]
+  })
+}
+
 // Restarts the server with Nina in Meera's place.
 fn replace_meera() {
   start(["MANAGER_NAME=nina", "MANAGER_PASSWORD=nina password", "SHUT_OUT_MANAGER=meera"])

@@ -9,6 +9,7 @@ import ./catalog { Code, Offer, Product, Rupees, Shop }
 import ./delivery { Delivery, Item, Plan, Shelf, Shelves, Shortage }
 import ./evening { Adjustment, Commit, OrderLine, packs_wanted }
 import ./promises { Measure }
+import ./returned
 import ./sharing { Bonus, Demand }
 import ./state { State }
 
@@ -167,9 +168,12 @@ fn turns_of(
   turns
 }
 
+// The items of the shop's last delivery, with the shortages that any return has left them.
 fn last_items(state: State, code: Code, shop: Shop) -> List<Item> {
   date = shop.last_evening else return []
-  (state.deliveries.get((date, code)) else panic("deliveries are never removed")).items
+  delivery = state.deliveries.get((date, code)) else panic("deliveries are never removed")
+  back = state.returns.get((date, code)) else return delivery.items
+  delivery.items.map(item => Item { ..item, shortage: returned.shortage_of(item, back.items) })
 }
 
 // From the shop's latest committed order that had this product. `earlier` is its last delivery.
@@ -260,6 +264,7 @@ fn Turn.item(self) -> Item {
     free_units_lost: demand.free_units(@line.packs) - free_units,
     stopped_by,
     shortage: @shortage(),
+    earlier_run: @last_time.empty_evenings,
   }
 }
 

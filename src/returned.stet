@@ -1,7 +1,7 @@
 // What came back on the van from one delivery. It's kept beside the delivery, which never changes.
 import json { Json }
 import ./catalog { Code, Packs, Rupees }
-import ./delivery { Shelves }
+import ./delivery { Item, Shelves, Shortage }
 import ./evening { Note }
 
 // The shop was shut or wouldn't take the `refused` packs, and the van didn't deliver the `missed`.
@@ -15,10 +15,21 @@ pub data ReturnLine is Json {
 pub data FreeUnits is Json { product: Code, units: Int }
 
 // What a line comes to, at the prices and offers of its evening's commit.
-pub data ReturnedItem { line: ReturnLine, kept_packs: Packs, credit: Rupees, free_back: FreeUnits? }
+pub data ReturnedItem {
+  line: ReturnLine,
+  kept_packs: Packs,
+  credit: Rupees,
+  free_back: FreeUnits?,
+  shortage: Shortage,  // in place of the one that was committed
+}
 
 // The items are in the order of their products' codes.
 pub data Return { note: Note, items: List<ReturnedItem> }
+
+// The item's shortage, after these have come back from its delivery.
+pub fn shortage_of(item: Item, items: [ReturnedItem]) -> Shortage {
+  items.first_where(it => it.line.product == item.product)?.shortage else item.shortage
+}
 
 pub fn credit_for(items: [ReturnedItem]) -> Rupees { items.sum(item => item.credit) }
 

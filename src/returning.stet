@@ -2,7 +2,7 @@
 import error
 import time { Date }
 import ./catalog { Code, Product }
-import ./delivery { Delivery, Item, Shelves }
+import ./delivery { Delivery, Item, Shelves, Shortage }
 import ./evening { Note }
 import ./history
 import ./orders
@@ -70,8 +70,21 @@ fn work_out(delivery: Delivery, shelves: Shelves, lines: [ReturnLine]) -> List<R
 fn settle(item: Item, product: Product, line: ReturnLine) -> ReturnedItem {
   packs = line.refused + line.missed + line.damaged
   kept_packs = item.packs - packs
-  credit = product.pack_price * packs
-  ReturnedItem { line, kept_packs, credit, free_back: unearned(item, product, kept_packs) }
+  our_fault = line.missed + line.damaged
+  ReturnedItem {
+    line,
+    kept_packs,
+    credit: product.pack_price * packs,
+    free_back: unearned(item, product, kept_packs),
+    shortage: Shortage {
+      packs: item.shortage.packs + our_fault,
+      empty_evenings: if our_fault == item.packs {
+        item.earlier_run + 1
+      } else {
+        item.shortage.empty_evenings
+      },
+    },
+  }
 }
 
 fn unearned(item: Item, product: Product, kept_packs: Int) -> FreeUnits? {

@@ -35,7 +35,7 @@ ItemView is Json { writes_null = true }
 data ReturnView is Json { shop: Code, note: Note, credit: Rupees, items: List<ItemView> }
 
 fn view(shop: Code, saved: Return) -> ReturnView {
-  items = saved.items.map(ReturnedItem { line, kept_packs, credit, free_back } => {
+  items = saved.items.map(ReturnedItem { line, kept_packs, credit, free_back, .. } => {
     ReturnLine { product, refused, missed, damaged } = line
     ItemView { product, refused, missed, damaged, kept_packs, credit, free_back }
   })

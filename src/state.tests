@@ -242,6 +242,13 @@ test "nothing but a commit changes a shop's favor" {
   expect broken_rule(before, after) == "only a commit changes a shop's favor"
 }
 
+test "the audit refuses a commit that changes a return" {
+  expect tampered(state => state.returns.put((monday(), "anand"), Return {
+    note: "No.",
+    items: [],
+  })) == "a commit changes no return"
+}
+
 fn with_bad_shelves(tamper: fn(edit Shelves)) -> Text {
   tampered(state => {
     _ = state.shelves.update(monday(), shelves => tamper(edit shelves))
