@@ -1173,6 +1173,43 @@ test "the evening under way has the credit that a return frees" {
   })
 }
 
+test "favor follows each correction of a return, past an order without the product" {
+  with_server(() => {
+    meera = set_up_oil_and_tea()
+    expect run_evening(meera, oil: 4, [("anand", "oil", 4)]) == [4]
+    expect run_evening(meera, oil: 0, [("anand", "tea", 1)]) == [1]
+    _ = meera.post("/products/oil/stock", `{"units":2}`)
+    evening = "/evenings/2027-03-03"
+    _ = meera.post("{evening}/open", "")
+    _ = meera.post(
+      "{evening}/orders",
+      soap_orders([("anand", 6), ("bala", 6)]).replace("soap", "oil"),
+    )
+    _ = meera.post("{evening}/close", "")
+
+    for (reason, shares) in [("refused", [3, 3]), ("missed", [4, 2]), ("refused", [3, 3])] {
+      approval = review(meera, evening)
+      expect meera.put(anands_return, all_back(reason)).status() == 200
+      expect packs_in(meera.get("{evening}/plan")) == shares
+      expect meera.post("{evening}/commit", approval).text_at("error") == "stale"
+    }
+  })
+}
+
+test "a return earns no favor once the product has been ordered again" {
+  with_server(() => {
+    meera = set_up_oil_and_tea()
+    expect run_evening(meera, oil: 4, [("anand", "oil", 4)]) == [4]
+    expect run_evening(meera, oil: 1, [("anand", "oil", 1)]) == [1]
+    if each(false, true) {
+      expect run_evening(meera, oil: 0, [("anand", "tea", 1)]) == [1]
+    }
+
+    expect meera.put(anands_return, all_back("missed")).status() == 200
+    expect run_evening(meera, oil: 2, six_each) == [3, 3]
+  })
+}
+
 // Restarts the server with Nina in Meera's place.
 fn replace_meera() {
   start(["MANAGER_NAME=nina", "MANAGER_PASSWORD=nina password", "SHUT_OUT_MANAGER=meera"])

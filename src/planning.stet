@@ -353,10 +353,14 @@ fn keep_shortages(edit state: State, code: Code, delivery: Delivery) {
     }
 
     if delivery.items.any(item => item.product == product) { continue }
-    if shortage == Shortage {} {
-      state.older_shortages.remove((code, product))
-    } else {
-      state.older_shortages.put((code, product), shortage)
-    }
+    keep_shortage(edit state, code, product, shortage)
+  }
+}
+
+pub fn keep_shortage(edit state: State, shop: Code, product: Code, shortage: Shortage) {
+  if shortage == Shortage {} {
+    state.older_shortages.remove((shop, product))
+  } else {
+    state.older_shortages.put((shop, product), shortage)
   }
 }

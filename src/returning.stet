@@ -1,4 +1,4 @@
-// Works out what a return comes to, and keeps the books in step with it.
+// Works out what a return comes to, and keeps the books and the favor in step with it.
 import error
 import time { Date }
 import ./catalog { Code, Product }
@@ -6,6 +6,7 @@ import ./delivery { Delivery, Item, Shelves, Shortage }
 import ./evening { Note }
 import ./history
 import ./orders
+import ./planning
 import ./products
 import ./returned { FreeUnits, Return, ReturnedItem, ReturnLine }
 import ./shops
@@ -29,9 +30,11 @@ pub fn record(
   lines: [ReturnLine],
 ) -> Return {
   shelves = history.shelves_on(state, date)
-  items = work_out(delivery_to(state, date, shop), shelves, lines)
+  delivery = delivery_to(state, date, shop)
+  items = work_out(delivery, shelves, lines)
   was = state.returns.get((date, shop))?.items else []
   move_books(edit state, shop, shelves, was, items)
+  move_favor(edit state, date, shop, delivery, was, items)
   saved = Return { note, items }
   state.returns.put((date, shop), saved)
   saved
@@ -41,6 +44,7 @@ pub fn record(
 pub fn remove(edit state: State, date: Date, shop: Code) {
   was = error.found(state.returns.get((date, shop))).items
   move_books(edit state, shop, history.shelves_on(state, date), was, [])
+  move_favor(edit state, date, shop, delivery_to(state, date, shop), was, [])
   state.returns.remove((date, shop))
 }
 
@@ -106,4 +110,48 @@ fn move_books(
   for code, units in returned.to_stock(was, shelves) { moves.get_or_insert(code, 0) -= units }
   for code, units in moves { _ = products.add_stock(edit state, code, units) }
   _ = shops.add_debt(edit state, shop, returned.credit_for(was) - returned.credit_for(now))
+}
+
+// A plan reads the return of a shop's last delivery itself. An earlier delivery's shortages have
+// been kept with the older ones, and are moved by the difference, so that one which an earlier
+// version forgot doesn't come back.
+fn move_favor(
+  edit state: State,
+  date: Date,
+  shop: Code,
+  delivery: Delivery,
+  was: [ReturnedItem],
+  now: [ReturnedItem],
+) {
+  if state.shops.get(shop)?.last_evening == date { return }
+  for product in not_ordered_since(
+    state,
+    date,
+    shop,
+    Set.of(delivery.items.map(item => item.product)),
+  ) {
+    item = delivery.items.first_where(it => it.product == product)
+      else panic("that's one of its products")
+    (before, after) = (returned.shortage_of(item, was), returned.shortage_of(item, now))
+    if before == after { continue }
+    kept = state.older_shortages.get((shop, product)) else Shortage {}
+    planning.keep_shortage(edit state, shop, product, Shortage {
+      ..after,
+      packs: kept.packs + after.packs - before.packs,
+    })
+  }
+}
+
+// Those of these products that no later order of the shop's has had. A date says nothing of the
+// order of the commits, but each delivery names the shop's one before it.
+fn not_ordered_since(state: State, date: Date, shop: Code, take codes: Set<Code>) -> Set<Code> {
+  var evening = state.shops.get(shop)?.last_evening
+  while evening != date and not codes.is_empty() {
+    key = (evening else panic("a shop's deliveries lead back to its first"), shop)
+    later = state.deliveries.get(key) else panic("deliveries are never removed")
+    for item in later.items { _ = codes.swap_remove(item.product) }
+    evening = later.shop.last_evening
+  }
+
+  codes
 }

@@ -70,7 +70,7 @@ pub State is saved_state.Stored {
       shelves,
       deliveries,
       older_shortages,
-      returns: _,
+      returns,
     } = after
 
     committed = committed_date(before, after)
@@ -98,12 +98,16 @@ pub State is saved_state.Stored {
 
     // The audit checks whose favor a commit changes.
     favor_is_kept = committed is not none
-      or (older_shortages.all_changes(before.older_shortages, (_, _, _) => false)
+      or (older_shortages.all_changes(before.older_shortages, ((shop, product), _, _) => {
+        not returns.all_changes(before.returns, ((_, code), was, now) => {
+          code != shop or lost_packs(was, product) == lost_packs(now, product)
+        })
+      })
         and shops.all_changes(
           before.shops,
           (_, was, now) => was?.last_evening == now?.last_evening,
         ))
-    tx.guard_rule("only a commit changes a shop's favor", favor_is_kept)
+    tx.guard_rule("only a commit or a return changes a shop's favor", favor_is_kept)
     if committed is none and not tx.skips_proof {
       proved require every shop: Code { promises.has_same_favor(before, after, shop) }
     }
@@ -144,4 +148,11 @@ pub State is saved_state.Stored {
 fn committed_date(before: State, after: State) -> Date? {
   date = (try before.evening).date
   if after.commits.has(date) and not before.commits.has(date) { date } else { none }
+}
+
+// How many packs of this product a return says were missed or damaged.
+fn lost_packs(back: Return?, product: Code) -> Int {
+  found = back else return 0
+  item = found.items.first_where(it => it.line.product == product) else return 0
+  item.line.missed + item.line.damaged
 }

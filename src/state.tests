@@ -6,6 +6,8 @@ import ./delivery { Item, Plan, Shelf, Shortage }
 import ./evening { OrderLine }
 import ./loading
 import ./planning
+import ./returned { ReturnLine }
+import ./returning
 import ./sharing { Obstacle }
 
 fn monday() -> Date { Date.of(2027, 3, 1) else panic("that's a date") }
@@ -228,7 +230,7 @@ test "the audit refuses a commit that loses, invents or revives a shortage" {
   expect broken_rule(before, after) == "a shortage is kept until its product is next ordered"
 }
 
-test "nothing but a commit changes a shop's favor" {
+test "nothing but a commit or a return changes a shop's favor" {
   var before = after_sunday("tea", fourth_miss)
   before.older_shortages.put(("anand", "oil"), fourth_miss)
   var after = copy before
@@ -239,7 +241,21 @@ test "nothing but a commit changes a shop's favor" {
     else => _ = after.shops.update("anand", shop => shop.last_evening = none)
   }
 
-  expect broken_rule(before, after) == "only a commit changes a shop's favor"
+  expect broken_rule(before, after) == "only a commit or a return changes a shop's favor"
+}
+
+test "a return changes favor only for its own shop, and its missed or damaged products" {
+  before = committed(closed_evening())
+  missed = each(0, 1)
+  var after = copy before
+  _ = returning.record(edit after, monday(), "anand", "No.", [
+    ReturnLine { product: "soap", refused: 1, missed },
+  ])
+  expect broken_rule(before, copy after) == ""
+
+  (shop, product): (Code, Code) = each(("anand", "soap"), ("anand", "tea"), ("bala", "soap"))
+  after.older_shortages.put((shop, product), fourth_miss)
+  expect (broken_rule(before, after) == "") == ((shop, product, missed) == ("anand", "soap", 1))
 }
 
 test "the audit refuses a commit that changes a return" {
