@@ -1,5 +1,10 @@
+import error
+import server/saved_state
 import ./catalog { Packs, Route, Stock }
 import ./evening { Evening, Order, OrderedPacks }
+import ./returned { ReturnLine }
+import ./returning
+import ./state { manager_role }
 import ./sharing { Obstacle }
 
 fn day(number: Int) -> Date {
@@ -172,6 +177,9 @@ data Night { goods: [Goods; 3], buyers: [Buyer; 3] }
 
 const product_codes: List<Code> = ["oil", "soap", "tea"]
 
+// A date is only a name, so these aren't in the order of the commits.
+fn date_of_night(number: Int) -> Date { day(number * 3 % 7) }
+
 // Commits the night's orders, and returns the plan that was shown for them, which is what's saved.
 fn run_night(edit state: State, pack_sizes: [Few], night: Night) -> Plan {
   for at, Goods { price, offer: terms, stock } in night.goods {
@@ -202,7 +210,7 @@ fn run_night(edit state: State, pack_sizes: [Few], night: Night) -> Plan {
     if not lines.is_empty() { state.orders.put(code, Order { lines }) }
   }
 
-  date = day(state.commits.size())
+  date = date_of_night(state.commits.size())
   state.evening = Evening { date, takes_orders: false }
   (before, shown) = (copy state, plan(state, date))
   _ = commit(edit state, date, Commit { at: Moment.epoch(), by: "meera" })
@@ -287,12 +295,16 @@ test "a run of evenings agrees with a plain model" (pack_sizes: [Few; 3], nights
   var state = depot(tea: 0), model = Model {}
   for number, night in nights {
     made = run_night(edit state, pack_sizes, night)
-    for shop, row in model.run_night(day(number), pack_sizes, night) {
-      for product, share in row {
-        item = made.item(shop, product)
-        expect (item?.packs else 0) == share.packs
-        expect (item?.stopped_by == :credit) == (share.stopped_by == :credit)
-      }
+    expect_shares(made, model.run_night(date_of_night(number), pack_sizes, night))
+  }
+}
+
+fn expect_shares(made: Plan, shares: [[Share; 3]; 3]) {
+  for shop, row in shares {
+    for product, share in row {
+      item = made.item(shop, product)
+      expect (item?.packs else 0) == share.packs
+      expect (item?.stopped_by == :credit) == (share.stopped_by == :credit)
     }
   }
 }
@@ -324,6 +336,139 @@ fn expect_favor(earlier: [Plan], later: Plan, product: Int) {
       theirs = later.item(other, product) else continue
       if was_shorted[other] or theirs.adjustment is not none { continue }
       expect mine.packs >= min(theirs.packs, mine.wanted())
+    }
+  }
+}
+
+// A committed night as the model has it, with its tables before and after the commit. `back` is by
+// shop and then by product.
+data Past {
+  night: Night,
+  shares: [[Share; 3]; 3],
+  before: Model,
+  after: Model,
+  back: [[Back; 3]; 3] = [[Back {}; 3]; 3],
+}
+
+data Back { refused: Int = 0, missed: Int = 0, damaged: Int = 0 }
+
+// A return for one of the last few nights, whose counts are cut down to what was supplied. If that
+// leaves nothing, it's a removal.
+data Report { nights_ago: Three, shop: Three, counts: [(Three, Three, Three)?; 3] }
+
+fn Report.cut_to(self, supplied: [Share; 3]) -> [Back; 3] {
+  var back = [Back {}; 3]
+  for product, counts in @counts {
+    (lost, spoiled, unwanted) = counts else continue
+    packs = supplied[product].packs
+    missed = min(lost * lost, packs)
+    damaged = min(Int(spoiled), packs - missed)
+    back[product] = Back { missed, damaged, refused: min(Int(unwanted), packs - missed - damaged) }
+  }
+
+  back
+}
+
+// What's gone from each product's stock for this shop's delivery, and lastly what it pays. It goes
+// by the packs that were kept, where the server goes by those that came back.
+fn Past.outgo(self, shop: Int, sizes: [Few], back: [Back; 3]) -> [Int; 4] {
+  var outgo = [0; 4]
+  for product, Back { refused, missed, damaged } in back {
+    kept = @shares[shop][product].packs - refused - missed - damaged
+    outgo[product] += (kept + damaged) * sizes[product]
+    outgo[3] += kept * @night.goods[product].price
+    if @night.goods[product].offer is some((buy, given, gift)) {
+      outgo[gift] += kept * sizes[product] / buy * given
+    }
+  }
+
+  outgo
+}
+
+fn Model.follow_return(edit self, pasts: [Past], number: Int, shop: Int) {
+  Past { shares, before, after, back, .. } = pasts[number]
+  for product, Back { missed, damaged, .. } in back[shop] {
+    is_latest = pasts[number + 1..].all(later => later.night.buyers[shop].wishes[product] is none)
+    if shares[shop][product].packs == 0 or not is_latest { continue }
+    @packs_short[shop][product] = after.packs_short[shop][product] + missed + damaged
+    got_none = missed + damaged == shares[shop][product].packs
+    @empty_runs[shop][product] = if got_none { before.empty_runs[shop][product] + 1 } else { 0 }
+  }
+}
+
+fn send_return(edit state: State, date: Date, shop: Code, back: [Back; 3]) {
+  var lines = List<ReturnLine>()
+  for at, Back { refused, missed, damaged } in reverse back {
+    if back[at] != Back {} {
+      lines.push(ReturnLine { product: product_codes[at], refused, missed, damaged })
+    }
+  }
+
+  if lines.is_empty() { return returning.remove(edit state, date, shop) }
+  _ = returning.record(edit state, date, shop, "Back.", lines)
+}
+
+fn stocks_of(state: State) -> List<Int> { state.products.all().values().map(it => Int(it.stock)) }
+
+// Makes the report to both the server's state and the model's history, unless it should be refused.
+fn try_report(
+  edit state: State,
+  edit pasts: List<Past>,
+  sizes: [Few],
+  number: Int,
+  report: Report,
+) {
+  (date, code) = (date_of_night(number), shop_codes[report.shop])
+  (was, now) = (pasts[number].back[report.shop], report.cut_to(pasts[number].shares[report.shop]))
+  (undone, done) =
+    (pasts[number].outgo(report.shop, sizes, was), pasts[number].outgo(report.shop, sizes, now))
+  stocks = List.filled_by(3, at => stocks_of(state)[at] + undone[at] - done[at])
+
+  var after = copy state
+  if [was, now].all(back => back == [Back {}; 3]) {
+    expect send_return(edit after, date, code, now) fails error.Error { status: 404, .. }
+    return
+  }
+
+  if stocks.any(stock => stock < 0) {
+    expect send_return(edit after, date, code, now) fails error.Error { status: 409, .. }
+    return
+  }
+
+  send_return(edit after, date, code, now)
+  var tx = saved_state.fake_tx("meera", Moment.epoch(), manager_role)
+  saved_state.run_rules(state, copy after, edit tx)
+  expect tx.broken_rule is none and stocks_of(after) == stocks
+  state = after
+  pasts[number].back[report.shop] = now
+}
+
+test "a run of evenings with returns, corrections and removals agrees with the model" (
+  sizes: [Three; 3],
+  nights: [(Night, [Report; 4]); 6],
+) {
+  pack_sizes = sizes.map(size => Few(size + 1))
+  var state = depot(tea: 0), model = Model {}, pasts = List<Past>()
+  for tonight, (night, reports) in nights {
+    before = copy model
+    shares = model.run_night(date_of_night(tonight), pack_sizes, night)
+    expect_shares(run_night(edit state, pack_sizes, night), shares)
+    pasts.push(Past { night, shares, before, after: model })
+
+    for report in reports {
+      number = max(tonight - report.nights_ago, 0)
+      try_report(edit state, edit pasts, pack_sizes, number, report)
+      model.follow_return(pasts, number, report.shop)
+      for at, code in shop_codes {
+        shop = state.shops.get(code) else panic("that's a shop")
+        expect shop.owes == Rupees(pasts.sum(past => past.outgo(at, pack_sizes, past.back[at])[3]))
+        for product in 0..3 {
+          Shortage { packs, empty_evenings } =
+            last_shortage(state, code, last_items(state, code, shop), product_codes[product])
+          expect (packs, empty_evenings)
+            == (model.packs_short[at][product], model.empty_runs[at][product])
+        }
+      }
     }
   }
 }
