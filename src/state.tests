@@ -258,6 +258,30 @@ test "a return changes favor only for its own shop, and its missed or damaged pr
   expect (broken_rule(before, after) == "") == ((shop, product, missed) == ("anand", "soap", 1))
 }
 
+test "a return doesn't bring back a shortage that an earlier version forgot" {
+  var state = committed(closed_evening())
+  tuesday = monday().plus_days(1) else panic("that's a date")
+  state.products.put("tea", Product {
+    name: "Tea",
+    pack_size: 1,
+    pack_price: 10,
+    offer: none,
+    stock: 1,
+  })
+
+  state.orders.put("anand", Order { lines: [OrderLine { product: "tea", packs: 1 }] })
+  _ = planning.commit(edit state, tuesday, Commit { at: Moment.epoch(), by: "meera" })
+  expect state.older_shortages.get(("anand", "soap")) == Shortage { packs: 1 }
+  state.older_shortages.remove(("anand", "soap"))
+
+  for missed in [0, 1, 0] {
+    _ = returning.record(edit state, monday(), "anand", "No.", [
+      ReturnLine { product: "soap", refused: 1, missed },
+    ])
+    expect (state.older_shortages.get(("anand", "soap"))?.packs else 0) == missed
+  }
+}
+
 test "the audit refuses a commit that changes a return" {
   expect tampered(state => state.returns.put((monday(), "anand"), Return {
     note: "No.",
