@@ -1210,6 +1210,55 @@ test "a return earns no favor once the product has been ordered again" {
   })
 }
 
+test "when returns and a removal race, the books match whichever is left" {
+  with_server(() => {
+    meera = deliver_soap_and_tea().meera
+    bodies: List<Text?> = [some_back, some_back, all_back("refused"), none]
+    statuses = simulate(only: [], () => tasks.map(bodies, body => {
+      sent = body else return meera.delete(anands_return).status()
+      meera.put(anands_return, sent).status()
+    }))
+
+    expect statuses[..3] == [200, 200, 200] and statuses[3] is 204 | 404
+    expect all_books(meera) == match meera.get(van_returns).json_at("credit") {
+      "340.00" => (49, 60, 9, "760.00")
+      "1100.00" => (100, 100, 10, "0.00")
+      else => (35, 50, 8, "1100.00")
+    }
+  })
+}
+
+test "of a commit that sells returned goods and the return's removal, only one succeeds" {
+  with_server(() => {
+    meera = deliver_soap_and_tea().meera
+    _ = meera.put(anands_return, all_back("refused"))
+    _ = meera.post("{tuesday}/open", "")
+    _ = order(meera, tuesday, [("bala", 7)])
+    approval = close_and_review(meera, tuesday)
+    statuses = simulate(only: [], () => tasks.map([true, false], commits => {
+      if commits { return meera.post("{tuesday}/commit", approval).status() }
+      meera.delete(anands_return).status()
+    }))
+
+    expect statuses == [200, 409] or statuses == [409, 204]
+    expect all_books(meera)
+      == if statuses[0] == 200 { (9, 100, 10, "0.00") } else { (35, 50, 8, "1100.00") }
+  })
+}
+
+test "whatever fails, a return is saved whole or not at all, and a retry doesn't repeat it" {
+  set_time_limit(120s)
+  with_server(() => {
+    meera = deliver_soap_and_tea().meera
+    reply = simulate(() => meera.put(anands_return, some_back))
+    is_saved = meera.get("{monday}/returns").int_at("returns.size") == 1
+    expect is_saved or reply.end is not :status(200)
+    expect all_books(meera) == if is_saved { (49, 60, 9, "760.00") } else { (35, 50, 8, "1100.00") }
+    expect meera.put(anands_return, some_back).status() == 200
+    expect all_books(meera) == (49, 60, 9, "760.00")
+  })
+}
+
 // Restarts the server with Nina in Meera's place.
 fn replace_meera() {
   start(["MANAGER_NAME=nina", "MANAGER_PASSWORD=nina password", "SHUT_OUT_MANAGER=meera"])
