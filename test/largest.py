@@ -9,6 +9,7 @@ from harness import PASSWORD, Server
 
 SHOPS, PRODUCTS, LINES = 3_000, 5_000, 100
 PACKS = int(os.environ.get("PACKS", 10))  # slow/most_packs.sh raises this to the limit
+RETURNS = int(os.environ.get("RETURNS", 500))  # and this to every shop
 
 # The names that take the most bytes in memory, and the most in JSON.
 WIDEST, MOST_ESCAPED = "\U0001f9fc" * 100, "\x01" * 100
@@ -53,13 +54,17 @@ def take_orders(server, evening, shift=0):
         server.call("POST", f"{evening}/orders", {"orders": orders})
 
 
-def check_list(server, path, size):
+def read_list(server, path):
     """Reads all of a list, in the largest pages."""
-    seen, cursor = 0, ""
+    cursor = ""
     while cursor is not None:
         page = server.call("GET", f"{path}?limit=500&from={cursor}")
-        seen += len(page[path.split("/")[-1]])
+        yield from page[path.split("/")[-1]]
         cursor = page.get("next")
+
+
+def check_list(server, path, size):
+    seen = sum(1 for _ in read_list(server, path))
     assert seen == size, (path, seen)
 
 
@@ -92,6 +97,30 @@ def order_other_products(server, evening):
     assert server.call("POST", f"{evening}/commit", {"revision": revision})["shops"] == SHOPS
 
 
+def stock_and_debt(server):
+    units = sum(product["stock"] for product in read_list(server, "/products"))
+    return units, sum(shop["owes"] for shop in read_list(server, "/shops"))
+
+
+def check_returns(server, evening):
+    """Whole deliveries come back, and the books move by what's counted off the van."""
+    units, debt = stock_and_debt(server)
+    for n in range(RETURNS):
+        server.call("PUT", f"{evening}/returns/{code(n)}", {"note": WIDEST * 2, "all": "missed"})
+    server.call("DELETE", f"{evening}/returns/{code(0)}")
+    check_list(server, f"{evening}/returns", RETURNS - 1)
+    van = server.call("GET", f"{evening}/vans/van-1/returns")
+    units_back = sum(line["to_stock"] for line in van["goods"])
+    assert units_back > 0 and stock_and_debt(server) == (units + units_back, debt - van["credit"])
+
+
+def correct_older_return(server, evening):
+    """This changes 100 of the older shortages each time."""
+    path = f"{evening}/returns/{code(1)}"
+    for reason in ["refused", "missed"]:
+        assert len(server.call("PUT", path, {"note": "No.", "all": reason})["items"]) == LINES
+
+
 def check_evening(server, evening, shelves):
     assert server.call("GET", evening) == {"vans": ["van-1"], "shelves": shelves}
     assert len(server.call("GET", f"{evening}/deliveries?limit=500")["deliveries"]) > 0
@@ -117,6 +146,8 @@ with Server() as server:
     check_list(server, "/shops", SHOPS)
     check_list(server, "/products", PRODUCTS)
     assert [shelf["stock"] for shelf in tuesday] == [shelf["left"] for shelf in monday]
+    check_returns(server, "/evenings/2027-03-02")
     order_other_products(server, "/evenings/2027-03-03")
+    correct_older_return(server, "/evenings/2027-03-02")
     server.process.terminate()
     assert server.process.wait(30) == 0, "the server didn't stop cleanly"
