@@ -170,6 +170,15 @@ fn turns_of(
 
 // The items of the shop's last delivery, with the shortages that any return has left them.
 fn last_items(state: State, code: Code, shop: Shop) -> List<Item> {
+  claim if state.shops.row(code) == shop {
+    every product: Code {
+      promises.last_shortage(state, code, product)
+        == (promises.shortage_in(result, product)
+          else state.older_shortages.row((code, product))
+          else Shortage {})
+    }
+  }
+
   date = shop.last_evening else return []
   delivery = state.deliveries.get((date, code)) else panic("deliveries are never removed")
   back = state.returns.get((date, code)) else return delivery.items
@@ -322,6 +331,7 @@ fn deliver(edit state: State, date: Date, take all: List<(Code, Delivery)>) {
     })
 
     if not found { panic("shops are never removed") }
+    if state.returns.has((date, code)) { panic("a return comes after its delivery") }
     state.deliveries.insert((date, code), delivery)
   }
 }

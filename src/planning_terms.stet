@@ -81,6 +81,7 @@ spec fn Turn.has_item(self, item: Item) -> Bool {
     and item.adjustment == @adjustment
     and item.packs == @share.packs
     and item.stopped_by == @share.stopped_by
+    and item.earlier_run == @last_time.empty_evenings
     and item.free_units == @share.demand.earns(@share.packs)
     and item.free_units + item.free_units_lost == @share.demand.earns(@line.packs)
     and if @share.stopped_by == :credit {

@@ -5,6 +5,7 @@ import time { Date }
 import ./catalog { Code, Product, Shop }
 import ./delivery { Delivery, Item, Plan, Shortage }
 import ./evening { OrderLine }
+import ./returned { ReturnedItem }
 import ./state { State }
 
 pub spec fn is_sound(state: State, plan: Plan) -> Bool {
@@ -137,12 +138,12 @@ pub spec fn has_true_reason(
 
 // What the shop went without in its latest committed order that had this product. This only says
 // where that's stored. It has that meaning since a commit keeps `is_remembered` for each shop that
-// ordered, and every change keeps `has_same_favor` for all the others.
+// ordered, a return keeps `follows_return`, and every change keeps `has_same_favor` for the rest.
 pub spec fn last_shortage(state: State, shop: Code, product: Code) -> Shortage {
   if state.shops.row(shop)?.last_evening is some(date)
       and state.deliveries.row((date, shop)) is some(delivery)
       and shortage_in(delivery.items, product) is some(shortage) {
-    return shortage
+    return returned_item(items_back(state, date, shop), product)?.shortage else shortage
   }
 
   state.older_shortages.row((shop, product)) else Shortage {}
@@ -150,6 +151,15 @@ pub spec fn last_shortage(state: State, shop: Code, product: Code) -> Shortage {
 
 pub spec fn shortage_in(items: [Item], product: Code) -> Shortage? {
   items.first_where(item => item.product == product)?.shortage
+}
+
+// What a delivery's return says now, which is nothing if it has none.
+pub spec fn items_back(state: State, date: Date, shop: Code) -> [ReturnedItem] {
+  if state.returns.row((date, shop)) is some(back) { back.items } else { [] }
+}
+
+pub spec fn returned_item(items: [ReturnedItem], product: Code) -> ReturnedItem? {
+  items.first_where(item => item.line.product == product)
 }
 
 // Each of these items replaces the shop's shortage of its product, and the others stay as they
@@ -167,11 +177,13 @@ pub spec fn has_same_favor(before: State, after: State, shop: Code) -> Bool {
   }
 }
 
-// The item records all that it went without, unless credit stopped it.
+// The item records the shop's run before it, and all that it went without, unless credit stopped
+// it.
 pub spec fn has_true_shortage(state: State, shop: Code, item: Item) -> Bool {
   Shortage { packs, empty_evenings } = item.shortage
+  if item.earlier_run != last_shortage(state, shop, item.product).empty_evenings { return false }
   if item.stopped_by == :credit { return packs == 0 and empty_evenings == 0 }
-  run = last_shortage(state, shop, item.product).empty_evenings + 1
+  run = item.earlier_run + 1
   packs == item.ordered - item.packs and empty_evenings == if item.packs == 0 { run } else { 0 }
 }
 

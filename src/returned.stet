@@ -3,6 +3,7 @@ import json { Json }
 import ./catalog { Code, Packs, Rupees }
 import ./delivery { Item, Shelves, Shortage }
 import ./evening { Note }
+import ./return_promises { restocked }
 
 // The shop was shut or wouldn't take the `refused` packs, and the van didn't deliver the `missed`.
 pub data ReturnLine is Json {
@@ -36,8 +37,14 @@ pub fn credit_for(items: [ReturnedItem]) -> Rupees { items.sum(item => item.cred
 // For each product that came back, even if only damaged, the paid and free units that go into
 // stock.
 pub fn to_stock(items: [ReturnedItem], shelves: Shelves) -> Map<Code, Int> {
+  claim every code: Code { (result.get(code) else 0) == restocked(shelves, items, code) }
+
   var units = Map<Code, Int>()
-  for ReturnedItem { line, free_back, .. } in items {
+  for at, ReturnedItem { line, free_back, .. } in items {
+    invariant every code: Code {
+      (units.get(code) else 0) == restocked(shelves, items[..at], code)
+    }
+
     pack_size = shelves[line.product].product.pack_size
     units.get_or_insert(line.product, 0) += (line.refused + line.missed) * pack_size
     if free_back is some(free) { units.get_or_insert(free.product, 0) += free.units }

@@ -1,4 +1,6 @@
 // Works out what a return comes to, and keeps the books and the favor in step with it.
+part returning_terms
+
 import error
 import time { Date }
 import ./catalog { Code, Product }
@@ -8,6 +10,8 @@ import ./history
 import ./orders
 import ./planning
 import ./products
+import ./promises { items_back }
+import ./return_promises { is_latest, item_of }
 import ./returned { FreeUnits, Return, ReturnedItem, ReturnLine }
 import ./shops
 import ./state { State }
@@ -29,30 +33,56 @@ pub fn record(
   note: Note,
   lines: [ReturnLine],
 ) -> Return {
+  claim if succeeds {
+    return_promises.is_sound(old state, state, date, shop)
+      and state.returns.row((date, shop)) == result
+      and is_permutation(result.items.map(item => item.line), lines)
+  }
+
   shelves = history.shelves_on(state, date)
   delivery = delivery_to(state, date, shop)
   items = work_out(delivery, shelves, lines)
   was = state.returns.get((date, shop))?.items else []
-  move_books(edit state, shop, shelves, was, items)
   move_favor(edit state, date, shop, delivery, was, items)
+  move_books(edit state, shop, shelves, was, items)
   saved = Return { note, items }
   state.returns.put((date, shop), saved)
+  proof favor_follows(old state, state, date, shop, delivery)
   saved
 }
 
 // If it fails, the change has to be thrown away.
 pub fn remove(edit state: State, date: Date, shop: Code) {
+  claim if succeeds {
+    return_promises.is_sound(old state, state, date, shop)
+      and state.returns.row((date, shop)) is none
+  }
+
   was = error.found(state.returns.get((date, shop))).items
+  delivery = delivery_to(state, date, shop)
+  move_favor(edit state, date, shop, delivery, was, [])
   move_books(edit state, shop, history.shelves_on(state, date), was, [])
-  move_favor(edit state, date, shop, delivery_to(state, date, shop), was, [])
   state.returns.remove((date, shop))
+  proof favor_follows(old state, state, date, shop, delivery)
 }
 
 fn work_out(delivery: Delivery, shelves: Shelves, lines: [ReturnLine]) -> List<ReturnedItem> {
+  claim succeeds
+    == (lines.all_distinct(line => line.product)
+      and every line in lines { return_promises.is_supplied(delivery, line) })
+  claim if succeeds {
+    return_promises.are_settled(delivery, shelves, result)
+      and is_permutation(result.map(item => item.line), lines)
+  }
+
   var items = List<ReturnedItem>()
   for at, line in lines {
+    invariant items.map(item => item.line) == lines[..at]
+    invariant return_promises.are_settled(delivery, shelves, items)
+
     field = "lines[{at}]"
-    supplied = delivery.items.first_where(it => it.product == line.product and it.packs > 0)
+    ordered = delivery.items.first_where(it => it.product == line.product)
+    supplied = if ordered?.packs == 0 { none } else { ordered }
     item = error.check_field("{field}.product", supplied, "isn't one that the shop got packs of")
     if items.any(earlier => earlier.line.product == line.product) {
       fail orders.repeated("{field}.product")
@@ -106,9 +136,33 @@ fn move_books(
   was: [ReturnedItem],
   now: [ReturnedItem],
 ) {
+  claim if succeeds {
+    return_promises.is_stock_moved(old state, state, shelves, was, now)
+      and return_promises.is_debt_moved(old state, state, shop, was, now)
+  }
+
   var moves = returned.to_stock(now, shelves)
   for code, units in returned.to_stock(was, shelves) { moves.get_or_insert(code, 0) -= units }
-  for code, units in moves { _ = products.add_stock(edit state, code, units) }
+  prove every code: Code {
+    (moves.get(code) else 0)
+      == return_promises.restocked(shelves, now, code)
+        - return_promises.restocked(shelves, was, code)
+  }
+
+  for code, units in moves {
+    invariant every other: Code {
+      moved = if _rest.has(other) { 0 } else { moves.get(other) else 0 }
+      promises.has_stock(
+        old state,
+        state,
+        other,
+        ((old state).products.row(other)?.stock else 0) + moved,
+      )
+    }
+
+    _ = products.add_stock(edit state, code, units)
+  }
+
   _ = shops.add_debt(edit state, shop, returned.credit_for(was) - returned.credit_for(now))
 }
 
@@ -123,13 +177,28 @@ fn move_favor(
   was: [ReturnedItem],
   now: [ReturnedItem],
 ) {
+  claim every key: (Code, Code) {
+    if key.0 == shop
+        and state.shops.row(shop)?.last_evening != date
+        and is_latest(old state, date, shop, key.1) {
+      is_older_moved(old state, state, key, delivery, was, now)
+    } else {
+      older(state, key) == older(old state, key)
+    }
+  }
+
   if state.shops.get(shop)?.last_evening == date { return }
-  for product in not_ordered_since(
-    state,
-    date,
-    shop,
-    Set.of(delivery.items.map(item => item.product)),
-  ) {
+  ordered = Set.of(delivery.items.map(item => item.product))
+  latest = not_ordered_since(state, date, shop, ordered)
+  for product in latest {
+    invariant every key: (Code, Code) {
+      if key.0 == shop and latest.has(key.1) and not _rest.has(key.1) {
+        is_older_moved(old state, state, key, delivery, was, now)
+      } else {
+        older(state, key) == older(old state, key)
+      }
+    }
+
     item = delivery.items.first_where(it => it.product == product)
       else panic("that's one of its products")
     (before, after) = (returned.shortage_of(item, was), returned.shortage_of(item, now))
@@ -145,13 +214,44 @@ fn move_favor(
 // Those of these products that no later order of the shop's has had. A date says nothing of the
 // order of the commits, but each delivery names the shop's one before it.
 fn not_ordered_since(state: State, date: Date, shop: Code, take codes: Set<Code>) -> Set<Code> {
-  var evening = state.shops.get(shop)?.last_evening
-  while evening != date and not codes.is_empty() {
-    key = (evening else panic("a shop's deliveries lead back to its first"), shop)
-    later = state.deliveries.get(key) else panic("deliveries are never removed")
-    for item in later.items { _ = codes.swap_remove(item.product) }
-    evening = later.shop.last_evening
+  claim every code: Code {
+    result.has(code) == ((old codes).has(code) and is_latest(state, date, shop, code))
   }
 
+  var evening = state.shops.get(shop)?.last_evening
+  spec var steps = 0
+  while evening != date and not codes.is_empty() {
+    invariant steps >= 0 and evening == return_promises.evening_back(state, shop, steps)
+    invariant every earlier in 0..steps {
+      return_promises.evening_back(state, shop, earlier) != date
+    }
+
+    invariant every code: Code {
+      codes.has(code)
+        == ((old codes).has(code) and return_promises.is_absent(state, shop, code, steps))
+    }
+
+    key = (evening else panic("a shop's deliveries lead back to its first"), shop)
+    later = state.deliveries.get(key) else panic("deliveries are never removed")
+    spec left = codes
+    for at, item in later.items {
+      invariant every code: Code {
+        codes.has(code) == (left.has(code) and later.items[..at].all(it => it.product != code))
+      }
+
+      _ = codes.swap_remove(item.product)
+    }
+
+    prove every code: Code {
+      return_promises.has_product(state, shop, steps, code)
+        == later.items.any(it => it.product == code)
+    }
+
+    evening = later.shop.last_evening
+    spec steps += 1
+  }
+
+  spec walked = return_promises.Steps { count: steps }
+  prove every code in codes { return_promises.is_absent(state, shop, code, walked.count) }
   codes
 }

@@ -7,6 +7,7 @@ import ./catalog { Code, Product, Route, Shop }
 import ./delivery { Delivery, Shelves, Shortage }
 import ./evening { Adjustment, Commit, Evening, Order }
 import ./promises
+import ./return_promises
 import ./returned { Return }
 
 // The members' role for a depot manager. Every other member is a salesperson.
@@ -109,7 +110,16 @@ pub State is saved_state.Stored {
         ))
     tx.guard_rule("only a commit or a return changes a shop's favor", favor_is_kept)
     if committed is none and not tx.skips_proof {
-      proved require every shop: Code { promises.has_same_favor(before, after, shop) }
+      proved require (any key: (Date, Code) { returns.row(key) != before.returns.row(key) })
+        or every shop: Code { promises.has_same_favor(before, after, shop) }
+    }
+
+    // Whichever route changes a return, the books and the favor follow it.
+    if not tx.skips_proof {
+      proved require every key: (Date, Code) {
+        returns.row(key) == before.returns.row(key)
+          or return_promises.is_sound(before, after, key.0, key.1)
+      }
     }
 
     in_time = orders.all_changes(before.orders, (_, _, now) => {

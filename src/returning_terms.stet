@@ -1,0 +1,57 @@
+// The terms in which the steps of a return make their claims, and the lemma that joins those up.
+part of returning
+
+spec fn older(state: State, key: (Code, Code)) -> Shortage {
+  state.older_shortages.row(key) else Shortage {}
+}
+
+spec fn is_older_moved(
+  before: State,
+  after: State,
+  key: (Code, Code),
+  delivery: Delivery,
+  was: [ReturnedItem],
+  now: [ReturnedItem],
+) -> Bool {
+  return_promises.follows(older(before, key), older(after, key), item_of(delivery, key.1), was, now)
+}
+
+// How the steps' claims add up to what's promised of favor.
+proof fn favor_follows(before: State, after: State, date: Date, shop: Code, delivery: Delivery) {
+  require before.deliveries.row((date, shop)) == delivery
+  require identical(after.deliveries, before.deliveries)
+  require after.returns.differs_only_at(before.returns, (date, shop))
+  require every code: Code {
+    after.shops.row(code)?.last_evening == before.shops.row(code)?.last_evening
+  }
+
+  require every key: (Code, Code) {
+    if key.0 == shop
+        and before.shops.row(shop)?.last_evening != date
+        and is_latest(before, date, shop, key.1) {
+      is_older_moved(
+        before,
+        after,
+        key,
+        delivery,
+        items_back(before, date, shop),
+        items_back(after, date, shop),
+      )
+    } else {
+      older(after, key) == older(before, key)
+    }
+  }
+
+  claim return_promises.is_favor_moved(before, after, date, shop, delivery)
+
+  prove return_promises.evening_back(before, shop, 0) == before.shops.row(shop)?.last_evening
+  prove every product: Code { return_promises.is_absent(before, shop, product, 0) }
+  prove every product: Code {
+    if before.shops.row(shop)?.last_evening == date {
+      is_latest(before, date, shop, product)
+    } else {
+      not is_latest(before, date, shop, product)
+        or not return_promises.has_product(before, shop, 0, product)
+    }
+  }
+}
