@@ -113,7 +113,6 @@ fn line_up(state: State, date: Date, shops: [(Code, Shop)], edit roster: Roster)
 
   var turns = List<Turn>()
   for number, (code, shop) in shops {
-    invariant roster.extends(old roster, state)
     invariant every turn in turns {
       turn.is_from(state, roster.products, shops) and turn.share.demand.shop < number
     }

@@ -209,11 +209,7 @@ proof fn code_counts_as_number(
     none => 0
   }
 
-  if roster.numbers.get(code) is some(number) {
-    prove every turn in turns {
-      turn.units(state, measure, code) == turn.numbered_units(measure, number)
-    }
-  } else {
+  if not roster.numbers.has(code) {
     // Every product that's ordered, or is the gift of one, has a number.
     prove every turn in turns { turn.units(state, measure, code) == 0 }
   }

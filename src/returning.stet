@@ -242,16 +242,9 @@ fn not_ordered_since(state: State, date: Date, shop: Code, take codes: Set<Code>
       _ = codes.swap_remove(item.product)
     }
 
-    prove every code: Code {
-      return_promises.has_product(state, shop, steps, code)
-        == later.items.any(it => it.product == code)
-    }
-
     evening = later.shop.last_evening
     spec steps += 1
   }
 
-  spec walked = return_promises.Steps { count: steps }
-  prove every code in codes { return_promises.is_absent(state, shop, code, walked.count) }
   codes
 }

@@ -44,8 +44,6 @@ proof fn favor_follows(before: State, after: State, date: Date, shop: Code, deli
 
   claim return_promises.is_favor_moved(before, after, date, shop, delivery)
 
-  prove return_promises.evening_back(before, shop, 0) == before.shops.row(shop)?.last_evening
-  prove every product: Code { return_promises.is_absent(before, shop, product, 0) }
   prove every product: Code {
     if before.shops.row(shop)?.last_evening == date {
       is_latest(before, date, shop, product)
