@@ -48,3 +48,11 @@ with Server() as server:
     assert planned(server) == (2, 2, [(1, "credit")])
     assert books(server) == ([9, 49, 60], 760)
     assert history(server) == committed
+
+    # Such a return earns favor too. Of the 7 packs, Anand gets two a round, and Bala one.
+    server.call("PUT", f"{MONDAY}/returns/anand", {"note": "It never came.", "all": "missed"})
+    lines = [{"product": "soap", "packs": 9}]
+    orders = [{"shop": shop, "lines": lines} for shop in ["anand", "bala"]]
+    server.call("POST", f"{TUESDAY}/orders", {"orders": orders})
+    deliveries = server.call("GET", f"{TUESDAY}/plan")["deliveries"]
+    assert [delivery["items"][0]["packs"] for delivery in deliveries] == [5, 2]
