@@ -2,7 +2,8 @@
 
 An HTTP service for one depot. Salespeople upload the day's orders, and it shares the stock among
 the shops, within their credit and with the free goods that they earn. The manager adjusts and
-commits the plan, and gets a loading list for each van and an explanation for each cut.
+commits the plan, and gets a loading list for each van and an explanation for each cut. What comes
+back on the vans is recorded, and the stock, the debts and the next turns follow it.
 
 Stock is dealt like cards. In each round, every order line that isn't yet filled gets one pack with
 the free goods that it earns, if the stock and the shop's credit allow. A shop that was shorted the
@@ -45,6 +46,31 @@ Data from the version that forgot a shortage at the shop's next order opens as i
 the favor that it had, and **the shortages that were already forgotten don't come back.** Back up
 data/ first, since that version refuses it once an older shortage has been saved.
 
+## When goods come back
+A manager records what came back from a shop's delivery, on any committed evening. Packs are `refused`
+if the shop was shut or wouldn't take them, `missed` if the van didn't deliver them, or `damaged`.
+After the evening above:
+
+```sh
+# Anand keeps 2 of his 4 packs. He's credited Rs 240, and 2 free soaps come back.
+call PUT $evening/returns/anand '{"note":"One pack was wet.","lines":[{"product":"soap","refused":1,"damaged":1}]}'
+call PUT $evening/returns/bala '{"note":"The van broke down.","all":"missed"}'
+call GET $evening/returns
+call GET $evening/vans/van-1/returns  # 40 soaps go into stock, and 12 are damaged.
+call DELETE $evening/returns/bala     # It was delivered after all.
+```
+
+The shop pays for the packs that it kept, and keeps the free goods that those earn, at that evening's
+prices and offers. The rest goes back into stock, except for damaged packs. Missed and damaged packs
+count as a shortage, unless a later order of the shop's with that product has been committed.
+
+Another `PUT` replaces the whole return, so it's safe to send one twice. If recording, correcting or
+removing one would take a stock or a balance out of its range, as when the goods have been sold again,
+it gets 409 `out_of_range` and changes nothing.
+
+Evenings that an earlier version committed can have returns too. If nothing on one of their lines
+arrived, the shop's run of orders that got none begins again at one.
+
 ## When a manager leaves
 Start the server with their name in `SHUT_OUT_MANAGER`. This puts Nina in Meera's place:
 
@@ -74,6 +100,7 @@ To retry a write safely, such as a payment, send an `idempotency-key` header.
 | `GET`, `POST /evenings/:date/orders` | Each order replaces the shop's earlier one |
 | `DELETE /evenings/:date/orders/:shop` | Withdraws an order |
 | `GET /evenings/:date/deliveries` | Once it's committed: what each shop gets, and each cut's reason |
+| `GET /evenings/:date/returns` | What came back from each shop, and its `credit` |
 
 | For a manager | |
 |-|-|
@@ -91,6 +118,8 @@ To retry a write safely, such as a payment, send an `idempotency-key` header.
 | `POST /evenings/:date/commit` | Takes the stock and charges the shops, if `revision` is still current |
 | `GET /evenings/:date` | Once it's committed: its vans, and each product's totals |
 | `GET /evenings/:date/vans/:van` | The van's load, and its drops in order |
+| `PUT`, `DELETE /evenings/:date/returns/:shop` | A delivery's return: a `note`, and either `lines` or `all` |
+| `GET /evenings/:date/vans/:van/returns` | The units to count off the van, with free goods, and their `credit` |
 
 ## What's proved, checked and tested
 **Proved,** of every plan and every commit, for any stored orders, products and shops.
@@ -109,28 +138,42 @@ src/promises.stet has the exact terms.
   item's shortage replaces the shop's earlier one of that product, and all others stay as they were.
 
 The last is proved of every route, including any that's added later. So is that nothing but a commit
-changes a shop's favor, that only a commit adds to the history, that nothing alters the history, and
-that orders change only while the evening is open or as a commit clears them.
+or a return changes a shop's favor, that only a commit adds to the history, that nothing alters the
+history, and that orders change only while the evening is open or as a commit clears them.
+
+**Proved,** whenever any route records, corrects or removes a return. src/return_promises.stet has the
+exact terms.
+- It names a product at most once, and returns from one pack up to all that were supplied.
+- Each line's credit leaves just the kept packs to pay for, and the shop is left with just the free
+  goods that those earn, at the prices and offers of the commit.
+- Each product's stock, and the shop's debt, move by just the difference between what the return said
+  before and what it says now. Damaged packs don't go into stock, and no other shop is changed.
+- A line's shortage grows by its missed and damaged packs. If those are all that it got, it continues
+  the run that was saved with the line. Favor moves by just that change, for that shop alone, and only
+  for the products that none of its later committed orders had.
 
 **Where the proofs stop.** They begin at the stored data and end at the plan or at what's saved, so
 storing an upload, and turning a plan into replies, explanations and loading lists, are only tested.
-They cover calls that return, so it's only tested that a plan is made and a commit is accepted. They
-take the store's word for how its tables behave.
+So are turning `all` into lines, and turning returns into replies and a van's list. The proofs cover
+calls that succeed, so it's only tested that a plan is made, that a commit or a return is accepted, and
+that one that's refused changes nothing. They take the store's word for how its tables behave.
 
 **Checked on every plan that's shown and every commit,** by separate code in src/audit.stet, which
-refuses a wrong one: all of the list above, except for who is favored. It also checks that each
+refuses a wrong one: all of the first list, except for who is favored. It also checks that each
 delivery is on its route's van, and that a commit ends a closed evening. Every change is checked to
 leave no order or adjustment without an evening, to keep pack sizes, and to stay within the quotas.
 
 **Only tested:**
 - That shares are equal, that adjusted lines are dealt first, that a shorted shop gets its second
   pack a round, and the order among shorted shops. A plain model checks these over runs of evenings
-  with several products, offers and credit limits.
-- That a shop's debt outlasts an edit of the shop, and that earlier data opens with its favor.
+  with several products, offers, credit limits and returns.
+- That a shop's debt outlasts an edit of the shop, and that earlier data opens with its favor and
+  takes returns.
 - Which adjustments are accepted.
 - That a plan doesn't depend on when orders were sent, in what order, or what they replaced. No
   upload time is stored.
-- That a commit is of the plan that the manager looked at, on all of its pages.
+- That a commit is of the plan that the manager looked at, on all of its pages, and that any change
+  to a return makes a new revision.
 - Who may see what, and that no reply tells a salesperson of another's shops or orders, or of an
   adjustment, before the commit. After it, a cut's explanation quotes the whole depot's totals.
 - That a manager who's shut out stays out, and that the last one can't be shut out.
@@ -147,3 +190,8 @@ A plan reads each shop's last delivery, and one row for each line that it lacks,
 history is. Timed by hand, 6,000 lines took about 20 ms on the 5th evening and on the 1,000th. Those
 rows are slower to find when there are millions: as some 10 million shortages built up among 3,000
 shops and 5,000 products, the largest plan went from under a second to about 2.
+
+Of the returns, a plan reads only that of each shop's last delivery. Timed by hand, with every
+delivery returned in full, 6,000 lines took as long on the 1,000th evening as on the 5th, and the
+largest plan took about a quarter longer than with no returns. Recording a return may read each of the
+shop's later deliveries, which took 0.1 seconds for 10,000 of the largest.

@@ -138,7 +138,7 @@ pub spec fn has_true_reason(
 
 // What the shop went without in its latest committed order that had this product. This only says
 // where that's stored. It has that meaning since a commit keeps `is_remembered` for each shop that
-// ordered, a return keeps `follows_return`, and every change keeps `has_same_favor` for the rest.
+// ordered, a return keeps `is_favor_moved`, and every change keeps `has_same_favor` for the rest.
 pub spec fn last_shortage(state: State, shop: Code, product: Code) -> Shortage {
   if state.shops.row(shop)?.last_evening is some(date)
       and state.deliveries.row((date, shop)) is some(delivery)
