@@ -1,7 +1,9 @@
 # Notes
 
 ## Open questions for the owner
-None.
+- May extra packs take a shop past one that was shorted last time? Dealt just as the ticket says, they
+  can, which breaks rule 5. The ticket doesn't name that rule, so it's kept. Say that Anand has 2 extra
+  packs, Bala was shorted by 1, and each orders 10 of 12 oil. They get 6 each, and not 8 and 4.
 
 ## What must always hold
 1. The paid and the free units that go on the vans never come to more than the stock.
@@ -25,7 +27,13 @@ None.
 ## Other rules
 - One evening is under way at a time. Its date is only a name: it isn't compared with the clock, and
   "last time" goes by the order of the commits. A committed date can't be used again.
-- Scarce goods are dealt equally, and not in proportion to the orders.
+- Scarce goods are dealt equally, apart from favor and extra packs, and not in proportion to the orders.
+- A shop has 0 to 9 extra packs. They end each round, after the shorted shops' second packs, and go in
+  the round's usual order: every line's first, then every line's second, and so on. Each needs stock
+  and credit, and earns free goods, like any other pack. An adjusted line gets none.
+- Only if the finished plan would break rule 5 is it dealt again. On the products that broke it, a shop
+  that wasn't shorted then skips each extra pack that would take it past a shorted shop that's still
+  waiting. If that breaks the rule on another product, through credit or gifts, all are dealt that way.
 - A pack whose free goods are lacking is held back. To sell it anyway, the manager withdraws the offer.
 - "Last time" is the shop's latest committed order that had that product, however long ago. A line
   that's withdrawn or replaced before the commit counts for nothing.
@@ -36,7 +44,7 @@ None.
   first, and then the one that was shorted by more packs. An order without the product changes neither.
 - Credit is spent a pack of each product at a time, and a line stops at the first pack that the shop
   can't pay for. If both its credit and the stock stop a pack in its turn, the reason is credit.
-- The prices, offers, limits and vans that apply are those at the commit, and not at the upload.
+- The prices, offers, limits, extra packs and vans that apply are those at the commit, not the upload.
 - An offer counts one shop's paid units of one product on one evening. Free goods earn nothing, cost
   nothing and may be loose units. A price is all that the shop pays, so it includes any tax.
 - A shop is charged at the commit. It may pay ahead, which adds to its credit.
