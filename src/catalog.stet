@@ -34,6 +34,9 @@ pub data Route { salesperson: Text, van: Code }
 // A van calls at a route's shops from the lowest stop to the highest.
 pub type Stop = Int where 1 <= it <= 1_000_000
 
+// How many more packs each of a shop's lines gets at the end of a round of dealing.
+pub type ExtraPacks = Int where 0 <= it <= 9
+
 pub data Shop {
   name: Name,
   route: Code,
@@ -41,6 +44,7 @@ pub data Shop {
   credit_limit: CreditLimit,
   owes: Balance,
   last_evening: Date? = none,  // the latest to be committed with an order of this shop's
+  extra_packs: ExtraPacks = 0,
 }
 
 // A shop may owe more than its limit, if that was lowered. It then has no credit until it pays.

@@ -1259,6 +1259,54 @@ test "whatever fails, a return is saved whole or not at all, and a retry doesn't
   })
 }
 
+// Saves a shop on the north route. `number` is JSON.
+fn set_extra_packs(
+  manager: TestClient,
+  shop: Str,
+  number: Str,
+  credit_limit: Int = 10_000,
+) -> Reply {
+  form = "\{\"name\":\"{shop} stores\",\"route\":\"north\",\"stop\":2,"
+    + "\"credit_limit\":{credit_limit},\"extra_packs\":{number}}"
+  manager.put("/shops/{shop}", form)
+}
+
+fn extra_packs_seen_by(client: TestClient) -> List<Int> {
+  listed = client.get("/shops")
+  List.filled_by(listed.int_at("shops.size"), at => listed.int_at("shops.{at}.extra_packs"))
+}
+
+test "a shop's extra packs are shown with its limit, and are 0 whenever they're left out" {
+  with_server(() => {
+    Staffed { meera, ravi, .. } = set_up_depot(0)
+    expect set_extra_packs(meera, "anand", "2").int_at("extra_packs") == 2
+    expect set_extra_packs(meera, "dev", "9").int_at("extra_packs") == 9
+    for entry in ["payments", "charges"] {
+      expect meera.post("/shops/anand/{entry}", `{"amount":5}`).int_at("extra_packs") == 2
+    }
+
+    expect extra_packs_seen_by(ravi) == [2, 0, 9]
+    expect save_shop(meera, "anand", "north", 2, 10_000).int_at("extra_packs") == 0
+    expect set_extra_packs(meera, "dev", "0").int_at("extra_packs") == 0
+    expect extra_packs_seen_by(meera) == [0, 0, 0, 0]
+  })
+}
+
+test "a wrong number of extra packs saves nothing, and the reply names the field" {
+  with_server(() => {
+    meera = take_orders(stock: 100).meera
+    (approval, shops) = (close_and_review(meera, monday), meera.get("/shops").body)
+    for shop in ["anand", "dev"] {
+      for number in ["-1", "10", "1.5", "true", "null", `"2"`, "99999999999999999999"] {
+        reply = set_extra_packs(meera, shop, number, credit_limit: 7)
+        expect reply.status() == 400 and reply.text_at("field") == "extra_packs"
+      }
+    }
+
+    expect review(meera, monday) == approval and meera.get("/shops").body == shops
+  })
+}
+
 // Restarts the server with Nina in Meera's place.
 fn replace_meera() {
   start(["MANAGER_NAME=nina", "MANAGER_PASSWORD=nina password", "SHUT_OUT_MANAGER=meera"])

@@ -4,7 +4,7 @@ import json { Json }
 import server/http { Request, Response, SignedIn, Staff }
 import server/verbs { Verbs }
 import ./access
-import ./catalog { Balance, Code, Credit, CreditLimit, Name, Route, Rupees, Shop, Stop }
+import ./catalog { Balance, Code, Credit, CreditLimit, ExtraPacks, Name, Route, Rupees, Shop, Stop }
 import ./paging { Paging }
 import ./state { database, State }
 
@@ -49,13 +49,14 @@ data ShopView is Json {
   route: Code,
   stop: Stop,
   credit_limit: CreditLimit,
+  extra_packs: ExtraPacks,
   owes: Balance,
   credit_left: Credit,
 }
 
 fn view(code: Code, shop: Shop) -> ShopView {
-  Shop { name, route, stop, credit_limit, owes, .. } = shop
-  ShopView { code, name, route, stop, credit_limit, owes, credit_left: shop.credit() }
+  Shop { name, route, stop, credit_limit, extra_packs, owes, .. } = shop
+  ShopView { code, name, route, stop, credit_limit, extra_packs, owes, credit_left: shop.credit() }
 }
 
 data Shops is Json { shops: List<ShopView>, next: Text? }
@@ -71,15 +72,21 @@ fn list(caller: SignedIn<Text>, request: Request, paging: Paging) -> Shops {
   })
 }
 
-data ShopForm is Json { name: Name, route: Code, stop: Stop, credit_limit: CreditLimit }
+data ShopForm is Json {
+  name: Name,
+  route: Code,
+  stop: Stop,
+  credit_limit: CreditLimit,
+  extra_packs: ExtraPacks = 0,
+}
 
 fn save(caller: Staff<Text>, request: Request, code: Code, form: ShopForm) -> Response {
   database.write(request, caller, (state, _) => {
-    ShopForm { name, route, stop, credit_limit } = form
+    ShopForm { name, route, stop, credit_limit, extra_packs } = form
     _ = error.check_field("route", state.routes.get(route), "isn't a route")
     shop = match state.shops.get(code) {
-      some(known) => Shop { ..known, name, route, stop, credit_limit }
-      none => Shop { name, route, stop, credit_limit, owes: 0 }
+      some(known) => Shop { ..known, name, route, stop, credit_limit, extra_packs }
+      none => Shop { name, route, stop, credit_limit, extra_packs, owes: 0 }
     }
 
     state.shops.put(code, shop)
