@@ -2,7 +2,7 @@
 //
 // Stock, free goods and credit are all settled in the same deal, and not one after another. So
 // credit isn't spent on goods that then run out, and stock isn't kept for a shop that can't pay.
-import ./catalog { Credit, Packs, Price, Stock, Units }
+import ./catalog { Credit, ExtraPacks, Packs, Price, Stock, Units }
 
 // For every `buy` paid units, `free` units come off the shelf numbered `gift`.
 pub data Bonus { buy: Units, free: Units, gift: Size }
@@ -17,6 +17,7 @@ pub data Demand {
   bonus: Bonus?,
   shorted: Packs = 0,      // how many packs the shop went without last time
   is_fixed: Bool = false,  // whether the manager chose this quantity
+  extra_packs: ExtraPacks = 0,
 }
 
 // Why a line couldn't have its next pack.
@@ -119,8 +120,18 @@ fn Deal.go_round(edit self, positions: [Size], shorted: Int) {
   }
 }
 
+// Ends a round with the first extra pack of each of these lines, then the second, and so on.
+fn Deal.deal_extras(edit self, take positions: List<Size>) {
+  var extra = 0
+  while not positions.is_empty() {
+    extra += 1
+    positions.retain(at => @lines[at].demand.extra_packs >= extra)
+    @go_round(positions, shorted: 0)
+  }
+}
+
 // Deals until none of the lines at these positions is waiting. In each round they all get a pack,
-// and then those that have a shortage left to make up get a second.
+// then those that have a shortage left to make up get a second, and then come any extra packs.
 fn Deal.deal_to(edit self, take positions: List<Size>) {
   claim @follows(old self)
   claim every i in 0..@lines.size {
@@ -129,6 +140,7 @@ fn Deal.deal_to(edit self, take positions: List<Size>) {
 
   claim if (old self).is_ready_for(old positions) { @is_fair() }
 
+  has_extras = positions.any(at => @lines[at].demand.extra_packs > 0)
   var round = 0
   while not positions.is_empty() {
     invariant @follows(old self)
@@ -141,6 +153,7 @@ fn Deal.deal_to(edit self, take positions: List<Size>) {
     round += 1
     @go_round(positions, shorted: 0)
     @go_round(positions, shorted: round)
+    if has_extras { @deal_extras(positions) }
     positions.retain(at => @lines[at].is_waiting())
   }
 }

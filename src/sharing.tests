@@ -52,6 +52,33 @@ test "a fixed quantity is dealt first" {
     == [1, 8]
 }
 
+fn wants_extra(shop: Size, packs: Packs, extra_packs: ExtraPacks) -> Demand {
+  Demand { ..wants(shop, packs), extra_packs }
+}
+
+// Which of lines A, B and C gets each further pack, as the stock grows from nothing to this much.
+fn takers(demands: [Demand], stock: Stock) -> Text {
+  var letters = ""
+  for less in 0..stock {
+    before = deal(demands, [less], ample).shares()
+    for at, packs in deal(demands, [less + 1], ample).shares() {
+      if packs != before[at] { letters.push("ABC"[at]) }
+    }
+  }
+
+  letters
+}
+
+test "a round ends with all of the first extra packs, and then all of the second" {
+  expect takers([wants_extra(0, 6, 3), wants(1, 6), wants_extra(2, 6, 1)], 14)
+    == "ABCACAA" + "ABCAC" + "BC"
+}
+
+test "extra packs come after a shorted shop's second pack, and don't use up its favor" {
+  shorted = Demand { ..wants_extra(0, 20, 1), shorted: 2 }
+  expect takers([shorted, wants_extra(1, 20, 1)], 14) == "ABAAB" + "ABAAB" + "ABAB"
+}
+
 // Small numbers, so that generated orders compete and run out.
 type Three = Int where 0 <= it < 3
 type Few = Int where 1 <= it <= 6
