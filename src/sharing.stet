@@ -100,8 +100,15 @@ fn Deal.serve(edit self, at: Size) {
   @lines[at].serve(edit @stock, edit @credit)
 }
 
-// Serves each line at these positions that was shorted by at least this many packs.
-fn Deal.go_round(edit self, positions: [Size], shorted: Int) {
+// Whether the line wasn't shorted, and has reached its product's ceiling, if there is one.
+fn Line.is_held(self, ceilings: [Packs?]) -> Bool {
+  @demand.shorted == 0
+    and ceilings.get(@demand.product) is some(some(ceiling))
+    and @packs >= ceiling
+}
+
+// Serves each line at these positions that was shorted by at least this many packs, and isn't held.
+fn Deal.go_round(edit self, positions: [Size], shorted: Int, ceilings: [Packs?] = []) {
   claim @follows(old self)
   claim every i in 0..@lines.size {
     if @lines[i].is_waiting() { (old @lines)[i].is_waiting() }
@@ -115,24 +122,34 @@ fn Deal.go_round(edit self, positions: [Size], shorted: Int) {
     }
 
     spec before = self
-    if shorted <= @lines[at].demand.shorted { @serve(at) }
+    if shorted <= @lines[at].demand.shorted and not @lines[at].is_held(ceilings) { @serve(at) }
     proof turn_keeps_favor(before, self, positions, done, shorted)
   }
 }
 
-// Ends a round with the first extra pack of each of these lines, then the second, and so on.
-fn Deal.deal_extras(edit self, take positions: List<Size>) {
-  var extra = 0
+// Ends a round with the first extra pack of each of these lines, then the second, and so on. Once a
+// shorted line for a guarded product has had all of its own, it's a ceiling for as long as it
+// waits.
+fn Deal.deal_extras(edit self, take positions: List<Size>, guarded: [Bool]) {
+  var ceilings = List<Packs?>.filled(guarded.size, none), extra = 0
   while not positions.is_empty() {
     extra += 1
+    for at in positions {
+      line = @lines[at]
+      Demand { product, shorted, extra_packs, .. } = line.demand
+      if guarded[product] and shorted > 0 and extra_packs < extra and line.is_waiting() {
+        ceilings[product] = min(line.packs, ceilings[product] else line.packs)
+      }
+    }
+
     positions.retain(at => @lines[at].demand.extra_packs >= extra)
-    @go_round(positions, shorted: 0)
+    @go_round(positions, shorted: 0, ceilings)
   }
 }
 
 // Deals until none of the lines at these positions is waiting. In each round they all get a pack,
 // then those that have a shortage left to make up get a second, and then come any extra packs.
-fn Deal.deal_to(edit self, take positions: List<Size>) {
+fn Deal.deal_to(edit self, take positions: List<Size>, guarded: [Bool]) {
   claim @follows(old self)
   claim every i in 0..@lines.size {
     if (old positions).has(i) { not @lines[i].is_waiting() }
@@ -153,7 +170,7 @@ fn Deal.deal_to(edit self, take positions: List<Size>) {
     round += 1
     @go_round(positions, shorted: 0)
     @go_round(positions, shorted: round)
-    if has_extras { @deal_extras(positions) }
+    if has_extras { @deal_extras(positions, guarded) }
     positions.retain(at => @lines[at].is_waiting())
   }
 }
@@ -188,10 +205,46 @@ pub fn deal(demands: [Demand], stock: [Stock], credit: [Credit]) -> Deal {
   // manager fixed it, or the earlier one is filled or out of credit.
   claim is_favor_kept(result.lines)
 
+  // Extra packs give way to a shorted shop only if it would otherwise end up behind.
+  plain = deal_guarding(demands, stock, credit, List.filled(stock.size, false))
+  unfair = plain.unfair_products()
+  if not unfair.has(true) { return plain }
+
+  // A pack that's held back leaves credit and gifts, which may tip another product.
+  mended = deal_guarding(demands, stock, credit, unfair)
+  if not mended.unfair_products().has(true) { return mended }
+  deal_guarding(demands, stock, credit, List.filled(stock.size, true))
+}
+
+// For each product, whether a shorted line ran out of goods with fewer packs than one that was
+// neither shorted nor fixed.
+fn Deal.unfair_products(self) -> List<Bool> {
+  var most = List<Packs>.filled(@stock.size, 0)
+  for Line { demand, packs, .. } in @lines {
+    if demand.shorted == 0 and not demand.is_fixed {
+      most[demand.product] = max(most[demand.product], packs)
+    }
+  }
+
+  var unfair = List.filled(@stock.size, false)
+  for Line { demand, packs, stopped_by } in @lines {
+    if demand.shorted > 0
+        and stopped_by is some(:stock | :free_goods)
+        and packs < most[demand.product] {
+      unfair[demand.product] = true
+    }
+  }
+
+  unfair
+}
+
+// One whole deal. On a guarded product, no extra pack takes a line that wasn't shorted past an
+// earlier one that was, and is still waiting.
+fn deal_guarding(demands: [Demand], stock: [Stock], credit: [Credit], guarded: [Bool]) -> Deal {
   var dealt = Deal { lines: demands.map(demand => Line { demand }), stock, credit }
   everyone = List<Size>.filled_by(demands.size, at => at)
-  dealt.deal_to(everyone.filter(at => demands[at].is_fixed))
-  dealt.deal_to(everyone)
+  dealt.deal_to(everyone.filter(at => demands[at].is_fixed), guarded)
+  dealt.deal_to(everyone, guarded)
   dealt
 }
 

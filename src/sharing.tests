@@ -79,6 +79,58 @@ test "extra packs come after a shorted shop's second pack, and don't use up its 
   expect takers([shorted, wants_extra(1, 20, 1)], 14) == "ABAAB" + "ABAAB" + "ABAB"
 }
 
+fn shorted_by_one(shop: Size, packs: Packs) -> Demand {
+  Demand { ..wants(shop, packs), shorted: 1 }
+}
+
+test "extra packs don't leave a shorted shop behind one that wasn't" {
+  demands = [shorted_by_one(0, 10), wants_extra(1, 10, 2)]
+  expect takers(demands, 12) == "ABABABABABAB"
+
+  // The same goes when it's the gifts that run out.
+  with_gifts = demands.map(demand => Demand { ..demand, bonus: Bonus { buy: 1, free: 1, gift: 1 } })
+  expect deal(with_gifts, [99, 12], ample).shares() == [6, 6]
+}
+
+test "a shop keeps the extra packs that only bring it level with a shorted one" {
+  shorted =
+    each(Demand { ..wants(0, 20), shorted: 3 }, Demand { ..wants_extra(0, 20, 1), shorted: 1 })
+  packs = 6 + shorted.extra_packs
+  expect deal([shorted, wants_extra(1, 20, 2), wants(2, 20)], [2 * packs + 3], ample).shares()
+    == [packs, packs, 3]
+}
+
+test "no extra pack is held for a shorted shop that ends up filled, level or out of credit" {
+  (big, small) = (wants_extra(1, 20, 2), wants(2, 20))
+  expect deal([shorted_by_one(0, 4), big, small], [16], ample).shares() == [4, 9, 3]
+  expect deal([shorted_by_one(0, 20), big, small], [21], [40, 999, 999]).shares() == [4, 13, 4]
+  expect deal([shorted_by_one(0, 20), wants_extra(1, 6, 2), small], [16], ample).shares()
+    == [6, 6, 4]
+}
+
+test "extra packs count in full among shops that were all shorted" {
+  demands = [Demand { ..wants(0, 20), shorted: 9 }, Demand { ..wants_extra(1, 20, 2), shorted: 1 }]
+  expect deal(demands, [11], ample).shares() == [4, 7]
+}
+
+test "holding back one product's extra packs leaves another's alone" {
+  others = [shorted_by_one(0, 4), wants_extra(1, 20, 2), wants(2, 20)].map(demand => Demand {
+    ..demand,
+    product: 1,
+  })
+
+  demands = [shorted_by_one(0, 10), others[0], wants_extra(1, 10, 2), others[1], others[2]]
+  expect deal(demands, [12, 16], ample).shares() == [6, 4, 6, 9, 3]
+}
+
+// Left alone, shop 1 spends its credit on 3 of each product. Held to 2 of the first, it could buy 6
+// of the second, which is cheaper.
+test "credit that a held pack leaves doesn't pass a shorted shop on another product" {
+  dear = [shorted_by_one(0, 10), wants_extra(1, 10, 2)]
+  cheap = dear.map(demand => Demand { ..demand, product: 1, pack_price: 1 })
+  expect deal([dear[0], cheap[0], dear[1], cheap[1]], [5, 9], [999, 33]).shares() == [3, 5, 2, 4]
+}
+
 // Small numbers, so that generated orders compete and run out.
 type Three = Int where 0 <= it < 3
 type Few = Int where 1 <= it <= 6
