@@ -158,6 +158,7 @@ fn turns_of(
       packs: packs_wanted(line.packs, adjustment),
       shorted: last_time.packs,
       is_fixed: adjustment is not none,
+      extra_packs: if adjustment is none { shop.extra_packs } else { 0 },
     }
 
     lot = draw_lot(date, code, line.product)
