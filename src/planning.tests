@@ -1,6 +1,7 @@
 import error
+import random
 import server/saved_state
-import ./catalog { Packs, Route, Stock }
+import ./catalog { ExtraPacks, Packs, Route, Stock }
 import ./evening { Evening, Order, OrderedPacks }
 import ./returned { ReturnLine }
 import ./returning
@@ -173,7 +174,10 @@ data Wish { packs: Few, fixed_at: Few? }
 data Buyer { credit: Some?, wishes: [Wish?; 3] }  // With none, it has ample credit.
 
 // One evening at the three shops, with three products whose prices and offers may have changed.
-data Night { goods: [Goods; 3], buyers: [Buyer; 3] }
+// On many, no shop has extra packs.
+data Night { goods: [Goods; 3], buyers: [Buyer; 3], extras: [ExtraPacks; 3]? }
+
+fn Night.extra_packs(self, shop: Int) -> ExtraPacks { (@extras else return 0)[shop] }
 
 const product_codes: List<Code> = ["oil", "soap", "tea"]
 
@@ -196,7 +200,11 @@ fn run_night(edit state: State, pack_sizes: [Few], night: Night) -> Plan {
 
   for at, Buyer { credit, wishes } in night.buyers {
     code = shop_codes[at]
-    _ = state.shops.update(code, shop => shop.credit_limit = shop.owes + Rupees(credit else 999))
+    _ = state.shops.update(code, shop => {
+      shop.credit_limit = shop.owes + Rupees(credit else 999)
+      shop.extra_packs = night.extra_packs(at)
+    })
+
     var lines = List<OrderLine>()
     for number, wish in wishes {
       Wish { packs, fixed_at } = wish else continue
@@ -250,32 +258,72 @@ fn obstacle(shares: [[Share; 3]; 3], shop: Int, sizes: [Few], night: Night) -> O
   :stock
 }
 
-fn Model.run_night(edit self, date: Date, sizes: [Few], night: Night) -> [[Share; 3]; 3] {
-  var turns = List<((Bool, Int, Bool), (Int, Int, u64), Int, Int)>()
+fn Wish.wanted(self) -> Int { min(Int(@packs), (@fixed_at else 99) - 1) }
+
+// The lines for this product that rule 5 of NOTES.md says no unshorted shop may pass.
+fn Model.owed(self, shares: [[Share; 3]; 3], product: Int, night: Night) -> List<Share> {
+  [0, 1, 2].filter_map(shop => {
+    (wish, share) = (try night.buyers[shop].wishes[product], shares[shop][product])
+    is_owed = share.packs < wish.wanted() and share.stopped_by != :credit
+    if @packs_short[shop][product] > 0 and is_owed { share } else { none }
+  })
+}
+
+fn Model.breaks_favor(self, shares: [[Share; 3]; 3], product: Int, night: Night) -> Bool {
+  [0, 1, 2].any(shop => {
+    @packs_short[shop][product] == 0
+      and night.buyers[shop].wishes[product]?.fixed_at is none
+      and @owed(shares, product, night).any(owed => owed.packs < shares[shop][product].packs)
+  })
+}
+
+fn Model.deal(self, date: Date, sizes: [Few], night: Night, guarded: [Int]) -> [[Share; 3]; 3] {
+  // A round's step 0 is for everyone, step 1 is for the shorted, and the rest are the extra packs.
+  var turns = List<((Bool, Int, Int), (Int, Int, u64), Int, Int)>()
   for shop, buyer in night.buyers {
     for product, wish in buyer.wishes {
       Wish { packs, fixed_at } = wish else continue
       short = @packs_short[shop][product]
       lot = draw_lot(date, shop_codes[shop], product_codes[product])
       rank = (-@empty_runs[shop][product], -short, lot)
-      var rounds = List<(Bool, Int, Bool)>()
+      extra_packs = if fixed_at is none { night.extra_packs(shop) } else { 0 }
       for round in 0..packs {
-        rounds.push((fixed_at is none, round, false))
-        if round < short { rounds.push((fixed_at is none, round, true)) }
+        for step in 0..2 + extra_packs {
+          if step != 1 or round < short {
+            turns.push(((fixed_at is none, round, step), rank, shop, product))
+          }
+        }
       }
-
-      wanted = min(Int(packs), (fixed_at else 99) - 1)
-      for round in rounds.first_items(wanted) { turns.push((round, rank, shop, product)) }
     }
   }
 
   var shares = [[Share {}; 3]; 3]
-  for (_, _, shop, product) in turns.sorted() {
-    if shares[shop][product].stopped_by is not none { continue }
+  for ((_, _, step), _, shop, product) in turns.sorted() {
+    Share { packs, stopped_by } = shares[shop][product]
+    if stopped_by is not none or packs == night.buyers[shop].wishes[product]?.wanted() { continue }
+    gives_way = step >= 2 and guarded.has(product) and @packs_short[shop][product] == 0
+    if gives_way
+        and @owed(shares, product, night)
+          .any(owed => owed.stopped_by is none and owed.packs <= packs) {
+      continue
+    }
+
     shares[shop][product].packs += 1
     if obstacle(shares, shop, sizes, night) is some(found) {
-      shares[shop][product] = Share { packs: shares[shop][product].packs - 1, stopped_by: found }
+      shares[shop][product] = Share { packs, stopped_by: found }
     }
+  }
+
+  shares
+}
+
+fn Model.run_night(edit self, date: Date, sizes: [Few], night: Night) -> [[Share; 3]; 3] {
+  products = [0, 1, 2]
+  plain = @deal(date, sizes, night, guarded: [])
+  broken = products.filter(product => @breaks_favor(plain, product, night))
+  var shares = @deal(date, sizes, night, guarded: broken)
+  if products.any(product => @breaks_favor(shares, product, night)) {
+    shares = @deal(date, sizes, night, guarded: products)
   }
 
   for shop, buyer in night.buyers {
@@ -297,6 +345,42 @@ test "a run of evenings agrees with a plain model" (pack_sizes: [Few; 3], nights
     made = run_night(edit state, pack_sizes, night)
     expect_shares(made, model.run_night(date_of_night(number), pack_sizes, night))
   }
+}
+
+// Few generated nights have extra packs that clash with favor, so these are made to. Some lines get
+// nothing on the first, and on the second every shop orders everything, which is scarce.
+test "when extra packs meet shorted shops, the plan keeps their favor and agrees with the model" (
+  seed: u64,
+) {
+  var rng = random.new(seed), state = depot(tea: 0), model = Model {}, plans = List<Plan>()
+  var first = Night {
+    goods: [Goods { price: 1, offer: none, stock: 0 }; 3],
+    buyers: [Buyer { credit: none, wishes: [none; 3] }; 3],
+    extras: none,
+  }
+
+  var second = Night { ..first, extras: [rng.below(2), rng.below(4), rng.below(10)] }
+  for edit goods in second.goods {
+    goods = Goods { price: 1 + rng.below(9), offer: none, stock: rng.below(25) }
+    if rng.below(3) == 0 { goods.offer = (1 + rng.below(3), 1, rng.below(3)) }
+  }
+
+  for shop in 0..3 {
+    if rng.below(2) == 0 { second.buyers[shop].credit = 20 + rng.below(41) }
+    for product in 0..3 {
+      second.buyers[shop].wishes[product] = Wish { packs: 4 + rng.below(9), fixed_at: none }
+      if rng.below(3) == 0 {
+        first.buyers[shop].wishes[product] = Wish { packs: 1 + rng.below(3), fixed_at: none }
+      }
+    }
+  }
+
+  for number, night in [first, second] {
+    plans.push(run_night(edit state, [1, 1, 1], night))
+    expect_shares(plans[number], model.run_night(date_of_night(number), [1, 1, 1], night))
+  }
+
+  for product in 0..3 { expect_favor(plans[..1], plans[1], product) }
 }
 
 fn expect_shares(made: Plan, shares: [[Share; 3]; 3]) {
