@@ -127,22 +127,36 @@ fn Deal.go_round(edit self, positions: [Size], shorted: Int, ceilings: [Packs?] 
   }
 }
 
-// Ends a round with the first extra pack of each of these lines, then the second, and so on. Once a
-// shorted line for a guarded product has had all of its own, it's a ceiling for as long as it
-// waits.
+// Which of these lines are waiting, and have at least this many extra packs. Any other gets no more
+// in this round, so if it's shorted and waiting, and its product is guarded, it sets a ceiling.
+fn Deal.due_extra(
+  self,
+  positions: [Size],
+  extra: Int,
+  guarded: [Bool],
+  edit ceilings: List<Packs?>,
+) -> List<Size> {
+  var due = List<Size>()
+  for at in positions {
+    line = @lines[at]
+    if not line.is_waiting() { continue }
+    Demand { product, shorted, extra_packs, .. } = line.demand
+    if extra_packs >= extra {
+      due.push(at)
+    } else if guarded[product] and shorted > 0 {
+      ceilings[product] = min(line.packs, ceilings[product] else line.packs)
+    }
+  }
+
+  due
+}
+
+// Ends a round with the first extra pack of each of these lines, then the second, and so on.
 fn Deal.deal_extras(edit self, take positions: List<Size>, guarded: [Bool]) {
   var ceilings = List<Packs?>.filled(guarded.size, none), extra = 0
   while not positions.is_empty() {
     extra += 1
-    for at in positions {
-      line = @lines[at]
-      Demand { product, shorted, extra_packs, .. } = line.demand
-      if guarded[product] and shorted > 0 and extra_packs < extra and line.is_waiting() {
-        ceilings[product] = min(line.packs, ceilings[product] else line.packs)
-      }
-    }
-
-    positions.retain(at => @lines[at].demand.extra_packs >= extra)
+    positions = @due_extra(positions, extra, guarded, edit ceilings)
     @go_round(positions, shorted: 0, ceilings)
   }
 }
