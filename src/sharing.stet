@@ -25,8 +25,10 @@ pub type Obstacle = credit | stock | free_goods
 
 pub data Line { demand: Demand, packs: Packs = 0, stopped_by: Obstacle? = none }
 
-// The lines, and what's left of each product's stock and of each shop's credit.
-pub data Deal { lines: List<Line>, stock: List<Stock>, credit: List<Credit> }
+// The lines, and what's left of each product's stock and of each shop's credit. On a product that's
+// `guarded`, no extra pack takes a line that wasn't shorted past one that was, and is still
+// waiting.
+pub data Deal { lines: List<Line>, stock: List<Stock>, credit: List<Credit>, guarded: List<Bool> }
 
 // The free units that this many packs earn.
 pub fn Demand.free_units(self, packs: Packs) -> Int {
@@ -114,36 +116,51 @@ fn Deal.go_round(edit self, positions: [Size], shorted: Int, ceilings: [Packs?] 
     if @lines[i].is_waiting() { (old @lines)[i].is_waiting() }
   }
 
-  claim if (old self).is_ready_for(positions) { @is_ready_for(positions) }
+  claim if (old self).is_ready_for(positions, ceilings) { @is_ready_for(positions, ceilings) }
 
   for done, at in positions {
-    invariant if (old self).is_ready_for(positions) {
-      @is_ready_for(positions) and @has_served(positions[..done], shorted)
+    invariant if (old self).is_ready_for(positions, ceilings) {
+      @is_ready_for(positions, ceilings) and @has_served(positions[..done], shorted, ceilings)
     }
 
     spec before = self
     if shorted <= @lines[at].demand.shorted and not @lines[at].is_held(ceilings) { @serve(at) }
-    proof turn_keeps_favor(before, self, positions, done, shorted)
+    proof turn_keeps_favor(before, self, positions, done, shorted, ceilings)
   }
 }
 
 // Which of these lines are waiting, and have at least this many extra packs. Any other gets no more
 // in this round, so if it's shorted and waiting, and its product is guarded, it sets a ceiling.
-fn Deal.due_extra(
-  self,
-  positions: [Size],
-  extra: Int,
-  guarded: [Bool],
-  edit ceilings: List<Packs?>,
-) -> List<Size> {
+fn Deal.due_extra(self, positions: [Size], extra: Int, edit ceilings: List<Packs?>) -> List<Size> {
+  claim if @is_ready_for(positions, old ceilings) { @is_ready_for(result, ceilings) }
+
   var due = List<Size>()
-  for at in positions {
+  for done, at in positions {
+    invariant every i: Size {
+      due.has(i)
+        == (positions[..done].has(i)
+          and i < @lines.size
+          and @lines[i].is_waiting()
+          and @lines[i].demand.extra_packs >= extra)
+    }
+
+    invariant if are_in_order(positions) { are_in_order(due) }
+    invariant every line in @lines {
+      if line.is_covered(old ceilings) { line.is_covered(ceilings) }
+    }
+
+    invariant every i, line in @lines {
+      if positions[..done].has(i) and line.is_waiting() and @guards(line.demand) {
+        due.has(i) or line.is_covered(ceilings)
+      }
+    }
+
     line = @lines[at]
     if not line.is_waiting() { continue }
     Demand { product, shorted, extra_packs, .. } = line.demand
     if extra_packs >= extra {
       due.push(at)
-    } else if guarded[product] and shorted > 0 {
+    } else if @guarded[product] and shorted > 0 {
       ceilings[product] = min(line.packs, ceilings[product] else line.packs)
     }
   }
@@ -152,24 +169,38 @@ fn Deal.due_extra(
 }
 
 // Ends a round with the first extra pack of each of these lines, then the second, and so on.
-fn Deal.deal_extras(edit self, take positions: List<Size>, guarded: [Bool]) {
-  var ceilings = List<Packs?>.filled(guarded.size, none), extra = 0
+fn Deal.deal_extras(edit self, take positions: List<Size>) {
+  claim @follows(old self)
+  claim every i in 0..@lines.size {
+    if @lines[i].is_waiting() { (old @lines)[i].is_waiting() }
+  }
+
+  claim if (old self).is_ready_for(old positions, []) { @is_ready_for(old positions, []) }
+
+  var ceilings = List<Packs?>.filled(@guarded.size, none), extra = 0
   while not positions.is_empty() {
+    invariant @follows(old self)
+    invariant every i in 0..@lines.size {
+      if @lines[i].is_waiting() { (old @lines)[i].is_waiting() }
+    }
+
+    invariant if (old self).is_ready_for(old positions, []) { @is_ready_for(positions, ceilings) }
+
     extra += 1
-    positions = @due_extra(positions, extra, guarded, edit ceilings)
+    positions = @due_extra(positions, extra, edit ceilings)
     @go_round(positions, shorted: 0, ceilings)
   }
 }
 
 // Deals until none of the lines at these positions is waiting. In each round they all get a pack,
 // then those that have a shortage left to make up get a second, and then come any extra packs.
-fn Deal.deal_to(edit self, take positions: List<Size>, guarded: [Bool]) {
+fn Deal.deal_to(edit self, take positions: List<Size>) {
   claim @follows(old self)
   claim every i in 0..@lines.size {
     if (old positions).has(i) { not @lines[i].is_waiting() }
   }
 
-  claim if (old self).is_ready_for(old positions) { @is_fair() }
+  claim if (old self).is_ready_for(old positions, []) { @is_fair() }
 
   has_extras = positions.any(at => @lines[at].demand.extra_packs > 0)
   var round = 0
@@ -179,12 +210,12 @@ fn Deal.deal_to(edit self, take positions: List<Size>, guarded: [Bool]) {
       if (old positions).has(i) and @lines[i].is_waiting() { positions.has(i) }
     }
 
-    invariant if (old self).is_ready_for(old positions) { @is_ready_for(positions) }
+    invariant if (old self).is_ready_for(old positions, []) { @is_ready_for(positions, []) }
 
     round += 1
     @go_round(positions, shorted: 0)
     @go_round(positions, shorted: round)
-    if has_extras { @deal_extras(positions, guarded) }
+    if has_extras { @deal_extras(positions) }
     positions.retain(at => @lines[at].is_waiting())
   }
 }
@@ -216,7 +247,8 @@ pub fn deal(demands: [Demand], stock: [Stock], credit: [Credit]) -> Deal {
   }
 
   // No line passes an earlier one for the same goods that was shorted at least as much, unless the
-  // manager fixed it, or the earlier one is filled or out of credit.
+  // manager fixed it, or the earlier one is filled or out of credit. Having more extra packs lets
+  // it do so, but never if the earlier one was shorted and it wasn't.
   claim is_favor_kept(result.lines)
 
   // Extra packs give way to a shorted shop only if it would otherwise end up behind.
@@ -233,15 +265,34 @@ pub fn deal(demands: [Demand], stock: [Stock], credit: [Credit]) -> Deal {
 // For each product, whether a shorted line ran out of goods with fewer packs than one that was
 // neither shorted nor fixed.
 fn Deal.unfair_products(self) -> List<Bool> {
+  claim if @is_fair()
+      and (every line in @lines { not line.is_waiting() })
+      and not result.has(true) {
+    is_favor_kept(@lines)
+  }
+
   var most = List<Packs>.filled(@stock.size, 0)
-  for Line { demand, packs, .. } in @lines {
+  for at, Line { demand, packs, .. } in @lines {
+    invariant every line in @lines[..at] {
+      if line.demand.shorted == 0 and not line.demand.is_fixed {
+        line.demand.product < most.size and line.packs <= most[line.demand.product]
+      }
+    }
+
     if demand.shorted == 0 and not demand.is_fixed {
       most[demand.product] = max(most[demand.product], packs)
     }
   }
 
   var unfair = List.filled(@stock.size, false)
-  for Line { demand, packs, stopped_by } in @lines {
+  for at, Line { demand, packs, stopped_by } in @lines {
+    invariant every line in @lines[..at] {
+      if line.demand.shorted > 0 and line.stopped_by is some(:stock | :free_goods) {
+        line.demand.product < most.size
+          and (line.packs >= most[line.demand.product] or unfair[line.demand.product])
+      }
+    }
+
     if demand.shorted > 0
         and stopped_by is some(:stock | :free_goods)
         and packs < most[demand.product] {
@@ -252,13 +303,21 @@ fn Deal.unfair_products(self) -> List<Bool> {
   unfair
 }
 
-// One whole deal. On a guarded product, no extra pack takes a line that wasn't shorted past an
-// earlier one that was, and is still waiting.
+// One whole deal, with these products guarded.
 fn deal_guarding(demands: [Demand], stock: [Stock], credit: [Credit], guarded: [Bool]) -> Deal {
-  var dealt = Deal { lines: demands.map(demand => Line { demand }), stock, credit }
+  claim result.follows(Deal {
+    lines: demands.map(demand => Line { demand }),
+    stock,
+    credit,
+    guarded,
+  })
+
+  claim result.is_fair() and every line in result.lines { not line.is_waiting() }
+
+  var dealt = Deal { lines: demands.map(demand => Line { demand }), stock, credit, guarded }
   everyone = List<Size>.filled_by(demands.size, at => at)
-  dealt.deal_to(everyone.filter(at => demands[at].is_fixed), guarded)
-  dealt.deal_to(everyone, guarded)
+  dealt.deal_to(everyone.filter(at => demands[at].is_fixed))
+  dealt.deal_to(everyone)
   dealt
 }
 
@@ -304,6 +363,7 @@ spec fn Deal.follows(self, earlier: Deal) -> Bool {
   @lines.size == earlier.lines.size
     and @stock.size == earlier.stock.size
     and @credit.size == earlier.credit.size
+    and @guarded == earlier.guarded
     and (every at in 0..@lines.size { @lines[at].demand == earlier.lines[at].demand })
     and (every p in 0..@stock.size { @stock[p] + @drawn(p) == earlier.stock[p] + earlier.drawn(p) })
     and (every s in 0..@credit.size {
@@ -336,6 +396,7 @@ pub spec fn Demand.outranks(self, later: Demand) -> Bool {
   (@product, @pack_size, @bonus) == (later.product, later.pack_size, later.bonus)
     and @shorted >= later.shorted
     and not later.is_fixed
+    and (@extra_packs >= later.extra_packs or (@shorted > 0 and later.shorted == 0))
 }
 
 pub spec fn Line.keeps_up_with(self, other: Line) -> Bool {
@@ -350,31 +411,51 @@ pub spec fn is_favor_kept(lines: [Line]) -> Bool {
   }
 }
 
-spec fn Deal.is_fair(self) -> Bool {
-  is_favor_kept(@lines) and every line in @lines { line.is_justified(@stock, @credit) }
+spec fn Deal.guards(self, demand: Demand) -> Bool {
+  demand.shorted > 0 and @guarded.get(demand.product) != false
 }
 
-// The deal is fair so far, and these positions are in order, and leave out no waiting line that
-// outranks one of them.
-spec fn Deal.is_ready_for(self, positions: [Size]) -> Bool {
-  @is_fair()
-    and (every n in 0..positions.size {
-      every m in 0..n { positions[m] < positions[n] }
-    })
-    and every j in 0..@lines.size {
-      every i in 0..j {
-        if positions.has(j)
-            and @lines[i].is_waiting()
-            and @lines[i].demand.outranks(@lines[j].demand) {
-          positions.has(i)
-        }
+// Whether the first demand outranks the later one, and this deal sees that it keeps up.
+spec fn Deal.protects(self, first: Demand, later: Demand) -> Bool {
+  first.outranks(later) and (first.extra_packs >= later.extra_packs or @guards(first))
+}
+
+spec fn Deal.is_fair(self) -> Bool {
+  (every line in @lines { line.is_justified(@stock, @credit) }) and every j in 0..@lines.size {
+    every i in 0..j {
+      if @protects(@lines[i].demand, @lines[j].demand) { @lines[i].keeps_up_with(@lines[j]) }
+    }
+  }
+}
+
+// Whether a ceiling stops the lines that weren't shorted from passing this one.
+spec fn Line.is_covered(self, ceilings: [Packs?]) -> Bool {
+  ceilings.get(@demand.product) is some(some(ceiling)) and ceiling <= @packs
+}
+
+spec fn are_in_order(positions: [Size]) -> Bool {
+  every n in 0..positions.size {
+    every m in 0..n { positions[m] < positions[n] }
+  }
+}
+
+// The deal is fair so far, and these positions are in order, and leave out no waiting line that's
+// protected from one of them, unless a ceiling covers it.
+spec fn Deal.is_ready_for(self, positions: [Size], ceilings: [Packs?]) -> Bool {
+  @is_fair() and are_in_order(positions) and every j in 0..@lines.size {
+    every i in 0..j {
+      if positions.has(j)
+          and @lines[i].is_waiting()
+          and @protects(@lines[i].demand, @lines[j].demand) {
+        positions.has(i) or (@lines[j].demand.shorted == 0 and @lines[i].is_covered(ceilings))
       }
     }
+  }
 }
 
-// Each waiting line that has had its turn is a pack ahead of those that it outranks and that
-// haven't.
-spec fn Deal.has_served(self, done: [Size], shorted: Int) -> Bool {
+// Each waiting line that has had its turn is a pack ahead of those that it's protected from and
+// that haven't, unless they're held.
+spec fn Deal.has_served(self, done: [Size], shorted: Int, ceilings: [Packs?]) -> Bool {
   every j in 0..@lines.size {
     every i in 0..j {
       (first, later) = (@lines[i], @lines[j])
@@ -382,8 +463,8 @@ spec fn Deal.has_served(self, done: [Size], shorted: Int) -> Bool {
           and not done.has(j)
           and shorted <= first.demand.shorted
           and first.is_waiting()
-          and first.demand.outranks(later.demand) {
-        first.packs > later.packs
+          and @protects(first.demand, later.demand) {
+        first.packs > later.packs or later.is_held(ceilings)
       }
     }
   }
@@ -391,20 +472,30 @@ spec fn Deal.has_served(self, done: [Size], shorted: Int) -> Bool {
 
 // A line can only draw level with one that outranks it. If that one was stopped for want of goods,
 // the same pack is still out of reach, since stock only falls.
-proof fn turn_keeps_favor(before: Deal, after: Deal, positions: [Size], done: Int, shorted: Int) {
+proof fn turn_keeps_favor(
+  before: Deal,
+  after: Deal,
+  positions: [Size],
+  done: Int,
+  shorted: Int,
+  ceilings: [Packs?],
+) {
   require 0 <= done < positions.size and positions[done] < before.lines.size
   require after.follows(before)
   require every i in 0..after.lines.size {
     i == positions[done] or after.lines[i] == before.lines[i]
   }
 
-  require if shorted <= before.lines[positions[done]].demand.shorted {
+  require if shorted <= before.lines[positions[done]].demand.shorted
+      and not before.lines[positions[done]].is_held(ceilings) {
     after.lines[positions[done]].is_served(before.lines[positions[done]], before.stock)
   } else {
     after.lines[positions[done]] == before.lines[positions[done]]
   }
 
-  claim if before.is_ready_for(positions) and before.has_served(positions[..done], shorted) {
-    after.is_ready_for(positions) and after.has_served(positions[..done + 1], shorted)
+  claim if before.is_ready_for(positions, ceilings)
+      and before.has_served(positions[..done], shorted, ceilings) {
+    after.is_ready_for(positions, ceilings)
+      and after.has_served(positions[..done + 1], shorted, ceilings)
   }
 }
