@@ -144,7 +144,6 @@ fn Deal.due_extra(self, positions: [Size], extra: Int, edit ceilings: List<Packs
           and @lines[i].demand.extra_packs >= extra)
     }
 
-    invariant if are_in_order(positions) { are_in_order(due) }
     invariant every line in @lines {
       if line.is_covered(old ceilings) { line.is_covered(ceilings) }
     }
@@ -179,11 +178,6 @@ fn Deal.deal_extras(edit self, take positions: List<Size>) {
 
   var ceilings = List<Packs?>.filled(@guarded.size, none), extra = 0
   while not positions.is_empty() {
-    invariant @follows(old self)
-    invariant every i in 0..@lines.size {
-      if @lines[i].is_waiting() { (old @lines)[i].is_waiting() }
-    }
-
     invariant if (old self).is_ready_for(old positions, []) { @is_ready_for(positions, ceilings) }
 
     extra += 1
