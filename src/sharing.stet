@@ -26,8 +26,7 @@ pub type Obstacle = credit | stock | free_goods
 pub data Line { demand: Demand, packs: Packs = 0, stopped_by: Obstacle? = none }
 
 // The lines, and what's left of each product's stock and of each shop's credit. On a product that's
-// `guarded`, no extra pack takes a line that wasn't shorted past one that was, and is still
-// waiting.
+// `guarded`, no extra pack takes a line that wasn't shorted past one that was and still waits.
 pub data Deal { lines: List<Line>, stock: List<Stock>, credit: List<Credit>, guarded: List<Bool> }
 
 // The free units that this many packs earn.
