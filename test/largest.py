@@ -1,9 +1,10 @@
 #!/usr/bin/env python3
-"""Runs three evenings of the largest size through the built server, and kills it after the first.
+"""Runs four evenings of the largest size through the built server, and kills it after the first.
 
 Every one of 3,000 shops orders 100 of 5,000 products, and all of it goes on one van.
 """
 import os
+from itertools import islice
 
 from harness import PASSWORD, Server
 
@@ -92,9 +93,7 @@ def run_evening(server, evening):
 def order_other_products(server, evening):
     """This is the largest commit, since it also keeps the shortages of all the earlier lines."""
     take_orders(server, evening, shift=LINES)
-    server.call("POST", f"{evening}/close")
-    revision = server.call("GET", f"{evening}/plan?limit=1")["revision"]
-    assert server.call("POST", f"{evening}/commit", {"revision": revision})["shops"] == SHOPS
+    assert commit(server, evening)["shops"] == SHOPS
 
 
 def stock_and_debt(server):
@@ -119,6 +118,37 @@ def correct_older_return(server, evening):
     path = f"{evening}/returns/{code(1)}"
     for reason in ["refused", "missed"]:
         assert len(server.call("PUT", path, {"note": "No.", "all": reason})["items"]) == LINES
+
+
+def commit(server, evening):
+    server.call("POST", f"{evening}/close")
+    revision = server.call("GET", f"{evening}/plan?limit=1")["revision"]
+    return server.call("POST", f"{evening}/commit", {"revision": revision})
+
+
+def deal_extra_packs(server, first, second):
+    """Each product gets a shop with 9 extra packs, whose order is filled on the first evening.
+
+    On the second, those would pass the shorted shops, so the plan has to be dealt again.
+    """
+    big_shops = PRODUCTS // LINES
+    for product in list(read_list(server, "/products")):
+        units = 60 * PACKS * 5 - product["stock"]
+        server.call("POST", f"/products/{product['code']}/stock", {"units": units})
+    for n in range(SHOPS):
+        shop = {"name": WIDEST, "route": "north", "stop": n + 1, "credit_limit": 9_000 * PACKS}
+        server.call("PUT", f"/shops/{code(n)}", dict(shop, extra_packs=9 if n < big_shops else 0))
+
+    server.call("POST", f"{first}/open")
+    server.call("POST", f"{first}/orders", {"orders": [order_of(n, 0) for n in range(big_shops)]})
+    assert commit(server, first)["value"] == PRODUCTS * PACKS * 10
+    take_orders(server, second)
+    assert commit(server, second)["shops"] == SHOPS
+
+    deliveries = list(islice(read_list(server, f"{second}/deliveries"), big_shops + 1))
+    for big, shorted in zip(deliveries[0]["items"], deliveries[big_shops]["items"]):
+        assert big["product"] == shorted["product"] and 0 < big["packs"] <= shorted["packs"]
+    assert any(item["packs"] < PACKS for item in deliveries[0]["items"])
 
 
 def check_evening(server, evening, shelves):
@@ -151,3 +181,7 @@ with Server() as server:
     correct_older_return(server, "/evenings/2027-03-02")
     server.process.terminate()
     assert server.process.wait(30) == 0, "the server didn't stop cleanly"
+
+with Server() as server:
+    server.log_in()
+    deal_extra_packs(server, "/evenings/2027-03-04", "/evenings/2027-03-05")
