@@ -8,7 +8,8 @@ back on the vans is recorded, and the stock, the debts and the next turns follow
 Stock is dealt like cards. In each round, every order line that isn't yet filled gets one pack with
 the free goods that it earns, if the stock and the shop's credit allow. A shop that was shorted the
 last time that it ordered the product, however long ago, goes first, and gets two packs a round until
-it has made that up. Lots settle ties. NOTES.md has the finer rules.
+it has made that up. A big shop can be given extra packs in each round. Lots settle ties. NOTES.md has
+the finer rules.
 
 ## Running it
 
@@ -45,6 +46,28 @@ call GET $evening/deliveries
 Data from the version that forgot a shortage at the shop's next order opens as it is. Each shop keeps
 the favor that it had, and **the shortages that were already forgotten don't come back.** Back up
 data/ first, since that version refuses it once an older shortage has been saved.
+
+## Giving a big shop more
+Set `extra_packs` on the shop, from 0 to 9. **It's 0 if it's left out, on an edit too.**
+
+```sh
+call PUT /shops/anand '{"name":"Anand Stores","route":"north","stop":1,"credit_limit":5000,"extra_packs":2}'
+```
+
+At the end of each round, each of the shop's lines gets that many more packs. They're dealt in the
+round's usual order: every shop's first extra pack, then every second one, and so on. So if Anand and
+Bala each order 10 packs of oil and there are 12, Anand gets 9 and Bala 3.
+
+An extra pack needs the stock and the credit, brings its free goods, and never goes past the order. A
+line that the manager has fixed gets none. The number at the commit applies. Changing it makes a new
+revision, and changes nothing that has been committed.
+
+**Extra packs don't leave a shop that was shorted last time behind one that wasn't.** Had Bala been
+shorted by a pack, and Anand not, they'd get 6 each. Extra packs are held back only in a plan where
+that would otherwise happen, and they do count between two shops that were both shorted.
+
+Shops that an earlier version saved have 0. Back up data/ first, since that version refuses data that
+this one has saved.
 
 ## When goods come back
 A manager records what came back from a shop's delivery, on any committed evening. Packs are `refused`
@@ -132,8 +155,8 @@ src/promises.stet has the exact terms.
 - An item gets less than its order, or the manager's quantity, only if the obstacle that it names
   really rules out another pack. The product totals are those of the deliveries.
 - A shop that was shorted of a product, in its latest committed order that had it, gets no less of it
-  than one that wasn't, with the three exceptions in rule 5 of NOTES.md. Each item records its
-  shortage, and its run of orders that got none.
+  than one that wasn't, whatever their extra packs, with the three exceptions in rule 5 of NOTES.md.
+  Each item records its shortage, and its run of orders that got none.
 - A commit saves such a plan, lowers the stock by just its units and charges just its shops. Each
   item's shortage replaces the shop's earlier one of that product, and all others stay as they were.
 
@@ -167,8 +190,10 @@ leave no order or adjustment without an evening, to keep pack sizes, and to stay
 - That shares are equal, that adjusted lines are dealt first, that a shorted shop gets its second
   pack a round, and the order among shorted shops. A plain model checks these over runs of evenings
   with several products, offers, credit limits and returns.
-- That a shop's debt outlasts an edit of the shop, and that earlier data opens with its favor and
-  takes returns.
+- That a shop gets its extra packs, in their order and not on adjusted lines, that they're held back
+  only as NOTES.md says, and that a plan without any is as it was. The same model checks these.
+- That a shop's debt outlasts an edit of the shop, and that earlier data opens with its favor and no
+  extra packs, and takes returns.
 - Which adjustments are accepted.
 - That a plan doesn't depend on when orders were sent, in what order, or what they replaced. No
   upload time is stored.
@@ -185,6 +210,12 @@ shop orders other products than last time. With 1,000 packs on every line, as in
 either takes 5 to 25 seconds. A new or raised adjustment takes twice as long if another can't be met.
 Other writes wait for a commit or an adjustment, but after 10 seconds they go first, and it's refused
 with 503.
+
+If extra packs have to be held back, the packs are dealt two or three times. Timed by hand with 1,000
+packs on every line, such a plan took 8 to 50 seconds, where one with no extra packs took 5 to 10.
+
+With or without extra packs, a plan or a commit of that size may get 503 if it's running just as the
+server has been up for a minute. It changes nothing, and can be sent again.
 
 A plan reads each shop's last delivery, and one row for each line that it lacks, however long the
 history is. Timed by hand, 6,000 lines took about 20 ms on the 5th evening and on the 1,000th. Those
