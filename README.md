@@ -148,38 +148,44 @@ To retry a write safely, such as a payment, send an `idempotency-key` header.
 **Proved,** of every plan and every commit, for any stored orders, products and shops.
 src/promises.stet has the exact terms.
 - Paid and free units together never exceed any product's stock.
-- Each order has one delivery, with an item for each line. No item gets more packs than were ordered,
-  or than the manager fixed.
-- An item's free units are those that its supplied packs earn, by the offer's full multiples.
+- Each order has one delivery, with all of its lines. No line gets more packs than were ordered, or
+  than the manager fixed.
+- A line gets just the free units that its supplied packs earn, by the offer's full multiples.
 - A shop is charged for its paid packs, and no delivery takes it past its credit limit.
-- An item gets less than its order, or the manager's quantity, only if the obstacle that it names
-  really rules out another pack. The product totals are those of the deliveries.
-- A shop that was shorted of a product, in its latest committed order that had it, gets no less of it
-  than one that wasn't, whatever their extra packs, with the three exceptions in rule 5 of NOTES.md.
-  Each item records its shortage, and its run of orders that got none.
-- A commit saves such a plan, lowers the stock by just its units and charges just its shops. Each
-  item's shortage replaces the shop's earlier one of that product, and all others stay as they were.
+- A line gets less than its order, or the manager's quantity, only if credit, stock or free goods really
+  rule out another pack, and it names one that does. The product totals are those of the deliveries.
+- Each line records the shop's favor for next time: its shortage, which is all that was cut, and how
+  many of its orders in a row got none of the product. Both are 0 if credit stopped the line.
+- A shop that was shorted the last time it ordered a product gets at least as many packs of it as one
+  that wasn't, whatever their extra packs. It may get fewer only if it gets all that it ordered (or that
+  the manager fixed for it), its own credit stops it, or the manager fixed the other shop's line.
+- A commit saves a plan that keeps these rules, lowers the stock by just its units and charges just its
+  shops. It replaces each shop's favor for the products that it ordered, and for no others.
 
-The last is proved of every route, including any that's added later. So is that nothing but a commit
-or a return changes a shop's favor, that only a commit adds to the history, that nothing alters the
-history, and that orders change only while the evening is open or as a commit clears them.
+**Proved,** of every route, including any that's added later.
+- Any commit keeps the rules above.
+- Only a commit or a return changes a shop's favor.
+- Only a commit saves an evening's deliveries and totals, and nothing alters them afterward.
+- Orders change only while the evening is open, or as a commit clears them.
 
 **Proved,** whenever any route records, corrects or removes a return. src/return_promises.stet has the
 exact terms.
 - It names a product at most once, and returns from one pack up to all that were supplied.
-- Each line's credit leaves just the kept packs to pay for, and the shop is left with just the free
-  goods that those earn, at the prices and offers of the commit.
+- The shop pays for just the packs that it kept, and keeps just the free goods that those earn, at the
+  prices and offers of the commit.
 - Each product's stock, and the shop's debt, move by just the difference between what the return said
   before and what it says now. Damaged packs don't go into stock, and no other shop is changed.
-- A line's shortage grows by its missed and damaged packs. If those are all that it got, it continues
-  the run that was saved with the line. Favor moves by just that change, for that shop alone, and only
-  for the products that none of its later committed orders had.
+- Missed and damaged packs add to their line's shortage. If they're all that was supplied, the line
+  counts as an order that got none. That changes only this shop's favor, and only if no later order of
+  its own with that product has been committed.
 
-**Where the proofs stop.** They begin at the stored data and end at the plan or at what's saved, so
-storing an upload, and turning a plan into replies, explanations and loading lists, are only tested.
-So are turning `all` into lines, and turning returns into replies and a van's list. The proofs cover
-calls that succeed, so it's only tested that a plan is made, that a commit or a return is accepted, and
-that one that's refused changes nothing. They take the store's word for how its tables behave.
+**Where the proofs stop.** They begin at the stored data, and end at the plan or at what's saved. They
+take the store's word for how its tables behave. So these are only tested:
+- That the stored data is what was sent: uploads, adjustments, stock changes, payments, charges, edits
+  of products and shops, and turning a return's `all` into lines.
+- Turning plans and returns into replies, explanations and the vans' lists.
+- That a plan is made at all, that a commit or a return is accepted, and that one that's refused
+  changes nothing.
 
 **Checked on every plan that's shown and every commit,** by separate code in src/audit.stet, which
 refuses a wrong one: all of the first list, except for who is favored. It also checks that each
@@ -213,6 +219,8 @@ with 503.
 
 If extra packs have to be held back, the packs are dealt two or three times. Timed by hand with 1,000
 packs on every line, such a plan took 8 to 50 seconds, where one with no extra packs took 5 to 10.
+If nearly every shop has 9 extra packs, it can run past its limit of two minutes and get 504, and the
+evening then can't be committed as it stands. REVIEWS.md has the case.
 
 With or without extra packs, a plan or a commit of that size may get 503 if it's running just as the
 server has been up for a minute. It changes nothing, and can be sent again.
