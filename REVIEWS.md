@@ -56,3 +56,47 @@ Each of these follows NOTES.md, and was seen in the built program.
   refused to start or had the same shops, products and deliveries.
 - slow/most_packs.sh, which passed. The 503 after a minute's uptime that README.md warns of didn't
   appear, even for an 11-second commit that began at 57 seconds.
+
+## 2027-01-08, a second look (003215e)
+No new bug was found. The code hasn't changed since the review above, so its bug is still open.
+
+### For the owner to decide
+Each of these follows README.md or NOTES.md, and was seen in the built program.
+- **Padding an order doubles a shop's share of a product that stays scarce.** There are 4 oil on each of
+  30 evenings, and three shops each order 3. In all, they get 42, 40 and 38. If the first orders 5
+  instead, it gets 60, and the others 30 each. Should packs that a shop could never have got count
+  toward its shortage?
+- **Even a refused request can stop one of the largest commits, and a shut-out manager can send one.**
+  README.md says that other writes go first after 10 seconds, but these changed nothing. There are
+  5,000 products with 57,000 units each, in packs of one. 3,000 shops each order 1,000 packs of 100 of
+  them, and every tenth shop has 2 extra packs. While Meera, who was shut out, kept trying her old
+  password and getting 403, Nina's commit got 503 three times running, after 22 to 31 seconds each. It
+  passed once Meera stopped. A salesperson's late upload, refused with 409 `closed`, stopped a commit
+  too. A wrong password didn't. Nothing was lost. The same commit sometimes took only 7 to 9 seconds,
+  and then it passed.
+- **In a lasting shortage, 2 extra packs give two for one, and not the ticket's three for one.** Repeat
+  the ticket's first case, with 12 oil on each evening. Anand and Bala get 9 and 3, then 7 and 5, and
+  then 8 and 4 from there on, since both are shorted and get a second pack in a round.
+- **An adjustment's note can end up explaining a cut that it wasn't written for.** There are 100 oil.
+  Bala orders 5, and the manager fixes that at 5, with the note "Filled in full, as promised." His
+  order is then raised to 20. He gets 5, and that note is the explanation for the other 15.
+
+### What else was tried
+- A commit of 300,000 lines with 10,000 adjustments, with the server killed at 14 different moments or
+  told to stop, the caller hanging up, or no room to write. It was saved whole or not at all. A retry
+  with the same key charged once, and the deliveries were those of the plan's pages.
+- The data folder reached through a link, and replaced while in use. In that case writes got 503, and
+  nothing that had been accepted was lost.
+- 20 evenings of nearly the largest size, each shop ordering other products every time, to leave some
+  6 million shortages. Then a restart, adjustments after a write-off, eight plans at once and a commit.
+  Each took under 10 seconds, and the server under 700 MB.
+- 1,125 random evenings on data from the three earlier versions, with 13,500 requests for adjustments
+  and as many for returns. None failed with a server error. A new or raised adjustment was met in full
+  and took nothing from another, and a refusal left the plan or the books as they were.
+- One more product, route, shop and adjustment than the limits allow. Each got 409.
+- 5,000 draws of the lot among five shops, which won from 956 to 1,021 each.
+- README.md's three examples of requests, as they're written.
+- A route given to another salesperson and van, and a new price and offer, between a commit and its
+  return. An upload repeated with its key after a newer one, and that key used by another salesperson.
+  Old tokens after a new password, and the salespeople's routes used on a manager's account.
+- The 503 after a minute's uptime didn't appear, even for a 28-second commit that began at 58 seconds.
