@@ -884,6 +884,83 @@ test "an adjustment can be lowered, even when the others no longer fit" {
   })
 }
 
+// Monday is open, and there's this much oil.
+fn open_with_oil(stock: Int) -> TestClient {
+  meera = set_up_depot(0).meera
+  stock_up(meera, "oil", 1, 10, none, stock)
+  expect meera.post("{monday}/open", "").status() == 200
+  meera
+}
+
+fn withdraw(client: TestClient, shop: Str) {
+  expect client.delete("{monday}/orders/{shop}").status() == 204
+}
+
+fn expect_not_to_fit(manager: TestClient, shop: Str, packs: Int, product: Str) {
+  approval = review(manager, monday)
+  reply = adjust(manager, shop, packs, product)
+  expect reply.status() == 409 and reply.text_at("error") == "does_not_fit"
+  expect reply.contains("until they're lowered or removed") and review(manager, monday) == approval
+}
+
+test "an adjustment's packs can't be promised again while its order is withdrawn" {
+  with_server(() => {
+    meera = open_with_oil(10)
+    for shop in ["anand", "bala"] { order_oil(meera, shop, 10) }
+    expect adjust(meera, "anand", 10, "oil").status() == 200
+    withdraw(meera, "anand")
+    expect planned(meera) == ["10"]
+    for packs in [10, 1] { expect_not_to_fit(meera, "bala", packs, "oil") }
+    order_oil(meera, "anand", 10)
+    expect planned(meera) == ["10", "0, cut 10 stock"]
+
+    withdraw(meera, "anand")
+    expect meera.delete("{monday}/adjustments/anand/oil").status() == 204
+    expect adjust(meera, "bala", 10, "oil").status() == 200
+    order_oil(meera, "anand", 10)
+    expect planned(meera) == ["0, cut 10 stock", "10"]
+  })
+}
+
+test "an adjustment's packs can't be promised again while its order is lower" {
+  with_server(() => {
+    meera = open_with_oil(10)
+    for shop in ["anand", "bala"] { order_oil(meera, shop, 10) }
+    expect adjust(meera, "anand", 6, "oil").status() == 200
+    order_oil(meera, "anand", 2)
+    expect_not_to_fit(meera, "bala", 5, "oil")
+    expect adjust(meera, "bala", 4, "oil").status() == 200
+    expect packs_in(meera.get("{monday}/plan")) == [2, 4]
+
+    order_oil(meera, "anand", 10)
+    plan = meera.get("{monday}/plan")
+    expect packs_in(plan) == [6, 4] and cuts_in(plan, 0) == ["4 manager: Kept for a wedding."]
+  })
+}
+
+test "an adjustment's free goods can't be promised again while its line is gone" {
+  with_server(() => {
+    meera = open_with_oil(0)
+    stock_up(meera, "mug", 1, 10, none, stock: 4)
+    stock_up(meera, "salt", 1, 10, none, stock: 99)
+    for code in ["tea", "wash"] {
+      stock_up(meera, code, 1, 10, Offer { buy: 1, free: 1, gift: "mug" }, stock: 99)
+    }
+
+    (tea, wash) = (OrderLine { product: "tea", packs: 4 }, OrderLine { product: "wash", packs: 4 })
+    upload(meera, [("anand", [tea]), ("bala", [wash])])
+    expect adjust(meera, "anand", 3, "tea").status() == 200
+    upload(meera, [("anand", [OrderLine { product: "salt", packs: 1 }])])
+    expect_not_to_fit(meera, "bala", 2, "wash")
+    expect adjust(meera, "bala", 1, "wash").status() == 200
+
+    upload(meera, [("anand", [tea])])
+    plan = meera.get("{monday}/plan")
+    expect packs_in(plan) == [3, 1]
+    expect [0, 1].map(at => plan.int_at("deliveries.{at}.items.0.free.units")) == [3, 1]
+  })
+}
+
 // On Monday Anand alone orders, and gets 5 packs of soap and 5 of tea, with 5 soap and 2 mugs free.
 fn deliver_soap_and_tea() -> Staffed {
   staff = set_up_depot(100)
