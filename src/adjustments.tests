@@ -1,3 +1,4 @@
+import arrays
 import ./catalog { Offer, Product, Route, Rupees, Shop }
 import ./evening { Order, OrderLine }
 
@@ -56,20 +57,26 @@ fn Depot.can_supply(self, quantities: Quantities) -> Bool {
 // What each adjusted line gets, and 0 for the others.
 fn adjusted_packs(plan: Plan) -> Quantities {
   var quantities = [[0; 3]; 3]
-  for shop, (_, delivery) in plan.deliveries {
-    for product, item in delivery.items {
-      if item.adjustment is not none { quantities[shop][product] = item.packs }
+  for (shop, delivery) in plan.deliveries {
+    for item in delivery.items {
+      if item.adjustment is not none {
+        quantities[number_in(shop)][number_in(item.product)] = item.packs
+      }
     }
   }
 
   quantities
 }
 
+fn number_in(code: Code) -> Int { code[1..].to_int() else panic("it's a letter and a number") }
+
+fn monday() -> Date { Date.of(2027, 3, 1) else panic("that's a date") }
+
 // Whether it fits is decided by adding up, and not by dealing again.
 test "an adjustment is accepted just if it asks for no more, or fits beside what the others get" (
   depot: Depot,
 ) {
-  date = Date.of(2027, 3, 1) else panic("that's a date")
+  date = monday()
   before = depot.state()
   promised = adjusted_packs(planning.plan(before, date))
   for shop, buyer in depot.buyers {
@@ -89,6 +96,84 @@ test "an adjustment is accepted just if it asks for no more, or fits beside what
         } else {
           expect got == if depot.can_supply(asked) { some(asked) } else { none }
         }
+      }
+    }
+  }
+}
+
+// Replaces the shop's order, or withdraws it if it has no lines.
+fn send_order(edit state: State, shop: Int, wanted: [Few?; 3]) {
+  lines = [0, 1, 2].filter_map(at => OrderLine { product: "p{at}", packs: try wanted[at] })
+  if lines.is_empty() { return state.orders.remove("s{shop}") }
+  state.orders.put("s{shop}", Order { lines })
+}
+
+// Returns whether the adjustment was accepted.
+fn try_fix(edit state: State, shop: Int, product: Int, packs: Packs) -> Bool {
+  var draft = copy state
+  adjustment = Adjustment { packs, note: "Promised." }
+  _ = adjust(edit draft, monday(), "s{shop}", "p{product}", adjustment) catch _ { return false }
+  state = draft
+  true
+}
+
+// A salesperson sends a shop's order, and the manager then tries to fix one of its lines, or
+// removes that line's adjustment.
+data Step { shop: Three, wanted: [Few?; 3], product: Three, fix_at: Few? }
+
+test "whatever is uploaded or withdrawn, each fixed line gets all that it was promised" (
+  goods: [Goods; 3],
+  credit: [Some; 3],
+  steps: [Step; 12],
+) {
+  depot = Depot {
+    goods,
+    buyers: arrays.map(credit, it => Buyer { credit: it, fixed_at: [none; 3] }),
+  }
+
+  var state = depot.state(), promised = [[0; 3]; 3], ordered = [[6; 3]; 3]
+  for Step { shop, wanted, product, fix_at } in steps {
+    send_order(edit state, shop, wanted)
+    for at, packs in wanted { ordered[shop][at] = packs else 0 }
+
+    if fix_at is some(packs) {
+      var asked = promised
+      asked[shop][product] = packs
+      is_accepted = try_fix(edit state, shop, product, packs)
+      expect is_accepted == (packs <= ordered[shop][product] and depot.can_supply(asked))
+      if is_accepted { promised = asked }
+    } else {
+      state.adjustments.remove(("s{shop}", "p{product}"))
+      promised[shop][product] = 0
+    }
+
+    for at, row in adjusted_packs(planning.plan(state, monday())) {
+      expect [0, 1, 2].all(it => row[it] == min(promised[at][it], ordered[at][it]))
+    }
+  }
+}
+
+// Here the earlier adjustments may not fit, and those that don't mustn't block the new one.
+test "once orders have changed, more is accepted just if it fits both now and with them all in full" (
+  depot: Depot,
+  orders: [[Few?; 3]; 3],
+) {
+  in_full = adjusted_packs(planning.plan(depot.state(), monday()))
+  var before = depot.state()
+  for shop, wanted in orders { send_order(edit before, shop, wanted) }
+  now = adjusted_packs(planning.plan(before, monday()))
+  for shop, wanted in orders {
+    for product, ordered in wanted {
+      for packs in 0..=(ordered else continue) {
+        has_room = [now, in_full].all(promised => {
+          var asked = promised
+          asked[shop][product] = packs
+          depot.can_supply(asked)
+        })
+
+        var state = copy before
+        expect try_fix(edit state, shop, product, packs)
+          == (packs <= (depot.buyers[shop].fixed_at[product] else 0) or has_room)
       }
     }
   }
