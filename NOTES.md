@@ -23,6 +23,8 @@
     those earn, and never returns more than it was supplied.
 11. However often a return is repeated, corrected or removed, stock and debts have moved by just what
     it says now.
+12. While the adjustments all fit at their full quantities, no upload or withdrawal takes a pack from
+    another shop's fixed line.
 
 ## Other rules
 - One evening is under way at a time. Its date is only a name: it isn't compared with the clock, and
@@ -51,8 +53,11 @@
 - An upload with any mistake saves nothing, and the reply names the field.
 - The manager can't go past an order or a credit limit.
 - An adjusted line is dealt before all others, and the rest is shared again. A new or raised quantity
-  is refused unless it can be met in full without taking a pack from another adjusted line. Lowering
-  or removing one is always accepted. If stock or credit falls later, the line is cut and says so.
+  is refused unless it can be met in full without taking a pack from another adjusted line, both as
+  the orders stand and with every adjustment at its full quantity, even if its line has shrunk or gone.
+  Packs that are no longer ordered still go to unadjusted lines.
+- Removing an adjustment is always accepted, and so is lowering it to within the order as it stands.
+  If stock or credit falls later, the line is cut and says so.
 - If adjusted lines no longer fit, lowering or removing one may move packs among the others.
 - An adjustment lasts until it's removed or the evening ends, even if the order is uploaded again. It
   never gives more than the new order. Its note explains all of the cut down to its quantity.

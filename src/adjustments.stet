@@ -77,29 +77,37 @@ fn adjust(
   plan = planning.plan(state, date)
 
   asks_for_more = adjustment.packs > (before.adjustments.get((shop, product))?.packs else 0)
-  if asks_for_more and not fits(before, date, (shop, product), plan) {
-    fail error.conflict(
-      "The stock or the shop's credit can't cover that, with the other adjustments.",
-      code: "does_not_fit",
-    )
+  if asks_for_more {
+    check_fits((shop, product), unmet_packs(plan), () => unmet_packs(planning.plan(before, date)))
+
+    // A line that has shrunk or gone may be ordered again, and its adjustment then applies in full.
+    in_full = planning.unmet_in_full(state, date)
+    check_fits((shop, product), in_full, () => planning.unmet_in_full(before, date))
   }
 
   plan
 }
 
-// Whether the plan meets this line's adjustment, and takes nothing from any other. Those may have
-// been short already, as after a write-off, which mustn't block this one.
-fn fits(before: State, date: Date, line: (Code, Code), plan: Plan) -> Bool {
-  unmet = unmet_packs(plan)
-  if unmet.has(line) { return false }
-  if unmet.is_empty() { return true }
-  already = unmet_packs(planning.plan(before, date))
-  unmet.all((other, packs) => packs <= (already.get(other) else 0))
+// By shop and product, how many of the packs that the manager asked for can't be given.
+type Unmet = Map<(Code, Code), Int>
+
+// Fails unless this line's adjustment is met, and takes nothing from any other. Those may have been
+// short already, as after a write-off, which mustn't block this one.
+fn check_fits(line: (Code, Code), unmet: Unmet, unmet_before: fn() -> Unmet) {
+  if unmet.is_empty() { return }
+  if not unmet.has(line) {
+    already = unmet_before()
+    if unmet.all((other, packs) => packs <= (already.get(other) else 0)) { return }
+  }
+
+  fail error.conflict(
+    "The stock or the shop's credit can't cover that, with the other adjustments. Those whose lines have shrunk or gone count in full until they're lowered or removed.",
+    code: "does_not_fit",
+  )
 }
 
-// By shop and product, how many of the packs that the manager asked for the plan can't give.
-fn unmet_packs(plan: Plan) -> Map<(Code, Code), Int> {
-  var unmet = Map<(Code, Code), Int>()
+fn unmet_packs(plan: Plan) -> Unmet {
+  var unmet: Unmet = Map()
   for (shop, delivery) in plan.deliveries {
     for item in delivery.items {
       if item.adjustment is not none and item.packs < item.wanted() {

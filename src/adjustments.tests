@@ -178,3 +178,16 @@ test "once orders have changed, more is accepted just if it fits both now and wi
     }
   }
 }
+
+test "a shop's adjustments all count, even if they're more than one order could hold" {
+  goods = Goods { pack_size: 1, price: 1, offer: none, stock: 1 }
+  var state =
+    Depot { goods: [goods; 3], buyers: [Buyer { credit: 0, fixed_at: [none; 3] }; 3] }.state()
+  _ = state.shops.update("s0", shop => shop.credit_limit = 101)
+  product = state.products.get("p0") else panic("that's a product")
+  for number in 0..=101 {
+    state.products.put("p{number}", product)
+    state.orders.put("s0", Order { lines: [OrderLine { product: "p{number}", packs: 1 }] })
+    expect try_fix(edit state, 0, number, 1) == (number < 101)
+  }
+}

@@ -7,7 +7,7 @@ import xxh
 import ./audit
 import ./catalog { Code, Offer, Product, Rupees, Shop }
 import ./delivery { Delivery, Item, Plan, Shelf, Shelves, Shortage }
-import ./evening { Adjustment, Commit, OrderLine, packs_wanted }
+import ./evening { Adjustment, Commit, OrderedPacks, OrderLine, packs_wanted }
 import ./promises { Measure }
 import ./returned
 import ./sharing { Bonus, Demand }
@@ -44,6 +44,29 @@ fn work_out(state: State, date: Date) -> Plan {
   made = Plan { shelves: shelves(roster, turns), deliveries: deliveries(state, shops, turns) }
   proof steps_are_sound(state, roster, shops, turns, made)
   made
+}
+
+// By shop and product, how many packs each adjustment would lack if they were all ordered in full.
+// Adjusted lines are dealt first, so the others make no difference.
+pub fn unmet_in_full(state: State, date: Date) -> Map<(Code, Code), Int> {
+  var promised = Map<Code, List<OrderLine>>()
+  for ((code, product), adjustment) in state.adjustments.all().to_list() {
+    packs = OrderedPacks.of(adjustment.packs) else continue
+    promised.get_or_insert(code, []).push(OrderLine { product, packs })
+  }
+
+  var shops = List<(Code, Shop)>(), roster = Roster {}, turns = List<Turn>()
+  for code, lines in promised {
+    shop = state.shops.get(code) else panic("shops are never removed")
+    turns.append(turns_of(state, date, shops.size, code, shop, lines, edit roster))
+    shops.push((code, shop))
+  }
+
+  turns.sort_by(turn => turn.rank())
+  deal(edit turns, roster, shops)
+  Map.of(turns.filter(turn => turn.share.packs < turn.line.packs), Turn { line, share, .. } => {
+    ((shops[share.demand.shop].0, line.product), line.packs - share.packs)
+  })
 }
 
 // The shops that have ordered. The deal knows each by its position.
@@ -119,7 +142,8 @@ fn line_up(state: State, date: Date, shops: [(Code, Shop)], edit roster: Roster)
 
     invariant every done in 0..number { has_turns(state, shops[done].0, done, turns) }
 
-    turns.append(turns_of(state, date, number, code, shop, edit roster))
+    order = state.orders.get(code) else panic("only a shop that ordered has turns")
+    turns.append(turns_of(state, date, number, code, shop, order.lines, edit roster))
   }
 
   turns.sort_by(turn => turn.rank())
@@ -132,21 +156,21 @@ fn turns_of(
   number: Size,
   code: Code,
   shop: Shop,
+  lines: [OrderLine],
   edit roster: Roster,
 ) -> List<Turn> {
   proved require state.shops.row(code) == shop
   claim roster.extends(old roster, state)
-  claim has_turns(state, code, number, result)
+  claim every line: OrderLine { turns_for(result, number, line) == lines.count_of(line) }
   claim every turn in result {
     turn.share.demand.shop == number and turn.asks_for(state, roster.products, code)
   }
 
-  order = state.orders.get(code) else panic("only a shop that ordered has turns")
   earlier = last_items(state, code, shop)
   var turns = List<Turn>()
-  for at, line in order.lines {
+  for at, line in lines {
     invariant roster.extends(old roster, state)
-    invariant turns.map(turn => turn.line) == order.lines[..at]
+    invariant turns.map(turn => turn.line) == lines[..at]
     invariant every turn in turns {
       turn.share.demand.shop == number and turn.asks_for(state, roster.products, code)
     }
