@@ -961,6 +961,48 @@ test "an adjustment's free goods can't be promised again while its line is gone"
   })
 }
 
+const raised_order = "manager: The order was raised after the manager fixed this line."
+
+test "a note doesn't explain the packs that were ordered after it was written" {
+  with_server(() => {
+    meera = open_with_oil(100)
+    order_oil(meera, "bala", 5)
+    form = `{"packs":5,"note":"Filled in full, as promised."}`
+    expect meera.put("{monday}/adjustments/bala/oil", form).status() == 200
+    order_oil(meera, "bala", 20)
+    power_loss()
+    start([])
+
+    plan = meera.get("{monday}/plan")
+    expect packs_in(plan) == [5] and cuts_in(plan, 0) == ["15 {raised_order}"]
+    commit(meera, monday)
+    expect meera.get("{monday}/deliveries").json_at("deliveries") == plan.json_at("deliveries")
+  })
+}
+
+test "a note explains the order as it stood when the adjustment was last sent" {
+  with_server(() => {
+    meera = open_with_oil(100)
+    order_oil(meera, "bala", 8)
+    expect adjust(meera, "bala", 5, "oil").status() == 200
+    order_oil(meera, "bala", 20)
+    _ = meera.post("/products/oil/stock", `{"units":-97}`)
+    note = "manager: Kept for a wedding."
+    expect cuts_in(meera.get("{monday}/plan"), 0)[..2] == ["3 {note}", "12 {raised_order}"]
+    expect planned(meera) == ["3, cut 3 manager, cut 12 manager, cut 2 stock"]
+
+    order_oil(meera, "bala", 7)
+    expect cuts_in(meera.get("{monday}/plan"), 0)[0] == "2 {note}"
+    expect planned(meera) == ["3, cut 2 manager, cut 2 stock"]
+
+    order_oil(meera, "bala", 20)
+    approval = review(meera, monday)
+    expect adjust(meera, "bala", 5, "oil").status() == 200 and review(meera, monday) != approval
+    expect cuts_in(meera.get("{monday}/plan"), 0)[0] == "15 {note}"
+    expect planned(meera) == ["3, cut 15 manager, cut 2 stock"]
+  })
+}
+
 // On Monday Anand alone orders, and gets 5 packs of soap and 5 of tea, with 5 soap and 2 mugs free.
 fn deliver_soap_and_tea() -> Staffed {
   staff = set_up_depot(100)
