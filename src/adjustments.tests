@@ -1,5 +1,6 @@
 import arrays
 import ./catalog { Offer, Product, Route, Rupees, Shop }
+import ./cuts
 import ./evening { Order, OrderLine }
 
 // Small numbers, so that the adjusted lines compete and run out.
@@ -109,9 +110,15 @@ fn send_order(edit state: State, shop: Int, wanted: [Few?; 3]) {
 }
 
 // Returns whether the adjustment was accepted.
-fn try_fix(edit state: State, shop: Int, product: Int, packs: Packs) -> Bool {
+fn try_fix(
+  edit state: State,
+  shop: Int,
+  product: Int,
+  packs: Packs,
+  note: Str = "Promised.",
+) -> Bool {
   var draft = copy state
-  adjustment = Adjustment { packs, note: "Promised." }
+  adjustment = Adjustment { packs, note }
   _ = adjust(edit draft, monday(), "s{shop}", "p{product}", adjustment) catch _ { return false }
   state = draft
   true
@@ -179,15 +186,55 @@ test "once orders have changed, more is accepted just if it fits both now and wi
   }
 }
 
-test "a shop's adjustments all count, even if they're more than one order could hold" {
+// There's one pack of each product at Rs 1, and only the first shop has any credit.
+fn plain_depot(credit: Int) -> State {
   goods = Goods { pack_size: 1, price: 1, offer: none, stock: 1 }
-  var state =
-    Depot { goods: [goods; 3], buyers: [Buyer { credit: 0, fixed_at: [none; 3] }; 3] }.state()
-  _ = state.shops.update("s0", shop => shop.credit_limit = 101)
+  buyer = Buyer { credit: 0, fixed_at: [none; 3] }
+  var state = Depot { goods: [goods; 3], buyers: [buyer; 3] }.state()
+  _ = state.shops.update("s0", shop => shop.credit_limit = Rupees(credit))
+  state
+}
+
+test "a shop's adjustments all count, even if they're more than one order could hold" {
+  var state = plain_depot(credit: 101)
   product = state.products.get("p0") else panic("that's a product")
   for number in 0..=101 {
     state.products.put("p{number}", product)
     state.orders.put("s0", Order { lines: [OrderLine { product: "p{number}", packs: 1 }] })
     expect try_fix(edit state, 0, number, 1) == (number < 101)
+  }
+}
+
+// A line's order is sent again, and the manager may then try to fix it at one less than
+// `fix_below`.
+data Rework { ordered: Few, fix_below: Few?, stock: Few }
+
+// The packs of an order are numbered from 1. When a note is written, it's put on those of them that
+// it cuts, and on no others.
+test "each pack that the manager cuts has the note that was written for it, or else none" (
+  reworks: [Rework; 8],
+) {
+  raised = "The order was raised after the manager fixed this line."
+  var state = plain_depot(credit: 5), fixed_at = 6, notes = Map<Int, Text>()
+  for number, Rework { ordered, fix_below, stock } in reworks {
+    _ = state.products.update("p0", product => product.stock = stock)
+    send_order(edit state, 0, [ordered, none, none])
+    if fix_below is some(first_cut) and try_fix(edit state, 0, 0, first_cut - 1, "Note {number}.") {
+      fixed_at = first_cut - 1
+      notes.clear()
+      for pack in first_cut..=ordered { notes[pack] = "Note {number}." }
+    }
+
+    var expected = List<Text>(), given = List<Text>()
+    for pack in fixed_at + 1..=ordered { expected.push(notes.get(pack) else raised) }
+
+    Plan { shelves, deliveries } = planning.plan(state, monday())
+    delivery = deliveries[0].1
+    for cut in cuts.explain(delivery.items[0], delivery, shelves) {
+      expect cut.packs > 0
+      if cut.reason is :manager { given.grow_by(cut.packs, cut.explanation) }
+    }
+
+    expect given == expected
   }
 }
