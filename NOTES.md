@@ -60,7 +60,10 @@
   If stock or credit falls later, the line is cut and says so.
 - If adjusted lines no longer fit, lowering or removing one may move packs among the others.
 - An adjustment lasts until it's removed or the evening ends, even if the order is uploaded again. It
-  never gives more than the new order. Its note explains all of the cut down to its quantity.
+  never gives more than the new order.
+- An adjustment's note explains only the packs within the order as it stood when it was last sent. Any
+  that are ordered beyond that are a second cut by the manager, which says that the order was raised.
+  A note that an earlier version saved explains all of the cut down to its quantity.
 - Any change to products, routes, shops, orders, adjustments or returns, and opening or closing the
   evening, makes a new revision, so the manager has to look at the plan again before committing.
 - If that happens while the manager is reading a plan's pages, the later ones show the new plan with

@@ -50,8 +50,7 @@ fn save(
 ) -> Response {
   database.write(request, caller, (state, _) => {
     _ = evenings.under_way(state, date)
-    plan =
-      adjust(edit state, date, shop, product, Adjustment { packs: form.packs, note: form.note })
+    plan = adjust(edit state, date, shop, product, form)
     (_, delivery) = plan.deliveries.first_where(((code, _)) => code == shop)
       else panic("every order has a delivery")
     http.json_of(200, views.of_delivery(shop, delivery, plan.shelves))
@@ -59,24 +58,19 @@ fn save(
 }
 
 // Saves the adjustment and returns the new plan. If it fails, the change has to be thrown away.
-fn adjust(
-  edit state: State,
-  date: Date,
-  shop: Code,
-  product: Code,
-  adjustment: Adjustment,
-) -> Plan {
+fn adjust(edit state: State, date: Date, shop: Code, product: Code, form: AdjustmentForm) -> Plan {
+  AdjustmentForm { packs, note } = form
   order = error.found(state.orders.get(shop))
   line = error.found(order.lines.first_where(it => it.product == product))
-  if adjustment.packs > line.packs {
+  if packs > line.packs {
     fail error.conflict("The shop ordered only {line.packs}.", code: "more_than_ordered")
   }
 
   before = copy state
-  state.adjustments.put((shop, product), adjustment)
+  state.adjustments.put((shop, product), Adjustment { packs, note, ordered: line.packs })
   plan = planning.plan(state, date)
 
-  asks_for_more = adjustment.packs > (before.adjustments.get((shop, product))?.packs else 0)
+  asks_for_more = packs > (before.adjustments.get((shop, product))?.packs else 0)
   if asks_for_more {
     check_fits((shop, product), unmet_packs(plan), () => unmet_packs(planning.plan(before, date)))
 

@@ -85,7 +85,7 @@ test "an adjustment is accepted just if it asks for no more, or fits beside what
       for packs in 0..=6 {
         var state = copy before, asked = promised
         asked[shop][product] = packs
-        adjustment = Adjustment { packs, note: "For a wedding." }
+        adjustment = AdjustmentForm { packs, note: "For a wedding." }
         got = some(
           adjusted_packs(adjust(edit state, date, "s{shop}", "p{product}", adjustment))
         ) catch _ {
@@ -118,7 +118,7 @@ fn try_fix(
   note: Str = "Promised.",
 ) -> Bool {
   var draft = copy state
-  adjustment = Adjustment { packs, note }
+  adjustment = AdjustmentForm { packs, note }
   _ = adjust(edit draft, monday(), "s{shop}", "p{product}", adjustment) catch _ { return false }
   state = draft
   true

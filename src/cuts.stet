@@ -7,7 +7,10 @@ import ./evening { Adjustment }
 pub type Reason = manager | credit | stock | free_goods
 pub data Cut is Json { packs: Int, reason: Reason, explanation: Text }
 
-// One line may be cut by the manager, and then again for stock or credit.
+const raised_order = "The order was raised after the manager fixed this line."
+
+// One line may be cut by the manager, and then again for stock or credit. The manager's note
+// explains only the packs that had been ordered when it was written.
 pub fn explain(item: Item, delivery: Delivery, shelves: Shelves) -> List<Cut> {
   // Every missing pack is accounted for, and every cut is of some packs.
   claim if item.packs <= item.wanted()
@@ -17,8 +20,15 @@ pub fn explain(item: Item, delivery: Delivery, shelves: Shelves) -> List<Cut> {
   }
 
   var cuts = List<Cut>()
-  if item.adjustment is some(Adjustment { packs, note }) and packs < item.ordered {
-    cuts.push(Cut { packs: item.ordered - packs, reason: :manager, explanation: note })
+  if item.adjustment is some(Adjustment { packs, note, ordered }) {
+    seen = min(item.ordered, ordered else item.ordered)
+    if packs < seen {
+      cuts.push(Cut { packs: seen - packs, reason: :manager, explanation: note })
+    }
+
+    if seen < item.ordered {
+      cuts.push(Cut { packs: item.ordered - seen, reason: :manager, explanation: raised_order })
+    }
   }
 
   if item.stopped_by is some(obstacle) {

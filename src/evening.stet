@@ -17,7 +17,9 @@ pub type Note = Text
   where not it.is_blank() and it.char_count() <= 200, "must have 1 to 200 characters"
 
 // The manager's own quantity for one order line, and the explanation that the shop is given.
-pub data Adjustment { packs: Packs, note: Note }
+// `ordered` is the line's packs when this was last sent. Earlier versions didn't save it.
+pub data Adjustment { packs: Packs, note: Note, ordered: OrderedPacks? = none }
+  where packs <= (ordered else packs)
 
 // How many packs a line is dealt, at most. The order may have shrunk since it was adjusted.
 pub fn packs_wanted(ordered: OrderedPacks, adjustment: Adjustment?) -> Packs {
