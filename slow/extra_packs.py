@@ -1,5 +1,10 @@
 #!/usr/bin/env python3
-"""Times a very large evening with extra packs, and without. It takes about two minutes."""
+"""Times large evenings with extra packs, and without. It takes about three minutes.
+
+Each of the drawn ones prints its seed. Set SEED to begin from that one.
+"""
+import os
+import random
 import shutil
 import time
 
@@ -41,6 +46,22 @@ def compare(**evening):
     assert max(ratios) <= 5
     return deliveries
 
+
+def compare_drawn(seed):
+    """Few or many shops were shorted, and their extra packs hold back none or all of the others'."""
+    rng = random.Random(seed)
+    shorted = rng.choice([1, 10, 10, 300])
+    theirs = rng.choice([[0], [0], [4], range(10)])
+    others = rng.choice([[9], [9], [0, 9], range(10)])
+    stock = rng.choice([20_000, 57_000, 57_000, 60_000])
+    print(f"Seed {seed}: {shorted} shorted with {theirs}, others with {others}, stock {stock}")
+    extra_packs = [rng.choice(theirs if n < shorted else others) for n in range(600)]
+    compare(extra_packs=extra_packs, shorted=shorted, stock=stock)
+
+
+first_seed = int(os.environ.get("SEED", random.randrange(1_000_000)))
+for seed in range(first_seed, first_seed + 10):
+    compare_drawn(seed)
 
 first = compare(extra_packs=[0] * 49 + [9] * 2_891, shorted=49, stock=57_000)
 anand, bala, s0 = ([item["packs"] for item in delivery["items"]] for delivery in first)
