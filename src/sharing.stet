@@ -128,8 +128,9 @@ fn Deal.go_round(edit self, positions: [Size], shorted: Int, ceilings: [Packs?] 
   }
 }
 
-// Which of these lines are waiting, and have at least this many extra packs. Any other gets no more
-// in this round, so if it's shorted and waiting, and its product is guarded, it sets a ceiling.
+// Which of these lines are waiting, aren't held, and have at least this many extra packs. Any other
+// gets no more in this round, since ceilings only fall. So if it's shorted and waiting, and its
+// product is guarded, it sets a ceiling.
 fn Deal.due_extra(self, positions: [Size], extra: Int, edit ceilings: List<Packs?>) -> List<Size> {
   claim if @is_ready_for(positions, old ceilings) { @is_ready_for(result, ceilings) }
 
@@ -156,7 +157,9 @@ fn Deal.due_extra(self, positions: [Size], extra: Int, edit ceilings: List<Packs
     line = @lines[at]
     if not line.is_waiting() { continue }
     Demand { product, shorted, extra_packs, .. } = line.demand
-    if extra_packs >= extra {
+
+    // One branch for both tests is easier to predict, as it's mostly the same for every line.
+    if (extra_packs >= extra) & (not line.is_held(ceilings)) {
       due.push(at)
     } else if @guarded[product] and shorted > 0 {
       ceilings[product] = min(line.packs, ceilings[product] else line.packs)
@@ -195,8 +198,7 @@ fn Deal.deal_to(edit self, take positions: List<Size>) {
 
   claim if (old self).is_ready_for(old positions, []) { @is_fair() }
 
-  has_extras = positions.any(at => @lines[at].demand.extra_packs > 0)
-  var round = 0
+  var round = 0, has_extras = true
   while not positions.is_empty() {
     invariant @follows(old self)
     invariant every i in 0..@lines.size {
@@ -208,6 +210,7 @@ fn Deal.deal_to(edit self, take positions: List<Size>) {
     round += 1
     @go_round(positions, shorted: 0)
     @go_round(positions, shorted: round)
+    has_extras = has_extras and positions.any(at => @lines[at].demand.extra_packs > 0)
     if has_extras { @deal_extras(positions) }
     positions.retain(at => @lines[at].is_waiting())
   }
