@@ -9,8 +9,9 @@ PASSWORD = "a long password"
 
 
 class Server:
-    def __init__(self):
-        settings = dict(os.environ, MANAGER_NAME="meera", MANAGER_PASSWORD=PASSWORD)
+    def __init__(self, manager="meera", **more_settings):
+        self.manager = manager
+        settings = dict(os.environ, MANAGER_NAME=manager, MANAGER_PASSWORD=PASSWORD, **more_settings)
         self.process = subprocess.Popen(
             [os.environ["PROGRAM"]], env=settings, stdout=subprocess.PIPE, stderr=open("log", "a")
         )
@@ -19,7 +20,7 @@ class Server:
         self.headers = {"content-type": "application/json"}
 
     def log_in(self):
-        token = self.call("POST", "/login", {"name": "meera", "password": PASSWORD})["token"]
+        token = self.call("POST", "/login", {"name": self.manager, "password": PASSWORD})["token"]
         self.headers["authorization"] = f"Bearer {token}"
 
     def call(self, method, path, body=None):
