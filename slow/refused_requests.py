@@ -1,24 +1,27 @@
 #!/usr/bin/env python3
-"""Commits a very large evening while requests are being refused. It takes about two minutes."""
+"""Commits a very large evening while requests are being refused. It takes about three minutes."""
 import http.client
 import json
 import os
 import shutil
 import threading
 import time
+import uuid
 from concurrent.futures import ThreadPoolExecutor
 
-from crowded import PASSWORD, TUESDAY, Server, new_folder, order, revision, set_up
+from crowded import MONDAY, PASSWORD, TUESDAY, Server, new_folder, order, revision, set_up
 
 LATE = {"orders": [order("bala", ["oil"], 1)]}
 TOO_LATE = {(409, "closed"), (409, "committed")}
 
 
-def send(method, path, body=None, token=None):
+def send(method, path, body=None, token=None, key=None):
     """Returns the status and the reply, from a connection of its own."""
     headers = {"content-type": "application/json"}
     if token:
         headers["authorization"] = f"Bearer {token}"
+    if key:
+        headers["idempotency-key"] = key
     connection = http.client.HTTPConnection("127.0.0.1", int(os.environ["PORT"]), timeout=200)
     connection.request(method, path, body and json.dumps(body), headers)
     reply = connection.getresponse()
@@ -29,7 +32,7 @@ def log_in(name, password=PASSWORD):
     return send("POST", "/login", {"name": name, "password": password})
 
 
-def commit_during(approval, requests, pause):
+def commit_during(approval, requests, pause, times=1_000):
     """Sends each of the requests over and over, with this pause, and without waiting for replies.
 
     Each comes with the statuses and errors that it may get.
@@ -41,11 +44,13 @@ def commit_during(approval, requests, pause):
         is_over, sent = threading.Event(), []
 
         def keep_sending():
-            while not is_over.wait(pause):
+            for _ in range(times):
+                if is_over.wait(pause):
+                    return
                 sent.extend((pool.submit(request), allowed) for request, allowed in requests)
 
         sender = pool.submit(keep_sending)
-        time.sleep(2)
+        time.sleep(3)
         began = time.monotonic()
         try:
             server.call("POST", f"{TUESDAY}/commit", approval)
@@ -61,14 +66,56 @@ def commit_during(approval, requests, pause):
         assert [item["ordered_packs"] for item in bala["items"]] == [10, 10]
 
 
+def upload(token, body=LATE, key=None, evening=TUESDAY):
+    return send("POST", f"{evening}/orders", body, token, key)
+
+
+def withdraw(token, shop, key=None):
+    return send("DELETE", f"{TUESDAY}/orders/{shop}", None, token, key)
+
+
+def guess_and_log_in():
+    """The guesses hold up the right password, which is sent before the commit and checked in it."""
+    for _ in range(6):
+        assert log_in("meera", "a wrong password")[0] == 401
+    return log_in("meera")
+
+
 with new_folder():
     with Server() as server:
         server.log_in()
         set_up(server, extra_packs=[0] * 49 + [9] * 2_891, shorted=49, stock=57_000)
-        ravi = log_in("ravi")[1]["token"]
+        server.call("POST", "/salespeople", {"name": "sita", "password": PASSWORD})
+        meera, ravi, sita = (log_in(name)[1] for name in ["meera", "ravi", "sita"])
+        server.call("POST", f"/salespeople/{sita['id']}/disable")
+        meera, ravi, sita = (member["token"] for member in [meera, ravi, sita])
+
+        in_time = {"orders": [order("bala", ["oil", "salt"], 10)]}
+        server.call("POST", f"{TUESDAY}/open")
+        assert upload(ravi, in_time, key="used")[0] == 200
+        server.call("POST", f"{TUESDAY}/close")
         approval = {"revision": revision(server, TUESDAY)}
     shutil.copytree("data", "closed")
 
     old_password = (lambda: log_in("meera"), {(403, "shut_out")})
-    late_upload = (lambda: send("POST", f"{TUESDAY}/orders", LATE, ravi), TOO_LATE)
-    commit_during(approval, [old_password, late_upload], pause=1)
+    commit_during(approval, [old_password, (lambda: upload(ravi), TOO_LATE)], pause=1)
+
+    # Every way to be refused, and often enough that some are under way as the commit begins.
+    signed_out = {(401, "unauthorized")}
+    every_kind = [
+        old_password,
+        (lambda: log_in("sita"), {(403, "shut_out")}),
+        (lambda: upload(meera), signed_out),
+        (lambda: upload(sita), signed_out),
+        (lambda: send("POST", "/logout", None, meera), signed_out),
+        (lambda: upload(ravi, key=str(uuid.uuid4())), TOO_LATE),
+        (lambda: upload(ravi, key="used"), {(409, "key_reused")}),
+        (lambda: upload(ravi, in_time, key="used"), {(200, None)}),  # A repeat gets its first reply.
+        (lambda: upload(ravi, evening=MONDAY), {(409, "committed")}),
+        (lambda: upload(ravi, evening="/evenings/2027-03-09"), {(404, "not_found")}),
+        (lambda: withdraw(ravi, "bala"), TOO_LATE),
+        (lambda: withdraw(ravi, "nobody", key=str(uuid.uuid4())), TOO_LATE),
+    ]
+    commit_during(approval, every_kind, pause=0.2)
+
+    commit_during(approval, [(guess_and_log_in, {(403, "shut_out")})], pause=0.5, times=1)
