@@ -25,6 +25,7 @@
     it says now.
 12. While the adjustments all fit at their full quantities, no upload or withdrawal takes a pack from
     another shop's fixed line.
+13. Someone who has been shut out can't stop a commit.
 
 ## Other rules
 - One evening is under way at a time. Its date is only a name: it isn't compared with the clock, and
@@ -89,6 +90,8 @@
 - A return counts against the van that carried the delivery, under the products' names of that evening.
 - Managers are added, and then shut out, only as the server starts. No request shuts out or restores
   one. Shutting one out leaves the evening under way, its adjustments and the history as they are.
+- A login, an upload or a withdrawal that arrives during a commit waits for it, and is answered as
+  things then stand. So a late upload gets `committed`, where it would have got `closed` just before.
 - If `SHUT_OUT_MANAGER` isn't a manager's name, or no manager would be left, the server says which,
   shuts nobody out and exits with a failure. A manager whom that start added stays.
 - A van that serves several routes takes them in the order of their codes. A shop that gets nothing

@@ -101,7 +101,7 @@ with new_folder():
     commit_during(approval, [old_password, (lambda: upload(ravi), TOO_LATE)], pause=1)
 
     # Every way to be refused, and often enough that some are under way as the commit begins.
-    signed_out = {(401, "unauthorized")}
+    signed_out = {(401, "bad_key")}
     every_kind = [
         old_password,
         (lambda: log_in("sita"), {(403, "shut_out")}),

@@ -4,6 +4,7 @@ import server/account
 import server/http { Anyone, NoLimit, Request, Response, SignedIn, Staff }
 import server/members
 import server/verbs { Verbs }
+import ./commit_lock
 import ./state { database, manager_role }
 
 pub fn add_routes(edit router: http.Router<Text>) {
@@ -13,7 +14,10 @@ pub fn add_routes(edit router: http.Router<Text>) {
 
   // These hash a password, so they get a longer time limit.
   router.with(members.slow, group => {
-    group.write("POST /login", log_in)
+    group.with(http.Options { time_limit: commit_lock.time_limit }, patient => {
+      patient.write("POST /login", log_in)
+    })
+
     group.write("PUT /me/password", change_password)
     group.write("POST /salespeople", add)
     group.write("PUT /salespeople/:id/password", reset_password)
@@ -22,7 +26,7 @@ pub fn add_routes(edit router: http.Router<Text>) {
 
 // server/members limits the rate of logins itself.
 fn log_in(_: Anyone<NoLimit>, request: Request) -> Response {
-  members.log_in_by_name(request, database)
+  commit_lock.give_way(() => members.log_in_by_name(request, database))
 }
 
 fn log_out(caller: SignedIn<Text>, request: Request) -> Response {

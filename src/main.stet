@@ -2,6 +2,7 @@
 // hold, and README.md says what checks each of those rules.
 
 import cores
+import semaphore { Semaphore }
 import settings
 import system
 import server/auth
@@ -12,6 +13,7 @@ import server/saved_state
 import server/saved_state_disk
 import ./accounts
 import ./adjustments
+import ./commit_lock
 import ./evenings
 import ./history
 import ./managers
@@ -56,7 +58,8 @@ fn main() {
 
   // Check the settings first, since opening the data may upgrade it, and that can't be undone.
   http_config.validate(host)
-  with saved_state.Store = saved_state_disk.open(database, store_options) {
+  with saved_state.Store = saved_state_disk.open(database, store_options),
+      commit_lock.Lock = Semaphore.new(1) {
     members.add_admin_from_env("MANAGER_NAME", "MANAGER_PASSWORD", database, manager_role)
     if not leaver.is_empty() { managers.shut_out(leaver) }
     cores.each(config.core_count(port), _ => {

@@ -1723,6 +1723,24 @@ test "whatever fails in the start that replaces a manager, it never serves them"
   })
 }
 
+test "logins, uploads and withdrawals that race a commit are refused, and the commit passes" {
+  with_server(() => {
+    ravi = take_orders(stock: 100).ravi
+    replace_meera()
+    nina = log_in("nina")
+    approval = close_and_review(nina, monday)
+    statuses = simulate(only: [], () => tasks.map_index(4, at => match at {
+      0 => try_login("meera").status()
+      1 => order(ravi, monday, [("anand", 1)]).status()
+      2 => nina.post("{monday}/commit", approval).status()
+      else => ravi.delete("{monday}/orders/bala").status()
+    }))
+
+    expect statuses == [403, 409, 200, 409]
+    expect packs_in(ravi.get("{monday}/deliveries")) == [4, 2]
+  })
+}
+
 // For the tests below, a customer is one salesperson, with a route and a shop that has ordered on
 // an open evening. They find each route by themselves, including any that's added later.
 fn salesperson_with_order(name: Str) -> Customer { salesperson_on(monday, name) }

@@ -6,6 +6,7 @@ import server/http { Request, Response, SignedIn }
 import server/verbs { Verbs }
 import ./access
 import ./catalog { Code }
+import ./commit_lock
 import ./evening { Lines, Order, OrderLine }
 import ./evenings
 import ./paging { Paging }
@@ -13,9 +14,11 @@ import ./state { database, State }
 
 pub fn add_routes(edit router: http.Router<Text>) {
   router.read("GET /evenings/:date/orders", list)
-  router.write("DELETE /evenings/:date/orders/:shop", withdraw)
-  router.with(http.Options { max_body: 2_000_000, cpu: 2s }, group => {
-    group.write("POST /evenings/:date/orders", upload)
+  router.with(http.Options { time_limit: commit_lock.time_limit }, group => {
+    group.write("DELETE /evenings/:date/orders/:shop", withdraw)
+    group.with(http.Options { max_body: 2_000_000, cpu: 2s }, larger => {
+      larger.write("POST /evenings/:date/orders", upload)
+    })
   })
 }
 
@@ -41,7 +44,7 @@ data Receipt is Json { orders_saved: Int }
 // Each order replaces the shop's earlier one, so an upload can safely be sent again. If any of them
 // is wrong, none is saved.
 fn upload(caller: SignedIn<Text>, request: Request, date: Date, sent: Upload) -> Response {
-  database.write(request, caller, (state, tx) => {
+  commit_lock.give_way(() => database.write(request, caller, (state, tx) => {
     check_takes_orders(state, date)
     viewer = access.writer_for(tx)
     var seen = Set<Code>()
@@ -55,7 +58,7 @@ fn upload(caller: SignedIn<Text>, request: Request, date: Date, sent: Upload) ->
     }
 
     http.json_of(200, Receipt { orders_saved: sent.orders.size })
-  })
+  }))
 }
 
 fn check_lines(state: State, lines: [OrderLine], path: Str) {
@@ -71,13 +74,13 @@ pub fn repeated(field: Str) -> error.Error {
 }
 
 fn withdraw(caller: SignedIn<Text>, request: Request, date: Date, shop: Code) -> Response {
-  database.write(request, caller, (state, tx) => {
+  commit_lock.give_way(() => database.write(request, caller, (state, tx) => {
     check_takes_orders(state, date)
     _ = error.found(access.writer_for(tx).shop(state, shop))
     _ = error.found(state.orders.get(shop))
     state.orders.remove(shop)
     http.empty(204)
-  })
+  }))
 }
 
 fn check_takes_orders(state: State, date: Date) {

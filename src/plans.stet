@@ -5,6 +5,7 @@ import time { Date }
 import server/http { Request, Response, Staff }
 import server/verbs { Verbs }
 import ./catalog { Rupees }
+import ./commit_lock
 import ./delivery { Plan }
 import ./evening { Commit }
 import ./evenings
@@ -58,7 +59,7 @@ data Approval is Json { revision: Text }
 data Committed is Json { date: Date, shops: Int, value: Rupees }
 
 fn commit(caller: Staff<Text>, request: Request, date: Date, approval: Approval) -> Response {
-  database.write(request, caller, (state, tx) => {
+  commit_lock.hold(() => database.write(request, caller, (state, tx) => {
     if evenings.under_way(state, date).takes_orders {
       fail error.conflict("Close the evening to orders first.", code: "open")
     }
@@ -70,5 +71,5 @@ fn commit(caller: Staff<Text>, request: Request, date: Date, approval: Approval)
     shops = state.orders.size()
     value = planning.commit(edit state, date, Commit { at: tx.now, by: tx.user_id })
     http.json_of(200, Committed { date, shops, value })
-  })
+  }))
 }
