@@ -161,6 +161,32 @@ test "a salesperson sees only the shops on their routes" {
   })
 }
 
+// Saves a product or a shop, under this code and name.
+fn save_named(manager: TestClient, kind: Str, code: Str, name: Str) -> Reply {
+  form = json.object().put("name", name)
+  manager.put("/{kind}/{code}", match kind {
+    "products" => form.put("pack_size", 12).put("pack_price", 10).finish()
+    else => form.put("route", "north").put("stop", 1).put("credit_limit", 0).finish()
+  })
+}
+
+test "a blank name saves nothing, and the reply names the field" {
+  with_server(() => {
+    meera = take_orders(stock: 100).meera
+    approval = review(meera, monday)
+    (kind, known) = each(("products", "soap"), ("shops", "anand"))
+    for code in [known, "new"] {
+      for name in ["   ", "\t"] {
+        reply = save_named(meera, kind, code, name)
+        expect reply.status() == 400 and reply.text_at("field") == "name"
+      }
+    }
+
+    expect review(meera, monday) == approval
+    expect save_named(meera, kind, "new", " Oil ").text_at("name") == " Oil "
+  })
+}
+
 test "charges and payments move a shop's credit, and editing the shop keeps its debt" {
   with_server(() => {
     meera = set_up_depot(0).meera
