@@ -187,6 +187,28 @@ test "a blank name saves nothing, and the reply names the field" {
   })
 }
 
+const name_parts: List<Str> = [" ", "\t", "\r\n", "\u{a0}", "\u{3000}", "\u{200b}", "a", "च"]
+type NamePart = Int where 0 <= it < 8
+
+test "a name is accepted just if there's something in it to read" (picks: [NamePart?; 3]) {
+  with_server(() => {
+    meera = set_up_depot(0).meera
+    name = picks.filter_map(at => name_parts[try at]).join("")
+    is_legible = name.contains("a") or name.contains("च")
+    for kind in ["products", "shops"] {
+      reply = save_named(meera, kind, "new", name)
+      expect (reply.status(), reply.text_at(if is_legible { "name" } else { "field" }))
+        == if is_legible { (200, name) } else { (400, "name") }
+    }
+
+    if not is_legible {
+      form = json.object().put("name", name).put("password", "a long password").finish()
+      reply = meera.post("/salespeople", form)
+      expect reply.status() == 400 and reply.text_at("error") == "bad_name"
+    }
+  })
+}
+
 test "charges and payments move a shop's credit, and editing the shop keeps its debt" {
   with_server(() => {
     meera = set_up_depot(0).meera

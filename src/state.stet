@@ -143,6 +143,16 @@ pub State is saved_state.Stored {
       message: "A pack size can't change. Add the new pack under another code.",
     )
 
+    // Earlier versions saved blank names, which stay until they're edited.
+    are_named = products.all_changes(before.products, (_, was, now) => {
+      was?.name == now?.name or now?.name.is_blank() != true
+    })
+      and shops.all_changes(before.shops, (_, was, now) => {
+        was?.name == now?.name or now?.name.is_blank() != true
+      })
+
+    tx.guard_rule("no product or shop is given a blank name", are_named)
+
     tx.guard_rule(
       "the depot is within its quotas",
       products.size() <= 5_000

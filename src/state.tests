@@ -377,6 +377,18 @@ test "a depot has at most 3,000 shops" {
   expect (broken_rule(closed_evening(), after) == "") == (count == 3_000)
 }
 
+test "no change gives a blank name, but one that's already saved may stay" {
+  var after = closed_evening()
+  if each(false, true) {
+    _ = after.products.update("soap", soap => soap.name = " ")
+  } else {
+    _ = after.shops.update("anand", shop => shop.name = " ")
+  }
+
+  expect broken_rule(closed_evening(), copy after) == "no product or shop is given a blank name"
+  expect broken_rule(after, committed(after)) == ""
+}
+
 test "no order outlasts its evening" {
   var after = closed_evening()
   after.evening = none
