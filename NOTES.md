@@ -96,6 +96,8 @@
   shuts nobody out and exits with a failure. A manager whom that start added stays.
 - A van that serves several routes takes them in the order of their codes. A shop that gets nothing
   isn't on its list.
+- A product's or a shop's name can't be all white space, and is otherwise kept as it's sent. A blank
+  one that an earlier version saved still works, but an edit has to replace it.
 - A product's pack size can't change. Products, routes and shops are never removed, and their codes
   are case-sensitive.
 - The limits are 5,000 products, 1,000 routes, 3,000 shops, 100 lines in an order, 1,000 packs on a

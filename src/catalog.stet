@@ -11,6 +11,10 @@ fn is_code(text: Str) -> Bool {
 
 pub type Name = Text where 1 <= it.char_count() <= 100
 
+// What a request may call a product or a shop. A name that an earlier version saved may be blank.
+pub type NewName = Text
+  where not it.is_blank() and it.char_count() <= 100, "must have 1 to 100 characters"
+
 pub type Rupees = Decimal(2)
 pub type Price = Rupees where 0 < it <= 1_000_000
 pub type CreditLimit = Rupees where 0 <= it <= 1_000_000_000

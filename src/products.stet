@@ -3,7 +3,7 @@ import error
 import json { Json }
 import server/http { Request, Response, SignedIn, Staff }
 import server/verbs { Verbs }
-import ./catalog { Code, Name, Offer, Price, Product, Stock, Units }
+import ./catalog { Code, Name, NewName, Offer, Price, Product, Stock, Units }
 import ./paging { Paging }
 import ./state { database, State }
 
@@ -36,7 +36,7 @@ fn list(_: SignedIn<Text>, request: Request, paging: Paging) -> Products {
   })
 }
 
-data ProductForm is Json { name: Name, pack_size: Units, pack_price: Price, offer: Offer? }
+data ProductForm is Json { name: NewName, pack_size: Units, pack_price: Price, offer: Offer? }
 
 fn save(caller: Staff<Text>, request: Request, code: Code, form: ProductForm) -> Response {
   database.write(request, caller, (state, _) => {

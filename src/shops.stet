@@ -4,7 +4,9 @@ import json { Json }
 import server/http { Request, Response, SignedIn, Staff }
 import server/verbs { Verbs }
 import ./access
-import ./catalog { Balance, Code, Credit, CreditLimit, ExtraPacks, Name, Route, Rupees, Shop, Stop }
+import ./catalog {
+  Balance, Code, Credit, CreditLimit, ExtraPacks, Name, NewName, Route, Rupees, Shop, Stop,
+}
 import ./paging { Paging }
 import ./state { database, State }
 
@@ -73,7 +75,7 @@ fn list(caller: SignedIn<Text>, request: Request, paging: Paging) -> Shops {
 }
 
 data ShopForm is Json {
-  name: Name,
+  name: NewName,
   route: Code,
   stop: Stop,
   credit_limit: CreditLimit,
