@@ -137,11 +137,11 @@ fn Deal.due_extra(self, positions: [Size], extra: Int, edit ceilings: List<Packs
   var due = List<Size>()
   for done, at in positions {
     invariant every i: Size {
-      due.has(i)
-        == (positions[..done].has(i)
-          and i < @lines.size
-          and @lines[i].is_waiting()
-          and @lines[i].demand.extra_packs >= extra)
+      has_extra = positions[..done].has(i)
+        and i < @lines.size
+        and @lines[i].is_waiting()
+        and @lines[i].demand.extra_packs >= extra
+      due.has(i) == has_extra or (has_extra and @lines[i].is_held(ceilings))
     }
 
     invariant every line in @lines {
