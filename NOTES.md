@@ -1,9 +1,9 @@
 # Notes
 
 ## Open questions for the owner
-- May extra packs take a shop past one that was shorted last time? Dealt just as the ticket says, they
-  can, which breaks rule 5. The ticket doesn't name that rule, so it's kept. Say that Anand has 2 extra
-  packs, Bala was shorted by 1, and each orders 10 of 12 oil. They get 6 each, and not 8 and 4.
+- May an adjustment be lowered to more than its line now orders? The manager still can't go past an
+  order, so one of 6 whose order has shrunk to 2 can be lowered only to 2 or less, and one whose line
+  has gone can only be removed.
 
 ## What must always hold
 1. The paid and the free units that go on the vans never come to more than the stock.
@@ -13,6 +13,7 @@
 5. Uploading earlier never earns a larger share. A shop that was shorted of a product last time gets
    at least as many packs of it as any shop that wasn't, unless it gets all that it ordered (or that
    the manager fixed for it), its own credit stops it, or the manager fixed the other shop's line.
+   Extra packs make no exception.
 6. Every pack that's cut has a reason, and the reason is true.
 7. What's committed is what the manager looked at. It's committed once, and never changes.
 8. A shop's favor for a product changes only when an order of its own with that product is committed,

@@ -47,6 +47,19 @@ Data from the version that forgot a shortage at the shop's next order opens as i
 the favor that it had, and **the shortages that were already forgotten don't come back.** Back up
 data/ first, since that version refuses it once an older shortage has been saved.
 
+## When an adjusted order changes
+An adjustment outlasts any upload or withdrawal. So a new or raised one has to fit both as the orders
+stand, and with every other at its full quantity, even if its line has shrunk or gone. Otherwise it
+gets 409 `does_not_fit`. To free those packs, lower the other adjustment to within its order, or remove
+it. Meanwhile, packs that are no longer ordered go to the lines that aren't adjusted.
+
+A note explains only the packs that had been ordered when it was sent. Any more are a cut of their own:
+"The order was raised after the manager fixed this line." Send the adjustment again to have its note
+cover those too.
+
+Adjustments and deliveries that an earlier version saved read as they did. Back up data/ first, since
+that version refuses data that this one has saved.
+
 ## Giving a big shop more
 Set `extra_packs` on the shop, from 0 to 9. **It's 0 if it's left out, on an edit too.**
 
@@ -190,7 +203,8 @@ take the store's word for how its tables behave. So these are only tested:
 **Checked on every plan that's shown and every commit,** by separate code in src/audit.stet, which
 refuses a wrong one: all of the first list, except for who is favored. It also checks that each
 delivery is on its route's van, and that a commit ends a closed evening. Every change is checked to
-leave no order or adjustment without an evening, to keep pack sizes, and to stay within the quotas.
+leave no order or adjustment without an evening, to keep pack sizes, to give no product or shop a blank
+name, and to stay within the quotas.
 
 **Only tested:**
 - That shares are equal, that adjusted lines are dealt first, that a shorted shop gets its second
@@ -200,7 +214,8 @@ leave no order or adjustment without an evening, to keep pack sizes, and to stay
   only as NOTES.md says, and that a plan without any is as it was. The same model checks these.
 - That a shop's debt outlasts an edit of the shop, and that earlier data opens with its favor and no
   extra packs, and takes returns.
-- Which adjustments are accepted.
+- Which adjustments are accepted, that no upload or withdrawal takes a pack from another shop's fixed
+  line while they all fit, and which packs a note explains.
 - That a plan doesn't depend on when orders were sent, in what order, or what they replaced. No
   upload time is stored.
 - That a commit is of the plan that the manager looked at, on all of its pages, and that any change
@@ -208,19 +223,27 @@ leave no order or adjustment without an evening, to keep pack sizes, and to stay
 - Who may see what, and that no reply tells a salesperson of another's shops or orders, or of an
   adjustment, before the commit. After it, a cut's explanation quotes the whole depot's totals.
 - That a manager who's shut out stays out, and that the last one can't be shut out.
+- That a refused login, upload or withdrawal doesn't stop a commit. slow/refused_requests.py sends them
+  during a long one.
 - Races and crashes.
 
 test/largest.py runs the most that the limits allow: 3,000 shops with 100 lines each. A plan or a
 commit then takes a second or two, and the server up to 1 GB. A commit takes about 4 seconds if every
 shop orders other products than last time. With 1,000 packs on every line, as in slow/most_packs.sh,
-either takes 5 to 25 seconds. A new or raised adjustment takes twice as long if another can't be met.
-Other writes wait for a commit or an adjustment, but after 10 seconds they go first, and it's refused
-with 503.
+either takes 5 to 25 seconds. An adjustment takes as long, or twice that if it's new or raised and
+another can't be met.
 
-If extra packs have to be held back, the packs are dealt two or three times. Timed by hand with 1,000
-packs on every line, such a plan took 8 to 50 seconds, where one with no extra packs took 5 to 10.
-If nearly every shop has 9 extra packs, it can run past its limit of two minutes and get 504, and the
-evening then can't be committed as it stands. REVIEWS.md has the case.
+If extra packs have to be held back, the packs are dealt two or three times. With 1,000 packs on every
+line, and 9 extra packs for nearly every shop, a plan or a commit took 17 to 20 seconds, where one with
+no extra packs took 5 or 6. The slowest mix that was found took a little over four times as long as
+with none. slow/extra_packs.py checks that it's at most five.
+
+**Some requests can still stop a long commit.** Other writes wait for a commit, but after 10 seconds
+they go first, and it's refused with 503 and changes nothing. A manager's writes can do that, even ones
+that are then refused, and so can a logout or a change of password by anyone who's signed in. A login,
+an upload, a withdrawal or a second commit can't, and waits until the commit is over. Nor can a read,
+or anything that's sent by someone who has been shut out. An adjustment that takes over 10 seconds can
+be stopped by any write, including a login or an upload that's then refused.
 
 With or without extra packs, a plan or a commit of that size may get 503 if it's running just as the
 server has been up for a minute. It changes nothing, and can be sent again.
