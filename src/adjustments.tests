@@ -1,4 +1,3 @@
-import arrays
 import ./catalog { Offer, Product, Route, Rupees, Shop }
 import ./cuts
 import ./evening { Order, OrderLine }
@@ -133,11 +132,8 @@ test "whatever is uploaded or withdrawn, each fixed line gets all that it was pr
   credit: [Some; 3],
   steps: [Step; 12],
 ) {
-  depot = Depot {
-    goods,
-    buyers: arrays.map(credit, it => Buyer { credit: it, fixed_at: [none; 3] }),
-  }
-
+  var depot = Depot { goods, buyers: [Buyer { credit: 0, fixed_at: [none; 3] }; 3] }
+  for at, amount in credit { depot.buyers[at].credit = amount }
   var state = depot.state(), promised = [[0; 3]; 3], ordered = [[6; 3]; 3]
   for Step { shop, wanted, product, fix_at } in steps {
     send_order(edit state, shop, wanted)
