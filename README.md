@@ -235,8 +235,8 @@ another can't be met.
 
 If extra packs have to be held back, the packs are dealt two or three times. With 1,000 packs on every
 line, and 9 extra packs for nearly every shop, a plan or a commit took 17 to 20 seconds, where one with
-no extra packs took 5 or 6. The slowest mix that was found took a little over four times as long as
-with none. slow/extra_packs.py checks that it's at most five.
+no extra packs took 5 or 6. The slowest mix that was found took 4.5 times as long as with none.
+slow/extra_packs.py checks that it's at most five.
 
 **Some requests can still stop a long commit.** Other writes wait for a commit, but after 10 seconds
 they go first, and it's refused with 503 and changes nothing. A manager's writes can do that, even ones
