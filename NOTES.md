@@ -1,10 +1,5 @@
 # Notes
 
-## Open questions for the owner
-- May an adjustment be lowered to more than its line now orders? The manager still can't go past an
-  order, so one of 6 whose order has shrunk to 2 can be lowered only to 2 or less, and one whose line
-  has gone can only be removed.
-
 ## What must always hold
 1. The paid and the free units that go on the vans never come to more than the stock.
 2. A shop gets exactly the free goods that its supplied quantity earns.
@@ -53,7 +48,8 @@
   nothing and may be loose units. A price is all that the shop pays, so it includes any tax.
 - A shop is charged at the commit. It may pay ahead, which adds to its credit.
 - An upload with any mistake saves nothing, and the reply names the field.
-- The manager can't go past an order or a credit limit.
+- The manager can't go past a credit limit, or past the order as it stands, even to lower an
+  adjustment. So one whose line has gone can only be removed.
 - An adjusted line is dealt before all others, and the rest is shared again. A new or raised quantity
   is refused unless it can be met in full without taking a pack from another adjusted line, both as
   the orders stand and with every adjustment at its full quantity, even if its line has shrunk or gone.
