@@ -10,22 +10,18 @@ import server/scenarios {
 import server/two_worlds
 import ./catalog { Offer }
 import ./evening { OrderLine }
+import ./scenes/steps {
+  Staffed, adjust, all_back, approval_of, books, close_and_review, commit, cuts_in, hire, log_in,
+  monday, order, order_oil, packs_in, planned, replace_meera, review, run_evening, save_route,
+  save_shop, set_up_depot, set_up_oil_and_tea, six_each, soap, soap_orders, stock_up, take_orders,
+  try_login, tuesday, upload,
+}
 
 with scenarios
 
 fn with_server(scene: fn()) {
   scenarios.run(main, settings: ["MANAGER_NAME=meera", "MANAGER_PASSWORD=meera password"], scene)
 }
-
-fn try_login(name: Str) -> Reply {
-  anonymous().post("/login", "name={name}&password={name}+password", :form)
-}
-
-fn log_in(name: Str) -> TestClient { as_user(name).with_login(try_login(name)) }
-
-// Twelve units in a pack at Rs 120, and one free with every twelve.
-const soap =
-  `{"name":"Soap","pack_size":12,"pack_price":120,"offer":{"buy":12,"free":1,"gift":"soap"}}`
 
 test "the manager saves a product, whose pack size is then fixed" {
   with_server(() => {
@@ -50,12 +46,6 @@ test "a product needs a real price, pack and gift" {
     reply = log_in("meera").put("/products/soap", soap.replace(good, bad))
     expect reply.status() == 400 and reply.text_at("field") == field
   })
-}
-
-// Adds a salesperson, and returns their id.
-fn hire(manager: TestClient, name: Str) -> Text {
-  form = json.object().put("name", name).put("password", "{name} password").finish()
-  manager.post("/salespeople", form).text_at("id")
 }
 
 test "the manager adds a salesperson, shuts them out and lets them back in" {
@@ -117,35 +107,6 @@ test "products are listed a page at a time" {
     expect first.int_at("products.size") == 1 and first.text_at("products.0.code") == "bar"
     expect meera.get("/products?from={first.text_at("next")}").text_at("products.0.code") == "soap"
   })
-}
-
-fn save_shop(manager: TestClient, code: Str, route: Str, stop: Int, credit_limit: Int) -> Reply {
-  form = json.object().put("name", "{code} stores").put("route", route).put("stop", stop)
-  manager.put("/shops/{code}", form.put("credit_limit", credit_limit).finish())
-}
-
-fn save_route(manager: TestClient, code: Str, salesperson: Str, van: Str) -> Reply {
-  manager.put(
-    "/routes/{code}",
-    json.object().put("salesperson", salesperson).put("van", van).finish(),
-  )
-}
-
-data Staffed { meera: TestClient, ravi: TestClient, sita: TestClient }
-
-// Ravi sells to Anand and Bala in the north, and Sita to Chand in the south. Each shop has Rs
-// 10,000 of credit, and there are this many units of soap.
-fn set_up_depot(stock: Int) -> Staffed {
-  meera = log_in("meera")
-  expect save_route(meera, "north", hire(meera, "ravi"), "van-1").status() == 200
-  expect save_route(meera, "south", hire(meera, "sita"), "van-2").status() == 200
-  for (code, route, stop) in [("anand", "north", 2), ("bala", "north", 1), ("chand", "south", 1)] {
-    expect save_shop(meera, code, route, stop, 10_000).status() == 200
-  }
-
-  expect meera.put("/products/soap", soap).status() == 200
-  expect meera.post("/products/soap/stock", "\{\"units\":{stock}}").status() == 200
-  Staffed { meera, ravi: log_in("ravi"), sita: log_in("sita") }
 }
 
 test "a salesperson sees only the shops on their routes" {
@@ -222,22 +183,6 @@ test "charges and payments move a shop's credit, and editing the shop keeps its 
   })
 }
 
-const monday = "/evenings/2027-03-01"
-const tuesday = "/evenings/2027-03-02"
-
-// An upload in which each of these shops orders that many packs of soap.
-fn soap_orders(wanted: [(Str, Int)]) -> Text {
-  listed = wanted.map(((shop, packs)) => {
-    "\{\"shop\":\"{shop}\",\"lines\":[\{\"product\":\"soap\",\"packs\":{packs}}]}"
-  })
-
-  "\{\"orders\":[{listed.join(",")}]}"
-}
-
-fn order(client: TestClient, evening: Str, wanted: [(Str, Int)]) -> Reply {
-  client.post("{evening}/orders", soap_orders(wanted))
-}
-
 test "one evening is under way at a time, and takes orders only while it's open" {
   with_server(() => {
     Staffed { meera, ravi, .. } = set_up_depot(0)
@@ -292,24 +237,6 @@ test "an upload with a mistake saves nothing, and says where the mistake is" {
   })
 }
 
-// The packs of its first product that each shop gets.
-fn packs_in(reply: Reply) -> List<Int> {
-  List.filled_by(
-    reply.int_at("deliveries.size"),
-    at => reply.int_at("deliveries.{at}.items.0.packs"),
-  )
-}
-
-// Anand orders 9 packs of soap, Bala 9 with credit for only 2, and Chand 1.
-fn take_orders(stock: Int) -> Staffed {
-  staff = set_up_depot(stock)
-  expect save_shop(staff.meera, "bala", "north", 1, 300).status() == 200
-  expect staff.meera.post("{monday}/open", "").status() == 200
-  expect order(staff.ravi, monday, [("anand", 9), ("bala", 9)]).status() == 200
-  expect order(staff.sita, monday, [("chand", 1)]).status() == 200
-  staff
-}
-
 test "the plan shares the stock, recounts the free goods and explains each cut" {
   with_server(() => {
     Staffed { meera, ravi, .. } = take_orders(stock: 100)
@@ -337,15 +264,6 @@ test "the plan shares the stock, recounts the free goods and explains each cut" 
       "5 free_goods: Too little was left for another pack and the free goods that it earns. Soap had"
         + " 103 in stock and 228 on order, in units: 84 went to paid packs and 7 to offers.",
     ]
-  })
-}
-
-// The cuts to the first product of one delivery.
-fn cuts_in(reply: Reply, delivery: Int) -> List<Text> {
-  cuts = "deliveries.{delivery}.items.0.cuts"
-  List.filled_by(reply.int_at("{cuts}.size"), at => {
-    cut = "{cuts}.{at}"
-    "{reply.int_at("{cut}.packs")} {reply.text_at("{cut}.reason")}: {reply.text_at("{cut}.explanation")}"
   })
 }
 
@@ -379,19 +297,6 @@ test "the plan is the same whoever uploads first" {
 
     expect plans.size == 1
   })
-}
-
-// Uploads one order for each of these shops, with its lines in the order given.
-fn upload(client: TestClient, wanted: [(Str, List<OrderLine>)]) {
-  listed =
-    wanted.map(((shop, lines)) => json.object().put("shop", shop).put("lines", lines).finish())
-  expect client.post("{monday}/orders", "\{\"orders\":[{listed.join(",")}]}").status() == 200
-}
-
-fn stock_up(manager: TestClient, code: Str, pack_size: Int, price: Int, offer: Offer?, stock: Int) {
-  form = json.object().put("name", code).put("pack_size", pack_size).put("pack_price", price)
-  expect manager.put("/products/{code}", form.put("offer", offer).finish()).status() == 200
-  expect manager.post("/products/{code}/stock", "\{\"units\":{stock}}").status() == 200
 }
 
 // Every run is on a new server. Monday's lots give the comb to Chand, and Bala's credit to its oil.
@@ -517,27 +422,6 @@ test "when uploads race the close, the plan has just those that were acknowledge
   })
 }
 
-// The body of a commit of the plan that this page is from.
-fn approval_of(page: Reply) -> Text {
-  json.object().put("revision", page.text_at("revision")).finish()
-}
-
-// The same for the plan as it is now.
-fn review(manager: TestClient, evening: Str) -> Text { approval_of(manager.get("{evening}/plan")) }
-
-fn close_and_review(manager: TestClient, evening: Str) -> Text {
-  expect manager.post("{evening}/close", "").status() == 200
-  review(manager, evening)
-}
-
-// The stock of soap, and what Anand owes.
-fn books(manager: TestClient) -> (Int, Text) {
-  (
-    manager.get("/products").int_at("products.0.stock"),
-    manager.get("/shops").json_at("shops.0.owes"),
-  )
-}
-
 test "a commit takes the stock, charges the shops and ends the evening for good" {
   with_server(() => {
     Staffed { meera, ravi, .. } = take_orders(stock: 100)
@@ -660,10 +544,6 @@ test "whatever fails, a commit is saved whole or not at all, and a retry doesn't
   })
 }
 
-fn commit(manager: TestClient, evening: Str) {
-  expect manager.post("{evening}/commit", close_and_review(manager, evening)).status() == 200
-}
-
 test "what's committed is what was shown, even after a power cut and new prices" {
   with_server(() => {
     Staffed { meera, ravi, sita } = take_orders(stock: 100)
@@ -704,29 +584,6 @@ test "a shorted shop keeps its favor when it's edited, pays and is charged, and 
   })
 }
 
-// Oil and tea are sold singly at Rs 10. There's plenty of tea, and no oil. Returns the manager.
-fn set_up_oil_and_tea() -> TestClient {
-  meera = set_up_depot(0).meera
-  stock_up(meera, "oil", 1, 10, none, stock: 0)
-  stock_up(meera, "tea", 1, 10, none, stock: 999)
-  meera
-}
-
-// Adds this much oil, and commits the next evening with these orders, each of a shop, a product and
-// its packs. A shop's later order replaces its earlier one. Returns what each shop gets.
-fn run_evening(meera: TestClient, oil: Int, wanted: [(Str, Str, Int)]) -> List<Int> {
-  evening = "/evenings/2027-03-0{meera.get("/evenings").int_at("committed.size") + 1}"
-  stock_up(meera, "oil", 1, 10, none, stock: oil)
-  expect meera.post("{evening}/open", "").status() == 200
-  for (shop, product, packs) in wanted {
-    sent = soap_orders([(shop, packs)]).replace("soap", product)
-    expect meera.post("{evening}/orders", sent).status() == 200
-  }
-
-  commit(meera, evening)
-  packs_in(meera.get("{evening}/deliveries"))
-}
-
 // Anand gets none of these packs of oil, and orders only tea the next time.
 fn short_anand(packs: Int) -> TestClient {
   meera = set_up_oil_and_tea()
@@ -734,8 +591,6 @@ fn short_anand(packs: Int) -> TestClient {
   expect run_evening(meera, oil: 0, [("anand", "tea", 1)]) == [1]
   meera
 }
-
-const six_each: List<(Str, Str, Int)> = [("anand", "oil", 6), ("bala", "oil", 6)]
 
 test "a shortage outlasts an order without its product, an edit of the shop and a restart" {
   with_server(() => {
@@ -815,12 +670,6 @@ test "a van's list has its paid and free goods, and its drops in order" {
       == `{"product":"soap","name":"Soap","packs":0,"free_units":6,"units":6}`
     expect books(meera) == (3, "840.00")
   })
-}
-
-// Fixes a line of a shop's order on Monday.
-fn adjust(manager: TestClient, shop: Str, packs: Int, product: Str = "soap") -> Reply {
-  form = json.object().put("packs", packs).put("note", "Kept for a wedding.").finish()
-  manager.put("{monday}/adjustments/{shop}/{product}", form)
 }
 
 test "the rest is shared again around an adjustment, and free goods follow it" {
@@ -1078,10 +927,6 @@ const van_returns = "/evenings/2027-03-01/vans/van-1/returns"
 
 const some_back = `{"note":"Wet.","lines":[{"product":"tea","refused":1},`
   + `{"product":"soap","refused":1,"damaged":1}]}`
-
-fn all_back(reason: Str) -> Text {
-  json.object().put("note", "All.").put("all", reason).finish()
-}
 
 test "a return is settled once, at its evening's prices and offers, and leaves the history alone" {
   with_server(() => {
@@ -1484,19 +1329,6 @@ fn order_scarce_oil(stock: Int) -> TestClient {
   meera
 }
 
-fn order_oil(client: TestClient, shop: Str, packs: Int) {
-  upload(client, [(shop, [OrderLine { product: "oil", packs }])])
-}
-
-// What each shop gets of its first product in Monday's plan, and its cuts.
-fn planned(manager: TestClient) -> List<Text> {
-  plan = manager.get("{monday}/plan")
-  List.filled_by(plan.int_at("deliveries.size"), at => {
-    cuts = cuts_in(plan, at).map(cut => ", cut {cut.cut(':').0}")
-    "{packs_in(plan)[at]}{cuts.join("")}"
-  })
-}
-
 test "a shop with 2 extra packs gets three for another's one" {
   with_server(() => {
     (stock, anand, bala) = each((12, 9, 3), (7, 5, 2), (2, 1, 1))
@@ -1617,11 +1449,6 @@ test "extra packs don't take a shop past one that was shorted, unless it was sho
     expect run_evening(meera, oil: 12, ten_each) == [6, 6]
     expect run_evening(meera, oil: 12, ten_each) == [8, 4]
   })
-}
-
-// Restarts the server with Nina in Meera's place.
-fn replace_meera() {
-  start(["MANAGER_NAME=nina", "MANAGER_PASSWORD=nina password", "SHUT_OUT_MANAGER=meera"])
 }
 
 fn is_shut_out(client: TestClient, name: Str) -> Bool {

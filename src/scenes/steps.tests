@@ -1,0 +1,200 @@
+// The steps and the set-ups that the scenes in this folder share. A scene runs the real server on a
+// simulated network, disk and clock.
+import json
+import server/scenarios { Reply, TestClient, anonymous, as_user, start }
+import /src/catalog { Offer }
+import /src/evening { OrderLine }
+
+pub fn try_login(name: Str) -> Reply {
+  anonymous().post("/login", "name={name}&password={name}+password", :form)
+}
+
+pub fn log_in(name: Str) -> TestClient { as_user(name).with_login(try_login(name)) }
+
+// Adds a salesperson, and returns their id.
+pub fn hire(manager: TestClient, name: Str) -> Text {
+  form = json.object().put("name", name).put("password", "{name} password").finish()
+  manager.post("/salespeople", form).text_at("id")
+}
+
+// Twelve units in a pack at Rs 120, and one free with every twelve.
+pub const soap =
+  `{"name":"Soap","pack_size":12,"pack_price":120,"offer":{"buy":12,"free":1,"gift":"soap"}}`
+
+pub fn stock_up(
+  manager: TestClient,
+  code: Str,
+  pack_size: Int,
+  price: Int,
+  offer: Offer?,
+  stock: Int,
+) {
+  form = json.object().put("name", code).put("pack_size", pack_size).put("pack_price", price)
+  expect manager.put("/products/{code}", form.put("offer", offer).finish()).status() == 200
+  expect manager.post("/products/{code}/stock", "\{\"units\":{stock}}").status() == 200
+}
+
+pub fn save_route(manager: TestClient, code: Str, salesperson: Str, van: Str) -> Reply {
+  manager.put(
+    "/routes/{code}",
+    json.object().put("salesperson", salesperson).put("van", van).finish(),
+  )
+}
+
+pub fn save_shop(
+  manager: TestClient,
+  code: Str,
+  route: Str,
+  stop: Int,
+  credit_limit: Int,
+) -> Reply {
+  form = json.object().put("name", "{code} stores").put("route", route).put("stop", stop)
+  manager.put("/shops/{code}", form.put("credit_limit", credit_limit).finish())
+}
+
+pub data Staffed { meera: TestClient, ravi: TestClient, sita: TestClient }
+
+// Ravi sells to Anand and Bala in the north, and Sita to Chand in the south. Each shop has Rs
+// 10,000 of credit, and there are this many units of soap.
+pub fn set_up_depot(stock: Int) -> Staffed {
+  meera = log_in("meera")
+  expect save_route(meera, "north", hire(meera, "ravi"), "van-1").status() == 200
+  expect save_route(meera, "south", hire(meera, "sita"), "van-2").status() == 200
+  for (code, route, stop) in [("anand", "north", 2), ("bala", "north", 1), ("chand", "south", 1)] {
+    expect save_shop(meera, code, route, stop, 10_000).status() == 200
+  }
+
+  expect meera.put("/products/soap", soap).status() == 200
+  expect meera.post("/products/soap/stock", "\{\"units\":{stock}}").status() == 200
+  Staffed { meera, ravi: log_in("ravi"), sita: log_in("sita") }
+}
+
+// The stock of soap, and what Anand owes.
+pub fn books(manager: TestClient) -> (Int, Text) {
+  (
+    manager.get("/products").int_at("products.0.stock"),
+    manager.get("/shops").json_at("shops.0.owes"),
+  )
+}
+
+pub const monday = "/evenings/2027-03-01"
+pub const tuesday = "/evenings/2027-03-02"
+
+// An upload in which each of these shops orders that many packs of soap.
+pub fn soap_orders(wanted: [(Str, Int)]) -> Text {
+  listed = wanted.map(((shop, packs)) => {
+    "\{\"shop\":\"{shop}\",\"lines\":[\{\"product\":\"soap\",\"packs\":{packs}}]}"
+  })
+
+  "\{\"orders\":[{listed.join(",")}]}"
+}
+
+pub fn order(client: TestClient, evening: Str, wanted: [(Str, Int)]) -> Reply {
+  client.post("{evening}/orders", soap_orders(wanted))
+}
+
+// Uploads one order for each of these shops, with its lines in the order given.
+pub fn upload(client: TestClient, wanted: [(Str, List<OrderLine>)]) {
+  listed =
+    wanted.map(((shop, lines)) => json.object().put("shop", shop).put("lines", lines).finish())
+  expect client.post("{monday}/orders", "\{\"orders\":[{listed.join(",")}]}").status() == 200
+}
+
+pub fn order_oil(client: TestClient, shop: Str, packs: Int) {
+  upload(client, [(shop, [OrderLine { product: "oil", packs }])])
+}
+
+// Fixes a line of a shop's order on Monday.
+pub fn adjust(manager: TestClient, shop: Str, packs: Int, product: Str = "soap") -> Reply {
+  form = json.object().put("packs", packs).put("note", "Kept for a wedding.").finish()
+  manager.put("{monday}/adjustments/{shop}/{product}", form)
+}
+
+// The body of a commit of the plan that this page is from.
+pub fn approval_of(page: Reply) -> Text {
+  json.object().put("revision", page.text_at("revision")).finish()
+}
+
+// The same for the plan as it is now.
+pub fn review(manager: TestClient, evening: Str) -> Text {
+  approval_of(manager.get("{evening}/plan"))
+}
+
+pub fn close_and_review(manager: TestClient, evening: Str) -> Text {
+  expect manager.post("{evening}/close", "").status() == 200
+  review(manager, evening)
+}
+
+pub fn commit(manager: TestClient, evening: Str) {
+  expect manager.post("{evening}/commit", close_and_review(manager, evening)).status() == 200
+}
+
+pub fn all_back(reason: Str) -> Text {
+  json.object().put("note", "All.").put("all", reason).finish()
+}
+
+// The packs of its first product that each shop gets.
+pub fn packs_in(reply: Reply) -> List<Int> {
+  List.filled_by(
+    reply.int_at("deliveries.size"),
+    at => reply.int_at("deliveries.{at}.items.0.packs"),
+  )
+}
+
+// The cuts to the first product of one delivery.
+pub fn cuts_in(reply: Reply, delivery: Int) -> List<Text> {
+  cuts = "deliveries.{delivery}.items.0.cuts"
+  List.filled_by(reply.int_at("{cuts}.size"), at => {
+    cut = "{cuts}.{at}"
+    "{reply.int_at("{cut}.packs")} {reply.text_at("{cut}.reason")}: {reply.text_at("{cut}.explanation")}"
+  })
+}
+
+// What each shop gets of its first product in Monday's plan, and its cuts.
+pub fn planned(manager: TestClient) -> List<Text> {
+  plan = manager.get("{monday}/plan")
+  List.filled_by(plan.int_at("deliveries.size"), at => {
+    cuts = cuts_in(plan, at).map(cut => ", cut {cut.cut(':').0}")
+    "{packs_in(plan)[at]}{cuts.join("")}"
+  })
+}
+
+// Anand orders 9 packs of soap, Bala 9 with credit for only 2, and Chand 1.
+pub fn take_orders(stock: Int) -> Staffed {
+  staff = set_up_depot(stock)
+  expect save_shop(staff.meera, "bala", "north", 1, 300).status() == 200
+  expect staff.meera.post("{monday}/open", "").status() == 200
+  expect order(staff.ravi, monday, [("anand", 9), ("bala", 9)]).status() == 200
+  expect order(staff.sita, monday, [("chand", 1)]).status() == 200
+  staff
+}
+
+// Oil and tea are sold singly at Rs 10. There's plenty of tea, and no oil. Returns the manager.
+pub fn set_up_oil_and_tea() -> TestClient {
+  meera = set_up_depot(0).meera
+  stock_up(meera, "oil", 1, 10, none, stock: 0)
+  stock_up(meera, "tea", 1, 10, none, stock: 999)
+  meera
+}
+
+// Adds this much oil, and commits the next evening with these orders, each of a shop, a product and
+// its packs. A shop's later order replaces its earlier one. Returns what each shop gets.
+pub fn run_evening(meera: TestClient, oil: Int, wanted: [(Str, Str, Int)]) -> List<Int> {
+  evening = "/evenings/2027-03-0{meera.get("/evenings").int_at("committed.size") + 1}"
+  stock_up(meera, "oil", 1, 10, none, stock: oil)
+  expect meera.post("{evening}/open", "").status() == 200
+  for (shop, product, packs) in wanted {
+    sent = soap_orders([(shop, packs)]).replace("soap", product)
+    expect meera.post("{evening}/orders", sent).status() == 200
+  }
+
+  commit(meera, evening)
+  packs_in(meera.get("{evening}/deliveries"))
+}
+
+pub const six_each: List<(Str, Str, Int)> = [("anand", "oil", 6), ("bala", "oil", 6)]
+
+// Restarts the server with Nina in Meera's place.
+pub fn replace_meera() {
+  start(["MANAGER_NAME=nina", "MANAGER_PASSWORD=nina password", "SHUT_OUT_MANAGER=meera"])
+}
