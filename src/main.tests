@@ -1,13 +1,9 @@
 // These tests run the real server on a simulated network, disk and clock.
-import json
 import random
 import tasks
-import server/access_test { Customer }
-import server/request_search
 import server/scenarios {
   Reply, TestClient, anonymous, as_user, kill, power_loss, run_command, start, wait,
 }
-import server/two_worlds
 import ./catalog { Offer }
 import ./evening { OrderLine }
 import ./scenes/steps {
@@ -19,168 +15,8 @@ import ./scenes/steps {
 
 with scenarios
 
-fn with_server(scene: fn()) {
+pub fn with_server(scene: fn()) {
   scenarios.run(main, settings: ["MANAGER_NAME=meera", "MANAGER_PASSWORD=meera password"], scene)
-}
-
-test "the manager saves a product, whose pack size is then fixed" {
-  with_server(() => {
-    meera = log_in("meera")
-    expect anonymous().put("/products/soap", soap).status() == 401
-    expect meera.put("/products/soap", soap).int_at("stock") == 0
-    expect meera.put("/products/soap", soap.replace("120", "99.5")).json_at("pack_price") == "99.50"
-    expect meera.put("/products/soap", soap.replace(`size":12`, `size":6`)).status() == 409
-  })
-}
-
-test "a product needs a real price, pack and gift" {
-  with_server(() => {
-    (good, bad, field) = each(
-      ("120", "0", "pack_price"),
-      ("120", "1.005", "pack_price"),
-      (`size":12`, `size":0`, "pack_size"),
-      (`buy":12`, `buy":0`, "offer.buy"),
-      (`"soap"`, `"comb"`, "offer.gift"),
-    )
-
-    reply = log_in("meera").put("/products/soap", soap.replace(good, bad))
-    expect reply.status() == 400 and reply.text_at("field") == field
-  })
-}
-
-test "the manager adds a salesperson, shuts them out and lets them back in" {
-  with_server(() => {
-    meera = log_in("meera")
-    id = hire(meera, "ravi")
-    ravi = log_in("ravi")
-    expect ravi.put("/products/soap", soap).status() == 403
-
-    expect meera.post("/salespeople/{id}/disable", "").status() == 204
-    expect ravi.post("/logout", "").status() == 401
-    listed = meera.get("/salespeople")
-    expect listed.int_at("salespeople.size") == 1
-    expect listed.json_at("salespeople.0.disabled") == "true"
-
-    expect meera.put("/salespeople/{id}/password", `{"password":"ravi password"}`).status() == 204
-    change = `{"old_password":"ravi password","password":"only ravi knows"}`
-    expect log_in("ravi").put("/me/password", change).status() == 200
-    expect anonymous().post("/login", `{"name":"ravi","password":"ravi password"}`).status() == 401
-  })
-}
-
-// Restarts the server with this manager's name and password among its settings.
-fn start_with_manager(name: Str) {
-  start(["MANAGER_NAME={name}", "MANAGER_PASSWORD={name} password"])
-}
-
-test "the managers are listed, to managers alone" {
-  with_server(() => {
-    _ = hire(log_in("meera"), "ravi")
-    start_with_manager("nina")
-    ids = ["meera", "nina"].map(name => try_login(name).text_at("id"))
-    expect log_in("nina").get("/managers").body
-      == "\{\"managers\":[\{\"id\":\"{ids[0]}\",\"name\":\"meera\",\"disabled\":false},"
-        + "\{\"id\":\"{ids[1]}\",\"name\":\"nina\",\"disabled\":false}]}"
-    expect log_in("ravi").get("/managers").status() == 403
-    expect anonymous().get("/managers").status() == 401
-  })
-}
-
-test "stock is received and written off, but never below nothing" {
-  with_server(() => {
-    meera = log_in("meera")
-    expect meera.post("/products/soap/stock", `{"units":5}`).status() == 404
-    _ = meera.put("/products/soap", soap)
-    expect meera.post("/products/soap/stock", `{"units":50}`).int_at("stock") == 50
-    expect meera.post("/products/soap/stock", `{"units":-8}`).int_at("stock") == 42
-    expect meera.post("/products/soap/stock", `{"units":-43}`).status() == 409
-    expect meera.post("/products/soap/stock", `{"units":9223372036854775807}`).status() == 409
-    expect meera.put("/products/soap", soap).int_at("stock") == 42
-  })
-}
-
-test "products are listed a page at a time" {
-  with_server(() => {
-    meera = log_in("meera")
-    for code in ["soap", "bar"] { _ = meera.put("/products/{code}", soap) }
-    first = meera.get("/products?limit=1")
-    expect first.int_at("products.size") == 1 and first.text_at("products.0.code") == "bar"
-    expect meera.get("/products?from={first.text_at("next")}").text_at("products.0.code") == "soap"
-  })
-}
-
-test "a salesperson sees only the shops on their routes" {
-  with_server(() => {
-    Staffed { meera, ravi, sita } = set_up_depot(0)
-    expect [meera, ravi, sita].map(who => who.get("/shops").int_at("shops.size")) == [3, 2, 1]
-    expect [meera, ravi, sita].map(who => who.get("/routes").int_at("routes.size")) == [2, 1, 1]
-    expect save_shop(meera, "bala", "south", 2, 0).status() == 200
-    expect [ravi, sita].map(who => who.get("/shops").int_at("shops.size")) == [1, 2]
-
-    expect save_shop(meera, "dev", "west", 1, 0).text_at("field") == "route"
-    expect save_route(meera, "west", "nobody", "van-1").text_at("field") == "salesperson"
-  })
-}
-
-// Saves a product or a shop, under this code and name.
-fn save_named(manager: TestClient, kind: Str, code: Str, name: Str) -> Reply {
-  form = json.object().put("name", name)
-  manager.put("/{kind}/{code}", match kind {
-    "products" => form.put("pack_size", 12).put("pack_price", 10).finish()
-    else => form.put("route", "north").put("stop", 1).put("credit_limit", 0).finish()
-  })
-}
-
-test "a blank name saves nothing, and the reply names the field" {
-  with_server(() => {
-    meera = take_orders(stock: 100).meera
-    approval = review(meera, monday)
-    (kind, known) = each(("products", "soap"), ("shops", "anand"))
-    for code in [known, "new"] {
-      for name in ["   ", "\t"] {
-        reply = save_named(meera, kind, code, name)
-        expect reply.status() == 400 and reply.text_at("field") == "name"
-      }
-    }
-
-    expect review(meera, monday) == approval
-    expect save_named(meera, kind, "new", " Oil ").text_at("name") == " Oil "
-  })
-}
-
-const name_parts: List<Str> = [" ", "\t", "\r\n", "\u{a0}", "\u{3000}", "\u{200b}", "a", "च"]
-type NamePart = Int where 0 <= it < 8
-
-test "a name is accepted just if there's something in it to read" (picks: [NamePart?; 3]) {
-  with_server(() => {
-    meera = set_up_depot(0).meera
-    name = picks.filter_map(at => name_parts[try at]).join("")
-    is_legible = name.contains("a") or name.contains("च")
-    for kind in ["products", "shops"] {
-      reply = save_named(meera, kind, "new", name)
-      expect (reply.status(), reply.text_at(if is_legible { "name" } else { "field" }))
-        == if is_legible { (200, name) } else { (400, "name") }
-    }
-
-    if not is_legible {
-      form = json.object().put("name", name).put("password", "a long password").finish()
-      reply = meera.post("/salespeople", form)
-      expect reply.status() == 400 and reply.text_at("error") == "bad_name"
-    }
-  })
-}
-
-test "charges and payments move a shop's credit, and editing the shop keeps its debt" {
-  with_server(() => {
-    meera = set_up_depot(0).meera
-    expect meera.post("/shops/anand/charges", `{"amount":900.5}`).json_at("credit_left")
-      == "9099.50"
-    lowered = save_shop(meera, "anand", "north", 2, 500)
-    expect lowered.json_at("owes") == "900.50" and lowered.json_at("credit_left") == "0.00"
-    expect meera.post("/shops/anand/payments", `{"amount":1000}`).json_at("credit_left") == "599.50"
-    expect meera.post("/shops/anand/payments", `{"amount":-1}`).status() == 400
-    expect meera.post("/shops/anand/payments", `{"amount":1000000000}`).status() == 409
-  })
 }
 
 test "one evening is under way at a time, and takes orders only while it's open" {
@@ -1451,153 +1287,6 @@ test "extra packs don't take a shop past one that was shorted, unless it was sho
   })
 }
 
-fn is_shut_out(client: TestClient, name: Str) -> Bool {
-  login = try_login(name)
-  client.get("/shops").status() == 401
-    and client.post("/products/soap/stock", `{"units":1}`).status() == 401
-    and login.status() == 403
-    and login.text_at("error") == "shut_out"
-}
-
-// Each manager's name, and whether they're shut out.
-fn managers_seen_by(manager: TestClient) -> List<Text> {
-  reply = manager.get("/managers")
-  List.filled_by(reply.int_at("managers.size"), at => {
-    "{reply.text_at("managers.{at}.name")} {reply.json_at("managers.{at}.disabled")}"
-  })
-}
-
-test "a manager is shut out at a start, and a new one finishes their evening" {
-  with_server(() => {
-    Staffed { meera, ravi, .. } = take_orders(stock: 100)
-    other_session = log_in("meera")
-    expect adjust(meera, "anand", 3).status() == 200
-    paths = ["orders", "adjustments", "plan"].map(part => "{monday}/{part}")
-    shown = paths.map(path => meera.get(path).body)
-
-    replace_meera()
-    expect is_shut_out(meera, "meera") and is_shut_out(other_session, "meera")
-    nina = log_in("nina")
-    expect paths.map(path => nina.get(path).body) == shown
-    commit(nina, monday)
-    expect packs_in(ravi.get("{monday}/deliveries")) == [3, 2]
-    expect managers_seen_by(nina) == ["meera true", "nina false"]
-    expect ravi.get("/managers").status() == 403
-  })
-}
-
-test "what a manager committed outlasts them, but their stored replies aren't sent again" {
-  with_server(() => {
-    meera = take_orders(stock: 100).meera
-    approval = close_and_review(meera, monday)
-    retrying = meera.with_header("idempotency-key", "commit-1")
-    expect retrying.post("{monday}/commit", approval).status() == 200
-    paths: List<Text> = ["/evenings", monday, "{monday}/deliveries", "{monday}/vans/van-1"]
-    shown = paths.map(path => meera.get(path).body)
-
-    replace_meera()
-    expect retrying.post("{monday}/commit", approval).status() == 401
-    nina = log_in("nina")
-    expect paths.map(path => nina.get(path).body) == shown
-  })
-}
-
-test "no later start lets a manager back, and naming them again is harmless" {
-  with_server(() => {
-    meera = log_in("meera")
-    replace_meera()
-    power_loss()
-    start([
-      "MANAGER_NAME={each("meera", "Meera")}",
-      "MANAGER_PASSWORD=meera password",
-      "SHUT_OUT_MANAGER={each("", "meera", "MEERA")}",
-    ])
-
-    expect is_shut_out(meera, "meera")
-    expect managers_seen_by(log_in("nina")) == ["meera true", "nina false"]
-  })
-}
-
-test "no request shuts out or restores a manager" {
-  with_server(() => {
-    meera = log_in("meera")
-    replace_meera()
-    start_with_manager("omar")
-    nina = log_in("nina")
-    for at in 0..3 {
-      account = "/salespeople/{nina.get("/managers").text_at("managers.{at}.id")}"
-      expect nina.post("{account}/disable", "").status() == 403
-      expect nina.put("{account}/password", `{"password":"meera password"}`).status() == 403
-    }
-
-    expect nina.post("/salespeople", `{"name":"meera","password":"meera password"}`).status() == 409
-    expect is_shut_out(meera, "meera")
-    expect managers_seen_by(nina) == ["meera true", "nina false", "omar false"]
-  })
-}
-
-test "a start that would shut out the last manager, or someone else, says why and fails" {
-  with_server(() => {
-    _ = hire(log_in("meera"), "ravi")
-    replace_meera()
-    (nina, ravi) = (log_in("nina"), log_in("ravi"))
-    (name, reason) = each(
-      ("nina", "no manager would be left"),
-      ("ravi", "isn't a manager's name"),
-      ("nobody", "isn't a manager's name"),
-    )
-
-    kill()
-    refused = run_command("SHUT_OUT_MANAGER={name}")
-    expect refused.exit_code == 2 and refused.stderr.contains(reason)
-
-    start(["SHUT_OUT_MANAGER="])
-    expect [nina, ravi, log_in("nina"), log_in("ravi")].all(it => it.get("/shops").status() == 200)
-    expect managers_seen_by(nina) == ["meera true", "nina false"]
-  })
-}
-
-test "the only manager stays if their successor can't be added" {
-  with_server(() => {
-    meera = log_in("meera")
-    _ = hire(meera, "ravi")
-    kill()
-    successor = each("MANAGER_NAME=nina MANAGER_PASSWORD=short", "MANAGER_NAME=ravi")
-    refused = run_command("{successor} SHUT_OUT_MANAGER=meera")
-    expect refused.exit_code == 2 and refused.stderr.contains("no manager would be left")
-
-    start([])
-    expect managers_seen_by(meera) == ["meera false"]
-  })
-}
-
-test "a manager whose name is an email address can be shut out" {
-  with_server(() => {
-    start_with_manager("omar@example.com")
-    omar = log_in("omar@example.com")
-    start(["SHUT_OUT_MANAGER=omar@example.com"])
-    expect is_shut_out(omar, "omar@example.com")
-  })
-}
-
-test "whatever fails in the start that replaces a manager, it never serves them" {
-  set_time_limit(120s)
-  with_server(() => {
-    meera = log_in("meera")
-    kill()
-    reply = simulate(() => {
-      replace_meera()
-      meera.get("/managers")
-    })
-
-    expect reply.end is not :status(200)
-    expect is_shut_out(meera, "meera")
-
-    // Nina is listed first if the clock was set back before she was added.
-    expect managers_seen_by(log_in("nina")).sorted() == ["meera true", "nina false"]
-  })
-}
-
 test "logins, uploads and withdrawals that race a commit are refused, and the commit passes" {
   with_server(() => {
     ravi = take_orders(stock: 100).ravi
@@ -1614,161 +1303,4 @@ test "logins, uploads and withdrawals that race a commit are refused, and the co
     expect statuses == [403, 409, 200, 409]
     expect packs_in(ravi.get("{monday}/deliveries")) == [4, 2]
   })
-}
-
-// For the tests below, a customer is one salesperson, with a route and a shop that has ordered on
-// an open evening. They find each route by themselves, including any that's added later.
-fn salesperson_with_order(name: Str) -> Customer { salesperson_on(monday, name) }
-
-fn salesperson_on(evening: Str, name: Str) -> Customer {
-  meera = log_in("meera")
-  shop = "{name}-shop"
-  _ = save_route(meera, "{name}-route", hire(meera, name), "van-1")
-  _ = save_shop(meera, shop, "{name}-route", 1, 300)
-  _ = meera.put("/products/soap", soap)
-  _ = meera.post("/products/soap/stock", `{"units":26}`)
-  _ = meera.post("{evening}/open", "")
-  (seller, spare) = (log_in(name), log_in(name))
-  _ = order(seller, evening, [(shop, 1)])
-  _ = seller.delete("{evening}/orders/{shop}")
-  _ = order(seller, evening, [(shop, 3)])
-  adjustment = "{evening}/adjustments/{shop}/soap"
-  _ = meera.put(adjustment, `{"packs":1,"note":"Kept back."}`)
-  _ = meera.delete(adjustment)
-  _ = meera.put(adjustment, `{"packs":2,"note":"Kept back."}`)
-  Customer {
-    people: [seller],
-    staff: [meera],
-    staff_only: [
-      "/managers",
-      "/salespeople/*",
-      "PUT POST /products/*",
-      "PUT /routes/*",
-      "PUT POST /shops/*",
-      "/evenings/:date",
-      "/evenings/:date/open",
-      "/evenings/:date/close",
-      "/evenings/:date/plan",
-      "/evenings/:date/commit",
-      "/evenings/:date/adjustments/*",
-      "/evenings/:date/vans/*",
-      "/evenings/:date/returns/:shop",
-    ],
-    leavers: [(spare, spare.new_request("POST", "/logout", ""))],
-  }
-}
-
-// The same, after that evening has been committed, and a pack has come back.
-fn salesperson_with_delivery(name: Str) -> Customer {
-  evening = if name == access_test.names[0] { monday } else { tuesday }
-  customer = salesperson_on(evening, name)
-  meera = customer.staff[0]
-  _ = meera.get("{evening}/adjustments")
-  commit(meera, evening)
-  return_soap(meera, evening, name)
-  _ = meera.post("/evenings/2027-03-03/open", "")
-  _ = meera.delete("/evenings/2027-03-03")
-  customer
-}
-
-fn return_soap(manager: TestClient, evening: Str, name: Str) {
-  path = "{evening}/returns/{name}-shop"
-  expect manager.put(path, all_back("missed")).status() == 200
-  expect manager.delete(path).status() == 204
-  expect manager.put(path, `{"note":"Wet.","lines":[{"product":"soap","damaged":1}]}`).status()
-    == 200
-}
-
-// Each of these two covers the routes that the other lists as untested.
-test "salespeople are kept apart while orders come in" {
-  set_time_limit(5m)
-  access_test.run(with_server, salesperson_with_order, [
-    :shared("GET /products"),
-    :shared("GET /evenings"),
-    :untested("/evenings/:date/deliveries"),
-    :untested("/evenings/:date/commit"),
-    :untested("/evenings/:date/returns/*"),
-  ])
-}
-
-test "salespeople are kept apart after a commit" {
-  set_time_limit(5m)
-  access_test.run(with_server, salesperson_with_delivery, [
-    :shared("GET /products"),
-    :shared("GET /evenings"),
-    :untested("/evenings/:date/orders/*"),
-  ])
-}
-
-test "no sequence of requests breaks a rule" (seed: request_search.Seed) {
-  set_time_limit(5m)
-  request_search.run(
-    with_server,
-    seed,
-    name => {
-      if name == access_test.names[0] {
-        meera = salesperson_on(monday, "uma").staff[0]
-        commit(meera, monday)
-        return_soap(meera, monday, "uma")
-        _ = meera.post("{tuesday}/open", "")
-        _ = meera.delete(tuesday)
-      }
-
-      customer = salesperson_on(tuesday, name)
-      Customer { ..customer, people: customer.staff + customer.people }
-    },
-    except: ["PUT /me/password"],
-  )
-}
-
-// The access tests above show that a salesperson is refused all of these.
-const managers_writes: List<Str> = [
-  "POST /salespeople",
-  "POST /salespeople/:id/disable",
-  "PUT /salespeople/:id/password",
-  "PUT /products/:code",
-  "POST /products/:code/stock",
-  "PUT /routes/:code",
-  "PUT /shops/:code",
-  "POST /shops/:code/payments",
-  "POST /shops/:code/charges",
-  "POST /evenings/:date/open",
-  "POST /evenings/:date/close",
-  "DELETE /evenings/:date",
-  "POST /evenings/:date/commit",
-  "PUT /evenings/:date/adjustments/:shop/:product",
-  "DELETE /evenings/:date/adjustments/:shop/:product",
-  "PUT /evenings/:date/returns/:shop",
-  "DELETE /evenings/:date/returns/:shop",
-]
-
-// These play a scene with a secret and without it, and compare all that an outsider is sent.
-test "a salesperson can't tell that another has a shop or an order" {
-  set_time_limit(5m)
-  has_ordered = each(false, true)
-  two_worlds.run(with_server, worlds => {
-    Staffed { meera, ravi, sita } = set_up_depot(100)
-    _ = meera.post("{monday}/open", "")
-    _ = order(ravi, monday, [("anand", 9), ("bala", 9)])
-    _ = worlds.secretly(owner: sita, outsiders: [ravi], () => {
-      if has_ordered { return order(sita, monday, [("chand", 9)]) }
-      save_shop(meera, "dev", "south", 2, 500)
-    })
-
-    for shop in ["chand", "dev"] {
-      _ = order(ravi, monday, [(shop, 1)])
-      _ = ravi.delete("{monday}/orders/{shop}")
-    }
-
-    worlds.also_get(["/shops?limit=2", "{monday}/orders?limit=2"])
-  }, except: managers_writes)
-}
-
-test "a salesperson can't tell how the manager has adjusted a plan that isn't committed" {
-  set_time_limit(5m)
-  two_worlds.run(with_server, worlds => {
-    Staffed { meera, ravi, .. } = take_orders(stock: 100)
-    _ = worlds.secretly(owner: meera, outsiders: [ravi], () => adjust(meera, "anand", 1))
-    _ = order(ravi, monday, [("anand", 2)])
-  }, except: managers_writes)
 }
