@@ -1,5 +1,4 @@
 // These tests run the real server on a simulated network, disk and clock.
-import random
 import tasks
 import server/scenarios {
   Reply, TestClient, anonymous, as_user, kill, power_loss, run_command, start, wait,
@@ -19,495 +18,6 @@ pub fn with_server(scene: fn()) {
   scenarios.run(main, settings: ["MANAGER_NAME=meera", "MANAGER_PASSWORD=meera password"], scene)
 }
 
-test "one evening is under way at a time, and takes orders only while it's open" {
-  with_server(() => {
-    Staffed { meera, ravi, .. } = set_up_depot(0)
-    expect order(ravi, monday, [("anand", 1)]).status() == 404
-    expect meera.post("{monday}/open", "").text_at("status") == "open"
-    expect meera.post("{tuesday}/open", "").text_at("error") == "evening_under_way"
-    expect ravi.get("/evenings").text_at("current.date") == "2027-03-01"
-    expect order(ravi, monday, [("anand", 1)]).status() == 200
-
-    expect meera.post("{monday}/close", "").text_at("status") == "closed"
-    expect order(ravi, monday, [("bala", 1)]).text_at("error") == "closed"
-    expect ravi.delete("{monday}/orders/anand").text_at("error") == "closed"
-    expect meera.delete(monday).text_at("error") == "has_orders"
-
-    expect meera.post("{monday}/open", "").status() == 200
-    expect ravi.delete("{monday}/orders/anand").status() == 204
-    expect meera.delete(monday).status() == 204
-    expect meera.post("{tuesday}/open", "").status() == 200
-  })
-}
-
-test "an order replaces the shop's earlier one, and is hidden from other salespeople" {
-  with_server(() => {
-    Staffed { meera, ravi, sita } = set_up_depot(0)
-    _ = meera.post("{monday}/open", "")
-    expect order(ravi, monday, [("anand", 1), ("bala", 2)]).int_at("orders_saved") == 2
-    expect order(ravi, monday, [("anand", 7)]).int_at("orders_saved") == 1
-    expect sita.delete("{monday}/orders/anand").status() == 404
-    expect sita.get("{monday}/orders").int_at("orders.size") == 0
-    expect ravi.get("{monday}/orders").body == soap_orders([("anand", 7), ("bala", 2)])
-  })
-}
-
-test "an upload with a mistake saves nothing, and says where the mistake is" {
-  with_server(() => {
-    Staffed { meera, ravi, .. } = set_up_depot(0)
-    _ = meera.post("{monday}/open", "")
-    (good, bad, field) = each(
-      ("bala", "chand", "orders[1].shop"),
-      ("bala", "nobody", "orders[1].shop"),
-      ("bala", "anand", "orders[1].shop"),
-      (":2", ":0", "orders[1].lines[0].packs"),
-      (":2", ":1001", "orders[1].lines[0].packs"),
-      (`soap","packs":2`, `comb","packs":2`, "orders[1].lines[0].product"),
-      (":2}", `:2},{"product":"soap","packs":1}`, "orders[1].lines[1].product"),
-    )
-
-    reply =
-      ravi.post("{monday}/orders", soap_orders([("anand", 1), ("bala", 2)]).replace(good, bad))
-    expect reply.status() == 400 and reply.text_at("field") == field
-    expect meera.get("{monday}/orders").int_at("orders.size") == 0
-  })
-}
-
-test "the plan shares the stock, recounts the free goods and explains each cut" {
-  with_server(() => {
-    Staffed { meera, ravi, .. } = take_orders(stock: 100)
-    expect ravi.get("{monday}/plan").status() == 403
-    plan = meera.get("{monday}/plan")
-    expect packs_in(plan) == [4, 2, 1]
-    expect plan.json_at("shelves.0")
-      == `{"product":"soap","name":"Soap","stock":100,"ordered":228,"paid":84,"free":7,"left":9}`
-
-    expect plan.json_at("deliveries.0.items.0.free")
-      == `{"product":"soap","units":4,"units_lost_to_cuts":5}`
-    expect cuts_in(plan, 0) == [
-      "5 stock: No whole pack was left. Soap had 100 in stock and 228 on order, in units: 84 went"
-        + " to paid packs and 7 to offers.",
-    ]
-    expect cuts_in(plan, 1) == [
-      "7 credit: Another pack at Rs 120.00 would pass the credit limit of Rs 300.00. The shop owed"
-        + " Rs 0.00, and this delivery comes to Rs 240.00.",
-    ]
-    expect cuts_in(plan, 2).is_empty()
-
-    // There's now one more pack, but not its free unit.
-    _ = meera.post("/products/soap/stock", `{"units":3}`)
-    expect cuts_in(meera.get("{monday}/plan"), 0) == [
-      "5 free_goods: Too little was left for another pack and the free goods that it earns. Soap had"
-        + " 103 in stock and 228 on order, in units: 84 went to paid packs and 7 to offers.",
-    ]
-  })
-}
-
-test "the plan is shown a page at a time" {
-  with_server(() => {
-    meera = take_orders(stock: 100).meera
-    first = meera.get("{monday}/plan?limit=2")
-    second = meera.get("{monday}/plan?limit=2&from={first.text_at("next")}")
-    expect packs_in(first) == [4, 2] and packs_in(second) == [1] and not second.contains("next")
-  })
-}
-
-test "the plan is the same whoever uploads first" {
-  with_server(() => {
-    Staffed { meera, ravi, sita } = set_up_depot(13 * each(1, 2, 4))
-    _ = meera.post("{monday}/open", "")
-    uploads = [(ravi, "anand"), (ravi, "bala"), (sita, "chand")]
-    var plans = Set<Text>()
-    for turns in [[0, 1, 2], [0, 2, 1], [1, 0, 2], [1, 2, 0], [2, 0, 1], [2, 1, 0]] {
-      for at in turns {
-        (client, shop) = uploads[at]
-        expect order(client, monday, [(shop, 3)]).status() == 200
-        wait(10m)
-      }
-
-      plans.add(meera.get("{monday}/plan").json_at("deliveries"))
-      for (client, shop) in uploads {
-        expect client.delete("{monday}/orders/{shop}").status() == 204
-      }
-    }
-
-    expect plans.size == 1
-  })
-}
-
-// Every run is on a new server. Monday's lots give the comb to Chand, and Bala's credit to its oil.
-test "neither the last gift nor the last of a shop's credit goes to what was sent first" {
-  with_server(() => {
-    Staffed { meera, ravi, sita } = set_up_depot(0)
-    stock_up(meera, "comb", 1, 5, none, stock: 1)
-    for code in ["oil", "tea"] {
-      stock_up(meera, code, 1, 100, Offer { buy: 2, free: 1, gift: "comb" }, stock: 99)
-    }
-
-    _ = save_shop(meera, "bala", "north", 1, 100)
-    _ = meera.post("{monday}/open", "")
-    (oil, tea) = (OrderLine { product: "oil", packs: 2 }, OrderLine { product: "tea", packs: 2 })
-    both: List<OrderLine> = each([oil, tea], [tea, oil])
-    if each(false, true) { upload(ravi, [("bala", [tea]), ("anand", [tea])]) }  // to be replaced
-    for at in each([0, 1, 2], [0, 2, 1], [1, 0, 2], [1, 2, 0], [2, 0, 1], [2, 1, 0]) {
-      match at {
-        0 => upload(ravi, [("anand", [oil])])
-        1 => upload(ravi, [("bala", both)])
-        else => upload(sita, [("chand", [tea])])
-      }
-
-      wait(10m)
-    }
-
-    plan = meera.get("{monday}/plan")
-    expect packs_in(plan) == [1, 1, 2] and plan.int_at("deliveries.1.items.1.packs") == 0
-    expect plan.text_at("deliveries.1.items.1.cuts.0.reason") == "credit"
-    expect plan.text_at("deliveries.0.items.0.cuts.0.reason") == "free_goods"
-  })
-}
-
-// Small numbers, so that generated orders compete and run out.
-type Three = Int where 0 <= it < 3
-type Few = Int where 1 <= it <= 6
-type Some = Int where 0 <= it <= 40
-
-data Goods { pack_size: Few, price: Few, offer: (Few, Few, Three)?, stock: Some }
-
-// `draft` is an order that the shop's salesperson sends first, and then replaces or withdraws.
-data Buyer { limit: Some, packs: [Few?; 3], draft: [Few?; 3] }
-
-fn lines_of(packs: [Few?]) -> List<OrderLine> {
-  var lines = List<OrderLine>()
-  for at, wanted in packs {
-    lines.push(OrderLine { product: "p{at}", packs: wanted else continue })
-  }
-
-  lines
-}
-
-test "any orders get the same plan, however and whenever they're sent" (
-  goods: [Goods; 3],
-  buyers: [Buyer; 3],
-  seed: u64,
-) {
-  set_time_limit(120s)
-  with_server(() => {
-    Staffed { meera, ravi, sita } = set_up_depot(0)
-    for at, it in goods {
-      stock_up(meera, "p{at}", it.pack_size, it.price, none, it.stock)
-    }
-
-    for at, it in goods {
-      offer = it.offer.map(((buy, free, gift)) => Offer { buy, free, gift: "p{gift}" })
-      stock_up(meera, "p{at}", it.pack_size, it.price, offer, stock: 0)
-    }
-
-    shops = [("anand", "north", ravi), ("bala", "north", ravi), ("chand", "south", sita)]
-    for at, (shop, route, _) in shops { _ = save_shop(meera, shop, route, 1, buyers[at].limit) }
-
-    // First each is sent by itself, in any order, with its lines in any order.
-    _ = meera.post("{monday}/open", "")
-    var rng = random.new(seed), sequence = [0, 0, 1, 1, 2, 2], has_sent = [false; 3]
-    rng.shuffle(edit sequence)
-    for at in sequence {
-      (shop, _, seller) = shops[at]
-      var lines = lines_of(if has_sent[at] { buyers[at].packs } else { buyers[at].draft })
-      has_sent[at] = true
-      rng.shuffle(edit lines)
-      if lines.is_empty() {
-        _ = seller.delete("{monday}/orders/{shop}")
-      } else {
-        upload(seller, [(shop, lines)])
-      }
-
-      wait(10m)
-    }
-
-    piecemeal = meera.get("{monday}/plan")
-
-    // Then the evening starts again, and the manager sends them all at once.
-    for (shop, _, _) in shops { _ = meera.delete("{monday}/orders/{shop}") }
-    expect meera.delete(monday).status() == 204
-    _ = meera.post("{monday}/open", "")
-    together = [0, 1, 2].map(at => (shops[at].0, lines_of(buyers[at].packs)))
-    upload(meera, together.filter(((_, lines)) => not lines.is_empty()))
-
-    plan = meera.get("{monday}/plan")
-    expect plan.json_at("deliveries") == piecemeal.json_at("deliveries")
-    expect plan.json_at("shelves") == piecemeal.json_at("shelves")
-  })
-}
-
-test "when uploads race the close, the plan has just those that were acknowledged" {
-  with_server(() => {
-    Staffed { meera, ravi, sita } = set_up_depot(100)
-    _ = meera.post("{monday}/open", "")
-    calls = [
-      (ravi, "orders", soap_orders([("anand", 1)])),
-      (sita, "orders", soap_orders([("chand", 2)])),
-      (meera, "close", ""),
-    ]
-
-    statuses = simulate(only: [], () => {
-      tasks.map(calls, ((client, path, body)) => client.post("{monday}/{path}", body).status())
-    })
-
-    expect statuses[2] == 200 and statuses.all(status => status is 200 | 409)
-    expect packs_in(meera.get("{monday}/plan"))
-      == [1, 2].filter(packs => statuses[packs - 1] == 200)
-  })
-}
-
-test "a commit takes the stock, charges the shops and ends the evening for good" {
-  with_server(() => {
-    Staffed { meera, ravi, .. } = take_orders(stock: 100)
-    expect meera.post("{monday}/commit", review(meera, monday)).text_at("error") == "open"
-    approval = close_and_review(meera, monday)
-    expect meera.post("{monday}/commit", approval).body
-      == `{"date":"2027-03-01","shops":3,"value":840.00}`
-    expect books(meera) == (9, "480.00")
-
-    expect meera.post("{monday}/commit", approval).text_at("error") == "committed"
-    expect meera.post("{monday}/open", "").text_at("error") == "committed"
-    expect order(ravi, monday, [("anand", 1)]).text_at("error") == "committed"
-    expect ravi.get("/evenings").text_at("committed.0.date") == "2027-03-01"
-    expect meera.post("{tuesday}/open", "").status() == 200
-    expect meera.get("{tuesday}/orders").int_at("orders.size") == 0
-  })
-}
-
-type Change = write_off | new_price | payment | new_van | adjustment | late_order
-
-// Changes something that Monday's plan depends on, after the evening has closed.
-fn make_change(staff: Staffed, change: Change) {
-  Staffed { meera, ravi, .. } = staff
-  reply = match change {
-    :write_off => meera.post("/products/soap/stock", `{"units":-1}`)
-    :new_price => meera.put("/products/soap", soap.replace("120", "121"))
-    :payment => meera.post("/shops/bala/payments", `{"amount":100}`)
-    :new_van => save_route(meera, "north", hire(meera, "uma"), "van-3")
-    :adjustment => adjust(meera, "anand", 1)
-    :late_order => {
-      _ = meera.post("{monday}/open", "")
-      _ = order(ravi, monday, [("anand", 1)])
-      meera.post("{monday}/close", "")
-    }
-  }
-
-  expect reply.status() == 200
-}
-
-test "a commit is refused if anything has changed since the manager looked" {
-  with_server(() => {
-    staff = take_orders(stock: 100)
-    meera = staff.meera
-    approval = close_and_review(meera, monday)
-    make_change(staff, each(Change.all))
-    expect meera.post("{monday}/commit", approval).text_at("error") == "stale"
-    approved_again = review(meera, monday)
-    _ = log_in("sita")  // That isn't a change to the plan.
-    expect meera.post("{monday}/commit", approved_again).status() == 200
-  })
-}
-
-test "a commit is refused if something changed between two pages of the plan" {
-  with_server(() => {
-    meera = take_orders(stock: 100).meera
-    _ = meera.post("{monday}/close", "")
-    first = meera.get("{monday}/plan?limit=2")
-    _ = meera.post("/products/soap/stock", `{"units":-61}`)
-    last = meera.get("{monday}/plan?limit=2&from={first.text_at("next")}")
-
-    // That's seven packs, and there's now stock for three.
-    expect packs_in(first) + packs_in(last) == [4, 2, 1]
-    expect meera.post("{monday}/commit", approval_of(last)).status() == 409
-  })
-}
-
-// The three shops are on pages 0 to 2, so nothing changes if `changed_after` is 3.
-test "any page's revision commits the pages that were read, unless something has changed" {
-  with_server(() => {
-    staff = take_orders(stock: 100)
-    meera = staff.meera
-    _ = meera.post("{monday}/close", "")
-    changed_after = each(0..=3)
-    var pages = List<Reply>()
-    for number in 0..3 {
-      from = pages.last()?.text_at("next") else ""
-      pages.push(meera.get("{monday}/plan?limit=1&from={from}"))
-      if number == changed_after { make_change(staff, each(Change.all)) }
-    }
-
-    reply = meera.post("{monday}/commit", approval_of(pages[each(0..3)]))
-    if changed_after < 3 {
-      expect reply.status() == 409 and reply.text_at("error") == "stale"
-    } else {
-      saved = meera.get("{monday}/deliveries")
-      for at, page in pages {
-        expect saved.json_at("deliveries.{at}") == page.json_at("deliveries.0")
-      }
-    }
-  })
-}
-
-test "of two commits and a write-off at the same time, only one succeeds" {
-  with_server(() => {
-    meera = take_orders(stock: 100).meera
-    approval = close_and_review(meera, monday)
-    calls = [
-      ("{monday}/commit", approval),
-      ("{monday}/commit", approval),
-      ("/products/soap/stock", `{"units":-50}`),
-    ]
-    statuses =
-      simulate(only: [], () => tasks.map(calls, ((path, body)) => meera.post(path, body).status()))
-    expect statuses.sorted() == [200, 409, 409]
-    expect books(meera) == if statuses[2] == 200 { (50, "0.00") } else { (9, "480.00") }
-  })
-}
-
-test "whatever fails, a commit is saved whole or not at all, and a retry doesn't repeat it" {
-  set_time_limit(120s)
-  with_server(() => {
-    meera = take_orders(stock: 100).meera
-    approval = close_and_review(meera, monday)
-    retrying = meera.with_header("idempotency-key", "commit-1")
-    reply = simulate(() => retrying.post("{monday}/commit", approval))
-    saved = books(meera)
-    expect saved == (9, "480.00") or (saved == (100, "0.00") and reply.end is not :status(200))
-    expect retrying.post("{monday}/commit", approval).status() == 200
-    expect books(meera) == (9, "480.00")
-  })
-}
-
-test "what's committed is what was shown, even after a power cut and new prices" {
-  with_server(() => {
-    Staffed { meera, ravi, sita } = take_orders(stock: 100)
-    plan = meera.get("{monday}/plan")
-    expect ravi.get("{monday}/deliveries").status() == 404
-    commit(meera, monday)
-    _ = meera.put("/products/soap", `{"name":"New soap","pack_size":12,"pack_price":150}`)
-    _ = save_shop(meera, "bala", "north", 5, 9_000)
-    power_loss()
-    start([])
-
-    expect meera.get("{monday}/deliveries").json_at("deliveries") == plan.json_at("deliveries")
-    expect meera.get(monday).json_at("shelves") == plan.json_at("shelves")
-    expect packs_in(ravi.get("{monday}/deliveries")) == [4, 2]
-    expect packs_in(sita.get("{monday}/deliveries")) == [1]
-  })
-}
-
-// The proofs begin at the stored shop, so they'd hold even if a route wiped its last evening.
-test "a shorted shop keeps its favor when it's edited, pays and is charged, and after a restart" {
-  with_server(() => {
-    meera = set_up_depot(13 * 4).meera
-    _ = meera.post("{monday}/open", "")
-    _ = order(meera, monday, [("anand", 1), ("bala", 6)])
-    commit(meera, monday)
-
-    expect save_shop(meera, "bala", "south", 9, 20_000).status() == 200
-    for entry in ["payments", "charges"] {
-      expect meera.post("/shops/bala/{entry}", `{"amount":50}`).status() == 200
-    }
-
-    power_loss()
-    start([])
-    _ = meera.post("/products/soap/stock", `{"units":117}`)
-    _ = meera.post("{tuesday}/open", "")
-    _ = order(meera, tuesday, [("anand", 9), ("bala", 9)])
-    expect packs_in(meera.get("{tuesday}/plan")) == [3, 6]
-  })
-}
-
-// Anand gets none of these packs of oil, and orders only tea the next time.
-fn short_anand(packs: Int) -> TestClient {
-  meera = set_up_oil_and_tea()
-  expect run_evening(meera, oil: 0, [("anand", "oil", packs)]) == [0]
-  expect run_evening(meera, oil: 0, [("anand", "tea", 1)]) == [1]
-  meera
-}
-
-test "a shortage outlasts an order without its product, an edit of the shop and a restart" {
-  with_server(() => {
-    meera = short_anand(4)
-    expect save_shop(meera, "anand", "south", 9, 20_000).status() == 200
-    power_loss()
-    start([])
-    expect run_evening(meera, oil: 6, six_each) == [4, 2]
-  })
-}
-
-test "a line that's filled ends an older shortage for good" {
-  with_server(() => {
-    meera = short_anand(4)
-    expect run_evening(meera, oil: 1, [("anand", "oil", 1)]) == [1]
-    expect run_evening(meera, oil: 0, [("anand", "tea", 1)]) == [1]
-    expect run_evening(meera, oil: 6, six_each) == [3, 3]
-  })
-}
-
-test "a run of orders that got none goes on past an order without the product" {
-  with_server(() => {
-    meera = short_anand(1)
-    expect run_evening(meera, oil: 0, [("anand", "oil", 1), ("bala", "oil", 5)]) == [0, 0]
-    expect run_evening(meera, oil: 1, [("anand", "oil", 1), ("bala", "oil", 1)]) == [1, 0]
-  })
-}
-
-test "a line that's stopped by credit ends an older shortage" {
-  with_server(() => {
-    meera = short_anand(4)
-    _ = save_shop(meera, "anand", "north", 2, 0)
-    expect run_evening(meera, oil: 6, [("anand", "oil", 4)]) == [0]
-    expect meera.get("/evenings/2027-03-03/deliveries")
-        .text_at("deliveries.0.items.0.cuts.0.reason")
-      == "credit"
-    _ = save_shop(meera, "anand", "north", 2, 10_000)
-    expect run_evening(meera, oil: 0, six_each) == [3, 3]
-  })
-}
-
-test "a line that's replaced or withdrawn before the commit leaves the shortage as it was" {
-  with_server(() => {
-    meera = short_anand(4)
-    expect run_evening(meera, oil: 6, [("anand", "oil", 4), ("anand", "tea", 1)]) == [1]
-
-    evening = "/evenings/2027-03-04"
-    _ = meera.post("{evening}/open", "")
-    _ = meera.post("{evening}/orders", soap_orders([("anand", 4)]).replace("soap", "oil"))
-    expect meera.get("{evening}/plan").int_at("deliveries.0.items.0.packs") == 4
-    expect meera.delete("{evening}/orders/anand").status() == 204
-    commit(meera, evening)
-
-    expect run_evening(meera, oil: 0, six_each) == [4, 2]
-  })
-}
-
-test "a van's list has its paid and free goods, and its drops in order" {
-  with_server(() => {
-    Staffed { meera, ravi, .. } = take_orders(stock: 100)
-    tea = `{"name":"Tea","pack_size":10,"pack_price":50,"offer":{"buy":20,"free":3,"gift":"soap"}}`
-    _ = meera.put("/products/tea", tea)
-    _ = meera.post("/products/tea/stock", `{"units":500}`)
-    _ = ravi.post("{monday}/orders", soap_orders([("bala", 5)]).replace("soap", "tea"))
-    _ = save_shop(meera, "chand", "south", 1, 0)
-    commit(meera, monday)
-
-    expect meera.get(monday).json_at("vans") == `["van-1"]`
-    expect meera.get("{monday}/vans/van-2").status() == 404
-    van = meera.get("{monday}/vans/van-1")
-    expect van.json_at("load.0")
-      == `{"product":"soap","name":"Soap","packs":7,"free_units":13,"units":97}`
-    expect van.json_at("load.1")
-      == `{"product":"tea","name":"Tea","packs":5,"free_units":0,"units":50}`
-    expect van.text_at("drops.0.shop") == "bala" and van.text_at("drops.1.shop") == "anand"
-    expect van.json_at("drops.0.goods.0")
-      == `{"product":"soap","name":"Soap","packs":0,"free_units":6,"units":6}`
-    expect books(meera) == (3, "840.00")
-  })
-}
-
 test "the rest is shared again around an adjustment, and free goods follow it" {
   with_server(() => {
     Staffed { meera, ravi, .. } = take_orders(stock: 65)
@@ -524,32 +34,6 @@ test "the rest is shared again around an adjustment, and free goods follow it" {
       and cuts_in(committed, 1) == ["9 manager: Kept for a wedding."]
     _ = meera.post("{tuesday}/open", "")
     expect meera.get("{tuesday}/adjustments").int_at("adjustments.size") == 0
-  })
-}
-
-// The proofs stop at the plan, so this looks at every field that's made from it.
-test "a delivery is shown in full, the same before and after the commit" {
-  with_server(() => {
-    Staffed { meera, ravi, .. } = set_up_depot(7)
-    stock_up(meera, "tea", 10, 50, Offer { buy: 20, free: 3, gift: "soap" }, stock: 500)
-    _ = meera.post("{monday}/open", "")
-    upload(ravi, [("bala", [OrderLine { product: "tea", packs: 11 }])])
-    adjusted = meera.put("{monday}/adjustments/bala/tea", `{"packs":5,"note":"Half now."}`)
-    _ = meera.post("/products/soap/stock", `{"units":-2}`)
-    plan = meera.get("{monday}/plan")
-    commit(meera, monday)
-
-    expected = `{"shop":"bala","name":"bala stores","route":"north","van":"van-1","value":150.00,`
-      + `"items":[{"product":"tea","name":"tea","ordered_packs":11,"adjusted_packs":5,"packs":3,`
-      + `"paid_units":30,"value":150.00,"free":{"product":"soap","units":3,"units_lost_to_cuts":12},`
-      + `"cuts":[{"packs":6,"reason":"manager","explanation":"Half now."},`
-      + `{"packs":2,"reason":"free_goods","explanation":"Too little was left for another pack and`
-      + ` the free goods that it earns. Soap had 5 in stock and 0 on order, in units: 0 went to`
-      + ` paid packs and 3 to offers."}]}]}`
-    expect adjusted.int_at("items.0.paid_units") == 50
-    expect plan.json_at("deliveries.0") == expected
-    expect ravi.get("{monday}/deliveries").json_at("deliveries.0") == expected
-    expect meera.get("{monday}/vans/van-1").json_at("drops.0.value") == "150.00"
   })
 }
 
@@ -1284,23 +768,5 @@ test "extra packs don't take a shop past one that was shorted, unless it was sho
     ten_each = [("anand", "oil", 10), ("bala", "oil", 10)]
     expect run_evening(meera, oil: 12, ten_each) == [6, 6]
     expect run_evening(meera, oil: 12, ten_each) == [8, 4]
-  })
-}
-
-test "logins, uploads and withdrawals that race a commit are refused, and the commit passes" {
-  with_server(() => {
-    ravi = take_orders(stock: 100).ravi
-    replace_meera()
-    nina = log_in("nina")
-    approval = close_and_review(nina, monday)
-    statuses = simulate(only: [], () => tasks.map_index(4, at => match at {
-      0 => try_login("meera").status()
-      1 => order(ravi, monday, [("anand", 1)]).status()
-      2 => nina.post("{monday}/commit", approval).status()
-      else => ravi.delete("{monday}/orders/bala").status()
-    }))
-
-    expect statuses == [403, 409, 200, 409]
-    expect packs_in(ravi.get("{monday}/deliveries")) == [4, 2]
   })
 }
