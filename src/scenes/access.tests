@@ -24,9 +24,9 @@ fn salesperson_on(evening: Str, name: Str) -> Customer {
   _ = meera.post("/products/soap/stock", `{"units":26}`)
   _ = meera.post("{evening}/open", "")
   (seller, spare) = (log_in(name), log_in(name))
-  _ = order(seller, evening, [(shop, 1)])
+  _ = order(seller, evening, [(shop, "soap", 1)])
   _ = seller.delete("{evening}/orders/{shop}")
-  _ = order(seller, evening, [(shop, 3)])
+  _ = order(seller, evening, [(shop, "soap", 3)])
   adjustment = "{evening}/adjustments/{shop}/soap"
   _ = meera.put(adjustment, `{"packs":1,"note":"Kept back."}`)
   _ = meera.delete(adjustment)
@@ -144,14 +144,14 @@ test "a salesperson can't tell that another has a shop or an order" {
   two_worlds.run(with_server, worlds => {
     Staffed { meera, ravi, sita } = set_up_depot(100)
     _ = meera.post("{monday}/open", "")
-    _ = order(ravi, monday, [("anand", 9), ("bala", 9)])
+    _ = order(ravi, monday, [("anand", "soap", 9), ("bala", "soap", 9)])
     _ = worlds.secretly(owner: sita, outsiders: [ravi], () => {
-      if has_ordered { return order(sita, monday, [("chand", 9)]) }
+      if has_ordered { return order(sita, monday, [("chand", "soap", 9)]) }
       save_shop(meera, "dev", "south", 2, 500)
     })
 
     for shop in ["chand", "dev"] {
-      _ = order(ravi, monday, [(shop, 1)])
+      _ = order(ravi, monday, [(shop, "soap", 1)])
       _ = ravi.delete("{monday}/orders/{shop}")
     }
 
@@ -164,6 +164,6 @@ test "a salesperson can't tell how the manager has adjusted a plan that isn't co
   two_worlds.run(with_server, worlds => {
     Staffed { meera, ravi, .. } = take_orders(stock: 100)
     _ = worlds.secretly(owner: meera, outsiders: [ravi], () => adjust(meera, "anand", 1))
-    _ = order(ravi, monday, [("anand", 2)])
+    _ = order(ravi, monday, [("anand", "soap", 2)])
   }, except: managers_writes)
 }

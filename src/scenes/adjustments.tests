@@ -1,11 +1,10 @@
 // The quantities that the manager fixes: which are accepted, and what their notes explain.
 import server/scenarios { TestClient, power_loss, start }
 import /src/catalog { Offer }
-import /src/evening { OrderLine }
 import /src/main { with_server }
 import ./steps {
-  Staffed, adjust, commit, cuts_in, monday, order, order_oil, packs_in, planned, review, save_shop,
-  set_up_depot, stock_up, take_orders, tuesday, upload,
+  Staffed, adjust, commit, cuts_in, monday, order, packs_in, planned, review, save_shop,
+  set_up_depot, stock_up, take_orders, tuesday,
 }
 
 with scenarios
@@ -73,7 +72,7 @@ test "an adjustment gives way to a later write-off or a smaller order" {
     expect cuts_in(plan, 0).map(cut => Text(cut.cut(':').0)) == ["2 manager", "3 stock"]
     expect adjust(meera, "anand", 6).status() == 200
 
-    _ = order(ravi, monday, [("anand", 1)])
+    _ = order(ravi, monday, [("anand", "soap", 1)])
     plan_now = meera.get("{monday}/plan")
     expect packs_in(plan_now) == [1, 2, 1] and cuts_in(plan_now, 0).is_empty()
     commit(meera, monday)
@@ -87,8 +86,8 @@ test "an adjustment can't take another's pack, even when some other one no longe
     stock_up(meera, "oil", 1, 100, none, stock: 99)
     stock_up(meera, "tea", 1, 100, none, stock: 1)
     _ = meera.post("{monday}/open", "")
-    (oil, tea) = (OrderLine { product: "oil", packs: 2 }, OrderLine { product: "tea", packs: 1 })
-    upload(meera, [("anand", [tea]), ("bala", [oil, tea]), ("chand", [tea])])
+    lines = [("anand", "tea", 1), ("bala", "oil", 2), ("bala", "tea", 1), ("chand", "tea", 1)]
+    expect order(meera, monday, lines).status() == 200
     expect adjust(meera, "bala", 2, "oil").status() == 200
     expect adjust(meera, "bala", 1, "tea").status() == 200
     _ = save_shop(meera, "bala", "north", 1, 200)
@@ -105,7 +104,8 @@ test "an adjustment can be lowered, even when the others no longer fit" {
     wanted = [("oil", 50, 4), ("salt", 10, 6), ("tea", 10, 3)]
     for (code, price, _) in wanted { stock_up(meera, code, 1, price, none, stock: 99) }
     _ = meera.post("{monday}/open", "")
-    upload(meera, [("bala", wanted.map(((product, _, packs)) => OrderLine { product, packs }))])
+    lines = wanted.map(((code, _, packs)) => ("bala", code, packs))
+    expect order(meera, monday, lines).status() == 200
     for (code, _, packs) in wanted { expect adjust(meera, "bala", packs, code).status() == 200 }
     _ = save_shop(meera, "bala", "north", 1, 240)
 
@@ -117,18 +117,18 @@ test "an adjustment can be lowered, even when the others no longer fit" {
 test "an adjustment's packs can't be promised again while its order is withdrawn" {
   with_server(() => {
     meera = open_with_oil(10)
-    for shop in ["anand", "bala"] { order_oil(meera, shop, 10) }
+    expect order(meera, monday, [("anand", "oil", 10), ("bala", "oil", 10)]).status() == 200
     expect adjust(meera, "anand", 10, "oil").status() == 200
     withdraw(meera, "anand")
     expect planned(meera) == ["10"]
     for packs in [10, 1] { expect_not_to_fit(meera, "bala", packs, "oil") }
-    order_oil(meera, "anand", 10)
+    expect order(meera, monday, [("anand", "oil", 10)]).status() == 200
     expect planned(meera) == ["10", "0, cut 10 stock"]
 
     withdraw(meera, "anand")
     expect meera.delete("{monday}/adjustments/anand/oil").status() == 204
     expect adjust(meera, "bala", 10, "oil").status() == 200
-    order_oil(meera, "anand", 10)
+    expect order(meera, monday, [("anand", "oil", 10)]).status() == 200
     expect planned(meera) == ["0, cut 10 stock", "10"]
   })
 }
@@ -136,14 +136,14 @@ test "an adjustment's packs can't be promised again while its order is withdrawn
 test "an adjustment's packs can't be promised again while its order is lower" {
   with_server(() => {
     meera = open_with_oil(10)
-    for shop in ["anand", "bala"] { order_oil(meera, shop, 10) }
+    expect order(meera, monday, [("anand", "oil", 10), ("bala", "oil", 10)]).status() == 200
     expect adjust(meera, "anand", 6, "oil").status() == 200
-    order_oil(meera, "anand", 2)
+    expect order(meera, monday, [("anand", "oil", 2)]).status() == 200
     expect_not_to_fit(meera, "bala", 5, "oil")
     expect adjust(meera, "bala", 4, "oil").status() == 200
     expect packs_in(meera.get("{monday}/plan")) == [2, 4]
 
-    order_oil(meera, "anand", 10)
+    expect order(meera, monday, [("anand", "oil", 10)]).status() == 200
     plan = meera.get("{monday}/plan")
     expect packs_in(plan) == [6, 4] and cuts_in(plan, 0) == ["4 manager: Kept for a wedding."]
   })
@@ -158,14 +158,13 @@ test "an adjustment's free goods can't be promised again while its line is gone"
       stock_up(meera, code, 1, 10, Offer { buy: 1, free: 1, gift: "mug" }, stock: 99)
     }
 
-    (tea, wash) = (OrderLine { product: "tea", packs: 4 }, OrderLine { product: "wash", packs: 4 })
-    upload(meera, [("anand", [tea]), ("bala", [wash])])
+    expect order(meera, monday, [("anand", "tea", 4), ("bala", "wash", 4)]).status() == 200
     expect adjust(meera, "anand", 3, "tea").status() == 200
-    upload(meera, [("anand", [OrderLine { product: "salt", packs: 1 }])])
+    expect order(meera, monday, [("anand", "salt", 1)]).status() == 200
     expect_not_to_fit(meera, "bala", 2, "wash")
     expect adjust(meera, "bala", 1, "wash").status() == 200
 
-    upload(meera, [("anand", [tea])])
+    expect order(meera, monday, [("anand", "tea", 4)]).status() == 200
     plan = meera.get("{monday}/plan")
     expect packs_in(plan) == [3, 1]
     expect [0, 1].map(at => plan.int_at("deliveries.{at}.items.0.free.units")) == [3, 1]
@@ -175,10 +174,10 @@ test "an adjustment's free goods can't be promised again while its line is gone"
 test "a note doesn't explain the packs that were ordered after it was written" {
   with_server(() => {
     meera = open_with_oil(100)
-    order_oil(meera, "bala", 5)
+    expect order(meera, monday, [("bala", "oil", 5)]).status() == 200
     form = `{"packs":5,"note":"Filled in full, as promised."}`
     expect meera.put("{monday}/adjustments/bala/oil", form).status() == 200
-    order_oil(meera, "bala", 20)
+    expect order(meera, monday, [("bala", "oil", 20)]).status() == 200
     power_loss()
     start([])
 
@@ -192,19 +191,19 @@ test "a note doesn't explain the packs that were ordered after it was written" {
 test "a note explains the order as it stood when the adjustment was last sent" {
   with_server(() => {
     meera = open_with_oil(100)
-    order_oil(meera, "bala", 8)
+    expect order(meera, monday, [("bala", "oil", 8)]).status() == 200
     expect adjust(meera, "bala", 5, "oil").status() == 200
-    order_oil(meera, "bala", 20)
+    expect order(meera, monday, [("bala", "oil", 20)]).status() == 200
     _ = meera.post("/products/oil/stock", `{"units":-97}`)
     note = "manager: Kept for a wedding."
     expect cuts_in(meera.get("{monday}/plan"), 0)[..2] == ["3 {note}", "12 {raised_order}"]
     expect planned(meera) == ["3, cut 3 manager, cut 12 manager, cut 2 stock"]
 
-    order_oil(meera, "bala", 7)
+    expect order(meera, monday, [("bala", "oil", 7)]).status() == 200
     expect cuts_in(meera.get("{monday}/plan"), 0)[0] == "2 {note}"
     expect planned(meera) == ["3, cut 2 manager, cut 2 stock"]
 
-    order_oil(meera, "bala", 20)
+    expect order(meera, monday, [("bala", "oil", 20)]).status() == 200
     approval = review(meera, monday)
     expect adjust(meera, "bala", 5, "oil").status() == 200 and review(meera, monday) != approval
     expect cuts_in(meera.get("{monday}/plan"), 0)[0] == "15 {note}"

@@ -4,8 +4,7 @@ import server/scenarios { Reply, power_loss, start }
 import /src/main { with_server }
 import ./steps {
   Staffed, adjust, approval_of, books, close_and_review, commit, hire, log_in, monday, order,
-  packs_in, replace_meera, review, save_route, save_shop, soap, soap_orders, take_orders, try_login,
-  tuesday,
+  packs_in, replace_meera, review, save_route, save_shop, soap, take_orders, try_login, tuesday,
 }
 
 with scenarios
@@ -23,7 +22,7 @@ fn make_change(staff: Staffed, change: Change) {
     :adjustment => adjust(meera, "anand", 1)
     :late_order => {
       _ = meera.post("{monday}/open", "")
-      _ = order(ravi, monday, [("anand", 1)])
+      _ = order(ravi, monday, [("anand", "soap", 1)])
       meera.post("{monday}/close", "")
     }
   }
@@ -42,7 +41,7 @@ test "a commit takes the stock, charges the shops and ends the evening for good"
 
     expect meera.post("{monday}/commit", approval).text_at("error") == "committed"
     expect meera.post("{monday}/open", "").text_at("error") == "committed"
-    expect order(ravi, monday, [("anand", 1)]).text_at("error") == "committed"
+    expect order(ravi, monday, [("anand", "soap", 1)]).text_at("error") == "committed"
     expect ravi.get("/evenings").text_at("committed.0.date") == "2027-03-01"
     expect meera.post("{tuesday}/open", "").status() == 200
     expect meera.get("{tuesday}/orders").int_at("orders.size") == 0
@@ -158,7 +157,7 @@ test "logins, uploads and withdrawals that race a commit are refused, and the co
     approval = close_and_review(nina, monday)
     statuses = simulate(only: [], () => tasks.map_index(4, at => match at {
       0 => try_login("meera").status()
-      1 => order(ravi, monday, [("anand", 1)]).status()
+      1 => order(ravi, monday, [("anand", "soap", 1)]).status()
       2 => nina.post("{monday}/commit", approval).status()
       else => ravi.delete("{monday}/orders/bala").status()
     }))
@@ -174,7 +173,7 @@ test "a van's list has its paid and free goods, and its drops in order" {
     tea = `{"name":"Tea","pack_size":10,"pack_price":50,"offer":{"buy":20,"free":3,"gift":"soap"}}`
     _ = meera.put("/products/tea", tea)
     _ = meera.post("/products/tea/stock", `{"units":500}`)
-    _ = ravi.post("{monday}/orders", soap_orders([("bala", 5)]).replace("soap", "tea"))
+    _ = order(ravi, monday, [("bala", "tea", 5)])
     _ = save_shop(meera, "chand", "south", 1, 0)
     commit(meera, monday)
 

@@ -3,8 +3,8 @@ import tasks
 import server/scenarios { Reply, TestClient, power_loss, start }
 import /src/main { with_server }
 import ./steps {
-  Staffed, adjust, all_back, close_and_review, commit, monday, order, order_oil, packs_in, planned,
-  review, run_evening, save_shop, set_up_depot, set_up_oil_and_tea, stock_up, take_orders,
+  Staffed, adjust, all_back, close_and_review, commit, monday, order, packs_in, planned, review,
+  run_evening, save_shop, set_up_depot, set_up_oil_and_tea, stock_up, take_orders,
 }
 
 with scenarios
@@ -32,7 +32,7 @@ fn order_scarce_oil(stock: Int) -> TestClient {
   stock_up(meera, "oil", 1, 10, none, stock)
   expect set_extra_packs(meera, "anand", "2").status() == 200
   expect meera.post("{monday}/open", "").status() == 200
-  for shop in ["anand", "bala"] { order_oil(meera, shop, 10) }
+  expect order(meera, monday, [("anand", "oil", 10), ("bala", "oil", 10)]).status() == 200
   meera
 }
 
@@ -81,7 +81,7 @@ test "every shop's first extra pack is dealt before any second one" {
     meera = order_scarce_oil(stock)
     expect set_extra_packs(meera, "anand", "3").status() == 200
     expect set_extra_packs(meera, "chand", "1").status() == 200
-    order_oil(meera, "chand", 10)
+    expect order(meera, monday, [("chand", "oil", 10)]).status() == 200
     expect packs_in(meera.get("{monday}/plan")) == shares
   })
 }
@@ -89,7 +89,7 @@ test "every shop's first extra pack is dealt before any second one" {
 test "extra packs stop at the order" {
   with_server(() => {
     meera = order_scarce_oil(12)
-    order_oil(meera, "anand", 4)
+    expect order(meera, monday, [("anand", "oil", 4)]).status() == 200
     expect planned(meera) == ["4", "8, cut 2 stock"]
   })
 }
@@ -108,7 +108,7 @@ test "an extra pack brings its free goods, and is cut without them" {
     meera = set_up_depot(stock).meera
     expect set_extra_packs(meera, "anand", "2").status() == 200
     _ = meera.post("{monday}/open", "")
-    expect order(meera, monday, [("anand", 10), ("bala", 10)]).status() == 200
+    expect order(meera, monday, [("anand", "soap", 10), ("bala", "soap", 10)]).status() == 200
 
     expect planned(meera) == ["{anand}, cut {10 - anand} {reason}", "2, cut 8 {reason}"]
     plan = meera.get("{monday}/plan")
@@ -120,7 +120,7 @@ test "an extra pack brings its free goods, and is cut without them" {
 test "extra packs come out of what an adjusted line leaves" {
   with_server(() => {
     meera = order_scarce_oil(11)
-    order_oil(meera, "chand", 10)
+    expect order(meera, monday, [("chand", "oil", 10)]).status() == 200
     expect adjust(meera, "chand", 3, "oil").status() == 200
     expect packs_in(meera.get("{monday}/plan")) == [6, 2, 3]
   })

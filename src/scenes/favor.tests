@@ -3,7 +3,7 @@ import server/scenarios { TestClient, power_loss, start }
 import /src/main { with_server }
 import ./steps {
   commit, monday, order, packs_in, run_evening, save_shop, set_up_depot, set_up_oil_and_tea,
-  six_each, soap_orders, tuesday,
+  six_each, tuesday,
 }
 
 with scenarios
@@ -21,7 +21,7 @@ test "a shorted shop keeps its favor when it's edited, pays and is charged, and 
   with_server(() => {
     meera = set_up_depot(13 * 4).meera
     _ = meera.post("{monday}/open", "")
-    _ = order(meera, monday, [("anand", 1), ("bala", 6)])
+    _ = order(meera, monday, [("anand", "soap", 1), ("bala", "soap", 6)])
     commit(meera, monday)
 
     expect save_shop(meera, "bala", "south", 9, 20_000).status() == 200
@@ -33,7 +33,7 @@ test "a shorted shop keeps its favor when it's edited, pays and is charged, and 
     start([])
     _ = meera.post("/products/soap/stock", `{"units":117}`)
     _ = meera.post("{tuesday}/open", "")
-    _ = order(meera, tuesday, [("anand", 9), ("bala", 9)])
+    _ = order(meera, tuesday, [("anand", "soap", 9), ("bala", "soap", 9)])
     expect packs_in(meera.get("{tuesday}/plan")) == [3, 6]
   })
 }
@@ -85,7 +85,7 @@ test "a line that's replaced or withdrawn before the commit leaves the shortage 
 
     evening = "/evenings/2027-03-04"
     _ = meera.post("{evening}/open", "")
-    _ = meera.post("{evening}/orders", soap_orders([("anand", 4)]).replace("soap", "oil"))
+    _ = order(meera, evening, [("anand", "oil", 4)])
     expect meera.get("{evening}/plan").int_at("deliveries.0.items.0.packs") == 4
     expect meera.delete("{evening}/orders/anand").status() == 204
     commit(meera, evening)

@@ -2,11 +2,10 @@
 import random
 import server/scenarios { wait }
 import /src/catalog { Offer }
-import /src/evening { OrderLine }
 import /src/main { with_server }
 import ./steps {
-  Staffed, commit, cuts_in, monday, order, packs_in, save_shop, set_up_depot, stock_up, take_orders,
-  upload,
+  Line, Staffed, commit, cuts_in, monday, order, packs_in, save_shop, set_up_depot, stock_up,
+  take_orders,
 }
 
 with scenarios
@@ -21,10 +20,10 @@ data Goods { pack_size: Few, price: Few, offer: (Few, Few, Three)?, stock: Some 
 // `draft` is an order that the shop's salesperson sends first, and then replaces or withdraws.
 data Buyer { limit: Some, packs: [Few?; 3], draft: [Few?; 3] }
 
-fn lines_of(packs: [Few?]) -> List<OrderLine> {
-  var lines = List<OrderLine>()
+fn lines_of(shop: Str, packs: [Few?]) -> List<Line> {
+  var lines = List<Line>()
   for at, wanted in packs {
-    lines.push(OrderLine { product: "p{at}", packs: wanted else continue })
+    lines.push((shop, ["p0", "p1", "p2"][at], wanted else continue))
   }
 
   lines
@@ -75,7 +74,7 @@ test "a delivery is shown in full, the same before and after the commit" {
     Staffed { meera, ravi, .. } = set_up_depot(7)
     stock_up(meera, "tea", 10, 50, Offer { buy: 20, free: 3, gift: "soap" }, stock: 500)
     _ = meera.post("{monday}/open", "")
-    upload(ravi, [("bala", [OrderLine { product: "tea", packs: 11 }])])
+    expect order(ravi, monday, [("bala", "tea", 11)]).status() == 200
     adjusted = meera.put("{monday}/adjustments/bala/tea", `{"packs":5,"note":"Half now."}`)
     _ = meera.post("/products/soap/stock", `{"units":-2}`)
     plan = meera.get("{monday}/plan")
@@ -104,7 +103,7 @@ test "the plan is the same whoever uploads first" {
     for turns in [[0, 1, 2], [0, 2, 1], [1, 0, 2], [1, 2, 0], [2, 0, 1], [2, 1, 0]] {
       for at in turns {
         (client, shop) = uploads[at]
-        expect order(client, monday, [(shop, 3)]).status() == 200
+        expect order(client, monday, [(shop, "soap", 3)]).status() == 200
         wait(10m)
       }
 
@@ -129,16 +128,20 @@ test "neither the last gift nor the last of a shop's credit goes to what was sen
 
     _ = save_shop(meera, "bala", "north", 1, 100)
     _ = meera.post("{monday}/open", "")
-    (oil, tea) = (OrderLine { product: "oil", packs: 2 }, OrderLine { product: "tea", packs: 2 })
-    both: List<OrderLine> = each([oil, tea], [tea, oil])
-    if each(false, true) { upload(ravi, [("bala", [tea]), ("anand", [tea])]) }  // to be replaced
+    (first, second) = each(("oil", "tea"), ("tea", "oil"))
+    if each(false, true) {
+      // These are replaced below.
+      expect order(ravi, monday, [("bala", "tea", 2), ("anand", "tea", 2)]).status() == 200
+    }
+
     for at in each([0, 1, 2], [0, 2, 1], [1, 0, 2], [1, 2, 0], [2, 0, 1], [2, 1, 0]) {
-      match at {
-        0 => upload(ravi, [("anand", [oil])])
-        1 => upload(ravi, [("bala", both)])
-        else => upload(sita, [("chand", [tea])])
+      reply = match at {
+        0 => order(ravi, monday, [("anand", "oil", 2)])
+        1 => order(ravi, monday, [("bala", first, 2), ("bala", second, 2)])
+        else => order(sita, monday, [("chand", "tea", 2)])
       }
 
+      expect reply.status() == 200
       wait(10m)
     }
 
@@ -175,13 +178,13 @@ test "any orders get the same plan, however and whenever they're sent" (
     rng.shuffle(edit sequence)
     for at in sequence {
       (shop, _, seller) = shops[at]
-      var lines = lines_of(if has_sent[at] { buyers[at].packs } else { buyers[at].draft })
+      var lines = lines_of(shop, if has_sent[at] { buyers[at].packs } else { buyers[at].draft })
       has_sent[at] = true
       rng.shuffle(edit lines)
       if lines.is_empty() {
         _ = seller.delete("{monday}/orders/{shop}")
       } else {
-        upload(seller, [(shop, lines)])
+        expect order(seller, monday, lines).status() == 200
       }
 
       wait(10m)
@@ -193,8 +196,8 @@ test "any orders get the same plan, however and whenever they're sent" (
     for (shop, _, _) in shops { _ = meera.delete("{monday}/orders/{shop}") }
     expect meera.delete(monday).status() == 204
     _ = meera.post("{monday}/open", "")
-    together = [0, 1, 2].map(at => (shops[at].0, lines_of(buyers[at].packs)))
-    upload(meera, together.filter(((_, lines)) => not lines.is_empty()))
+    together = [0, 1, 2].flat_map(at => lines_of(shops[at].0, buyers[at].packs))
+    expect order(meera, monday, together).status() == 200
 
     plan = meera.get("{monday}/plan")
     expect plan.json_at("deliveries") == piecemeal.json_at("deliveries")

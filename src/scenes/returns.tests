@@ -2,12 +2,10 @@
 import tasks
 import server/scenarios { Reply, TestClient, power_loss, start }
 import /src/catalog { Offer }
-import /src/evening { OrderLine }
 import /src/main { with_server }
 import ./steps {
   Staffed, all_back, books, close_and_review, commit, monday, order, packs_in, review, run_evening,
-  save_shop, set_up_depot, set_up_oil_and_tea, six_each, soap, soap_orders, stock_up, take_orders,
-  tuesday, upload,
+  save_shop, set_up_depot, set_up_oil_and_tea, six_each, soap, stock_up, take_orders, tuesday,
 }
 
 with scenarios
@@ -18,9 +16,7 @@ fn deliver_soap_and_tea() -> Staffed {
   stock_up(staff.meera, "mug", 1, 30, none, stock: 10)
   stock_up(staff.meera, "tea", 10, 100, Offer { buy: 25, free: 1, gift: "mug" }, stock: 100)
   _ = staff.meera.post("{monday}/open", "")
-  upload(staff.ravi, [
-    ("anand", [OrderLine { product: "soap", packs: 5 }, OrderLine { product: "tea", packs: 5 }]),
-  ])
+  expect order(staff.ravi, monday, [("anand", "soap", 5), ("anand", "tea", 5)]).status() == 200
   commit(staff.meera, monday)
   expect all_books(staff.meera) == (35, 50, 8, "1100.00")
   staff
@@ -88,7 +84,7 @@ test "a return with a mistake changes nothing, and says where the mistake is" {
     Staffed { meera, ravi, .. } = deliver_soap_and_tea()
     _ = meera.put(anands_return, some_back)
     _ = meera.post("{tuesday}/open", "")
-    _ = order(ravi, tuesday, [("anand", 1)])
+    _ = order(ravi, tuesday, [("anand", "soap", 1)])
     approval = review(meera, tuesday)
     for (body, field) in [
       (`{"note":"No.","lines":[{"product":"soap","refused":4,"damaged":2}]}`, "lines[0]"),
@@ -125,8 +121,8 @@ test "only what was supplied can come back" {
   with_server(() => {
     meera = set_up_oil_and_tea()
     _ = meera.post("{monday}/open", "")
-    (oil, tea) = (OrderLine { product: "oil", packs: 2 }, OrderLine { product: "tea", packs: 2 })
-    upload(meera, [("anand", [oil, tea]), ("bala", [oil])])
+    lines = [("anand", "oil", 2), ("anand", "tea", 2), ("bala", "oil", 2)]
+    expect order(meera, monday, lines).status() == 200
     commit(meera, monday)
 
     expect meera.put("{monday}/returns/bala", all_back("missed")).status() == 404
@@ -173,7 +169,7 @@ test "a return stays once its goods have been sold again, but can be corrected b
     meera = deliver_soap_and_tea().meera
     saved = meera.put(anands_return, all_back("refused"))
     _ = meera.post("{tuesday}/open", "")
-    _ = order(meera, tuesday, [("bala", 7)])
+    _ = order(meera, tuesday, [("bala", "soap", 7)])
     commit(meera, tuesday)
 
     for reply in [meera.delete(anands_return), meera.put(anands_return, all_back("damaged"))] {
@@ -290,7 +286,7 @@ test "the evening under way has the credit that a return frees" {
     meera = deliver_soap_and_tea().meera
     _ = save_shop(meera, "anand", "north", 2, 1_100)
     _ = meera.post("{tuesday}/open", "")
-    _ = order(meera, tuesday, [("anand", 3)])
+    _ = order(meera, tuesday, [("anand", "soap", 3)])
     expect packs_in(meera.get("{tuesday}/plan")) == [0]
     _ = meera.put(anands_return, some_back)
     expect packs_in(meera.get("{tuesday}/plan")) == [2]
@@ -305,10 +301,7 @@ test "favor follows each correction of a return, past an order without the produ
     _ = meera.post("/products/oil/stock", `{"units":2}`)
     evening = "/evenings/2027-03-03"
     _ = meera.post("{evening}/open", "")
-    _ = meera.post(
-      "{evening}/orders",
-      soap_orders([("anand", 6), ("bala", 6)]).replace("soap", "oil"),
-    )
+    _ = order(meera, evening, [("anand", "oil", 6), ("bala", "oil", 6)])
     _ = meera.post("{evening}/close", "")
 
     for (reason, shares) in [("refused", [3, 3]), ("missed", [4, 2]), ("refused", [3, 3])] {
@@ -357,7 +350,7 @@ test "of a commit that sells returned goods and the return's removal, only one s
     meera = deliver_soap_and_tea().meera
     _ = meera.put(anands_return, all_back("refused"))
     _ = meera.post("{tuesday}/open", "")
-    _ = order(meera, tuesday, [("bala", 7)])
+    _ = order(meera, tuesday, [("bala", "soap", 7)])
     approval = close_and_review(meera, tuesday)
     statuses = simulate(only: [], () => tasks.map([true, false], commits => {
       if commits { return meera.post("{tuesday}/commit", approval).status() }

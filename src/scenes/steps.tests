@@ -80,28 +80,21 @@ pub fn books(manager: TestClient) -> (Int, Text) {
 pub const monday = "/evenings/2027-03-01"
 pub const tuesday = "/evenings/2027-03-02"
 
-// An upload in which each of these shops orders that many packs of soap.
-pub fn soap_orders(wanted: [(Str, Int)]) -> Text {
-  listed = wanted.map(((shop, packs)) => {
-    "\{\"shop\":\"{shop}\",\"lines\":[\{\"product\":\"soap\",\"packs\":{packs}}]}"
+// A shop, a product and how many packs of it.
+pub type Line = (Str, Str, Int)
+
+// The body of an upload. Lines in a row for the same shop make one order.
+pub fn orders_json(lines: [Line]) -> Text {
+  orders = lines.chunks_by(line => line.0).map(chunk => {
+    ordered = chunk.map(((_, product, packs)) => OrderLine { product, packs })
+    json.object().put("shop", chunk[0].0).put("lines", ordered).finish()
   })
 
-  "\{\"orders\":[{listed.join(",")}]}"
+  json.object().raw_list("orders", orders).finish()
 }
 
-pub fn order(client: TestClient, evening: Str, wanted: [(Str, Int)]) -> Reply {
-  client.post("{evening}/orders", soap_orders(wanted))
-}
-
-// Uploads one order for each of these shops, with its lines in the order given.
-pub fn upload(client: TestClient, wanted: [(Str, List<OrderLine>)]) {
-  listed =
-    wanted.map(((shop, lines)) => json.object().put("shop", shop).put("lines", lines).finish())
-  expect client.post("{monday}/orders", "\{\"orders\":[{listed.join(",")}]}").status() == 200
-}
-
-pub fn order_oil(client: TestClient, shop: Str, packs: Int) {
-  upload(client, [(shop, [OrderLine { product: "oil", packs }])])
+pub fn order(client: TestClient, evening: Str, lines: [Line]) -> Reply {
+  client.post("{evening}/orders", orders_json(lines))
 }
 
 // Fixes a line of a shop's order on Monday.
@@ -164,8 +157,8 @@ pub fn take_orders(stock: Int) -> Staffed {
   staff = set_up_depot(stock)
   expect save_shop(staff.meera, "bala", "north", 1, 300).status() == 200
   expect staff.meera.post("{monday}/open", "").status() == 200
-  expect order(staff.ravi, monday, [("anand", 9), ("bala", 9)]).status() == 200
-  expect order(staff.sita, monday, [("chand", 1)]).status() == 200
+  expect order(staff.ravi, monday, [("anand", "soap", 9), ("bala", "soap", 9)]).status() == 200
+  expect order(staff.sita, monday, [("chand", "soap", 1)]).status() == 200
   staff
 }
 
@@ -179,20 +172,16 @@ pub fn set_up_oil_and_tea() -> TestClient {
 
 // Adds this much oil, and commits the next evening with these orders, each of a shop, a product and
 // its packs. A shop's later order replaces its earlier one. Returns what each shop gets.
-pub fn run_evening(meera: TestClient, oil: Int, wanted: [(Str, Str, Int)]) -> List<Int> {
+pub fn run_evening(meera: TestClient, oil: Int, wanted: [Line]) -> List<Int> {
   evening = "/evenings/2027-03-0{meera.get("/evenings").int_at("committed.size") + 1}"
   stock_up(meera, "oil", 1, 10, none, stock: oil)
   expect meera.post("{evening}/open", "").status() == 200
-  for (shop, product, packs) in wanted {
-    sent = soap_orders([(shop, packs)]).replace("soap", product)
-    expect meera.post("{evening}/orders", sent).status() == 200
-  }
-
+  for line in wanted { expect order(meera, evening, [line]).status() == 200 }
   commit(meera, evening)
   packs_in(meera.get("{evening}/deliveries"))
 }
 
-pub const six_each: List<(Str, Str, Int)> = [("anand", "oil", 6), ("bala", "oil", 6)]
+pub const six_each: List<Line> = [("anand", "oil", 6), ("bala", "oil", 6)]
 
 // Restarts the server with Nina in Meera's place.
 pub fn replace_meera() {
