@@ -2,8 +2,8 @@
 import server/scenarios { TestClient, anonymous, kill, power_loss, run_command, start }
 import /src/main { with_server }
 import ./steps {
-  Staffed, adjust, close_and_review, commit, hire, log_in, monday, packs_in, replace_meera, soap,
-  take_orders, try_login,
+  Staffed, adjust, close_and_review, commit, hire, log_in, monday, packs_in, replace_meera, rows_of,
+  soap, take_orders, try_login,
 }
 
 with scenarios
@@ -24,8 +24,8 @@ fn is_shut_out(client: TestClient, name: Str) -> Bool {
 // Each manager's name, and whether they're shut out.
 fn managers_seen_by(manager: TestClient) -> List<Text> {
   reply = manager.get("/managers")
-  List.filled_by(reply.int_at("managers.size"), at => {
-    "{reply.text_at("managers.{at}.name")} {reply.json_at("managers.{at}.disabled")}"
+  rows_of(reply, "managers").map(row => {
+    "{reply.text_at("{row}.name")} {reply.json_at("{row}.disabled")}"
   })
 }
 

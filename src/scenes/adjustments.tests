@@ -3,19 +3,11 @@ import server/scenarios { TestClient, power_loss, start }
 import /src/catalog { Offer }
 import /src/main { with_server }
 import ./steps {
-  Staffed, adjust, commit, cuts_in, monday, order, packs_in, planned, review, save_shop,
-  set_up_depot, stock_up, take_orders, tuesday,
+  Staffed, adjust, commit, cuts_in, monday, open_with_oil, order, packs_in, planned, review,
+  save_shop, set_up_depot, stock_up, take_orders, tuesday,
 }
 
 with scenarios
-
-// Monday is open, and there's this much oil.
-fn open_with_oil(stock: Int) -> TestClient {
-  meera = set_up_depot(0).meera
-  stock_up(meera, "oil", 1, 10, none, stock)
-  expect meera.post("{monday}/open", "").status() == 200
-  meera
-}
 
 fn withdraw(client: TestClient, shop: Str) {
   expect client.delete("{monday}/orders/{shop}").status() == 204

@@ -37,7 +37,7 @@ test "a commit takes the stock, charges the shops and ends the evening for good"
     approval = close_and_review(meera, monday)
     expect meera.post("{monday}/commit", approval).body
       == `{"date":"2027-03-01","shops":3,"value":840.00}`
-    expect books(meera) == (9, "480.00")
+    expect books(meera, ["soap"]) == ([9], "480.00")
 
     expect meera.post("{monday}/commit", approval).text_at("error") == "committed"
     expect meera.post("{monday}/open", "").text_at("error") == "committed"
@@ -113,7 +113,8 @@ test "of two commits and a write-off at the same time, only one succeeds" {
     statuses =
       simulate(only: [], () => tasks.map(calls, ((path, body)) => meera.post(path, body).status()))
     expect statuses.sorted() == [200, 409, 409]
-    expect books(meera) == if statuses[2] == 200 { (50, "0.00") } else { (9, "480.00") }
+    expect books(meera, ["soap"])
+      == if statuses[2] == 200 { ([50], "0.00") } else { ([9], "480.00") }
   })
 }
 
@@ -124,10 +125,10 @@ test "whatever fails, a commit is saved whole or not at all, and a retry doesn't
     approval = close_and_review(meera, monday)
     retrying = meera.with_header("idempotency-key", "commit-1")
     reply = simulate(() => retrying.post("{monday}/commit", approval))
-    saved = books(meera)
-    expect saved == (9, "480.00") or (saved == (100, "0.00") and reply.end is not :status(200))
+    saved = books(meera, ["soap"])
+    expect saved == ([9], "480.00") or (saved == ([100], "0.00") and reply.end is not :status(200))
     expect retrying.post("{monday}/commit", approval).status() == 200
-    expect books(meera) == (9, "480.00")
+    expect books(meera, ["soap"]) == ([9], "480.00")
   })
 }
 
@@ -187,6 +188,6 @@ test "a van's list has its paid and free goods, and its drops in order" {
     expect van.text_at("drops.0.shop") == "bala" and van.text_at("drops.1.shop") == "anand"
     expect van.json_at("drops.0.goods.0")
       == `{"product":"soap","name":"Soap","packs":0,"free_units":6,"units":6}`
-    expect books(meera) == (3, "840.00")
+    expect books(meera, ["soap"]) == ([3], "840.00")
   })
 }

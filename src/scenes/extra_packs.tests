@@ -1,53 +1,41 @@
 // The extra packs that a big shop gets in each round.
 import tasks
-import server/scenarios { Reply, TestClient, power_loss, start }
+import server/scenarios { TestClient, power_loss, start }
 import /src/main { with_server }
 import ./steps {
-  Staffed, adjust, all_back, close_and_review, commit, monday, order, packs_in, planned, review,
-  run_evening, save_shop, set_up_depot, set_up_oil_and_tea, stock_up, take_orders,
+  Line, Staffed, adjust, all_back, close_and_review, commit, monday, open_with_oil, order, packs_in,
+  planned, review, rows_of, run_evening, save_shop, set_up_depot, take_orders,
 }
 
 with scenarios
 
-// Saves a shop on the north route. `number` is JSON.
-fn set_extra_packs(
-  manager: TestClient,
-  shop: Str,
-  number: Str,
-  credit_limit: Int = 10_000,
-) -> Reply {
-  form = "\{\"name\":\"{shop} stores\",\"route\":\"north\",\"stop\":2,"
-    + "\"credit_limit\":{credit_limit},\"extra_packs\":{number}}"
-  manager.put("/shops/{shop}", form)
-}
-
 fn extra_packs_seen_by(client: TestClient) -> List<Int> {
   listed = client.get("/shops")
-  List.filled_by(listed.int_at("shops.size"), at => listed.int_at("shops.{at}.extra_packs"))
+  rows_of(listed, "shops").map(row => listed.int_at("{row}.extra_packs"))
 }
+
+const ten_each: List<Line> = [("anand", "oil", 10), ("bala", "oil", 10)]
 
 // There's this much oil, and Anand has 2 extra packs. On Monday he and Bala each order 10.
 fn order_scarce_oil(stock: Int) -> TestClient {
-  meera = set_up_depot(0).meera
-  stock_up(meera, "oil", 1, 10, none, stock)
-  expect set_extra_packs(meera, "anand", "2").status() == 200
-  expect meera.post("{monday}/open", "").status() == 200
-  expect order(meera, monday, [("anand", "oil", 10), ("bala", "oil", 10)]).status() == 200
+  meera = open_with_oil(stock)
+  expect save_shop(meera, "anand", extra_packs: "2").status() == 200
+  expect order(meera, monday, ten_each).status() == 200
   meera
 }
 
 test "a shop's extra packs are shown with its limit, and are 0 whenever they're left out" {
   with_server(() => {
     Staffed { meera, ravi, .. } = set_up_depot(0)
-    expect set_extra_packs(meera, "anand", "2").int_at("extra_packs") == 2
-    expect set_extra_packs(meera, "dev", "9").int_at("extra_packs") == 9
+    expect save_shop(meera, "anand", extra_packs: "2").int_at("extra_packs") == 2
+    expect save_shop(meera, "dev", extra_packs: "9").int_at("extra_packs") == 9
     for entry in ["payments", "charges"] {
       expect meera.post("/shops/anand/{entry}", `{"amount":5}`).int_at("extra_packs") == 2
     }
 
     expect extra_packs_seen_by(ravi) == [2, 0, 9]
     expect save_shop(meera, "anand", "north", 2, 10_000).int_at("extra_packs") == 0
-    expect set_extra_packs(meera, "dev", "0").int_at("extra_packs") == 0
+    expect save_shop(meera, "dev", extra_packs: "0").int_at("extra_packs") == 0
     expect extra_packs_seen_by(meera) == [0, 0, 0, 0]
   })
 }
@@ -58,7 +46,7 @@ test "a wrong number of extra packs saves nothing, and the reply names the field
     (approval, shops) = (close_and_review(meera, monday), meera.get("/shops").body)
     for shop in ["anand", "dev"] {
       for number in ["-1", "10", "1.5", "true", "null", `"2"`, "99999999999999999999"] {
-        reply = set_extra_packs(meera, shop, number, credit_limit: 7)
+        reply = save_shop(meera, shop, credit_limit: 7, extra_packs: number)
         expect reply.status() == 400 and reply.text_at("field") == "extra_packs"
       }
     }
@@ -79,8 +67,8 @@ test "every shop's first extra pack is dealt before any second one" {
   with_server(() => {
     (stock, shares) = each((7, [4, 1, 2]), (5, [2, 1, 2]))
     meera = order_scarce_oil(stock)
-    expect set_extra_packs(meera, "anand", "3").status() == 200
-    expect set_extra_packs(meera, "chand", "1").status() == 200
+    expect save_shop(meera, "anand", extra_packs: "3").status() == 200
+    expect save_shop(meera, "chand", extra_packs: "1").status() == 200
     expect order(meera, monday, [("chand", "oil", 10)]).status() == 200
     expect packs_in(meera.get("{monday}/plan")) == shares
   })
@@ -97,7 +85,7 @@ test "extra packs stop at the order" {
 test "extra packs stop at the credit limit" {
   with_server(() => {
     meera = order_scarce_oil(9)
-    expect set_extra_packs(meera, "anand", "2", credit_limit: 20).status() == 200
+    expect save_shop(meera, "anand", credit_limit: 20, extra_packs: "2").status() == 200
     expect planned(meera) == ["2, cut 8 credit", "7, cut 3 stock"]
   })
 }
@@ -106,7 +94,7 @@ test "an extra pack brings its free goods, and is cut without them" {
   with_server(() => {
     (stock, anand, left, reason) = each((106, 6, 2, "stock"), (103, 5, 12, "free_goods"))
     meera = set_up_depot(stock).meera
-    expect set_extra_packs(meera, "anand", "2").status() == 200
+    expect save_shop(meera, "anand", extra_packs: "2").status() == 200
     _ = meera.post("{monday}/open", "")
     expect order(meera, monday, [("anand", "soap", 10), ("bala", "soap", 10)]).status() == 200
 
@@ -138,11 +126,11 @@ test "an adjusted line gets no extra packs" {
 test "the extra packs that apply are those at the commit, and a later change leaves it alone" {
   with_server(() => {
     meera = order_scarce_oil(8)
-    expect set_extra_packs(meera, "anand", "0").status() == 200
+    expect save_shop(meera, "anand", extra_packs: "0").status() == 200
     earlier = close_and_review(meera, monday)
     expect packs_in(meera.get("{monday}/plan")) == [4, 4]
 
-    expect set_extra_packs(meera, "anand", "2").status() == 200
+    expect save_shop(meera, "anand", extra_packs: "2").status() == 200
     expect meera.post("{monday}/commit", earlier).text_at("error") == "stale"
     expect packs_in(meera.get("{monday}/plan")) == [6, 2]
     commit(meera, monday)
@@ -167,7 +155,7 @@ test "a commit that races a change of extra packs is of the plan that was shown,
     approval = close_and_review(meera, monday)
     statuses = simulate(only: [], () => tasks.map([true, false], commits => {
       if commits { return meera.post("{monday}/commit", approval).status() }
-      set_extra_packs(meera, "anand", "0").status()
+      save_shop(meera, "anand", extra_packs: "0").status()
     }))
 
     expect statuses == [200, 200] or statuses == [409, 200]
@@ -180,10 +168,9 @@ test "a commit that races a change of extra packs is of the plan that was shown,
 // This is rule 5 of NOTES.md. Without it, Anand would get 8 on the second evening, and Bala 4.
 test "extra packs don't take a shop past one that was shorted, unless it was shorted too" {
   with_server(() => {
-    meera = set_up_oil_and_tea()
-    expect set_extra_packs(meera, "anand", "2").status() == 200
+    meera = open_with_oil(0)
+    expect save_shop(meera, "anand", extra_packs: "2").status() == 200
     expect run_evening(meera, oil: 0, [("bala", "oil", 1)]) == [0]
-    ten_each = [("anand", "oil", 10), ("bala", "oil", 10)]
     expect run_evening(meera, oil: 12, ten_each) == [6, 6]
     expect run_evening(meera, oil: 12, ten_each) == [8, 4]
   })

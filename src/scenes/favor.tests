@@ -2,15 +2,15 @@
 import server/scenarios { TestClient, power_loss, start }
 import /src/main { with_server }
 import ./steps {
-  commit, monday, order, packs_in, run_evening, save_shop, set_up_depot, set_up_oil_and_tea,
-  six_each, tuesday,
+  commit, monday, open_with_oil, order, packs_in, run_evening, save_shop, set_up_depot, six_each,
+  tuesday,
 }
 
 with scenarios
 
 // Anand gets none of these packs of oil, and orders only tea the next time.
 fn short_anand(packs: Int) -> TestClient {
-  meera = set_up_oil_and_tea()
+  meera = open_with_oil(0)
   expect run_evening(meera, oil: 0, [("anand", "oil", packs)]) == [0]
   expect run_evening(meera, oil: 0, [("anand", "tea", 1)]) == [1]
   meera

@@ -1,14 +1,17 @@
 // What comes back on the vans, and how the stock, the debts and the favor follow it.
 import tasks
-import server/scenarios { Reply, TestClient, power_loss, start }
+import server/scenarios { Reply, power_loss, start }
 import /src/catalog { Offer }
 import /src/main { with_server }
 import ./steps {
-  Staffed, all_back, books, close_and_review, commit, monday, order, packs_in, review, run_evening,
-  save_shop, set_up_depot, set_up_oil_and_tea, six_each, soap, stock_up, take_orders, tuesday,
+  Staffed, all_back, books, close_and_review, commit, monday, open_with_oil, order, packs_in,
+  review, rows_of, run_evening, save_shop, set_up_depot, six_each, soap, stock_up, take_orders,
+  tuesday,
 }
 
 with scenarios
+
+const goods: List<Str> = ["soap", "tea", "mug"]
 
 // On Monday Anand alone orders, and gets 5 packs of soap and 5 of tea, with 5 soap and 2 mugs free.
 fn deliver_soap_and_tea() -> Staffed {
@@ -18,16 +21,8 @@ fn deliver_soap_and_tea() -> Staffed {
   _ = staff.meera.post("{monday}/open", "")
   expect order(staff.ravi, monday, [("anand", "soap", 5), ("anand", "tea", 5)]).status() == 200
   commit(staff.meera, monday)
-  expect all_books(staff.meera) == (35, 50, 8, "1100.00")
+  expect books(staff.meera, goods) == ([35, 50, 8], "1100.00")
   staff
-}
-
-// The stock of soap, tea and mugs, and what Anand owes.
-fn all_books(manager: TestClient) -> (Int, Int, Int, Text) {
-  listed = manager.get("/products")
-  [mugs, soaps, teas] =
-    [0, 1, 2].map(at => listed.int_at("products.{at}.stock")) else panic("that's three")
-  (soaps, teas, mugs, manager.get("/shops").json_at("shops.0.owes"))
 }
 
 const anands_return = "/evenings/2027-03-01/returns/anand"
@@ -37,7 +32,7 @@ const some_back = `{"note":"Wet.","lines":[{"product":"tea","refused":1},`
   + `{"product":"soap","refused":1,"damaged":1}]}`
 
 fn shops_in(returns: Reply) -> List<Text> {
-  List.filled_by(returns.int_at("returns.size"), at => returns.text_at("returns.{at}.shop"))
+  rows_of(returns, "returns").map(row => returns.text_at("{row}.shop"))
 }
 
 test "a return is settled once, at its evening's prices and offers, and leaves the history alone" {
@@ -57,7 +52,7 @@ test "a return is settled once, at its evening's prices and offers, and leaves t
       expect meera.put(anands_return, some_back).body == expected
       power_loss()
       start([])
-      expect all_books(meera) == (49, 60, 9, "760.00")
+      expect books(meera, goods) == ([49, 60, 9], "760.00")
       expect meera.get(van_returns).body
         == `{"credit":340.00,"goods":[`
           + `{"product":"mug","name":"mug","to_stock":1,"damaged":0},`
@@ -74,8 +69,8 @@ test "a whole delivery comes back with its free goods, and only damaged packs st
     reason = each("refused", "missed", "damaged")
     reply = meera.put(anands_return, all_back(reason))
     expect [0, 1].all(at => reply.int_at("items.{at}.{reason}") == 5)
-    expect all_books(meera)
-      == if reason == "damaged" { (40, 50, 10, "0.00") } else { (100, 100, 10, "0.00") }
+    expect books(meera, goods)
+      == if reason == "damaged" { ([40, 50, 10], "0.00") } else { ([100, 100, 10], "0.00") }
   })
 }
 
@@ -113,13 +108,13 @@ test "a return with a mistake changes nothing, and says where the mistake is" {
     expect ravi.put(anands_return, all_back("missed")).status() == 403
     expect ravi.delete(anands_return).status() == 403 and ravi.get(van_returns).status() == 403
     expect meera.get("{monday}/returns").text_at("returns.0.note") == "Wet."
-    expect all_books(meera) == (49, 60, 9, "760.00") and review(meera, tuesday) == approval
+    expect books(meera, goods) == ([49, 60, 9], "760.00") and review(meera, tuesday) == approval
   })
 }
 
 test "only what was supplied can come back" {
   with_server(() => {
-    meera = set_up_oil_and_tea()
+    meera = open_with_oil(0)
     _ = meera.post("{monday}/open", "")
     lines = [("anand", "oil", 2), ("anand", "tea", 2), ("bala", "oil", 2)]
     expect order(meera, monday, lines).status() == 200
@@ -153,11 +148,11 @@ test "a return is replaced and then removed, and the books follow" {
     _ = meera.put(anands_return, some_back)
     _ = meera.post("/shops/anand/payments", `{"amount":760}`)
     expect meera.put(anands_return, all_back("refused")).status() == 200
-    expect all_books(meera) == (100, 100, 10, "-760.00")
+    expect books(meera, goods) == ([100, 100, 10], "-760.00")
 
     _ = save_shop(meera, "anand", "north", 2, 0)  // A correction may go past the limit.
     expect meera.delete(anands_return).status() == 204
-    expect all_books(meera) == (35, 50, 8, "340.00")
+    expect books(meera, goods) == ([35, 50, 8], "340.00")
     expect meera.get("{monday}/returns").body == `{"returns":[]}`
     expect meera.get(van_returns).body == `{"credit":0.00,"goods":[]}`
     expect meera.delete(anands_return).status() == 404
@@ -177,11 +172,11 @@ test "a return stays once its goods have been sold again, but can be corrected b
     }
 
     expect meera.get("{monday}/returns").json_at("returns.0") == saved.body
-    expect all_books(meera) == (9, 100, 10, "0.00")
+    expect books(meera, goods) == ([9, 100, 10], "0.00")
 
     only_soap = `{"note":"He kept the tea.","lines":[{"product":"soap","missed":5}]}`
     expect meera.put(anands_return, only_soap).status() == 200
-    expect all_books(meera) == (9, 50, 8, "500.00")
+    expect books(meera, goods) == ([9, 50, 8], "500.00")
   })
 }
 
@@ -196,13 +191,14 @@ test "a return may take a stock or a balance to its limit, and no further" {
       if excess > 0 { _ = meera.post("/shops/anand/payments", `{"amount":0.01}`) }
     }
 
-    was = all_books(meera)
+    was = books(meera, goods)
     reply = meera.put(anands_return, all_back("missed"))
     if excess == 0 {
       expect reply.status() == 200
     } else {
       expect reply.status() == 409 and reply.text_at("error") == "out_of_range"
-      expect all_books(meera) == was and meera.get("{monday}/returns").int_at("returns.size") == 0
+      expect books(meera, goods) == was
+        and meera.get("{monday}/returns").int_at("returns.size") == 0
     }
   })
 }
@@ -243,7 +239,7 @@ test "a van's returns are those of the deliveries that it carried, wherever the 
 
 test "a van's returns have goods that were all damaged, and a van that carried nothing has none" {
   with_server(() => {
-    meera = set_up_oil_and_tea()
+    meera = open_with_oil(0)
     expect run_evening(meera, oil: 0, [("anand", "tea", 2), ("chand", "oil", 1)]) == [2, 0]
     _ = meera.put(anands_return, all_back("damaged"))
     expect meera.get(van_returns).json_at("goods")
@@ -254,11 +250,11 @@ test "a van's returns have goods that were all damaged, and a van that carried n
 
 test "an order whose packs were all damaged continues the shop's run of orders that got none" {
   with_server(() => {
-    meera = set_up_oil_and_tea()
+    meera = open_with_oil(0)
     expect run_evening(meera, oil: 0, [("anand", "oil", 1)]) == [0]
     expect run_evening(meera, oil: 1, [("anand", "oil", 1), ("bala", "oil", 5)]) == [1, 0]
     expect meera.put("{tuesday}/returns/anand", all_back("damaged")).status() == 200
-    expect books(meera) == (0, "0.00")
+    expect books(meera, ["oil"]) == ([0], "0.00")
     if each(false, true) {
       expect run_evening(meera, oil: 0, [("anand", "tea", 1)]) == [1]
     }
@@ -269,7 +265,7 @@ test "an order whose packs were all damaged continues the shop's run of orders t
 
 test "missed packs earn favor on a line that credit stopped, but its cut and refused packs don't" {
   with_server(() => {
-    meera = set_up_oil_and_tea()
+    meera = open_with_oil(0)
     _ = save_shop(meera, "anand", "north", 2, 30)
     expect run_evening(meera, oil: 3, [("anand", "oil", 9)]) == [3]
     _ = meera.put(
@@ -295,7 +291,7 @@ test "the evening under way has the credit that a return frees" {
 
 test "favor follows each correction of a return, past an order without the product" {
   with_server(() => {
-    meera = set_up_oil_and_tea()
+    meera = open_with_oil(0)
     expect run_evening(meera, oil: 4, [("anand", "oil", 4)]) == [4]
     expect run_evening(meera, oil: 0, [("anand", "tea", 1)]) == [1]
     _ = meera.post("/products/oil/stock", `{"units":2}`)
@@ -315,7 +311,7 @@ test "favor follows each correction of a return, past an order without the produ
 
 test "a return earns no favor once the product has been ordered again" {
   with_server(() => {
-    meera = set_up_oil_and_tea()
+    meera = open_with_oil(0)
     expect run_evening(meera, oil: 4, [("anand", "oil", 4)]) == [4]
     expect run_evening(meera, oil: 1, [("anand", "oil", 1)]) == [1]
     if each(false, true) {
@@ -337,10 +333,10 @@ test "when returns and a removal race, the books match whichever is left" {
     }))
 
     expect statuses[..3] == [200, 200, 200] and statuses[3] is 204 | 404
-    expect all_books(meera) == match meera.get(van_returns).json_at("credit") {
-      "340.00" => (49, 60, 9, "760.00")
-      "1100.00" => (100, 100, 10, "0.00")
-      else => (35, 50, 8, "1100.00")
+    expect books(meera, goods) == match meera.get(van_returns).json_at("credit") {
+      "340.00" => ([49, 60, 9], "760.00")
+      "1100.00" => ([100, 100, 10], "0.00")
+      else => ([35, 50, 8], "1100.00")
     }
   })
 }
@@ -358,8 +354,8 @@ test "of a commit that sells returned goods and the return's removal, only one s
     }))
 
     expect statuses == [200, 409] or statuses == [409, 204]
-    expect all_books(meera)
-      == if statuses[0] == 200 { (9, 100, 10, "0.00") } else { (35, 50, 8, "1100.00") }
+    expect books(meera, goods)
+      == if statuses[0] == 200 { ([9, 100, 10], "0.00") } else { ([35, 50, 8], "1100.00") }
   })
 }
 
@@ -370,8 +366,9 @@ test "whatever fails, a return is saved whole or not at all, and a retry doesn't
     reply = simulate(() => meera.put(anands_return, some_back))
     is_saved = meera.get("{monday}/returns").int_at("returns.size") == 1
     expect is_saved or reply.end is not :status(200)
-    expect all_books(meera) == if is_saved { (49, 60, 9, "760.00") } else { (35, 50, 8, "1100.00") }
+    expect books(meera, goods)
+      == if is_saved { ([49, 60, 9], "760.00") } else { ([35, 50, 8], "1100.00") }
     expect meera.put(anands_return, some_back).status() == 200
-    expect all_books(meera) == (49, 60, 9, "760.00")
+    expect books(meera, goods) == ([49, 60, 9], "760.00")
   })
 }

@@ -41,14 +41,17 @@ pub fn save_route(manager: TestClient, code: Str, salesperson: Str, van: Str) ->
   )
 }
 
+// `extra_packs` is JSON, so that it can be wrong. It's left out if it's empty.
 pub fn save_shop(
   manager: TestClient,
   code: Str,
-  route: Str,
-  stop: Int,
-  credit_limit: Int,
+  route: Str = "north",
+  stop: Int = 2,
+  credit_limit: Int = 10_000,
+  extra_packs: Str = "",
 ) -> Reply {
-  form = json.object().put("name", "{code} stores").put("route", route).put("stop", stop)
+  var form = json.object().put("name", "{code} stores").put("route", route).put("stop", stop)
+  if not extra_packs.is_empty() { form = form.raw("extra_packs", extra_packs) }
   manager.put("/shops/{code}", form.put("credit_limit", credit_limit).finish())
 }
 
@@ -67,14 +70,6 @@ pub fn set_up_depot(stock: Int) -> Staffed {
   expect meera.put("/products/soap", soap).status() == 200
   expect meera.post("/products/soap/stock", "\{\"units\":{stock}}").status() == 200
   Staffed { meera, ravi: log_in("ravi"), sita: log_in("sita") }
-}
-
-// The stock of soap, and what Anand owes.
-pub fn books(manager: TestClient) -> (Int, Text) {
-  (
-    manager.get("/products").int_at("products.0.stock"),
-    manager.get("/shops").json_at("shops.0.owes"),
-  )
 }
 
 pub const monday = "/evenings/2027-03-01"
@@ -126,19 +121,29 @@ pub fn all_back(reason: Str) -> Text {
   json.object().put("note", "All.").put("all", reason).finish()
 }
 
+// The path of each item of one of the reply's lists.
+pub fn rows_of(reply: Reply, list: Str) -> List<Text> {
+  List.filled_by(reply.int_at("{list}.size"), at => "{list}.{at}")
+}
+
+// The stock of each of these products, and what Anand owes.
+pub fn books(manager: TestClient, products: [Str]) -> (List<Int>, Text) {
+  listed = manager.get("/products")
+  stocks = Map.of(rows_of(listed, "products"), row => {
+    (listed.text_at("{row}.code"), listed.int_at("{row}.stock"))
+  })
+
+  (products.map(code => stocks[code]), manager.get("/shops").json_at("shops.0.owes"))
+}
+
 // The packs of its first product that each shop gets.
 pub fn packs_in(reply: Reply) -> List<Int> {
-  List.filled_by(
-    reply.int_at("deliveries.size"),
-    at => reply.int_at("deliveries.{at}.items.0.packs"),
-  )
+  rows_of(reply, "deliveries").map(row => reply.int_at("{row}.items.0.packs"))
 }
 
 // The cuts to the first product of one delivery.
 pub fn cuts_in(reply: Reply, delivery: Int) -> List<Text> {
-  cuts = "deliveries.{delivery}.items.0.cuts"
-  List.filled_by(reply.int_at("{cuts}.size"), at => {
-    cut = "{cuts}.{at}"
+  rows_of(reply, "deliveries.{delivery}.items.0.cuts").map(cut => {
     "{reply.int_at("{cut}.packs")} {reply.text_at("{cut}.reason")}: {reply.text_at("{cut}.explanation")}"
   })
 }
@@ -162,11 +167,13 @@ pub fn take_orders(stock: Int) -> Staffed {
   staff
 }
 
-// Oil and tea are sold singly at Rs 10. There's plenty of tea, and no oil. Returns the manager.
-pub fn set_up_oil_and_tea() -> TestClient {
+// Oil and tea are sold singly at Rs 10. There's this much oil and plenty of tea, and Monday is
+// open. Returns the manager.
+pub fn open_with_oil(stock: Int) -> TestClient {
   meera = set_up_depot(0).meera
-  stock_up(meera, "oil", 1, 10, none, stock: 0)
+  stock_up(meera, "oil", 1, 10, none, stock)
   stock_up(meera, "tea", 1, 10, none, stock: 999)
+  expect meera.post("{monday}/open", "").status() == 200
   meera
 }
 
