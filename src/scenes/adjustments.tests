@@ -4,13 +4,18 @@ import /src/catalog { Offer }
 import /src/main { with_server }
 import ./steps {
   Staffed, adjust, commit, cuts_in, monday, open_with_oil, order, packs_in, planned, review,
-  save_shop, set_up_depot, stock_up, take_orders, tuesday,
+  rows_of, save_shop, set_up_depot, stock_up, take_orders, tuesday,
 }
 
 with scenarios
 
 fn withdraw(client: TestClient, shop: Str) {
   expect client.delete("{monday}/orders/{shop}").status() == 204
+}
+
+fn fixed_quantities(manager: TestClient) -> List<Int> {
+  listed = manager.get("{monday}/adjustments")
+  rows_of(listed, "adjustments").map(row => listed.int_at("{row}.packs"))
 }
 
 fn expect_not_to_fit(manager: TestClient, shop: Str, packs: Int, product: Str) {
@@ -103,6 +108,45 @@ test "an adjustment can be lowered, even when the others no longer fit" {
 
     lowered = adjust(meera, "bala", 1, "tea")
     expect lowered.status() == 200 and lowered.int_at("items.2.packs") == 1
+  })
+}
+
+test "an adjustment can be lowered only to within the order as it stands, or else removed" {
+  with_server(() => {
+    meera = set_up_depot(0).meera
+    for code in ["rice", "salt"] { stock_up(meera, code, 1, 10, none, stock: 10) }
+    _ = meera.post("{monday}/open", "")
+    expect order(meera, monday, [("anand", "rice", 10)]).status() == 200
+    expect adjust(meera, "anand", 6, "rice").status() == 200
+
+    expect order(meera, monday, [("anand", "rice", 2)]).status() == 200
+    refused = adjust(meera, "anand", 4, "rice")
+    expect refused.status() == 409 and refused.text_at("error") == "more_than_ordered"
+    expect fixed_quantities(meera) == [6]
+    expect adjust(meera, "anand", 2, "rice").status() == 200
+
+    expect order(meera, monday, [("anand", "salt", 1)]).status() == 200
+    for packs in [1, 0] { expect adjust(meera, "anand", packs, "rice").status() == 404 }
+    expect fixed_quantities(meera) == [2]
+    expect meera.delete("{monday}/adjustments/anand/rice").status() == 204
+    expect fixed_quantities(meera).is_empty()
+  })
+}
+
+test "an adjustment ends with an evening that's canceled" {
+  with_server(() => {
+    meera = set_up_depot(0).meera
+    stock_up(meera, "rice", 1, 10, none, stock: 10)
+    _ = meera.post("{monday}/open", "")
+    expect order(meera, monday, [("anand", "rice", 10)]).status() == 200
+    expect adjust(meera, "anand", 3, "rice").status() == 200
+    withdraw(meera, "anand")
+    expect meera.delete(monday).status() == 204
+
+    expect meera.post("{monday}/open", "").status() == 200
+    expect fixed_quantities(meera).is_empty()
+    expect order(meera, monday, [("anand", "rice", 10)]).status() == 200
+    expect planned(meera) == ["10"]
   })
 }
 

@@ -1,6 +1,6 @@
 // Products and their stock, and routes, shops and their debts.
 import json
-import server/scenarios { Reply, TestClient, anonymous }
+import server/scenarios { Reply, TestClient, anonymous, kill, start }
 import /src/main { with_server }
 import ./steps {
   Staffed, log_in, monday, review, save_route, save_shop, set_up_depot, soap, take_orders,
@@ -127,5 +127,29 @@ test "charges and payments move a shop's credit, and editing the shop keeps its 
     expect meera.post("/shops/anand/payments", `{"amount":1000}`).json_at("credit_left") == "599.50"
     expect meera.post("/shops/anand/payments", `{"amount":-1}`).status() == 400
     expect meera.post("/shops/anand/payments", `{"amount":1000000000}`).status() == 409
+  })
+}
+
+test "a payment that's repeated with its key is made once, even after a restart" {
+  with_server(() => {
+    meera = set_up_depot(0).meera
+    (payments, payment) = ("/shops/anand/payments", `{"amount":200}`)
+    expect meera.post("/shops/anand/charges", `{"amount":500}`).status() == 200
+    retrying = meera.with_header("idempotency-key", "payment-1")
+    first = retrying.post(payments, payment)
+    expect first.status() == 200 and first.json_at("owes") == "300.00"
+
+    repeated = retrying.post(payments, payment)
+    kill()
+    start([])
+    for reply in [repeated, retrying.post(payments, payment)] {
+      expect reply.status() == 200 and reply.body == first.body
+    }
+
+    reused = retrying.post(payments, `{"amount":50}`)
+    expect reused.status() == 409 and reused.text_at("error") == "key_reused"
+    expect meera.get("/shops").json_at("shops.0.owes") == "300.00"
+    another = meera.with_header("idempotency-key", "payment-2").post(payments, payment)
+    expect another.json_at("owes") == "100.00"
   })
 }

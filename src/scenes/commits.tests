@@ -4,10 +4,15 @@ import server/scenarios { Reply, power_loss, start }
 import /src/main { with_server }
 import ./steps {
   Staffed, adjust, approval_of, books, close_and_review, commit, hire, log_in, monday, order,
-  packs_in, replace_meera, review, save_route, save_shop, soap, take_orders, try_login, tuesday,
+  packs_in, replace_meera, review, rows_of, save_route, save_shop, soap, stock_up, take_orders,
+  try_login, tuesday,
 }
 
 with scenarios
+
+fn dates_in(page: Reply) -> List<Text> {
+  rows_of(page, "committed").map(row => page.text_at("{row}.date"))
+}
 
 type Change = write_off | new_price | payment | new_van | adjustment | late_order
 
@@ -189,5 +194,50 @@ test "a van's list has its paid and free goods, and its drops in order" {
     expect van.json_at("drops.0.goods.0")
       == `{"product":"soap","name":"Soap","packs":0,"free_units":6,"units":6}`
     expect books(meera, ["soap"]) == ([3], "840.00")
+  })
+}
+
+test "a van takes its routes by their codes, and leaves out a shop that gets nothing" {
+  with_server(() => {
+    meera = log_in("meera")
+    ravi = hire(meera, "ravi")
+    for route in ["north", "east"] {
+      expect save_route(meera, route, ravi, "van-1").status() == 200
+    }
+
+    stock_up(meera, "rice", 1, 10, none, stock: 10)
+    _ = meera.post("{monday}/open", "")
+    for (shop, route, stop, credit_limit) in [
+      ("anand", "north", 10, 10_000),
+      ("bala", "north", 2, 10_000),
+      ("dev", "north", 2, 10_000),
+      ("chand", "east", 7, 10_000),
+      ("esha", "east", 1, 0),
+    ] {
+      expect save_shop(meera, shop, route, stop, credit_limit).status() == 200
+      expect order(meera, monday, [(shop, "rice", 1)]).status() == 200
+    }
+
+    commit(meera, monday)
+    van = meera.get("{monday}/vans/van-1")
+    expect rows_of(van, "load").map(row => van.int_at("{row}.packs")) == [4]
+    expect rows_of(van, "drops").map(row => van.text_at("{row}.shop"))
+      == ["chand", "bala", "dev", "anand"]
+  })
+}
+
+test "committed evenings are listed from the latest date, a page at a time" {
+  with_server(() => {
+    meera = log_in("meera")
+    for date in ["2027-03-05", "2027-03-01", "2027-03-03"] {
+      expect meera.post("/evenings/{date}/open", "").status() == 200
+      commit(meera, "/evenings/{date}")
+    }
+
+    first = meera.get("/evenings?limit=2")
+    last = meera.get("/evenings?limit=2&from={first.text_at("next")}")
+    expect dates_in(first) == ["2027-03-05", "2027-03-03"]
+    expect dates_in(last) == ["2027-03-01"] and not last.contains("next")
+    for limit in [0, 501] { expect meera.get("/evenings?limit={limit}").status() == 400 }
   })
 }

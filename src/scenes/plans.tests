@@ -4,8 +4,8 @@ import server/scenarios { wait }
 import /src/catalog { Offer }
 import /src/main { with_server }
 import ./steps {
-  Line, Staffed, commit, cuts_in, monday, order, packs_in, save_shop, set_up_depot, stock_up,
-  take_orders,
+  Line, Staffed, books, commit, cuts_in, monday, order, packs_in, planned, save_shop, set_up_depot,
+  stock_up, take_orders,
 }
 
 with scenarios
@@ -56,6 +56,24 @@ test "the plan shares the stock, recounts the free goods and explains each cut" 
       "5 free_goods: Too little was left for another pack and the free goods that it earns. Soap had"
         + " 103 in stock and 228 on order, in units: 84 went to paid packs and 7 to offers.",
     ]
+  })
+}
+
+test "packs that lack their free goods are sold once the offer is withdrawn" {
+  with_server(() => {
+    meera = set_up_depot(0).meera
+    stock_up(meera, "mug", 1, 10, none, stock: 2)
+    stock_up(meera, "tea", 1, 10, Offer { buy: 2, free: 1, gift: "mug" }, stock: 10)
+    _ = meera.post("{monday}/open", "")
+    expect order(meera, monday, [("anand", "tea", 8)]).status() == 200
+    expect planned(meera) == ["5, cut 3 free_goods"]
+    expect meera.get("{monday}/plan").json_at("deliveries.0.items.0.free")
+      == `{"product":"mug","units":2,"units_lost_to_cuts":2}`
+
+    stock_up(meera, "tea", 1, 10, none, stock: 0)
+    expect planned(meera) == ["8"]
+    commit(meera, monday)
+    expect books(meera, ["tea", "mug"]) == ([2, 2], "80.00")
   })
 }
 

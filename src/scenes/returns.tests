@@ -248,6 +248,24 @@ test "a van's returns have goods that were all damaged, and a van that carried n
   })
 }
 
+test "a van's returns have the names and the prices of their evening" {
+  with_server(() => {
+    meera = open_with_oil(10)
+    oil = `{"name":"Oil","pack_size":1,"pack_price":10}`
+    expect meera.put("/products/oil", oil).status() == 200
+    expect order(meera, monday, [("anand", "oil", 4)]).status() == 200
+    commit(meera, monday)
+
+    gold_oil = `{"name":"Gold oil","pack_size":1,"pack_price":15}`
+    expect meera.put("/products/oil", gold_oil).status() == 200
+    back = `{"note":"Wet.","lines":[{"product":"oil","refused":2,"damaged":1}]}`
+    expect meera.put(anands_return, back).status() == 200
+    expect meera.get(van_returns).body
+      == `{"credit":30.00,"goods":[{"product":"oil","name":"Oil","to_stock":2,"damaged":1}]}`
+    expect books(meera, ["oil"]) == ([8], "10.00")
+  })
+}
+
 test "an order whose packs were all damaged continues the shop's run of orders that got none" {
   with_server(() => {
     meera = open_with_oil(0)
