@@ -1,3 +1,5 @@
+import ./drawn { Few, Goods, Some, Three }
+
 // An order for product 0, in single units at Rs 10.
 fn wants(shop: Size, packs: Packs) -> Demand {
   Demand { shop, product: 0, packs, pack_size: 1, pack_price: 10, bonus: none }
@@ -131,17 +133,12 @@ test "credit that a held pack leaves doesn't pass a shorted shop on another prod
   expect deal([dear[0], cheap[0], dear[1], cheap[1]], [5, 9], [999, 33]).shares() == [3, 5, 2, 4]
 }
 
-// Small numbers, so that generated orders compete and run out.
-type Three = Int where 0 <= it < 3
-type Few = Int where 1 <= it <= 6
-type Some = Int where 0 <= it <= 40
-
-data Goods { pack_size: Few, price: Few, offer: (Few, Few, Three)?, stock: Some }
-data Wish { shop: Three, product: Three, packs: Few, shorted: Three, is_fixed: Bool }
-data World { goods: [Goods; 3], credit: [Some; 3], wishes: List<Wish> }
+// A demand for drawn goods. Unlike in an order, a shop may have several for one product.
+data Ask { shop: Three, product: Three, packs: Few, shorted: Three, is_fixed: Bool }
+data World { goods: [Goods; 3], credit: [Some; 3], asks: List<Ask> }
 
 fn World.dealt(self) -> Deal {
-  demands = @wishes.map(Wish { shop, product, packs, shorted, is_fixed } => {
+  demands = @asks.map(Ask { shop, product, packs, shorted, is_fixed } => {
     Goods { pack_size, price, offer, .. } = @goods[product]
     bonus = offer.map(((buy, free, gift)) => Bonus { buy, free, gift })
     Demand {
@@ -166,11 +163,11 @@ fn World.dealt(self) -> Deal {
 // The model keeps no running totals. It adds everything up again for each pack.
 fn World.allows(self, shares: [Int]) -> Bool {
   var units = [0; 3], spent = [0; 3]
-  for at, wish in @wishes {
-    goods = @goods[wish.product]
-    if shares[at] > wish.packs { return false }
-    units[wish.product] += shares[at] * goods.pack_size
-    spent[wish.shop] += shares[at] * goods.price
+  for at, ask in @asks {
+    goods = @goods[ask.product]
+    if shares[at] > ask.packs { return false }
+    units[ask.product] += shares[at] * goods.pack_size
+    spent[ask.shop] += shares[at] * goods.price
     if goods.offer is some((buy, free, gift)) {
       units[gift] += shares[at] * goods.pack_size / buy * free
     }
@@ -181,12 +178,12 @@ fn World.allows(self, shares: [Int]) -> Bool {
 
 fn World.modeled(self) -> List<Int> {
   var turns = List<(Bool, Int, Bool, Int)>()
-  for at, wish in @wishes {
-    for round in 0..wish.packs { turns.push((not wish.is_fixed, round, false, at)) }
-    for round in 0..wish.shorted { turns.push((not wish.is_fixed, round, true, at)) }
+  for at, ask in @asks {
+    for round in 0..ask.packs { turns.push((not ask.is_fixed, round, false, at)) }
+    for round in 0..ask.shorted { turns.push((not ask.is_fixed, round, true, at)) }
   }
 
-  var shares = List.filled(@wishes.size, 0)
+  var shares = List.filled(@asks.size, 0)
   for (_, _, _, at) in turns.sorted() {
     shares[at] += 1
     if not @allows(shares) { shares[at] -= 1 }

@@ -3,14 +3,13 @@
 import ./catalog { CreditLimit, Offer, Packs, Rupees, Stock }
 import ./cuts
 import ./delivery { Item, Plan, Shelf, Shortage }
+import ./drawn { Depot, Few, monday, shop_codes }
 import ./evening { OrderLine }
 import ./loading
 import ./planning
 import ./returned { ReturnLine }
 import ./returning
 import ./sharing { Obstacle }
-
-fn monday() -> Date { Date.of(2027, 3, 1) else panic("that's a date") }
 
 // A closed evening on which Anand has ordered three packs of soap, and there's stock for two.
 fn closed_evening() -> State {
@@ -395,42 +394,11 @@ test "no order outlasts its evening" {
   expect broken_rule(closed_evening(), after) == "no order or adjustment outlasts its evening"
 }
 
-// Small numbers, so that generated orders compete and run out.
-type Three = Int where 0 <= it < 3
-type Few = Int where 1 <= it <= 6
-type Some = Int where 0 <= it <= 40
-
-data Goods { pack_size: Few, price: Few, offer: (Few, Few, Three)?, stock: Some }
-data Buyer { limit: Some, owes: Few, wishes: [Wish?; 3] }
-data Wish { packs: Few, fixed_at: Three? }
-
-fn generated_evening(goods: [Goods], buyers: [Buyer]) -> State {
-  var state = State { evening: Evening { date: monday(), takes_orders: false } }
-  for number, Goods { pack_size, price, offer: terms, stock } in goods {
-    offer = terms.map(((buy, free, gift)) => Offer { buy, free, gift: "p{gift}" })
-    state.products.put("p{number}", Product {
-      name: "P",
-      pack_size,
-      pack_price: Rupees(price),
-      offer,
-      stock,
-    })
-  }
-
-  state.routes.put("north", Route { salesperson: "ravi", van: "van-1" })
-  for number, buyer in buyers {
-    (credit_limit, owes) = (Rupees(buyer.limit), Rupees(buyer.owes))
-    state.shops.put("s{number}", Shop { name: "S", route: "north", stop: 1, credit_limit, owes })
-    var lines = List<OrderLine>()
-    for product, wish in buyer.wishes {
-      Wish { packs, fixed_at } = wish else continue
-      lines.push(OrderLine { product: "p{product}", packs })
-      if fixed_at is some(fixed) {
-        state.adjustments.put(("s{number}", "p{product}"), Adjustment { packs: fixed, note: "No." })
-      }
-    }
-
-    if not lines.is_empty() { state.orders.put("s{number}", Order { lines }) }
+// Each shop already owes something, which may be more than its limit.
+fn in_debt(depot: Depot, debts: [Few]) -> State {
+  var state = depot.state()
+  for at, code in shop_codes {
+    _ = state.shops.update(code, shop => shop.owes = Rupees(debts[at]))
   }
 
   state
@@ -441,10 +409,10 @@ fn stock_of(state: State, code: Code) -> Int {
 }
 
 test "any evening passes the audit, and the van holds just what left the shelves" (
-  goods: [Goods; 3],
-  buyers: [Buyer; 3],
+  depot: Depot,
+  debts: [Few; 3],
 ) {
-  before = generated_evening(goods, buyers)
+  before = in_debt(depot, debts)
   (plan, after) = (planning.plan(before, monday()), committed(before))
   expect broken_rule(before, copy after) == ""
 
@@ -455,8 +423,8 @@ test "any evening passes the audit, and the van holds just what left the shelves
   }
 }
 
-test "the books bear out every explanation" (goods: [Goods; 3], buyers: [Buyer; 3]) {
-  before = generated_evening(goods, buyers)
+test "the books bear out every explanation" (depot: Depot, debts: [Few; 3]) {
+  before = in_debt(depot, debts)
   (plan, after) = (planning.plan(before, monday()), committed(before))
   for (code, delivery) in plan.deliveries {
     shop = after.shops.get(code) else panic("that's a shop")

@@ -2,6 +2,7 @@
 import random
 import server/scenarios { wait }
 import /src/catalog { Offer }
+import /src/drawn { Few, Goods, Some, product_codes }
 import /src/main { with_server }
 import ./steps {
   Line, Staffed, books, commit, cuts_in, monday, order, packs_in, planned, save_shop, set_up_depot,
@@ -10,22 +11,13 @@ import ./steps {
 
 with scenarios
 
-// Small numbers, so that generated orders compete and run out.
-type Three = Int where 0 <= it < 3
-type Few = Int where 1 <= it <= 6
-type Some = Int where 0 <= it <= 40
-
-data Goods { pack_size: Few, price: Few, offer: (Few, Few, Three)?, stock: Some }
-
-// `draft` is an order that the shop's salesperson sends first, and then replaces or withdraws.
-data Buyer { limit: Some, packs: [Few?; 3], draft: [Few?; 3] }
+// What a shop orders of each drawn product. Its salesperson first sends the `draft`, and then
+// replaces or withdraws it.
+data Uploads { packs: [Few?; 3], draft: [Few?; 3] }
 
 fn lines_of(shop: Str, packs: [Few?]) -> List<Line> {
   var lines = List<Line>()
-  for at, wanted in packs {
-    lines.push((shop, ["p0", "p1", "p2"][at], wanted else continue))
-  }
-
+  for at, wanted in packs { lines.push((shop, product_codes[at], wanted else continue)) }
   lines
 }
 
@@ -172,23 +164,23 @@ test "neither the last gift nor the last of a shop's credit goes to what was sen
 
 test "any orders get the same plan, however and whenever they're sent" (
   goods: [Goods; 3],
-  buyers: [Buyer; 3],
+  limits: [Some; 3],
+  uploads: [Uploads; 3],
   seed: u64,
 ) {
   set_time_limit(120s)
   with_server(() => {
     Staffed { meera, ravi, sita } = set_up_depot(0)
     for at, it in goods {
-      stock_up(meera, "p{at}", it.pack_size, it.price, none, it.stock)
+      stock_up(meera, product_codes[at], it.pack_size, it.price, none, it.stock)
     }
 
     for at, it in goods {
-      offer = it.offer.map(((buy, free, gift)) => Offer { buy, free, gift: "p{gift}" })
-      stock_up(meera, "p{at}", it.pack_size, it.price, offer, stock: 0)
+      stock_up(meera, product_codes[at], it.pack_size, it.price, it.product().offer, stock: 0)
     }
 
     shops = [("anand", "north", ravi), ("bala", "north", ravi), ("chand", "south", sita)]
-    for at, (shop, route, _) in shops { _ = save_shop(meera, shop, route, 1, buyers[at].limit) }
+    for at, (shop, route, _) in shops { _ = save_shop(meera, shop, route, 1, limits[at]) }
 
     // First each is sent by itself, in any order, with its lines in any order.
     _ = meera.post("{monday}/open", "")
@@ -196,7 +188,7 @@ test "any orders get the same plan, however and whenever they're sent" (
     rng.shuffle(edit sequence)
     for at in sequence {
       (shop, _, seller) = shops[at]
-      var lines = lines_of(shop, if has_sent[at] { buyers[at].packs } else { buyers[at].draft })
+      var lines = lines_of(shop, if has_sent[at] { uploads[at].packs } else { uploads[at].draft })
       has_sent[at] = true
       rng.shuffle(edit lines)
       if lines.is_empty() {
@@ -214,7 +206,7 @@ test "any orders get the same plan, however and whenever they're sent" (
     for (shop, _, _) in shops { _ = meera.delete("{monday}/orders/{shop}") }
     expect meera.delete(monday).status() == 204
     _ = meera.post("{monday}/open", "")
-    together = [0, 1, 2].flat_map(at => lines_of(shops[at].0, buyers[at].packs))
+    together = [0, 1, 2].flat_map(at => lines_of(shops[at].0, uploads[at].packs))
     expect order(meera, monday, together).status() == 200
 
     plan = meera.get("{monday}/plan")
