@@ -2,6 +2,7 @@
 // that the orders compete and run out.
 import time { Date }
 import ./catalog { Code, Offer, Product, Route, Rupees, Shop }
+import ./delivery { Item, Plan }
 import ./evening { Adjustment, Evening, Order, OrderLine }
 import ./state { State }
 
@@ -67,4 +68,10 @@ fn Buyer.save(self, edit state: State, code: Code) {
   }
 
   if not lines.is_empty() { state.orders.put(code, Order { lines }) }
+}
+
+// What became of this shop's line for this product, if it had one.
+pub fn item_in(plan: Plan, shop: Int, product: Int) -> Item? {
+  (_, delivery) = try plan.deliveries.first_where(((code, _)) => code == shop_codes[shop])
+  try delivery.items.first_where(item => item.product == product_codes[product])
 }

@@ -2,18 +2,17 @@ import error
 import random
 import server/saved_state
 import ./catalog { ExtraPacks, Packs, Route, Stock }
-import ./evening { Evening, Order, OrderedPacks }
+import ./drawn { Buyer, Depot, Few, Goods, Three, Wish, dozen, monday, product_codes, shop_codes }
+import ./evening { Order, OrderedPacks }
 import ./returned { ReturnLine }
 import ./returning
 import ./state { manager_role }
 import ./sharing { Obstacle }
 
-fn day(number: Int) -> Date {
-  Date.of(2027, 3, 1)?.plus_days(number) else panic("that's a date")
-}
+fn day(number: Int) -> Date { monday().plus_days(number) else panic("that's a date") }
 
 // Three shops with ample credit, and this many packs of tea, which has no offer.
-fn depot(tea: Stock) -> State {
+fn tea_depot(tea: Stock) -> State {
   var state = State {}
   state.routes.put("north", Route { salesperson: "ravi", van: "van-1" })
   for code in shop_codes {
@@ -37,8 +36,6 @@ fn depot(tea: Stock) -> State {
   state
 }
 
-const shop_codes: List<Code> = ["anand", "bala", "chand"]
-
 fn order_tea(edit state: State, shop: Code, packs: OrderedPacks) {
   state.orders.put(shop, Order { lines: [OrderLine { product: "tea", packs }] })
 }
@@ -48,7 +45,7 @@ fn shares(made: Plan) -> List<Int> {
 }
 
 test "a plan counts a gift against the gift's shelf, and charges only for paid packs" {
-  var state = depot(tea: 5)
+  var state = tea_depot(5)
   offer = Offer { buy: 10, free: 2, gift: "tea" }
   state.products.put("soap", Product {
     name: "Soap",
@@ -70,7 +67,7 @@ test "a plan counts a gift against the gift's shelf, and charges only for paid p
 }
 
 test "over many evenings, the lot favors no shop" {
-  var state = depot(tea: 1), wins = [0; 3]
+  var state = tea_depot(1), wins = [0; 3]
   for shop in shop_codes { order_tea(edit state, shop, 1) }
   for number in 0..600 {
     for at, packs in shares(plan(state, day(number))) { wins[at] += packs }
@@ -80,7 +77,7 @@ test "over many evenings, the lot favors no shop" {
 }
 
 test "an evening without orders has an empty plan" {
-  expect plan(depot(tea: 5), day(0)) == Plan { shelves: Map(), deliveries: [] }
+  expect plan(tea_depot(5), day(0)) == Plan { shelves: Map(), deliveries: [] }
 }
 
 // Commits an evening with this much tea, on which each shop orders this many packs, or none for 0.
@@ -98,7 +95,7 @@ fn run_evening(edit state: State, tea: Stock, wanted: [Int]) -> List<Int> {
 }
 
 test "a shorted shop makes up its shortage in its next order, and only then" {
-  var state = depot(tea: 0)
+  var state = tea_depot(0)
   expect run_evening(edit state, 6, [2, 7]) == [2, 4]
   expect run_evening(edit state, 9, [9]) == [9]  // Bala doesn't order, and keeps its place.
 
@@ -109,7 +106,7 @@ test "a shorted shop makes up its shortage in its next order, and only then" {
 }
 
 test "a cut for credit earns no favor" {
-  var state = depot(tea: 0)
+  var state = tea_depot(0)
   _ = state.shops.update("bala", shop => shop.credit_limit = 10)
   expect run_evening(edit state, 99, [9, 9]) == [9, 1]
   _ = state.shops.update("bala", shop => shop.credit_limit = 9_000)
@@ -117,14 +114,14 @@ test "a cut for credit earns no favor" {
 }
 
 test "a shop whose quantity the manager fixed keeps its favor" {
-  var state = depot(tea: 0)
+  var state = tea_depot(0)
   state.adjustments.put(("bala", "tea"), Adjustment { packs: 4, note: "Kept for the counter." })
   expect run_evening(edit state, 7, [2, 7]) == [2, 4]
   expect run_evening(edit state, 11, [9, 9]) == [4, 7]
 }
 
 test "the manager can put a shop ahead of one that was shorted" {
-  var state = depot(tea: 0)
+  var state = tea_depot(0)
   expect run_evening(edit state, 3, [1, 4]) == [1, 2]
 
   var left_alone = copy state
@@ -134,7 +131,7 @@ test "the manager can put a shop ahead of one that was shorted" {
 }
 
 test "a lone pack goes to each shop in turn, however large the others' orders are" {
-  var state = depot(tea: 0)
+  var state = tea_depot(0)
   wanted = [each(1, 500), each(1, 2), 1]
   for _ in 0..5 {
     var totals = [0; 3]
@@ -146,14 +143,12 @@ test "a lone pack goes to each shop in turn, however large the others' orders ar
   }
 }
 
-type Few = Int where 1 <= it <= 12
-
 test "a shorted shop never gets less than one that wasn't, for the same order" (
   stocks: [Few; 2],
   first: [Few; 3],
   second: Few,
 ) {
-  var state = depot(tea: 0)
+  var state = tea_depot(0)
   got = run_evening(edit state, stocks[0], first.map(packs => Int(packs)))
   next = run_evening(edit state, stocks[1], [second, second, second])
   for shorted in 0..3 {
@@ -165,61 +160,30 @@ test "a shorted shop never gets less than one that wasn't, for the same order" (
   }
 }
 
-// Small numbers, so that generated orders compete and run out.
-type Three = Int where 0 <= it < 3
-type Some = Int where 0 <= it <= 60
-
-data Goods { price: Few, offer: (Few, Few, Three)?, stock: Some }
-data Wish { packs: Few, fixed_at: Few? }
-data Buyer { credit: Some?, wishes: [Wish?; 3] }  // With none, it has ample credit.
-
-// One evening at the three shops, with three products whose prices and offers may have changed.
-// On many, no shop has extra packs.
-data Night { goods: [Goods; 3], buyers: [Buyer; 3], extras: [ExtraPacks; 3]? }
+// One of a run of evenings, between which the prices and the offers may change. On many, no shop
+// has extra packs.
+data Night { depot: Depot, extras: [ExtraPacks; 3]? }
 
 fn Night.extra_packs(self, shop: Int) -> ExtraPacks { (@extras else return 0)[shop] }
+fn Night.wish(self, shop: Int, product: Int) -> Wish? { @depot.buyers[shop].wishes[product] }
 
-const product_codes: List<Code> = ["oil", "soap", "tea"]
+// A product's pack size can't change, so a run draws those once for all of its nights.
+fn Night.in_packs_of(take self, sizes: [Few]) -> Night {
+  for at, size in sizes { @depot.goods[at].pack_size = size }
+  self
+}
 
 // A date is only a name, so these aren't in the order of the commits.
 fn date_of_night(number: Int) -> Date { day(number * 3 % 7) }
 
 // Commits the night's orders, and returns the plan that was shown for them, which is what's saved.
-fn run_night(edit state: State, pack_sizes: [Few], night: Night) -> Plan {
-  for at, Goods { price, offer: terms, stock } in night.goods {
-    offer = terms.map(((buy, free, gift)) => Offer { buy, free, gift: product_codes[gift] })
-    (pack_size, pack_price) = (pack_sizes[at], Rupees(price))
-    state.products.put(product_codes[at], Product {
-      name: "P",
-      pack_size,
-      pack_price,
-      offer,
-      stock,
-    })
-  }
-
-  for at, Buyer { credit, wishes } in night.buyers {
-    code = shop_codes[at]
-    _ = state.shops.update(code, shop => {
-      shop.credit_limit = shop.owes + Rupees(credit else 999)
-      shop.extra_packs = night.extra_packs(at)
-    })
-
-    var lines = List<OrderLine>()
-    for number, wish in wishes {
-      Wish { packs, fixed_at } = wish else continue
-      product = product_codes[number]
-      lines.push(OrderLine { product, packs })
-      if fixed_at is some(fixed) {
-        state.adjustments.put((code, product), Adjustment { packs: fixed - 1, note: "No." })
-      }
-    }
-
-    if not lines.is_empty() { state.orders.put(code, Order { lines }) }
-  }
-
+fn run_night(edit state: State, night: Night) -> Plan {
   date = date_of_night(state.commits.size())
-  state.evening = Evening { date, takes_orders: false }
+  night.depot.close_evening(edit state, date)
+  for at, code in shop_codes {
+    _ = state.shops.update(code, shop => shop.extra_packs = night.extra_packs(at))
+  }
+
   (before, shown) = (copy state, plan(state, date))
   _ = commit(edit state, date, Commit { at: Moment.epoch(), by: "meera" })
   expect audit.check_commit(before, state, date) succeeds
@@ -229,11 +193,6 @@ fn run_night(edit state: State, pack_sizes: [Few], night: Night) -> Plan {
   shown
 }
 
-fn Plan.item(self, shop: Int, product: Int) -> Item? {
-  (_, delivery) = try @deliveries.first_where(((code, _)) => code == shop_codes[shop])
-  try delivery.items.first_where(item => item.product == product_codes[product])
-}
-
 // The model follows README.md and NOTES.md. It remembers shortages by itself, and adds everything
 // up again for each pack. Both tables are by shop and then by product.
 data Model { packs_short: [[Int; 3]; 3] = [[0; 3]; 3], empty_runs: [[Int; 3]; 3] = [[0; 3]; 3] }
@@ -241,29 +200,28 @@ data Share { packs: Int = 0, stopped_by: Obstacle? = none }
 
 // Why these shares can't be given, if this shop's were the last to grow. The model doesn't tell a
 // lack of free goods from a lack of stock.
-fn obstacle(shares: [[Share; 3]; 3], shop: Int, sizes: [Few], night: Night) -> Obstacle? {
+fn obstacle(shares: [[Share; 3]; 3], shop: Int, night: Night) -> Obstacle? {
   var units = [0; 3], spent = 0
   for buyer, row in shares {
     for at, share in row {
-      units[at] += share.packs * sizes[at]
-      if buyer == shop { spent += share.packs * night.goods[at].price }
-      if night.goods[at].offer is some((buy, given, gift)) {
-        units[gift] += share.packs * sizes[at] / buy * given
-      }
+      Goods { pack_size, price, offer, .. } = night.depot.goods[at]
+      units[at] += share.packs * pack_size
+      if buyer == shop { spent += share.packs * price }
+      if offer is some((buy, given, gift)) { units[gift] += share.packs * pack_size / buy * given }
     }
   }
 
-  if spent > (night.buyers[shop].credit else 999) { return :credit }
-  if [0, 1, 2].all(at => units[at] <= night.goods[at].stock) { return none }
+  if spent > night.depot.buyers[shop].may_spend() { return :credit }
+  if [0, 1, 2].all(at => units[at] <= night.depot.goods[at].stock) { return none }
   :stock
 }
 
-fn Wish.wanted(self) -> Int { min(Int(@packs), (@fixed_at else 99) - 1) }
+fn Wish.wanted(self) -> Int { min(Int(@packs), @fixed_at else dozen) }
 
 // The lines for this product that rule 5 of NOTES.md says no unshorted shop may pass.
 fn Model.owed(self, shares: [[Share; 3]; 3], product: Int, night: Night) -> List<Share> {
   [0, 1, 2].filter_map(shop => {
-    (wish, share) = (try night.buyers[shop].wishes[product], shares[shop][product])
+    (wish, share) = (try night.wish(shop, product), shares[shop][product])
     is_owed = share.packs < wish.wanted() and share.stopped_by != :credit
     if @packs_short[shop][product] > 0 and is_owed { share } else { none }
   })
@@ -272,15 +230,15 @@ fn Model.owed(self, shares: [[Share; 3]; 3], product: Int, night: Night) -> List
 fn Model.breaks_favor(self, shares: [[Share; 3]; 3], product: Int, night: Night) -> Bool {
   [0, 1, 2].any(shop => {
     @packs_short[shop][product] == 0
-      and night.buyers[shop].wishes[product]?.fixed_at is none
+      and night.wish(shop, product)?.fixed_at is none
       and @owed(shares, product, night).any(owed => owed.packs < shares[shop][product].packs)
   })
 }
 
-fn Model.deal(self, date: Date, sizes: [Few], night: Night, guarded: [Int]) -> [[Share; 3]; 3] {
+fn Model.deal(self, date: Date, night: Night, guarded: [Int]) -> [[Share; 3]; 3] {
   // A round's step 0 is for everyone, step 1 is for the shorted, and the rest are the extra packs.
   var turns = List<((Bool, Int, Int), (Int, Int, u64), Int, Int)>()
-  for shop, buyer in night.buyers {
+  for shop, buyer in night.depot.buyers {
     for product, wish in buyer.wishes {
       Wish { packs, fixed_at } = wish else continue
       short = @packs_short[shop][product]
@@ -300,7 +258,7 @@ fn Model.deal(self, date: Date, sizes: [Few], night: Night, guarded: [Int]) -> [
   var shares = [[Share {}; 3]; 3]
   for ((_, _, step), _, shop, product) in turns.sorted() {
     Share { packs, stopped_by } = shares[shop][product]
-    if stopped_by is not none or packs == night.buyers[shop].wishes[product]?.wanted() { continue }
+    if stopped_by is not none or packs == night.wish(shop, product)?.wanted() { continue }
     gives_way = step >= 2 and guarded.has(product) and @packs_short[shop][product] == 0
     if gives_way
         and @owed(shares, product, night)
@@ -309,7 +267,7 @@ fn Model.deal(self, date: Date, sizes: [Few], night: Night, guarded: [Int]) -> [
     }
 
     shares[shop][product].packs += 1
-    if obstacle(shares, shop, sizes, night) is some(found) {
+    if obstacle(shares, shop, night) is some(found) {
       shares[shop][product] = Share { packs, stopped_by: found }
     }
   }
@@ -317,16 +275,16 @@ fn Model.deal(self, date: Date, sizes: [Few], night: Night, guarded: [Int]) -> [
   shares
 }
 
-fn Model.run_night(edit self, date: Date, sizes: [Few], night: Night) -> [[Share; 3]; 3] {
+fn Model.run_night(edit self, date: Date, night: Night) -> [[Share; 3]; 3] {
   products = [0, 1, 2]
-  plain = @deal(date, sizes, night, guarded: [])
+  plain = @deal(date, night, guarded: [])
   broken = products.filter(product => @breaks_favor(plain, product, night))
-  var shares = @deal(date, sizes, night, guarded: broken)
+  var shares = @deal(date, night, guarded: broken)
   if products.any(product => @breaks_favor(shares, product, night)) {
-    shares = @deal(date, sizes, night, guarded: products)
+    shares = @deal(date, night, guarded: products)
   }
 
-  for shop, buyer in night.buyers {
+  for shop, buyer in night.depot.buyers {
     for product, Share { packs, stopped_by } in shares[shop] {
       wish = buyer.wishes[product] else continue  // An order without the product changes nothing.
       short = if stopped_by == :credit { 0 } else { wish.packs - packs }
@@ -340,10 +298,10 @@ fn Model.run_night(edit self, date: Date, sizes: [Few], night: Night) -> [[Share
 }
 
 test "a run of evenings agrees with a plain model" (pack_sizes: [Few; 3], nights: [Night; 6]) {
-  var state = depot(tea: 0), model = Model {}
-  for number, night in nights {
-    made = run_night(edit state, pack_sizes, night)
-    expect_shares(made, model.run_night(date_of_night(number), pack_sizes, night))
+  var state = State {}, model = Model {}
+  for number, night in nights.map(it => it.in_packs_of(pack_sizes)) {
+    made = run_night(edit state, night)
+    expect_shares(made, model.run_night(date_of_night(number), night))
   }
 }
 
@@ -352,32 +310,32 @@ test "a run of evenings agrees with a plain model" (pack_sizes: [Few; 3], nights
 test "when extra packs meet shorted shops, the plan keeps their favor and agrees with the model" (
   seed: u64,
 ) {
-  var rng = random.new(seed), state = depot(tea: 0), model = Model {}, plans = List<Plan>()
-  var first = Night {
-    goods: [Goods { price: 1, offer: none, stock: 0 }; 3],
+  var rng = random.new(seed), state = State {}, model = Model {}, plans = List<Plan>()
+  var first = Depot {
+    goods: [Goods { pack_size: 1, price: 1, offer: none, stock: 0 }; 3],
     buyers: [Buyer { credit: none, wishes: [none; 3] }; 3],
-    extras: none,
   }
 
-  var second = Night { ..first, extras: [rng.below(2), rng.below(4), rng.below(10)] }
+  var second = first
+  extras: [ExtraPacks; 3] = [rng.below(2), rng.below(4), rng.below(10)]
   for edit goods in second.goods {
-    goods = Goods { price: 1 + rng.below(9), offer: none, stock: rng.below(25) }
+    goods = Goods { ..goods, price: 1 + rng.below(9), stock: rng.below(25) }
     if rng.below(3) == 0 { goods.offer = (1 + rng.below(3), 1, rng.below(3)) }
   }
 
   for shop in 0..3 {
     if rng.below(2) == 0 { second.buyers[shop].credit = 20 + rng.below(41) }
     for product in 0..3 {
-      second.buyers[shop].wishes[product] = Wish { packs: 4 + rng.below(9), fixed_at: none }
+      second.buyers[shop].wishes[product] = Wish { packs: 4 + rng.below(9) }
       if rng.below(3) == 0 {
-        first.buyers[shop].wishes[product] = Wish { packs: 1 + rng.below(3), fixed_at: none }
+        first.buyers[shop].wishes[product] = Wish { packs: 1 + rng.below(3) }
       }
     }
   }
 
-  for number, night in [first, second] {
-    plans.push(run_night(edit state, [1, 1, 1], night))
-    expect_shares(plans[number], model.run_night(date_of_night(number), [1, 1, 1], night))
+  for number, night in [Night { depot: first, extras: none }, Night { depot: second, extras }] {
+    plans.push(run_night(edit state, night))
+    expect_shares(plans[number], model.run_night(date_of_night(number), night))
   }
 
   for product in 0..3 { expect_favor(plans[..1], plans[1], product) }
@@ -386,7 +344,7 @@ test "when extra packs meet shorted shops, the plan keeps their favor and agrees
 fn expect_shares(made: Plan, shares: [[Share; 3]; 3]) {
   for shop, row in shares {
     for product, share in row {
-      item = made.item(shop, product)
+      item = drawn.item_in(made, shop, product)
       expect (item?.packs else 0) == share.packs
       expect (item?.stopped_by == :credit) == (share.stopped_by == :credit)
     }
@@ -399,9 +357,9 @@ test "on any product, a shorted shop isn't passed by one that wasn't" (
   pack_sizes: [Few; 3],
   nights: [Night; 4],
 ) {
-  var state = depot(tea: 0), earlier = List<Plan>()
-  for night in nights {
-    later = run_night(edit state, pack_sizes, night)
+  var state = State {}, earlier = List<Plan>()
+  for night in nights.map(it => it.in_packs_of(pack_sizes)) {
+    later = run_night(edit state, night)
     for product in 0..3 { expect_favor(earlier, later, product) }
     earlier.push(later)
   }
@@ -409,15 +367,15 @@ test "on any product, a shorted shop isn't passed by one that wasn't" (
 
 fn expect_favor(earlier: [Plan], later: Plan, product: Int) {
   was_shorted = [0, 1, 2].map(shop => {
-    items = earlier.filter_map(made => made.item(shop, product))
+    items = earlier.filter_map(made => drawn.item_in(made, shop, product))
     items.last() is some(it) and it.packs < it.ordered and it.stopped_by != :credit
   })
 
   for shorted in 0..3 {
-    mine = later.item(shorted, product) else continue
+    mine = drawn.item_in(later, shorted, product) else continue
     if not was_shorted[shorted] or mine.stopped_by == :credit { continue }
     for other in 0..3 {
-      theirs = later.item(other, product) else continue
+      theirs = drawn.item_in(later, other, product) else continue
       if was_shorted[other] or theirs.adjustment is not none { continue }
       expect mine.packs >= min(theirs.packs, mine.wanted())
     }
@@ -455,15 +413,14 @@ fn Report.cut_to(self, supplied: [Share; 3]) -> [Back; 3] {
 
 // What's gone from each product's stock for this shop's delivery, and lastly what it pays. It goes
 // by the packs that were kept, where the server goes by those that came back.
-fn Past.outgo(self, shop: Int, sizes: [Few], back: [Back; 3]) -> [Int; 4] {
+fn Past.outgo(self, shop: Int, back: [Back; 3]) -> [Int; 4] {
   var outgo = [0; 4]
   for product, Back { refused, missed, damaged } in back {
     kept = @shares[shop][product].packs - refused - missed - damaged
-    outgo[product] += (kept + damaged) * sizes[product]
-    outgo[3] += kept * @night.goods[product].price
-    if @night.goods[product].offer is some((buy, given, gift)) {
-      outgo[gift] += kept * sizes[product] / buy * given
-    }
+    Goods { pack_size, price, offer, .. } = @night.depot.goods[product]
+    outgo[product] += (kept + damaged) * pack_size
+    outgo[3] += kept * price
+    if offer is some((buy, given, gift)) { outgo[gift] += kept * pack_size / buy * given }
   }
 
   outgo
@@ -472,7 +429,7 @@ fn Past.outgo(self, shop: Int, sizes: [Few], back: [Back; 3]) -> [Int; 4] {
 fn Model.follow_return(edit self, pasts: [Past], number: Int, shop: Int) {
   Past { shares, before, after, back, .. } = pasts[number]
   for product, Back { missed, damaged, .. } in back[shop] {
-    is_latest = pasts[number + 1..].all(later => later.night.buyers[shop].wishes[product] is none)
+    is_latest = pasts[number + 1..].all(later => later.night.wish(shop, product) is none)
     if shares[shop][product].packs == 0 or not is_latest { continue }
     @packs_short[shop][product] = after.packs_short[shop][product] + missed + damaged
     got_none = missed + damaged == shares[shop][product].packs
@@ -495,17 +452,10 @@ fn send_return(edit state: State, date: Date, shop: Code, back: [Back; 3]) {
 fn stocks_of(state: State) -> List<Int> { state.products.all().values().map(it => Int(it.stock)) }
 
 // Makes the report to both the server's state and the model's history, unless it should be refused.
-fn try_report(
-  edit state: State,
-  edit pasts: List<Past>,
-  sizes: [Few],
-  number: Int,
-  report: Report,
-) {
+fn try_report(edit state: State, edit pasts: List<Past>, number: Int, report: Report) {
   (date, code) = (date_of_night(number), shop_codes[report.shop])
   (was, now) = (pasts[number].back[report.shop], report.cut_to(pasts[number].shares[report.shop]))
-  (undone, done) =
-    (pasts[number].outgo(report.shop, sizes, was), pasts[number].outgo(report.shop, sizes, now))
+  (undone, done) = (pasts[number].outgo(report.shop, was), pasts[number].outgo(report.shop, now))
   stocks = List.filled_by(3, at => stocks_of(state)[at] + undone[at] - done[at])
 
   var after = copy state
@@ -532,20 +482,21 @@ test "a run of evenings with returns, corrections and removals agrees with the m
   nights: [(Night, [Report; 4]); 6],
 ) {
   pack_sizes = sizes.map(size => Few(size + 1))
-  var state = depot(tea: 0), model = Model {}, pasts = List<Past>()
-  for tonight, (night, reports) in nights {
+  var state = State {}, model = Model {}, pasts = List<Past>()
+  for tonight, (unsized, reports) in nights {
+    night = unsized.in_packs_of(pack_sizes)
     before = copy model
-    shares = model.run_night(date_of_night(tonight), pack_sizes, night)
-    expect_shares(run_night(edit state, pack_sizes, night), shares)
+    shares = model.run_night(date_of_night(tonight), night)
+    expect_shares(run_night(edit state, night), shares)
     pasts.push(Past { night, shares, before, after: model })
 
     for report in reports {
       number = max(tonight - report.nights_ago, 0)
-      try_report(edit state, edit pasts, pack_sizes, number, report)
+      try_report(edit state, edit pasts, number, report)
       model.follow_return(pasts, number, report.shop)
       for at, code in shop_codes {
         shop = state.shops.get(code) else panic("that's a shop")
-        expect shop.owes == Rupees(pasts.sum(past => past.outgo(at, pack_sizes, past.back[at])[3]))
+        expect shop.owes == Rupees(pasts.sum(past => past.outgo(at, past.back[at])[3]))
         for product in 0..3 {
           Shortage { packs, empty_evenings } =
             last_shortage(state, code, last_items(state, code, shop), product_codes[product])
