@@ -9,8 +9,8 @@ import ./catalog { Code, Offer, Product, Rupees, Shop }
 import ./delivery { Delivery, Item, Plan, Shelf, Shelves, Shortage }
 import ./evening { Adjustment, Commit, OrderedPacks, OrderLine, packs_wanted }
 import ./promises { Measure }
-import ./returned
 import ./sharing { Bonus, Demand }
+import ./shortages
 import ./state { State }
 
 // The plan as things stand. Other modules can only have one that has passed the audit.
@@ -166,7 +166,7 @@ fn turns_of(
     turn.share.demand.shop == number and turn.asks_for(state, roster.products, code)
   }
 
-  earlier = last_items(state, code, shop)
+  earlier = shortages.of_shop(state, code, shop)
   var turns = List<Turn>()
   for at, line in lines {
     invariant roster.extends(old roster, state)
@@ -175,7 +175,7 @@ fn turns_of(
       turn.share.demand.shop == number and turn.asks_for(state, roster.products, code)
     }
 
-    last_time = last_shortage(state, code, earlier, line.product)
+    last_time = earlier.of_product(state, line.product)
     adjustment = state.adjustments.get((code, line.product))
     demand = Demand {
       ..roster.demand(state, number, line),
@@ -190,29 +190,6 @@ fn turns_of(
   }
 
   turns
-}
-
-// The items of the shop's last delivery, with the shortages that any return has left them.
-fn last_items(state: State, code: Code, shop: Shop) -> List<Item> {
-  claim if state.shops.row(code) == shop {
-    every product: Code {
-      promises.last_shortage(state, code, product)
-        == (promises.shortage_in(result, product)
-          else state.older_shortages.row((code, product))
-          else Shortage {})
-    }
-  }
-
-  date = shop.last_evening else return []
-  delivery = state.deliveries.get((date, code)) else panic("deliveries are never removed")
-  back = state.returns.get((date, code)) else return delivery.items
-  delivery.items.map(item => Item { ..item, shortage: returned.shortage_of(item, back.items) })
-}
-
-// From the shop's latest committed order that had this product. `earlier` is its last delivery.
-fn last_shortage(state: State, code: Code, earlier: [Item], product: Code) -> Shortage {
-  if earlier.first_where(item => item.product == product) is some(item) { return item.shortage }
-  state.older_shortages.get((code, product)) else Shortage {}
 }
 
 // Gives each turn its share.
@@ -348,7 +325,7 @@ fn deliver(edit state: State, date: Date, take all: List<(Code, Delivery)>) {
       are_delivered(old state, state, date, (old all)[..at])
     }
 
-    keep_shortages(edit state, code, delivery)
+    shortages.follow_commit(edit state, code, delivery)
     found = state.shops.update(code, shop => {
       shop.owes += delivery.value
       shop.last_evening = date
@@ -357,44 +334,5 @@ fn deliver(edit state: State, date: Date, take all: List<(Code, Delivery)>) {
     if not found { panic("shops are never removed") }
     if state.returns.has((date, code)) { panic("a return comes after its delivery") }
     state.deliveries.insert((date, code), delivery)
-  }
-}
-
-// This delivery is about to become the shop's last, so the one before it won't be read again. What
-// that recorded of the products that this one lacks is kept with the older shortages.
-fn keep_shortages(edit state: State, code: Code, delivery: Delivery) {
-  claim every key: (Code, Code) {
-    key.0 == code or state.older_shortages.row(key) == (old state).older_shortages.row(key)
-  }
-
-  claim if state.shops.row(code) == delivery.shop {
-    every product: Code {
-      promises.shortage_in(delivery.items, product) is not none
-        or (state.older_shortages.row((code, product)) else Shortage {})
-          == promises.last_shortage(old state, code, product)
-    }
-  }
-
-  // It goes backward so that a product's first item would count, as it does in a plan.
-  earlier = last_items(state, code, delivery.shop)
-  for at, Item { product, shortage, .. } in reverse earlier {
-    invariant every other: Code {
-      promises.shortage_in(delivery.items, other) is not none
-        or (state.older_shortages.row((code, other)) else Shortage {})
-          == (promises.shortage_in(earlier[at..], other)
-            else (old state).older_shortages.row((code, other))
-            else Shortage {})
-    }
-
-    if delivery.items.any(item => item.product == product) { continue }
-    keep_shortage(edit state, code, product, shortage)
-  }
-}
-
-pub fn keep_shortage(edit state: State, shop: Code, product: Code, shortage: Shortage) {
-  if shortage == Shortage {} {
-    state.older_shortages.remove((shop, product))
-  } else {
-    state.older_shortages.put((shop, product), shortage)
   }
 }

@@ -499,7 +499,7 @@ test "a run of evenings with returns, corrections and removals agrees with the m
         expect shop.owes == Rupees(pasts.sum(past => past.outgo(at, past.back[at])[3]))
         for product in 0..3 {
           Shortage { packs, empty_evenings } =
-            last_shortage(state, code, last_items(state, code, shop), product_codes[product])
+            shortages.of_shop(state, code, shop).of_product(state, product_codes[product])
           expect (packs, empty_evenings)
             == (model.packs_short[at][product], model.empty_runs[at][product])
         }

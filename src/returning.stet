@@ -1,6 +1,4 @@
 // Works out what a return comes to, and keeps the books and the favor in step with it.
-part returning_terms
-
 import error
 import time { Date }
 import ./catalog { Code, Product }
@@ -8,12 +6,12 @@ import ./delivery { Delivery, Item, Shelves, Shortage }
 import ./evening { Note }
 import ./history
 import ./orders
-import ./planning
 import ./products
-import ./promises { items_back }
-import ./return_promises { is_latest, item_of }
+import ./promises
+import ./return_promises
 import ./returned { FreeUnits, Return, ReturnedItem, ReturnLine }
 import ./shops
+import ./shortages
 import ./state { State }
 
 // Fails unless the shop got something on this evening.
@@ -43,11 +41,11 @@ pub fn record(
   delivery = delivery_to(state, date, shop)
   items = work_out(delivery, shelves, lines)
   was = state.returns.get((date, shop))?.items else []
-  move_favor(edit state, date, shop, delivery, was, items)
+  shortages.follow_return(edit state, date, shop, delivery, was, items)
   move_books(edit state, shop, shelves, was, items)
   saved = Return { note, items }
   state.returns.put((date, shop), saved)
-  proof favor_follows(old state, state, date, shop, delivery)
+  proof shortages.favor_follows(old state, state, date, shop, delivery)
   saved
 }
 
@@ -60,10 +58,10 @@ pub fn remove(edit state: State, date: Date, shop: Code) {
 
   was = error.found(state.returns.get((date, shop))).items
   delivery = delivery_to(state, date, shop)
-  move_favor(edit state, date, shop, delivery, was, [])
+  shortages.follow_return(edit state, date, shop, delivery, was, [])
   move_books(edit state, shop, history.shelves_on(state, date), was, [])
   state.returns.remove((date, shop))
-  proof favor_follows(old state, state, date, shop, delivery)
+  proof shortages.favor_follows(old state, state, date, shop, delivery)
 }
 
 fn work_out(delivery: Delivery, shelves: Shelves, lines: [ReturnLine]) -> List<ReturnedItem> {
@@ -164,87 +162,4 @@ fn move_books(
   }
 
   _ = shops.add_debt(edit state, shop, returned.credit_for(was) - returned.credit_for(now))
-}
-
-// A plan reads the return of a shop's last delivery itself. An earlier delivery's shortages have
-// been kept with the older ones, and are moved by the difference, so that one which an earlier
-// version forgot doesn't come back.
-fn move_favor(
-  edit state: State,
-  date: Date,
-  shop: Code,
-  delivery: Delivery,
-  was: [ReturnedItem],
-  now: [ReturnedItem],
-) {
-  claim every key: (Code, Code) {
-    if key.0 == shop
-        and state.shops.row(shop)?.last_evening != date
-        and is_latest(old state, date, shop, key.1) {
-      is_older_moved(old state, state, key, delivery, was, now)
-    } else {
-      older(state, key) == older(old state, key)
-    }
-  }
-
-  if state.shops.get(shop)?.last_evening == date { return }
-  ordered = Set.of(delivery.items.map(item => item.product))
-  latest = not_ordered_since(state, date, shop, ordered)
-  for product in latest {
-    invariant every key: (Code, Code) {
-      if key.0 == shop and latest.has(key.1) and not _rest.has(key.1) {
-        is_older_moved(old state, state, key, delivery, was, now)
-      } else {
-        older(state, key) == older(old state, key)
-      }
-    }
-
-    item = delivery.items.first_where(it => it.product == product)
-      else panic("that's one of its products")
-    (before, after) = (returned.shortage_of(item, was), returned.shortage_of(item, now))
-    if before == after { continue }
-    kept = state.older_shortages.get((shop, product)) else Shortage {}
-    planning.keep_shortage(edit state, shop, product, Shortage {
-      ..after,
-      packs: kept.packs + after.packs - before.packs,
-    })
-  }
-}
-
-// Those of these products that no later order of the shop's has had. A date says nothing of the
-// order of the commits, but each delivery names the shop's one before it.
-fn not_ordered_since(state: State, date: Date, shop: Code, take codes: Set<Code>) -> Set<Code> {
-  claim every code: Code {
-    result.has(code) == ((old codes).has(code) and is_latest(state, date, shop, code))
-  }
-
-  var evening = state.shops.get(shop)?.last_evening
-  spec var steps = 0
-  while evening != date and not codes.is_empty() {
-    invariant steps >= 0 and evening == return_promises.evening_back(state, shop, steps)
-    invariant every earlier in 0..steps {
-      return_promises.evening_back(state, shop, earlier) != date
-    }
-
-    invariant every code: Code {
-      codes.has(code)
-        == ((old codes).has(code) and return_promises.is_absent(state, shop, code, steps))
-    }
-
-    key = (evening else panic("a shop's deliveries lead back to its first"), shop)
-    later = state.deliveries.get(key) else panic("deliveries are never removed")
-    spec left = codes
-    for at, item in later.items {
-      invariant every code: Code {
-        codes.has(code) == (left.has(code) and later.items[..at].all(it => it.product != code))
-      }
-
-      _ = codes.swap_remove(item.product)
-    }
-
-    evening = later.shop.last_evening
-    spec steps += 1
-  }
-
-  codes
 }

@@ -1,5 +1,5 @@
-// The terms in which the steps of a return make their claims, and the lemma that joins those up.
-part of returning
+// The terms of `follow_return`'s claim, and the lemma that leads from it to what a return promises.
+part of shortages
 
 spec fn older(state: State, key: (Code, Code)) -> Shortage {
   state.older_shortages.row(key) else Shortage {}
@@ -16,8 +16,14 @@ spec fn is_older_moved(
   return_promises.follows(older(before, key), older(after, key), item_of(delivery, key.1), was, now)
 }
 
-// How the steps' claims add up to what's promised of favor.
-proof fn favor_follows(before: State, after: State, date: Date, shop: Code, delivery: Delivery) {
+// Once the return itself is saved, the favor has moved as promised.
+pub proof fn favor_follows(
+  before: State,
+  after: State,
+  date: Date,
+  shop: Code,
+  delivery: Delivery,
+) {
   require before.deliveries.row((date, shop)) == delivery
   require identical(after.deliveries, before.deliveries)
   require after.returns.differs_only_at(before.returns, (date, shop))
