@@ -1,12 +1,7 @@
-import error
 import random
-import server/saved_state
-import ./catalog { ExtraPacks, Packs, Route, Stock }
-import ./drawn { Buyer, Depot, Few, Goods, Three, Wish, dozen, monday, product_codes, shop_codes }
+import ./catalog { ExtraPacks, Route, Stock }
+import ./drawn { Buyer, Depot, Few, Goods, Wish, dozen, monday, product_codes, shop_codes }
 import ./evening { Order, OrderedPacks }
-import ./returned { ReturnLine }
-import ./returning
-import ./state { manager_role }
 import ./sharing { Obstacle }
 
 fn day(number: Int) -> Date { monday().plus_days(number) else panic("that's a date") }
@@ -162,22 +157,22 @@ test "a shorted shop never gets less than one that wasn't, for the same order" (
 
 // One of a run of evenings, between which the prices and the offers may change. On many, no shop
 // has extra packs.
-data Night { depot: Depot, extras: [ExtraPacks; 3]? }
+pub data Night { depot: Depot, extras: [ExtraPacks; 3]? }
 
 fn Night.extra_packs(self, shop: Int) -> ExtraPacks { (@extras else return 0)[shop] }
-fn Night.wish(self, shop: Int, product: Int) -> Wish? { @depot.buyers[shop].wishes[product] }
+pub fn Night.wish(self, shop: Int, product: Int) -> Wish? { @depot.buyers[shop].wishes[product] }
 
 // A product's pack size can't change, so a run draws those once for all of its nights.
-fn Night.in_packs_of(take self, sizes: [Few]) -> Night {
+pub fn Night.in_packs_of(take self, sizes: [Few]) -> Night {
   for at, size in sizes { @depot.goods[at].pack_size = size }
   self
 }
 
 // A date is only a name, so these aren't in the order of the commits.
-fn date_of_night(number: Int) -> Date { day(number * 3 % 7) }
+pub fn date_of_night(number: Int) -> Date { day(number * 3 % 7) }
 
 // Commits the night's orders, and returns the plan that was shown for them, which is what's saved.
-fn run_night(edit state: State, night: Night) -> Plan {
+pub fn run_night(edit state: State, night: Night) -> Plan {
   date = date_of_night(state.commits.size())
   night.depot.close_evening(edit state, date)
   for at, code in shop_codes {
@@ -195,8 +190,8 @@ fn run_night(edit state: State, night: Night) -> Plan {
 
 // The model follows README.md and NOTES.md. It remembers shortages by itself, and adds everything
 // up again for each pack. Both tables are by shop and then by product.
-data Model { packs_short: [[Int; 3]; 3] = [[0; 3]; 3], empty_runs: [[Int; 3]; 3] = [[0; 3]; 3] }
-data Share { packs: Int = 0, stopped_by: Obstacle? = none }
+pub data Model { packs_short: [[Int; 3]; 3] = [[0; 3]; 3], empty_runs: [[Int; 3]; 3] = [[0; 3]; 3] }
+pub data Share { packs: Int = 0, stopped_by: Obstacle? = none }
 
 // Why these shares can't be given, if this shop's were the last to grow. The model doesn't tell a
 // lack of free goods from a lack of stock.
@@ -275,7 +270,7 @@ fn Model.deal(self, date: Date, night: Night, guarded: [Int]) -> [[Share; 3]; 3]
   shares
 }
 
-fn Model.run_night(edit self, date: Date, night: Night) -> [[Share; 3]; 3] {
+pub fn Model.run_night(edit self, date: Date, night: Night) -> [[Share; 3]; 3] {
   products = [0, 1, 2]
   plain = @deal(date, night, guarded: [])
   broken = products.filter(product => @breaks_favor(plain, product, night))
@@ -341,7 +336,7 @@ test "when extra packs meet shorted shops, the plan keeps their favor and agrees
   for product in 0..3 { expect_favor(plans[..1], plans[1], product) }
 }
 
-fn expect_shares(made: Plan, shares: [[Share; 3]; 3]) {
+pub fn expect_shares(made: Plan, shares: [[Share; 3]; 3]) {
   for shop, row in shares {
     for product, share in row {
       item = drawn.item_in(made, shop, product)
@@ -378,132 +373,6 @@ fn expect_favor(earlier: [Plan], later: Plan, product: Int) {
       theirs = drawn.item_in(later, other, product) else continue
       if was_shorted[other] or theirs.adjustment is not none { continue }
       expect mine.packs >= min(theirs.packs, mine.wanted())
-    }
-  }
-}
-
-// A committed night as the model has it, with its tables before and after the commit. `back` is by
-// shop and then by product.
-data Past {
-  night: Night,
-  shares: [[Share; 3]; 3],
-  before: Model,
-  after: Model,
-  back: [[Back; 3]; 3] = [[Back {}; 3]; 3],
-}
-
-data Back { refused: Int = 0, missed: Int = 0, damaged: Int = 0 }
-
-// A return for one of the last few nights, whose counts are cut down to what was supplied. If that
-// leaves nothing, it's a removal.
-data Report { nights_ago: Three, shop: Three, counts: [(Three, Three, Three)?; 3] }
-
-fn Report.cut_to(self, supplied: [Share; 3]) -> [Back; 3] {
-  var back = [Back {}; 3]
-  for product, counts in @counts {
-    (lost, spoiled, unwanted) = counts else continue
-    packs = supplied[product].packs
-    missed = min(lost * lost, packs)
-    damaged = min(Int(spoiled), packs - missed)
-    back[product] = Back { missed, damaged, refused: min(Int(unwanted), packs - missed - damaged) }
-  }
-
-  back
-}
-
-// What's gone from each product's stock for this shop's delivery, and lastly what it pays. It goes
-// by the packs that were kept, where the server goes by those that came back.
-fn Past.outgo(self, shop: Int, back: [Back; 3]) -> [Int; 4] {
-  var outgo = [0; 4]
-  for product, Back { refused, missed, damaged } in back {
-    kept = @shares[shop][product].packs - refused - missed - damaged
-    Goods { pack_size, price, offer, .. } = @night.depot.goods[product]
-    outgo[product] += (kept + damaged) * pack_size
-    outgo[3] += kept * price
-    if offer is some((buy, given, gift)) { outgo[gift] += kept * pack_size / buy * given }
-  }
-
-  outgo
-}
-
-fn Model.follow_return(edit self, pasts: [Past], number: Int, shop: Int) {
-  Past { shares, before, after, back, .. } = pasts[number]
-  for product, Back { missed, damaged, .. } in back[shop] {
-    is_latest = pasts[number + 1..].all(later => later.night.wish(shop, product) is none)
-    if shares[shop][product].packs == 0 or not is_latest { continue }
-    @packs_short[shop][product] = after.packs_short[shop][product] + missed + damaged
-    got_none = missed + damaged == shares[shop][product].packs
-    @empty_runs[shop][product] = if got_none { before.empty_runs[shop][product] + 1 } else { 0 }
-  }
-}
-
-fn send_return(edit state: State, date: Date, shop: Code, back: [Back; 3]) {
-  var lines = List<ReturnLine>()
-  for at, Back { refused, missed, damaged } in reverse back {
-    if back[at] != Back {} {
-      lines.push(ReturnLine { product: product_codes[at], refused, missed, damaged })
-    }
-  }
-
-  if lines.is_empty() { return returning.remove(edit state, date, shop) }
-  _ = returning.record(edit state, date, shop, "Back.", lines)
-}
-
-fn stocks_of(state: State) -> List<Int> { state.products.all().values().map(it => Int(it.stock)) }
-
-// Makes the report to both the server's state and the model's history, unless it should be refused.
-fn try_report(edit state: State, edit pasts: List<Past>, number: Int, report: Report) {
-  (date, code) = (date_of_night(number), shop_codes[report.shop])
-  (was, now) = (pasts[number].back[report.shop], report.cut_to(pasts[number].shares[report.shop]))
-  (undone, done) = (pasts[number].outgo(report.shop, was), pasts[number].outgo(report.shop, now))
-  stocks = List.filled_by(3, at => stocks_of(state)[at] + undone[at] - done[at])
-
-  var after = copy state
-  if [was, now].all(back => back == [Back {}; 3]) {
-    expect send_return(edit after, date, code, now) fails error.Error { status: 404, .. }
-    return
-  }
-
-  if stocks.any(stock => stock < 0) {
-    expect send_return(edit after, date, code, now) fails error.Error { status: 409, .. }
-    return
-  }
-
-  send_return(edit after, date, code, now)
-  var tx = saved_state.fake_tx("meera", Moment.epoch(), manager_role)
-  saved_state.run_rules(state, copy after, edit tx)
-  expect tx.broken_rule is none and stocks_of(after) == stocks
-  state = after
-  pasts[number].back[report.shop] = now
-}
-
-test "a run of evenings with returns, corrections and removals agrees with the model" (
-  sizes: [Three; 3],
-  nights: [(Night, [Report; 4]); 6],
-) {
-  pack_sizes = sizes.map(size => Few(size + 1))
-  var state = State {}, model = Model {}, pasts = List<Past>()
-  for tonight, (unsized, reports) in nights {
-    night = unsized.in_packs_of(pack_sizes)
-    before = copy model
-    shares = model.run_night(date_of_night(tonight), night)
-    expect_shares(run_night(edit state, night), shares)
-    pasts.push(Past { night, shares, before, after: model })
-
-    for report in reports {
-      number = max(tonight - report.nights_ago, 0)
-      try_report(edit state, edit pasts, number, report)
-      model.follow_return(pasts, number, report.shop)
-      for at, code in shop_codes {
-        shop = state.shops.get(code) else panic("that's a shop")
-        expect shop.owes == Rupees(pasts.sum(past => past.outgo(at, past.back[at])[3]))
-        for product in 0..3 {
-          Shortage { packs, empty_evenings } =
-            shortages.of_shop(state, code, shop).of_product(state, product_codes[product])
-          expect (packs, empty_evenings)
-            == (model.packs_short[at][product], model.empty_runs[at][product])
-        }
-      }
     }
   }
 }
