@@ -10,3 +10,5 @@ limits src/main.stet
   // Only a start may shut a manager out, and nothing else may reach past the caller's role.
   only src/main may use src/managers.shut_out
   only src/managers may use members.allowed_by_app
+  // No plan is shown or saved without the audit, which the store runs on a commit.
+  only src/committing may use src/planning.work_out

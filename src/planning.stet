@@ -5,15 +5,15 @@ part planning_terms
 import time { Date }
 import xxh
 import ./audit
-import ./catalog { Code, Offer, Product, Rupees, Shop }
+import ./catalog { Code, Offer, Product, Shop }
 import ./delivery { Delivery, Item, Plan, Shelf, Shelves, Shortage }
-import ./evening { Adjustment, Commit, OrderedPacks, OrderLine, packs_wanted }
+import ./evening { Adjustment, OrderedPacks, OrderLine, packs_wanted }
 import ./promises { Measure }
 import ./sharing { Bonus, Demand }
 import ./shortages
 import ./state { State }
 
-// The plan as things stand. Other modules can only have one that has passed the audit.
+// The plan as things stand. It has passed the audit.
 pub fn plan(state: State, date: Date) -> Plan {
   claim promises.is_sound(state, result)
   claim any audit.check_plan(_, checked) returned _ { identical(checked, result) }
@@ -23,18 +23,9 @@ pub fn plan(state: State, date: Date) -> Plan {
   made
 }
 
-// Carries out the plan as things stand, and returns its value. The store audits that as it's saved.
-pub fn commit(edit state: State, date: Date, take record: Commit) -> Rupees {
-  claim promises.is_sound_commit(old state, state, date)
-  claim only_files_under(old state, state, date)
-
-  made = work_out(state, date)
-  value = made.deliveries.sum(((_, delivery)) => delivery.value)
-  carry_out(edit state, date, made, record)
-  value
-}
-
-fn work_out(state: State, date: Date) -> Plan {
+// The same without the audit. package.stet lets only a commit have this, since that's audited as
+// it's saved.
+pub fn work_out(state: State, date: Date) -> Plan {
   claim promises.is_sound(state, result)
 
   shops = customers(state)
@@ -284,55 +275,5 @@ fn Turn.shortage(self) -> Shortage {
   Shortage {
     packs: @line.packs - @share.packs,
     empty_evenings: if @share.packs == 0 { @last_time.empty_evenings + 1 } else { 0 },
-  }
-}
-
-// Takes the plan's goods out of stock, charges the shops, files the plan and ends the evening.
-fn carry_out(edit state: State, date: Date, take made: Plan, take record: Commit) {
-  claim if promises.is_sound(old state, old made) {
-    promises.is_carried_out(old state, state, date, old made)
-  }
-
-  claim only_files_under(old state, state, date)
-
-  take_stock(edit state, made.shelves)
-  deliver(edit state, date, take made.deliveries)
-  state.shelves.insert(date, made.shelves)
-  state.commits.insert(date, record)
-  _ = state.orders.remove_range(:all)
-  _ = state.adjustments.remove_range(:all)
-  state.evening = none
-}
-
-fn take_stock(edit state: State, taken: Shelves) {
-  claim every code: Code {
-    promises.has_stock(old state, state, code, stock_after(old state, taken, code))
-  }
-
-  for code, shelf in taken {
-    found = state.products.update(code, product => { product.stock -= shelf.paid + shelf.free })
-    if not found { panic("products are never removed") }
-  }
-}
-
-fn deliver(edit state: State, date: Date, take all: List<(Code, Delivery)>) {
-  claim if are_for(old state, old all) { are_delivered(old state, state, date, old all) }
-  claim only_files_under(old state, state, date)
-
-  for at, (code, delivery) in take all {
-    invariant only_files_under(old state, state, date)
-    invariant if are_for(old state, old all) {
-      are_delivered(old state, state, date, (old all)[..at])
-    }
-
-    shortages.follow_commit(edit state, code, delivery)
-    found = state.shops.update(code, shop => {
-      shop.owes += delivery.value
-      shop.last_evening = date
-    })
-
-    if not found { panic("shops are never removed") }
-    if state.returns.has((date, code)) { panic("a return comes after its delivery") }
-    state.deliveries.insert((date, code), delivery)
   }
 }

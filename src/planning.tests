@@ -1,7 +1,8 @@
 import random
 import ./catalog { ExtraPacks, Route, Stock }
+import ./committing
 import ./drawn { Buyer, Depot, Few, Goods, Wish, dozen, monday, product_codes, shop_codes }
-import ./evening { Order, OrderedPacks }
+import ./evening { Commit, Order, OrderedPacks }
 import ./sharing { Obstacle }
 
 fn day(number: Int) -> Date { monday().plus_days(number) else panic("that's a date") }
@@ -85,7 +86,7 @@ fn run_evening(edit state: State, tea: Stock, wanted: [Int]) -> List<Int> {
 
   date = day(state.commits.size())
   made = plan(state, date)
-  carry_out(edit state, date, made, Commit { at: Moment.epoch(), by: "meera" })
+  _ = committing.commit(edit state, date, Commit { at: Moment.epoch(), by: "meera" })
   shares(made)
 }
 
@@ -180,7 +181,7 @@ pub fn run_night(edit state: State, night: Night) -> Plan {
   }
 
   (before, shown) = (copy state, plan(state, date))
-  _ = commit(edit state, date, Commit { at: Moment.epoch(), by: "meera" })
+  _ = committing.commit(edit state, date, Commit { at: Moment.epoch(), by: "meera" })
   expect audit.check_commit(before, state, date) succeeds
   expect state.deliveries.all().under(date).map(row => (row.key().1, row.value()))
     == shown.deliveries

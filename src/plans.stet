@@ -6,6 +6,7 @@ import server/http { Request, Response, Staff }
 import server/verbs { Verbs }
 import ./catalog { Rupees }
 import ./commit_lock
+import ./committing
 import ./delivery { Plan }
 import ./evening { Commit }
 import ./evenings
@@ -69,7 +70,7 @@ fn commit(caller: Staff<Text>, request: Request, date: Date, approval: Approval)
     }
 
     shops = state.orders.size()
-    value = planning.commit(edit state, date, Commit { at: tx.now, by: tx.user_id })
+    value = committing.commit(edit state, date, Commit { at: tx.now, by: tx.user_id })
     http.json_of(200, Committed { date, shops, value })
   }))
 }

@@ -1,6 +1,6 @@
 // What a plan and a commit promise, in terms of the stored orders, products and shops. These are
-// the terms of the claims in src/planning.stet. They never run, and call none of the code that
-// makes a plan.
+// the terms of the claims in src/planning.stet and src/committing.stet. They never run, and call
+// none of the code that makes a plan or commits one.
 import time { Date }
 import ./catalog { Code, Product, Shop }
 import ./delivery { Delivery, Item, Plan, Shortage }

@@ -1,6 +1,7 @@
 // These tests break the rules on purpose. The routes never do, so nothing else would notice if a
 // rule were weakened or removed.
 import ./catalog { CreditLimit, Offer, Packs, Rupees, Stock }
+import ./committing
 import ./cuts
 import ./delivery { Item, Plan, Shelf, Shortage }
 import ./drawn { Depot, Few, monday, shop_codes }
@@ -38,7 +39,7 @@ fn closed_evening() -> State {
 
 fn committed(before: State) -> State {
   var after = copy before
-  _ = planning.commit(edit after, monday(), Commit { at: Moment.epoch(), by: "meera" })
+  _ = committing.commit(edit after, monday(), Commit { at: Moment.epoch(), by: "meera" })
   after
 }
 
@@ -269,7 +270,7 @@ test "a return doesn't bring back a shortage that an earlier version forgot" {
   })
 
   state.orders.put("anand", Order { lines: [OrderLine { product: "tea", packs: 1 }] })
-  _ = planning.commit(edit state, tuesday, Commit { at: Moment.epoch(), by: "meera" })
+  _ = committing.commit(edit state, tuesday, Commit { at: Moment.epoch(), by: "meera" })
   expect state.older_shortages.get(("anand", "soap")) == Shortage { packs: 1 }
   state.older_shortages.remove(("anand", "soap"))
 
