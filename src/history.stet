@@ -1,15 +1,14 @@
 // The routes that show a committed evening: each shop's delivery, and each van's lists.
-import error
 import json { Json }
 import time { Date }
 import server/http { Request, SignedIn, Staff }
 import server/verbs { Verbs }
 import ./access
 import ./catalog { Code }
-import ./delivery { Delivery, Shelves }
+import ./committed
 import ./loading { LoadingList, UnloadingList }
 import ./paging { Paging }
-import ./state { database, State }
+import ./state { database }
 import ./views { DeliveryView, ShelfView }
 
 pub fn add_routes(edit router: http.Router<Text>) {
@@ -23,16 +22,11 @@ pub fn add_routes(edit router: http.Router<Text>) {
   })
 }
 
-pub fn shelves_on(state: State, date: Date) -> Shelves {
-  state.shelves.get(date)
-    else fail error.new(404, "No such evening has been committed.", code: "not_found")
-}
-
 data Summary is Json { vans: List<Code>, shelves: List<ShelfView> }
 
 fn summarize(_: Staff<Text>, request: Request, date: Date) -> Summary {
   database.read(request, state => {
-    shelves = views.of_shelves(shelves_on(state, date))
+    shelves = views.of_shelves(committed.shelves_on(state, date))
     var vans = Set<Code>()
     for row in state.deliveries.all().under(date) {
       delivery = row.value()
@@ -52,7 +46,7 @@ fn list_deliveries(
   paging: Paging,
 ) -> Deliveries {
   database.read(request, state => {
-    shelves = shelves_on(state, date)
+    shelves = committed.shelves_on(state, date)
     viewer = access.viewer_for(caller)
     page = state.deliveries.all()
       .under(date)
@@ -67,30 +61,16 @@ fn list_deliveries(
 
 fn show_van(_: Staff<Text>, request: Request, date: Date, van: Code) -> LoadingList {
   database.read(request, state => {
-    shelves = shelves_on(state, date)
-    loading.list_for(carried_by(state, date, van), shelves)
+    shelves = committed.shelves_on(state, date)
+    loading.list_for(committed.carried_by(state, date, van), shelves)
   })
 }
 
 fn show_van_returns(_: Staff<Text>, request: Request, date: Date, van: Code) -> UnloadingList {
   database.read(request, state => {
-    shelves = shelves_on(state, date)
-    items = carried_by(state, date, van)
+    shelves = committed.shelves_on(state, date)
+    items = committed.carried_by(state, date, van)
       .flat_map(((shop, _)) => state.returns.get((date, shop))?.items else [])
     loading.unloading_list(items, shelves)
   })
-}
-
-fn carried_by(state: State, date: Date, van: Code) -> List<(Code, Delivery)> {
-  var carried = List<(Code, Delivery)>()
-  for row in state.deliveries.all().under(date) {
-    delivery = row.value()
-    if delivery.van == van { carried.push((row.key().1, delivery)) }
-  }
-
-  if carried.all(((_, delivery)) => delivery.is_empty()) {
-    fail error.new(404, "That van has nothing to carry.", code: "not_found")
-  }
-
-  carried
 }

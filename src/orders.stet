@@ -9,6 +9,7 @@ import ./catalog { Code }
 import ./commit_lock
 import ./evening { Lines, Order, OrderLine }
 import ./evenings
+import ./mistakes
 import ./paging { Paging }
 import ./state { database, State }
 
@@ -51,7 +52,7 @@ fn upload(caller: SignedIn<Text>, request: Request, date: Date, sent: Upload) ->
     for at, ShopOrder { shop, lines } in sent.orders {
       field = "orders[{at}].shop"
       _ = error.check_field(field, viewer.shop(state, shop), "isn't one of your shops")
-      if seen.has(shop) { fail repeated(field) }
+      if seen.has(shop) { fail mistakes.repeated(field) }
       seen.add(shop)
       check_lines(state, lines, "orders[{at}].lines")
       state.orders.put(shop, Order { lines: lines.sorted_by(line => line.product[..]) })
@@ -65,12 +66,8 @@ fn check_lines(state: State, lines: [OrderLine], path: Str) {
   for at, line in lines {
     field = "{path}[{at}].product"
     _ = error.check_field(field, state.products.get(line.product), "isn't a product")
-    if lines[..at].any(earlier => earlier.product == line.product) { fail repeated(field) }
+    if lines[..at].any(earlier => earlier.product == line.product) { fail mistakes.repeated(field) }
   }
-}
-
-pub fn repeated(field: Str) -> error.Error {
-  error.with_field(error.bad_request("is listed twice", code: "repeated"), field)
 }
 
 fn withdraw(caller: SignedIn<Text>, request: Request, date: Date, shop: Code) -> Response {

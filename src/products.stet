@@ -3,9 +3,10 @@ import error
 import json { Json }
 import server/http { Request, Response, SignedIn, Staff }
 import server/verbs { Verbs }
+import ./books
 import ./catalog { Code, Name, NewName, Offer, Price, Product, Stock, Units }
 import ./paging { Paging }
-import ./state { database, State }
+import ./state { database }
 
 pub fn add_routes(edit router: http.Router<Text>) {
   router.read("GET /products", list)
@@ -63,14 +64,6 @@ fn change_stock(
   change: StockChange,
 ) -> Response {
   database.write(request, caller, (state, _) => {
-    http.json_of(200, view(code, add_stock(edit state, code, change.units)))
+    http.json_of(200, view(code, books.add_stock(edit state, code, change.units)))
   })
-}
-
-pub fn add_stock(edit state: State, code: Code, units: Int) -> Product {
-  var product = error.found(state.products.get(code))
-  product.stock = Stock.of(i128(product.stock) + units)
-    else fail error.conflict("Stock has to stay from 0 to 1,000,000,000.", code: "out_of_range")
-  state.products.put(code, product)
-  product
 }

@@ -1,27 +1,17 @@
 // Works out what a return comes to, and keeps the books and the favor in step with it.
 import error
 import time { Date }
+import ./books
 import ./catalog { Code, Product }
+import ./committed
 import ./delivery { Delivery, Item, Shelves, Shortage }
 import ./evening { Note }
-import ./history
-import ./orders
-import ./products
+import ./mistakes
 import ./promises
 import ./return_promises
 import ./returned { FreeUnits, Return, ReturnedItem, ReturnLine }
-import ./shops
 import ./shortages
 import ./state { State }
-
-// Fails unless the shop got something on this evening.
-pub fn delivery_to(state: State, date: Date, shop: Code) -> Delivery {
-  if state.deliveries.get((date, shop)) is some(delivery) and not delivery.is_empty() {
-    return delivery
-  }
-
-  fail error.new(404, "Nothing was committed for that shop on that evening.", code: "not_found")
-}
 
 // Replaces any return of this delivery. If it fails, the change has to be thrown away.
 pub fn record(
@@ -37,8 +27,8 @@ pub fn record(
       and is_permutation(result.items.map(item => item.line), lines)
   }
 
-  shelves = history.shelves_on(state, date)
-  delivery = delivery_to(state, date, shop)
+  shelves = committed.shelves_on(state, date)
+  delivery = committed.delivery_to(state, date, shop)
   items = work_out(delivery, shelves, lines)
   was = state.returns.get((date, shop))?.items else []
   shortages.follow_return(edit state, date, shop, delivery, was, items)
@@ -57,9 +47,9 @@ pub fn remove(edit state: State, date: Date, shop: Code) {
   }
 
   was = error.found(state.returns.get((date, shop))).items
-  delivery = delivery_to(state, date, shop)
+  delivery = committed.delivery_to(state, date, shop)
   shortages.follow_return(edit state, date, shop, delivery, was, [])
-  move_books(edit state, shop, history.shelves_on(state, date), was, [])
+  move_books(edit state, shop, committed.shelves_on(state, date), was, [])
   state.returns.remove((date, shop))
   proof shortages.favor_follows(old state, state, date, shop, delivery)
 }
@@ -83,12 +73,11 @@ fn work_out(delivery: Delivery, shelves: Shelves, lines: [ReturnLine]) -> List<R
     supplied = if ordered?.packs == 0 { none } else { ordered }
     item = error.check_field("{field}.product", supplied, "isn't one that the shop got packs of")
     if items.any(earlier => earlier.line.product == line.product) {
-      fail orders.repeated("{field}.product")
+      fail mistakes.repeated("{field}.product")
     }
 
     if not (1 <= line.refused + line.missed + line.damaged <= item.packs) {
-      mistake = error.bad_request("must return from 1 pack to the {item.packs} supplied")
-      fail error.with_field(mistake, field)
+      fail mistakes.in_field(field, "must return from 1 pack to the {item.packs} supplied")
     }
 
     items.push(settle(item, shelves[item.product].product, line))
@@ -158,8 +147,8 @@ fn move_books(
       )
     }
 
-    _ = products.add_stock(edit state, code, units)
+    _ = books.add_stock(edit state, code, units)
   }
 
-  _ = shops.add_debt(edit state, shop, returned.credit_for(was) - returned.credit_for(now))
+  _ = books.add_debt(edit state, shop, returned.credit_for(was) - returned.credit_for(now))
 }

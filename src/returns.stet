@@ -6,9 +6,10 @@ import server/http { Request, Response, SignedIn, Staff }
 import server/verbs { Verbs }
 import ./access
 import ./catalog { Code, Packs, Rupees }
+import ./committed
 import ./delivery { Delivery }
 import ./evening { Note }
-import ./history
+import ./mistakes
 import ./paging { Paging }
 import ./returned { FreeUnits, Return, ReturnedItem, ReturnLine }
 import ./returning
@@ -47,7 +48,7 @@ data Returns is Json { returns: List<ReturnView>, next: Text? }
 
 fn list(caller: SignedIn<Text>, request: Request, date: Date, paging: Paging) -> Returns {
   database.read(request, state => {
-    _ = history.shelves_on(state, date)
+    _ = committed.shelves_on(state, date)
     viewer = access.viewer_for(caller)
     page = state.returns.all().under(date).page(paging.from, paging.limit, ((_, shop), saved) => {
       _ = try viewer.shop(state, shop)
@@ -64,10 +65,7 @@ data ReturnForm is Json { note: Note, lines: Lines?, all: Reason? }
 
 fn ReturnForm.lines_for(self, delivery: Delivery) -> List<ReturnLine> {
   reason = @all else return error.check_field("lines", @lines, "is needed, unless all is sent")
-  if @lines is not none {
-    fail error.with_field(error.bad_request("can't be sent with lines"), "all")
-  }
-
+  if @lines is not none { fail mistakes.in_field("all", "can't be sent with lines") }
   delivery.items.filter(item => item.packs > 0).map(item => match reason {
     :refused => ReturnLine { product: item.product, refused: item.packs }
     :missed => ReturnLine { product: item.product, missed: item.packs }
@@ -83,7 +81,7 @@ fn save(
   form: ReturnForm,
 ) -> Response {
   database.write(request, caller, (state, _) => {
-    lines = form.lines_for(returning.delivery_to(state, date, shop))
+    lines = form.lines_for(committed.delivery_to(state, date, shop))
     http.json_of(200, view(shop, returning.record(edit state, date, shop, form.note, lines)))
   })
 }

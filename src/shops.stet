@@ -4,11 +4,12 @@ import json { Json }
 import server/http { Request, Response, SignedIn, Staff }
 import server/verbs { Verbs }
 import ./access
+import ./books
 import ./catalog {
   Balance, Code, Credit, CreditLimit, ExtraPacks, Name, NewName, Route, Rupees, Shop, Stop,
 }
 import ./paging { Paging }
-import ./state { database, State }
+import ./state { database }
 
 pub fn add_routes(edit router: http.Router<Text>) {
   router.read("GET /routes", list_routes)
@@ -110,14 +111,6 @@ fn record_charge(caller: Staff<Text>, request: Request, code: Code, entry: Entry
 
 fn record_entry(caller: Staff<Text>, request: Request, code: Code, amount: Rupees) -> Response {
   database.write(request, caller, (state, _) => {
-    http.json_of(200, view(code, add_debt(edit state, code, amount)))
+    http.json_of(200, view(code, books.add_debt(edit state, code, amount)))
   })
-}
-
-pub fn add_debt(edit state: State, code: Code, amount: Rupees) -> Shop {
-  var shop = error.found(state.shops.get(code))
-  shop.owes = Balance.of(shop.owes + amount)
-    else fail error.conflict("A balance can't go past Rs 1,000,000,000.", code: "out_of_range")
-  state.shops.put(code, shop)
-  shop
 }
