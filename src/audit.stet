@@ -103,7 +103,7 @@ fn Books.add_delivery(edit self, state: State, code: Code, delivery: Delivery) {
     value += price * item.packs
     @add_item(state, item)
     if item.stopped_by is some(:credit) { check("a cut's reason is true", spare < price) }
-    check_shortage(item, () => shortage_of(state, code, recent, item.product).empty_evenings)
+    check_shortage(item, () => shortage_of(state, code, recent, item.product).empty_orders)
   }
 
   check("a shop is charged for its paid packs", delivery.value == value)
@@ -148,16 +148,16 @@ fn shortage_of(state: State, code: Code, recent: Map<Code, Shortage>, product: C
   recent.get(product) else state.older_shortages.get((code, product)) else Shortage {}
 }
 
-// `earlier_run` may read the disk, so it's called only for an item that got nothing.
-fn check_shortage(item: Item, earlier_run: fn() -> Int) {
-  Shortage { packs, empty_evenings } = item.shortage
+// `empty_orders_before` may read the disk, so it's called only for an item that got nothing.
+fn check_shortage(item: Item, empty_orders_before: fn() -> Int) {
+  Shortage { packs, empty_orders } = item.shortage
   expected = match (item.stopped_by, item.packs) {
     (some(:credit), _) => (0, 0)
-    (_, 0) => (Int(item.ordered), earlier_run() + 1)
+    (_, 0) => (Int(item.ordered), empty_orders_before() + 1)
     else => (item.ordered - item.packs, 0)
   }
 
-  check("a shop's shortages are saved for its next order", (packs, empty_evenings) == expected)
+  check("a shop's shortages are saved for its next order", (packs, empty_orders) == expected)
 }
 
 fn Books.add_item(edit self, state: State, item: Item) {

@@ -1,5 +1,6 @@
 // What an evening's plan gives each shop. These records copy the prices, offers and limits that
 // applied, so that a committed evening reads the same after those have changed.
+import server/store
 import ./catalog { Code, Packs, Product, Rupees, Shop }
 import ./evening { Adjustment, OrderedPacks, packs_wanted }
 import ./sharing { Obstacle }
@@ -8,8 +9,9 @@ import ./sharing { Obstacle }
 pub data Shelf { product: Product, ordered: Int = 0, paid: Int = 0, free: Int = 0 }
 
 // What a shop went without, unless for credit, which earns it a better turn when it next orders
-// that product. `empty_evenings` counts its orders of the product in a row that got none at all.
-pub data Shortage { packs: Packs = 0, empty_evenings: Size = 0 }
+// that product. `empty_orders` counts its orders of the product in a row that got none at all.
+pub data Shortage { packs: Packs = 0, empty_orders: Size = 0 }
+pub Shortage is store.Row { empty_orders as "empty_evenings" }  // the name in saved data
 
 // What became of one line of an order. The free units are of the gift in the product's offer.
 pub data Item {
@@ -22,10 +24,12 @@ pub data Item {
   stopped_by: Obstacle?,
   shortage: Shortage,
 
-  // The shop's `empty_evenings` before this order, which go on if none of these packs arrives. It's
+  // The shop's `empty_orders` before this order, which go on if none of these packs arrives. It's
   // 0 in an item that was saved before returns could be recorded.
-  earlier_run: Size = 0,
+  empty_orders_before: Size = 0,
 }
+
+pub Item is store.Row { empty_orders_before as "earlier_run" }
 
 pub fn Item.wanted(self) -> Packs { packs_wanted(@ordered, @adjustment) }
 

@@ -111,7 +111,7 @@ data Turn {
 
 // Lower goes first. Those who have waited longest for anything at all come before those who were
 // shorted by more packs, or a large shop would always be ahead of a small one.
-fn Turn.rank(self) -> (Int, Int, u64) { (-@last_time.empty_evenings, -@last_time.packs, @lot) }
+fn Turn.rank(self) -> (Int, Int, u64) { (-@last_time.empty_orders, -@last_time.packs, @lot) }
 
 // The lot decides among shops that rank the same. It's drawn afresh for each evening and
 // product, so that no shop is always last, and from nothing that a salesperson can choose.
@@ -265,7 +265,7 @@ fn Turn.item(self) -> Item {
     free_units_lost: demand.free_units(@line.packs) - free_units,
     stopped_by,
     shortage: @shortage(),
-    earlier_run: @last_time.empty_evenings,
+    empty_orders_before: @last_time.empty_orders,
   }
 }
 
@@ -274,6 +274,6 @@ fn Turn.shortage(self) -> Shortage {
   if @share.stopped_by is some(:credit) { return Shortage {} }
   Shortage {
     packs: @line.packs - @share.packs,
-    empty_evenings: if @share.packs == 0 { @last_time.empty_evenings + 1 } else { 0 },
+    empty_orders: if @share.packs == 0 { @last_time.empty_orders + 1 } else { 0 },
   }
 }

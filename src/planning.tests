@@ -191,7 +191,11 @@ pub fn run_night(edit state: State, night: Night) -> Plan {
 
 // The model follows README.md and NOTES.md. It remembers shortages by itself, and adds everything
 // up again for each pack. Both tables are by shop and then by product.
-pub data Model { packs_short: [[Int; 3]; 3] = [[0; 3]; 3], empty_runs: [[Int; 3]; 3] = [[0; 3]; 3] }
+pub data Model {
+  packs_short: [[Int; 3]; 3] = [[0; 3]; 3],
+  empty_orders: [[Int; 3]; 3] = [[0; 3]; 3],
+}
+
 pub data Share { packs: Int = 0, stopped_by: Obstacle? = none }
 
 // Why these shares can't be given, if this shop's were the last to grow. The model doesn't tell a
@@ -239,7 +243,7 @@ fn Model.deal(self, date: Date, night: Night, guarded: [Int]) -> [[Share; 3]; 3]
       Wish { packs, fixed_at } = wish else continue
       short = @packs_short[shop][product]
       lot = draw_lot(date, shop_codes[shop], product_codes[product])
-      rank = (-@empty_runs[shop][product], -short, lot)
+      rank = (-@empty_orders[shop][product], -short, lot)
       extra_packs = if fixed_at is none { night.extra_packs(shop) } else { 0 }
       for round in 0..packs {
         for step in 0..2 + extra_packs {
@@ -285,7 +289,7 @@ pub fn Model.run_night(edit self, date: Date, night: Night) -> [[Share; 3]; 3] {
       wish = buyer.wishes[product] else continue  // An order without the product changes nothing.
       short = if stopped_by == :credit { 0 } else { wish.packs - packs }
       @packs_short[shop][product] = short
-      edit run = @empty_runs[shop][product]
+      edit run = @empty_orders[shop][product]
       run = if short > 0 and packs == 0 { run + 1 } else { 0 }
     }
   }

@@ -81,15 +81,15 @@ spec fn Turn.has_item(self, item: Item) -> Bool {
     and item.adjustment == @adjustment
     and item.packs == @share.packs
     and item.stopped_by == @share.stopped_by
-    and item.earlier_run == @last_time.empty_evenings
+    and item.empty_orders_before == @last_time.empty_orders
     and item.free_units == @share.demand.earns(@share.packs)
     and item.free_units + item.free_units_lost == @share.demand.earns(@line.packs)
     and if @share.stopped_by == :credit {
       item.shortage == Shortage {}
     } else {
       item.shortage.packs == @line.packs - @share.packs
-        and item.shortage.empty_evenings
-          == if @share.packs == 0 { @last_time.empty_evenings + 1 } else { 0 }
+        and item.shortage.empty_orders
+          == if @share.packs == 0 { @last_time.empty_orders + 1 } else { 0 }
     }
 }
 

@@ -180,11 +180,14 @@ pub spec fn has_same_favor(before: State, after: State, shop: Code) -> Bool {
 // The item records the shop's run before it, and all that it went without, unless credit stopped
 // it.
 pub spec fn has_true_shortage(state: State, shop: Code, item: Item) -> Bool {
-  Shortage { packs, empty_evenings } = item.shortage
-  if item.earlier_run != last_shortage(state, shop, item.product).empty_evenings { return false }
-  if item.stopped_by == :credit { return packs == 0 and empty_evenings == 0 }
-  run = item.earlier_run + 1
-  packs == item.ordered - item.packs and empty_evenings == if item.packs == 0 { run } else { 0 }
+  Shortage { packs, empty_orders } = item.shortage
+  if item.empty_orders_before != last_shortage(state, shop, item.product).empty_orders {
+    return false
+  }
+
+  if item.stopped_by == :credit { return packs == 0 and empty_orders == 0 }
+  run = item.empty_orders_before + 1
+  packs == item.ordered - item.packs and empty_orders == if item.packs == 0 { run } else { 0 }
 }
 
 pub spec fn favors_the_shorted(state: State, deliveries: [(Code, Delivery)]) -> Bool {

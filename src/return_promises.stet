@@ -49,11 +49,11 @@ pub spec fn is_settled(delivery: Delivery, shelves: Shelves, back: ReturnedItem)
     and (product.offer is none
       or item.free_units - (back.free_back?.units else 0) == earned(product, back.kept_packs))
     and back.shortage.packs == item.shortage.packs + missed + damaged
-    and back.shortage.empty_evenings
+    and back.shortage.empty_orders
       == if missed + damaged == item.packs {
-        item.earlier_run + 1
+        item.empty_orders_before + 1
       } else {
-        item.shortage.empty_evenings
+        item.shortage.empty_orders
       }
 }
 
@@ -134,8 +134,7 @@ pub spec fn follows(
   earlier = returned_item(was, item.product)?.shortage else item.shortage
   later = returned_item(now, item.product)?.shortage else item.shortage
   if earlier == later { return has == had }
-  has.packs - had.packs == later.packs - earlier.packs
-    and has.empty_evenings == later.empty_evenings
+  has.packs - had.packs == later.packs - earlier.packs and has.empty_orders == later.empty_orders
 }
 
 // No order that the shop has had committed since this evening has the product.

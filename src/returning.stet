@@ -99,10 +99,10 @@ fn settle(item: Item, product: Product, line: ReturnLine) -> ReturnedItem {
     free_back: unearned(item, product, kept_packs),
     shortage: Shortage {
       packs: item.shortage.packs + our_fault,
-      empty_evenings: if our_fault == item.packs {
-        item.earlier_run + 1
+      empty_orders: if our_fault == item.packs {
+        item.empty_orders_before + 1
       } else {
-        item.shortage.empty_evenings
+        item.shortage.empty_orders
       },
     },
   }

@@ -56,7 +56,7 @@ fn Model.follow_return(edit self, pasts: [Past], number: Int, shop: Int) {
     if shares[shop][product].packs == 0 or not is_latest { continue }
     @packs_short[shop][product] = after.packs_short[shop][product] + missed + damaged
     got_none = missed + damaged == shares[shop][product].packs
-    @empty_runs[shop][product] = if got_none { before.empty_runs[shop][product] + 1 } else { 0 }
+    @empty_orders[shop][product] = if got_none { before.empty_orders[shop][product] + 1 } else { 0 }
   }
 }
 
@@ -121,10 +121,10 @@ test "a run of evenings with returns, corrections and removals agrees with the m
         shop = state.shops.get(code) else panic("that's a shop")
         expect shop.owes == Rupees(pasts.sum(past => past.outgo(at, past.back[at])[3]))
         for product in 0..3 {
-          Shortage { packs, empty_evenings } =
+          Shortage { packs, empty_orders } =
             shortages.of_shop(state, code, shop).of_product(state, product_codes[product])
-          expect (packs, empty_evenings)
-            == (model.packs_short[at][product], model.empty_runs[at][product])
+          expect (packs, empty_orders)
+            == (model.packs_short[at][product], model.empty_orders[at][product])
         }
       }
     }

@@ -169,7 +169,7 @@ test "the audit refuses a delivery past the credit limit" {
 test "the audit refuses a wrong shortage" {
   rule = "a shop's shortages are saved for its next order"
   expect with_bad_item(item => item.shortage.packs = each(0, 2)) == rule
-  expect with_bad_item(item => item.shortage.empty_evenings = 1) == rule
+  expect with_bad_item(item => item.shortage.empty_orders = 1) == rule
   expect tampered(state => {
     _ = state.shops.update("anand", shop => shop.last_evening = none)
   }) == rule
@@ -181,7 +181,7 @@ test "the audit refuses a wrong shortage" {
   expect broken_rule(before, after) == rule
 }
 
-const fourth_miss = Shortage { packs: 3, empty_evenings: 4 }
+const fourth_miss = Shortage { packs: 3, empty_orders: 4 }
 
 // The closed evening with no soap, after a Sunday on which Anand ordered only this product.
 fn after_sunday(product: Code, shortage: Shortage) -> State {
@@ -195,17 +195,17 @@ fn after_sunday(product: Code, shortage: Shortage) -> State {
   state
 }
 
-test "the audit follows a run of evenings with nothing" {
+test "the audit follows a run of orders that got nothing" {
   // The older shortage counts only if Sunday's order had no soap.
   (product, older_run) = each(("soap", 0), ("soap", 3), ("tea", 4))
   var before = after_sunday(product, fourth_miss)
   if older_run > 0 {
-    before.older_shortages.put(("anand", "soap"), Shortage { packs: 1, empty_evenings: older_run })
+    before.older_shortages.put(("anand", "soap"), Shortage { packs: 1, empty_orders: older_run })
   }
 
   run = each(0, 1, 4, 5, 6)
   var after = committed(before)
-  _ = after.deliveries.update((monday(), "anand"), it => it.items[0].shortage.empty_evenings = run)
+  _ = after.deliveries.update((monday(), "anand"), it => it.items[0].shortage.empty_orders = run)
   expect broken_rule(before, after)
     == if run == 5 { "" } else { "a shop's shortages are saved for its next order" }
 }
