@@ -6,7 +6,7 @@ import time { Date }
 import server/http { Request, Response, Staff }
 import server/verbs { Verbs }
 import ./catalog { Code, Packs }
-import ./delivery { Plan }
+import ./delivery { Deliveries, Plan }
 import ./evening { Adjustment, Note }
 import ./evenings
 import ./paging { Paging }
@@ -72,25 +72,23 @@ fn adjust(edit state: State, date: Date, shop: Code, product: Code, form: Adjust
 
   asks_for_more = packs > (before.adjustments.get((shop, product))?.packs else 0)
   if asks_for_more {
-    check_fits((shop, product), unmet_packs(plan), () => unmet_packs(planning.plan(before, date)))
+    check_fits((shop, product), plan.deliveries, () => planning.plan(before, date).deliveries)
 
     // A line that has shrunk or gone may be ordered again, and its adjustment then applies in full.
-    in_full = planning.unmet_in_full(state, date)
-    check_fits((shop, product), in_full, () => planning.unmet_in_full(before, date))
+    in_full = planning.adjustments_in_full(state, date)
+    check_fits((shop, product), in_full, () => planning.adjustments_in_full(before, date))
   }
 
   plan
 }
 
-// By shop and product, how many of the packs that the manager asked for can't be given.
-type Unmet = Map<(Code, Code), Int>
-
-// Fails unless this line's adjustment is met, and takes nothing from any other. Those may have been
-// short already, as after a write-off, which mustn't block this one.
-fn check_fits(line: (Code, Code), unmet: Unmet, unmet_before: fn() -> Unmet) {
+// Fails unless these deliveries meet this line's adjustment, and take nothing from any other. Those
+// may have been short already, as after a write-off, which mustn't block this one.
+fn check_fits(line: (Code, Code), now: Deliveries, before: fn() -> Deliveries) {
+  unmet = unmet_packs(now)
   if unmet.is_empty() { return }
   if not unmet.has(line) {
-    already = unmet_before()
+    already = unmet_packs(before())
     if unmet.all((other, packs) => packs <= (already.get(other) else 0)) { return }
   }
 
@@ -100,9 +98,10 @@ fn check_fits(line: (Code, Code), unmet: Unmet, unmet_before: fn() -> Unmet) {
   )
 }
 
-fn unmet_packs(plan: Plan) -> Unmet {
-  var unmet: Unmet = Map()
-  for (shop, delivery) in plan.deliveries {
+// By shop and product, how many of the packs that the manager asked for aren't given.
+fn unmet_packs(deliveries: Deliveries) -> Map<(Code, Code), Int> {
+  var unmet = Map<(Code, Code), Int>()
+  for (shop, delivery) in deliveries {
     for item in delivery.items {
       if item.adjustment is not none and item.packs < item.wanted() {
         unmet[(shop, item.product)] = item.wanted() - item.packs

@@ -41,5 +41,7 @@ pub fn Delivery.is_empty(self) -> Bool { @items.all(item => item.packs == 0) }
 // By product, for each one that was ordered or is the gift of one that was.
 pub type Shelves = Map<Code, Shelf>
 
-// The deliveries are in the order of their shops' codes.
-pub data Plan { shelves: Shelves, deliveries: List<(Code, Delivery)> }
+// In the order of their shops' codes.
+pub type Deliveries = List<(Code, Delivery)>
+
+pub data Plan { shelves: Shelves, deliveries: Deliveries }

@@ -6,7 +6,7 @@ import time { Date }
 import xxh
 import ./audit
 import ./catalog { Code, Offer, Product, Shop }
-import ./delivery { Delivery, Item, Plan, Shelf, Shelves, Shortage }
+import ./delivery { Deliveries, Delivery, Item, Plan, Shelf, Shelves, Shortage }
 import ./evening { Adjustment, OrderedPacks, OrderLine, packs_wanted }
 import ./promises { Measure }
 import ./sharing { Bonus, Demand }
@@ -28,44 +28,58 @@ pub fn plan(state: State, date: Date) -> Plan {
 pub fn work_out(state: State, date: Date) -> Plan {
   claim promises.is_sound(state, result)
 
-  shops = customers(state)
+  shops = customers(state, :orders)
   var roster = Roster {}
-  var turns = line_up(state, date, shops, edit roster)
+  var turns = line_up(state, date, :orders, shops, edit roster)
   deal(edit turns, roster, shops)
   made = Plan { shelves: shelves(roster, turns), deliveries: deliveries(state, shops, turns) }
   proof steps_are_sound(state, roster, shops, turns, made)
   made
 }
 
-// By shop and product, how many packs each adjustment would lack if they were all ordered in full.
-// Adjusted lines are dealt first, so the others make no difference.
-pub fn unmet_in_full(state: State, date: Date) -> Map<(Code, Code), Int> {
-  var promised = Map<Code, List<OrderLine>>()
-  for ((code, product), adjustment) in state.adjustments.all().to_list() {
-    packs = OrderedPacks.of(adjustment.packs) else continue
-    promised.get_or_insert(code, []).push(OrderLine { product, packs })
-  }
-
-  var shops = List<(Code, Shop)>(), roster = Roster {}, turns = List<Turn>()
-  for code, lines in promised {
-    shop = state.shops.get(code) else panic("shops are never removed")
-    turns.append(turns_of(state, date, shops.size, code, shop, lines, edit roster))
-    shops.push((code, shop))
-  }
-
-  turns.sort_by(turn => turn.rank())
+// What the adjusted lines would get if each were ordered at the manager's quantity. They're dealt
+// first, so the other lines make no difference.
+pub fn adjustments_in_full(state: State, date: Date) -> Deliveries {
+  shops = customers(state, :adjustments)
+  var roster = Roster {}
+  var turns = line_up(state, date, :adjustments, shops, edit roster)
   deal(edit turns, roster, shops)
-  Map.of(turns.filter(turn => turn.share.packs < turn.line.packs), Turn { line, share, .. } => {
-    ((shops[share.demand.shop].0, line.product), line.packs - share.packs)
-  })
+  deliveries(state, shops, turns)
 }
 
-// The shops that have ordered. The deal knows each by its position.
-fn customers(state: State) -> List<(Code, Shop)> {
-  claim promises.is_for_each_order(state, result.map(entry => entry.0))
+// The table that the lines come from. A shop's adjustments can't simply be saved as its order,
+// since there may be more of them than an order can hold.
+type Source = orders | adjustments
+
+fn Source.shop_codes(self, state: State) -> List<Code> {
+  match self {
+    :orders => state.orders.all().keys()
+    :adjustments => {
+      var codes = state.adjustments.all().map(row => row.key().0)
+      codes.dedup()
+      codes
+    }
+  }
+}
+
+fn Source.lines(self, state: State, shop: Code) -> List<OrderLine> {
+  match self {
+    :orders => (state.orders.get(shop) else panic("only a shop that ordered has turns")).lines
+    :adjustments => state.adjustments.all().under(shop).filter_map(row => {
+      OrderLine { product: row.key().1, packs: try OrderedPacks.of(row.value().packs) }
+    })
+  }
+}
+
+// The shops that have lines. The deal knows each by its position.
+fn customers(state: State, source: Source) -> List<(Code, Shop)> {
+  claim if source is :orders {
+    promises.is_for_each_order(state, result.map(entry => entry.0))
+  }
+
   claim every (code, shop) in result { state.shops.row(code) == shop }
 
-  state.orders.all().keys().map(code => {
+  source.shop_codes(state).map(code => {
     (code, state.shops.get(code) else panic("shops are never removed"))
   })
 }
@@ -117,13 +131,21 @@ fn Turn.rank(self) -> (Int, Int, u64) { (-@last_time.empty_orders, -@last_time.p
 // product, so that no shop is always last, and from nothing that a salesperson can choose.
 fn draw_lot(date: Date, shop: Code, product: Code) -> u64 { xxh.xxh64("{date} {shop} {product}") }
 
-// Every line of these shops' orders, in the order of their turns.
-fn line_up(state: State, date: Date, shops: [(Code, Shop)], edit roster: Roster) -> List<Turn> {
+// Every line of these shops, in the order of their turns.
+fn line_up(
+  state: State,
+  date: Date,
+  source: Source,
+  shops: [(Code, Shop)],
+  edit roster: Roster,
+) -> List<Turn> {
   proved require every (code, shop) in shops { state.shops.row(code) == shop }
   claim roster.extends(old roster, state)
   claim are_shorted_first(result)
   claim every turn in result { turn.is_from(state, roster.products, shops) }
-  claim every number in 0..shops.size { has_turns(state, shops[number].0, number, result) }
+  claim if source is :orders {
+    every number in 0..shops.size { has_turns(state, shops[number].0, number, result) }
+  }
 
   var turns = List<Turn>()
   for number, (code, shop) in shops {
@@ -131,10 +153,12 @@ fn line_up(state: State, date: Date, shops: [(Code, Shop)], edit roster: Roster)
       turn.is_from(state, roster.products, shops) and turn.share.demand.shop < number
     }
 
-    invariant every done in 0..number { has_turns(state, shops[done].0, done, turns) }
+    invariant if source is :orders {
+      every done in 0..number { has_turns(state, shops[done].0, done, turns) }
+    }
 
-    order = state.orders.get(code) else panic("only a shop that ordered has turns")
-    turns.append(turns_of(state, date, number, code, shop, order.lines, edit roster))
+    lines = source.lines(state, code)
+    turns.append(turns_of(state, date, number, code, shop, lines, edit roster))
   }
 
   turns.sort_by(turn => turn.rank())
@@ -225,7 +249,7 @@ fn shelves(roster: Roster, turns: [Turn]) -> Shelves {
   Map.of_pairs(counted.sorted_by(((code, _)) => code[..]))
 }
 
-fn deliveries(state: State, shops: [(Code, Shop)], turns: [Turn]) -> List<(Code, Delivery)> {
+fn deliveries(state: State, shops: [(Code, Shop)], turns: [Turn]) -> Deliveries {
   claim are_gathered(state, result, shops, turns)
 
   var all = shops.map(((code, shop)) => {
