@@ -67,7 +67,7 @@ fn adjust(edit state: State, date: Date, shop: Code, product: Code, form: Adjust
   }
 
   before = copy state
-  state.adjustments.put((shop, product), Adjustment { packs, note, ordered: line.packs })
+  state.adjustments.put((shop, product), Adjustment { packs, note, ordered_then: line.packs })
   plan = planning.plan(state, date)
 
   asks_for_more = packs > (before.adjustments.get((shop, product))?.packs else 0)

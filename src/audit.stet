@@ -120,8 +120,8 @@ fn fills(delivery: Delivery, order: Order) -> Bool {
   true
 }
 
-// The manager's note is the reason for a cut down to the manager's quantity. Any more than that
-// needs an obstacle.
+// The adjustment is reason enough for a cut down to the manager's quantity, and any more needs an
+// obstacle. Which of those packs its note explains isn't checked here.
 fn check_adjustment(state: State, shop: Code, item: Item) {
   adjustment = state.adjustments.get((shop, item.product))
   allowed = adjustment?.packs else item.ordered

@@ -2,15 +2,13 @@
 import json { Json }
 import ./catalog { Shop }
 import ./delivery { Delivery, Item, Shelf, Shelves }
-import ./evening { Adjustment }
 
 pub type Reason = manager | credit | stock | free_goods
 pub data Cut is Json { packs: Int, reason: Reason, explanation: Text }
 
 const raised_order = "The order was raised after the manager fixed this line."
 
-// One line may be cut by the manager, and then again for stock or credit. The manager's note
-// explains only the packs that had been ordered when it was written.
+// One line may be cut by the manager, and then again for stock or credit.
 pub fn explain(item: Item, delivery: Delivery, shelves: Shelves) -> List<Cut> {
   // Every missing pack is accounted for, and every cut is of some packs.
   claim if item.packs <= item.wanted()
@@ -19,18 +17,7 @@ pub fn explain(item: Item, delivery: Delivery, shelves: Shelves) -> List<Cut> {
       and every cut in result { cut.packs > 0 }
   }
 
-  var cuts = List<Cut>()
-  if item.adjustment is some(Adjustment { packs, note, ordered }) {
-    seen = min(item.ordered, ordered else item.ordered)
-    if packs < seen {
-      cuts.push(Cut { packs: seen - packs, reason: :manager, explanation: note })
-    }
-
-    if seen < item.ordered {
-      cuts.push(Cut { packs: item.ordered - seen, reason: :manager, explanation: raised_order })
-    }
-  }
-
+  var cuts = by_manager(item)
   if item.stopped_by is some(obstacle) {
     (shelf, packs) = (shelves[item.product], item.wanted() - item.packs)
     cuts.push(match obstacle {
@@ -38,6 +25,25 @@ pub fn explain(item: Item, delivery: Delivery, shelves: Shelves) -> List<Cut> {
       :stock => Cut { packs, reason: :stock, explanation: ran_out(shelf) }
       :free_goods => Cut { packs, reason: :free_goods, explanation: no_gift(shelf, shelves) }
     })
+  }
+
+  cuts
+}
+
+// The manager's note explains only the packs that had been ordered when it was written. One that an
+// earlier version saved explains them all.
+fn by_manager(item: Item) -> List<Cut> {
+  adjustment = item.adjustment else return []
+  ordered_since = max(item.ordered - (adjustment.ordered_then else item.ordered), 0)
+  under_note = item.ordered - ordered_since - adjustment.packs
+
+  var cuts = List<Cut>()
+  if under_note > 0 {
+    cuts.push(Cut { packs: under_note, reason: :manager, explanation: adjustment.note })
+  }
+
+  if ordered_since > 0 {
+    cuts.push(Cut { packs: ordered_since, reason: :manager, explanation: raised_order })
   }
 
   cuts
