@@ -110,23 +110,36 @@ fn Line.is_held(self, ceilings: [Packs?]) -> Bool {
     and @packs >= ceiling
 }
 
-// Serves each line at these positions that was shorted by at least this many packs, and isn't held.
-fn Deal.go_round(edit self, positions: [Size], shorted: Int, ceilings: [Packs?] = []) {
+// A round goes past the lines several times, each for one kind of pack.
+type Pass = first_packs | second_packs(round: Int) | extra_packs(ceilings: [Packs?])
+
+fn Line.has_turn_in(self, pass: Pass) -> Bool {
+  match pass {
+    :first_packs => true
+    :second_packs(round) => round <= @demand.shorted
+    :extra_packs(ceilings) => not @is_held(ceilings)
+  }
+}
+
+// Serves each line at these positions that has a turn in this pass.
+fn Deal.go_round(edit self, positions: [Size], pass: Pass) {
   claim @follows(old self)
   claim every i in 0..@lines.size {
     if @lines[i].is_waiting() { (old @lines)[i].is_waiting() }
   }
 
-  claim if (old self).is_ready_for(positions, ceilings) { @is_ready_for(positions, ceilings) }
+  claim if (old self).is_ready_for(positions, pass.ceilings()) {
+    @is_ready_for(positions, pass.ceilings())
+  }
 
   for done, at in positions {
-    invariant if (old self).is_ready_for(positions, ceilings) {
-      @is_ready_for(positions, ceilings) and @has_served(positions[..done], shorted, ceilings)
+    invariant if (old self).is_ready_for(positions, pass.ceilings()) {
+      @is_ready_for(positions, pass.ceilings()) and @has_served(positions[..done], pass)
     }
 
     spec before = self
-    if shorted <= @lines[at].demand.shorted and not @lines[at].is_held(ceilings) { @serve(at) }
-    proof turn_keeps_favor(before, self, positions, done, shorted, ceilings)
+    if @lines[at].has_turn_in(pass) { @serve(at) }
+    proof turn_keeps_favor(before, self, positions, done, pass)
   }
 }
 
@@ -186,7 +199,7 @@ fn Deal.deal_extras(edit self, take positions: List<Size>) {
 
     extra += 1
     positions = @due_extra(positions, extra, edit ceilings)
-    @go_round(positions, shorted: 0, ceilings)
+    @go_round(positions, :extra_packs(ceilings))
   }
 }
 
@@ -210,8 +223,8 @@ fn Deal.deal_to(edit self, take positions: List<Size>) {
     invariant if (old self).is_ready_for(old positions, []) { @is_ready_for(positions, []) }
 
     round += 1
-    @go_round(positions, shorted: 0)
-    @go_round(positions, shorted: round)
+    @go_round(positions, :first_packs)
+    @go_round(positions, :second_packs(round))
     has_extras = has_extras and positions.any(at => @lines[at].demand.extra_packs > 0)
     if has_extras { @deal_extras(positions) }
     positions.retain(at => @lines[at].is_waiting())

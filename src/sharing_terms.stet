@@ -111,6 +111,10 @@ spec fn Line.is_covered(self, ceilings: [Packs?]) -> Bool {
   ceilings.get(@demand.product) is some(some(ceiling)) and ceiling <= @packs
 }
 
+spec fn Pass.ceilings(self) -> [Packs?] {
+  if self is :extra_packs(ceilings) { ceilings } else { [] }
+}
+
 spec fn are_in_order(positions: [Size]) -> Bool {
   every n in 0..positions.size {
     every m in 0..n { positions[m] < positions[n] }
@@ -133,16 +137,16 @@ spec fn Deal.is_ready_for(self, positions: [Size], ceilings: [Packs?]) -> Bool {
 
 // Each waiting line that has had its turn is a pack ahead of those that it's protected from and
 // that haven't, unless they're held.
-spec fn Deal.has_served(self, done: [Size], shorted: Int, ceilings: [Packs?]) -> Bool {
+spec fn Deal.has_served(self, done: [Size], pass: Pass) -> Bool {
   every j in 0..@lines.size {
     every i in 0..j {
       (first, later) = (@lines[i], @lines[j])
       if done.has(i)
           and not done.has(j)
-          and shorted <= first.demand.shorted
+          and (pass is not :second_packs(_) or first.has_turn_in(pass))
           and first.is_waiting()
           and @protects(first.demand, later.demand) {
-        first.packs > later.packs or later.is_held(ceilings)
+        first.packs > later.packs or later.is_held(pass.ceilings())
       }
     }
   }
@@ -150,30 +154,21 @@ spec fn Deal.has_served(self, done: [Size], shorted: Int, ceilings: [Packs?]) ->
 
 // A line can only draw level with one that outranks it. If that one was stopped for want of goods,
 // the same pack is still out of reach, since stock only falls.
-proof fn turn_keeps_favor(
-  before: Deal,
-  after: Deal,
-  positions: [Size],
-  done: Int,
-  shorted: Int,
-  ceilings: [Packs?],
-) {
+proof fn turn_keeps_favor(before: Deal, after: Deal, positions: [Size], done: Int, pass: Pass) {
   require 0 <= done < positions.size and positions[done] < before.lines.size
   require after.follows(before)
   require every i in 0..after.lines.size {
     i == positions[done] or after.lines[i] == before.lines[i]
   }
 
-  require if shorted <= before.lines[positions[done]].demand.shorted
-      and not before.lines[positions[done]].is_held(ceilings) {
+  require if before.lines[positions[done]].has_turn_in(pass) {
     after.lines[positions[done]].is_served(before.lines[positions[done]], before.stock)
   } else {
     after.lines[positions[done]] == before.lines[positions[done]]
   }
 
-  claim if before.is_ready_for(positions, ceilings)
-      and before.has_served(positions[..done], shorted, ceilings) {
-    after.is_ready_for(positions, ceilings)
-      and after.has_served(positions[..done + 1], shorted, ceilings)
+  claim if before.is_ready_for(positions, pass.ceilings())
+      and before.has_served(positions[..done], pass) {
+    after.is_ready_for(positions, pass.ceilings()) and after.has_served(positions[..done + 1], pass)
   }
 }
