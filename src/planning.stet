@@ -55,7 +55,11 @@ fn Source.shop_codes(self, state: State) -> List<Code> {
   match self {
     :orders => state.orders.all().keys()
     :adjustments => {
-      var codes = state.adjustments.all().map(row => row.key().0)
+      var codes = List<Code>()
+      for row in state.adjustments.all() {
+        if row.value().packs > 0 { codes.push(row.key().0) }
+      }
+
       codes.dedup()
       codes
     }
