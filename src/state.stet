@@ -3,7 +3,7 @@ import time { Date }
 import server/saved_state { Tx }
 import server/store
 import ./audit
-import ./catalog { Code, Product, Route, Shop }
+import ./catalog { Code, Name, Product, Route, Shop }
 import ./delivery { Delivery, Shelves, Shortage }
 import ./evening { Adjustment, Commit, Evening, Order }
 import ./promises
@@ -58,109 +58,64 @@ pub State is saved_state.Stored {
 
   // This runs after every change, whichever route made it. If a rule is broken, nothing is saved.
   fn rules(before: State, after: State, edit tx: Tx) {
-    // A new table won't compile until it's listed here.
+    // A new table won't compile until it's listed here, as a reminder to give it its rules.
     State {
-      products,
-      routes,
-      shops,
+      products: _,
+      routes: _,
+      shops: _,
       evening: _,
-      orders,
-      adjustments,
+      orders: _,
+      adjustments: _,
       revision: _,
-      commits,
-      shelves,
-      deliveries,
-      older_shortages,
-      returns,
+      commits: _,
+      shelves: _,
+      deliveries: _,
+      older_shortages: _,
+      returns: _,
     } = after
 
     committed = committed_date(before, after)
     if committed is some(date) {
       audit.check_commit(before, after, date) catch broken { tx.guard_rule(broken.rule, false) }
-
-      // This is proved of every route, including any that's added later.
-      if not tx.skips_proof {
-        proved require promises.is_sound_commit(before, after, date)
-      }
     }
 
-    history_is_fixed = commits.all_changes(
-      before.commits,
-      (date, was, _) => was is none and committed == date,
+    kept_history = tx.keeps_rule(
+      "only a commit adds to the history, and nothing alters it",
+      is_history_fixed(before, after, committed),
     )
-      and shelves.all_changes(before.shelves, (date, was, _) => was is none and committed == date)
-      and deliveries.all_changes(
-        before.deliveries,
-        ((date, _), was, _) => was is none and committed == date,
-      )
-    kept_history_is_fixed =
-      tx.keeps_rule("only a commit adds to the history, and nothing alters it", history_is_fixed)
-    proved require kept_history_is_fixed
-
-    // The audit checks whose favor a commit changes.
-    favor_is_kept = committed is not none
-      or (older_shortages.all_changes(before.older_shortages, ((shop, product), _, _) => {
-        not returns.all_changes(before.returns, ((_, code), was, now) => {
-          code != shop or lost_packs(was, product) == lost_packs(now, product)
-        })
-      })
-        and shops.all_changes(
-          before.shops,
-          (_, was, now) => was?.last_evening == now?.last_evening,
-        ))
-    tx.guard_rule("only a commit or a return changes a shop's favor", favor_is_kept)
-    if committed is none and not tx.skips_proof {
-      proved require (any key: (Date, Code) { returns.row(key) != before.returns.row(key) })
-        or every shop: Code { promises.has_same_favor(before, after, shop) }
-    }
-
-    // Whichever route changes a return, the books and the favor follow it.
-    if not tx.skips_proof {
-      proved require every key: (Date, Code) {
-        returns.row(key) == before.returns.row(key)
-          or return_promises.is_sound(before, after, key.0, key.1)
-      }
-    }
-
-    in_time = orders.all_changes(before.orders, (_, _, now) => {
-      before.evening?.takes_orders == true or (committed is not none and now is none)
-    })
-
-    kept_in_time = tx.keeps_rule("orders change only while the evening takes them", in_time)
-    proved require kept_in_time
-
-    is_tidy = after.evening is not none or (orders.size() == 0 and adjustments.size() == 0)
-    tx.guard_rule("no order or adjustment outlasts its evening", is_tidy)
-
-    // Orders are in packs, so a new size would change how many units a shop had ordered.
-    same_packs = products.all_changes(before.products, (_, was, now) => {
-      was is none or was?.pack_size == now?.pack_size
-    })
+    proved require kept_history
 
     tx.guard_rule(
+      "only a commit or a return changes a shop's favor",
+      committed is not none or favor_follows_returns(before, after),
+    )
+
+    kept_in_time = tx.keeps_rule(
+      "orders change only while the evening takes them",
+      are_orders_in_time(before, after, committed),
+    )
+    proved require kept_in_time
+
+    tx.guard_rule("no order or adjustment outlasts its evening", has_no_leftovers(after))
+    tx.guard_rule(
       "a product keeps its pack size",
-      same_packs,
+      keeps_pack_sizes(before, after),
       message: "A pack size can't change. Add the new pack under another code.",
     )
 
-    // Earlier versions saved blank names, which stay until they're edited.
-    are_named = products.all_changes(before.products, (_, was, now) => {
-      was?.name == now?.name or now?.name.is_blank() != true
-    })
-      and shops.all_changes(before.shops, (_, was, now) => {
-        was?.name == now?.name or now?.name.is_blank() != true
-      })
-
-    tx.guard_rule("no product or shop is given a blank name", are_named)
-
+    tx.guard_rule("no product or shop is given a blank name", gives_no_blank_name(before, after))
     tx.guard_rule(
       "the depot is within its quotas",
-      products.size() <= 5_000
-        and routes.size() <= 1_000
-        and shops.size() <= 3_000
-        and adjustments.size() <= 10_000,
+      is_within_quotas(after),
       message: "A depot may have 5,000 products, 1,000 routes, 3,000 shops and 10,000 adjustments.",
     )
+
+    // These never run. They're proved of every route, including any that's added later.
+    if not tx.skips_proof {
+      proved require if committed is some(date) { promises.is_sound_commit(before, after, date) }
+      proved require if committed is none { only_a_return_moves_favor(before, after) }
+      proved require are_returns_sound(before, after)
+    }
   }
 }
 
@@ -170,9 +125,73 @@ fn committed_date(before: State, after: State) -> Date? {
   if after.commits.has(date) and not before.commits.has(date) { date } else { none }
 }
 
+fn is_history_fixed(before: State, after: State, committed: Date?) -> Bool {
+  State { commits, shelves, deliveries, .. } = after
+  commits.all_changes(before.commits, (date, was, _) => was is none and committed == date)
+    and shelves.all_changes(before.shelves, (date, was, _) => was is none and committed == date)
+    and deliveries.all_changes(before.deliveries, ((date, _), was, _) => {
+      was is none and committed == date
+    })
+}
+
+// For a change that isn't a commit. The audit checks whose favor a commit changes.
+fn favor_follows_returns(before: State, after: State) -> Bool {
+  State { older_shortages, returns, shops, .. } = after
+  older_shortages.all_changes(before.older_shortages, ((shop, product), _, _) => {
+    not returns.all_changes(before.returns, ((_, code), was, now) => {
+      code != shop or lost_packs(was, product) == lost_packs(now, product)
+    })
+  }) and shops.all_changes(before.shops, (_, was, now) => was?.last_evening == now?.last_evening)
+}
+
 // How many packs of this product a return says were missed or damaged.
 fn lost_packs(back: Return?, product: Code) -> Int {
   found = back else return 0
   item = found.items.first_where(it => it.line.product == product) else return 0
   item.line.missed + item.line.damaged
+}
+
+fn are_orders_in_time(before: State, after: State, committed: Date?) -> Bool {
+  after.orders.all_changes(before.orders, (_, _, now) => {
+    before.evening?.takes_orders == true or (committed is not none and now is none)
+  })
+}
+
+fn has_no_leftovers(state: State) -> Bool {
+  state.evening is not none or (state.orders.size() == 0 and state.adjustments.size() == 0)
+}
+
+// Orders are in packs, so a new size would change how many units a shop had ordered.
+fn keeps_pack_sizes(before: State, after: State) -> Bool {
+  after.products.all_changes(before.products, (_, was, now) => {
+    was is none or was?.pack_size == now?.pack_size
+  })
+}
+
+fn gives_no_blank_name(before: State, after: State) -> Bool {
+  after.products.all_changes(before.products, (_, was, now) => may_rename(was?.name, now?.name))
+    and after.shops.all_changes(before.shops, (_, was, now) => may_rename(was?.name, now?.name))
+}
+
+// Earlier versions saved blank names, which stay until they're edited.
+fn may_rename(was: Name?, now: Name?) -> Bool { was == now or now?.is_blank() != true }
+
+fn is_within_quotas(state: State) -> Bool {
+  state.products.size() <= 5_000
+    and state.routes.size() <= 1_000
+    and state.shops.size() <= 3_000
+    and state.adjustments.size() <= 10_000
+}
+
+spec fn only_a_return_moves_favor(before: State, after: State) -> Bool {
+  (any key: (Date, Code) { after.returns.row(key) != before.returns.row(key) })
+    or every shop: Code { promises.has_same_favor(before, after, shop) }
+}
+
+// Whichever route changes a return, the books and the favor follow it.
+spec fn are_returns_sound(before: State, after: State) -> Bool {
+  every key: (Date, Code) {
+    after.returns.row(key) == before.returns.row(key)
+      or return_promises.is_sound(before, after, key.0, key.1)
+  }
 }
