@@ -8,9 +8,7 @@ import tempfile
 from contextlib import chdir, contextmanager
 
 sys.path.insert(0, os.path.join(os.path.dirname(os.path.abspath(__file__)), "..", "test"))
-from harness import PASSWORD, Server
-
-MONDAY, TUESDAY = "/evenings/2027-03-01", "/evenings/2027-03-02"
+from harness import MONDAY, TUESDAY, add_route, commit, order, take_orders
 
 
 @contextmanager
@@ -25,30 +23,14 @@ def save_shop(server, code, extra_packs):
     server.call("PUT", f"/shops/{code}", dict(shop, extra_packs=extra_packs))
 
 
-def order(shop, products, packs):
-    return {"shop": shop, "lines": [{"product": code, "packs": packs} for code in products]}
-
-
-def take_orders(server, evening, orders):
-    server.call("POST", f"{evening}/open")
-    for first in range(0, len(orders), 300):
-        server.call("POST", f"{evening}/orders", {"orders": orders[first : first + 300]})
-    server.call("POST", f"{evening}/close")
-
-
-def revision(server, evening):
-    return server.call("GET", f"{evening}/plan?limit=1")["revision"]
-
-
 def set_up(server, extra_packs, shorted, stock):
-    """Closes Tuesday. The first `shorted` of the shops s0, s1 and so on got nothing on Monday.
+    """Leaves Tuesday open. The first `shorted` of the shops s0, s1 and so on got nothing on Monday.
 
     So did Bala. Holding back Anand's extra oil leaves him the credit to pass Bala on salt, so the
     plan is dealt three times, which is the most.
     """
     products = [f"p{n}" for n in range(len(extra_packs) // 60 * 100)]
-    seller = server.call("POST", "/salespeople", {"name": "ravi", "password": PASSWORD})["id"]
-    server.call("PUT", "/routes/north", {"salesperson": seller, "van": "van-1"})
+    add_route(server)
     for code in products + ["oil", "salt"]:
         product = {"name": code, "pack_size": 1, "pack_price": 1 if code == "salt" else 10}
         server.call("PUT", f"/products/{code}", product)
@@ -61,7 +43,7 @@ def set_up(server, extra_packs, shorted, stock):
         return [order(f"s{n}", products[100 * n % len(products) :][:100], packs) for n in range(shops)]
 
     take_orders(server, MONDAY, orders(shorted, 1) + [order("bala", ["oil", "salt"], 1)])
-    server.call("POST", f"{MONDAY}/commit", {"revision": revision(server, MONDAY)})
+    commit(server, MONDAY)
     for code, units in [(code, stock) for code in products] + [("oil", 5), ("salt", 9)]:
         server.call("POST", f"/products/{code}/stock", {"units": units})
     small = [order(shop, ["oil", "salt"], 10) for shop in ["anand", "bala"]]

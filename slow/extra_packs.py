@@ -8,12 +8,13 @@ import random
 import shutil
 import time
 
-from crowded import TUESDAY, Server, new_folder, revision, save_shop, set_up
+from crowded import new_folder, save_shop, set_up  # This also puts test/ on the path.
+from harness import TUESDAY, Server, close_and_review
 
 
 def time_plan_and_commit(server):
     began = time.monotonic()
-    approval = {"revision": revision(server, TUESDAY)}
+    approval = close_and_review(server, TUESDAY)
     planned = time.monotonic()
     server.call("POST", f"{TUESDAY}/commit", approval)
     return planned - began, time.monotonic() - planned

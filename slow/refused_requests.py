@@ -9,7 +9,8 @@ import time
 import uuid
 from concurrent.futures import ThreadPoolExecutor
 
-from crowded import MONDAY, PASSWORD, TUESDAY, Server, new_folder, order, revision, set_up
+from crowded import new_folder, set_up  # This also puts test/ on the path.
+from harness import MONDAY, PASSWORD, TUESDAY, Server, close_and_review, order
 
 LATE = {"orders": [order("bala", ["oil"], 1)]}
 TOO_LATE = {(409, "closed"), (409, "committed")}
@@ -91,10 +92,8 @@ with new_folder():
         meera, ravi, sita = (member["token"] for member in [meera, ravi, sita])
 
         in_time = {"orders": [order("bala", ["oil", "salt"], 10)]}
-        server.call("POST", f"{TUESDAY}/open")
         assert upload(ravi, in_time, key="used")[0] == 200
-        server.call("POST", f"{TUESDAY}/close")
-        approval = {"revision": revision(server, TUESDAY)}
+        approval = close_and_review(server, TUESDAY)
     shutil.copytree("data", "closed")
 
     old_password = (lambda: log_in("meera"), {(403, "shut_out")})

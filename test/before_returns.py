@@ -4,12 +4,7 @@
 That program wrote before_returns.tar.gz. Anand got 5 packs of soap and 5 of tea, with 5 soap and 2
 mugs free, and owes all of his limit of Rs 1,100. That left 8 mugs, 35 soap and 50 tea.
 """
-import os
-import tarfile
-
-from harness import Server
-
-MONDAY, TUESDAY = "/evenings/2027-03-01", "/evenings/2027-03-02"
+from harness import MONDAY, TUESDAY, Server, first_items, order, restore, shares, take_orders
 
 
 def history(server):
@@ -23,20 +18,16 @@ def books(server):
 
 def planned(server):
     """Anand's packs and free units, and his cuts."""
-    item = server.call("GET", f"{TUESDAY}/plan")["deliveries"][0]["items"][0]
+    item = first_items(server, f"{TUESDAY}/plan")[0]
     cuts = [(cut["packs"], cut["reason"]) for cut in item["cuts"]]
     return item["packs"], item["free"]["units"], cuts
 
 
-with tarfile.open(os.path.join(os.path.dirname(__file__), "before_returns.tar.gz")) as saved:
-    saved.extractall()
-
+restore("before_returns")
 with Server() as server:
     server.log_in()
     committed = history(server)
-    server.call("POST", f"{TUESDAY}/open")
-    order = {"shop": "anand", "lines": [{"product": "soap", "packs": 3}]}
-    server.call("POST", f"{TUESDAY}/orders", {"orders": [order]})
+    take_orders(server, TUESDAY, [order("anand", ["soap"], 3)])
     assert planned(server) == (0, 0, [(3, "credit")])
 
     lines = [{"product": "soap", "refused": 1, "damaged": 1}, {"product": "tea", "refused": 1}]
@@ -51,8 +42,5 @@ with Server() as server:
 
     # Such a return earns favor too. Of the 7 packs, Anand gets two a round, and Bala one.
     server.call("PUT", f"{MONDAY}/returns/anand", {"note": "It never came.", "all": "missed"})
-    lines = [{"product": "soap", "packs": 9}]
-    orders = [{"shop": shop, "lines": lines} for shop in ["anand", "bala"]]
-    server.call("POST", f"{TUESDAY}/orders", {"orders": orders})
-    deliveries = server.call("GET", f"{TUESDAY}/plan")["deliveries"]
-    assert [delivery["items"][0]["packs"] for delivery in deliveries] == [5, 2]
+    take_orders(server, TUESDAY, [order(shop, ["soap"], 9) for shop in ["anand", "bala"]])
+    assert shares(server, f"{TUESDAY}/plan") == [5, 2]

@@ -6,7 +6,7 @@ Every one of 3,000 shops orders 100 of 5,000 products, and all of it goes on one
 import os
 from itertools import islice
 
-from harness import PASSWORD, Server
+from harness import MONDAY, TUESDAY, Server, add_route, commit, order, take_orders
 
 SHOPS, PRODUCTS, LINES = 3_000, 5_000, 100
 PACKS = int(os.environ.get("PACKS", 10))  # slow/most_packs.sh raises this to the limit
@@ -30,8 +30,7 @@ def save_products(server, name):
 
 
 def set_up(server):
-    seller = server.call("POST", "/salespeople", {"name": "ravi", "password": PASSWORD})["id"]
-    server.call("PUT", "/routes/north", {"salesperson": seller, "van": "van-1"})
+    add_route(server)
     for n in range(PRODUCTS - LINES, PRODUCTS):  # the first products' gifts
         server.call("PUT", f"/products/{code(n)}", {"name": "New", "pack_size": 5, "pack_price": 9})
     save_products(server, WIDEST)
@@ -43,16 +42,12 @@ def set_up(server):
         server.call("PUT", f"/shops/{code(n)}", shop)
 
 
-def order_of(shop, shift):
-    products = (code((shop * LINES + shift + n) % PRODUCTS) for n in range(LINES))
-    return {"shop": code(shop), "lines": [{"product": p, "packs": PACKS} for p in products]}
-
-
-def take_orders(server, evening, shift=0):
-    server.call("POST", f"{evening}/open")
-    for first in range(0, SHOPS, 300):
-        orders = [order_of(shop, shift) for shop in range(first, first + 300)]
-        server.call("POST", f"{evening}/orders", {"orders": orders})
+def orders(shops=SHOPS, shift=0):
+    """The first shops each order a run of products, which `shift` moves along."""
+    return [
+        order(code(shop), [code((shop * LINES + shift + n) % PRODUCTS) for n in range(LINES)], PACKS)
+        for shop in range(shops)
+    ]
 
 
 def read_list(server, path):
@@ -79,7 +74,7 @@ def adjust_after_write_off(server, evening):
 
 def run_evening(server, evening):
     """Returns the shelves of the plan that was committed."""
-    take_orders(server, evening)
+    take_orders(server, evening, orders())
     check_list(server, f"{evening}/orders", SHOPS)
     server.call("POST", f"{evening}/close")
     server.call("PUT", f"{evening}/adjustments/{code(0)}/{code(0)}", {"packs": 7, "note": "No."})
@@ -92,7 +87,7 @@ def run_evening(server, evening):
 
 def order_other_products(server, evening):
     """This is the largest commit, since it also keeps the shortages of all the earlier lines."""
-    take_orders(server, evening, shift=LINES)
+    take_orders(server, evening, orders(shift=LINES))
     assert commit(server, evening)["shops"] == SHOPS
 
 
@@ -120,12 +115,6 @@ def correct_older_return(server, evening):
         assert len(server.call("PUT", path, {"note": "No.", "all": reason})["items"]) == LINES
 
 
-def commit(server, evening):
-    server.call("POST", f"{evening}/close")
-    revision = server.call("GET", f"{evening}/plan?limit=1")["revision"]
-    return server.call("POST", f"{evening}/commit", {"revision": revision})
-
-
 def deal_extra_packs(server, first, second):
     """Each product gets a shop with 9 extra packs, whose order is filled on the first evening.
 
@@ -139,10 +128,9 @@ def deal_extra_packs(server, first, second):
         shop = {"name": WIDEST, "route": "north", "stop": n + 1, "credit_limit": 9_000 * PACKS}
         server.call("PUT", f"/shops/{code(n)}", dict(shop, extra_packs=9 if n < big_shops else 0))
 
-    server.call("POST", f"{first}/open")
-    server.call("POST", f"{first}/orders", {"orders": [order_of(n, 0) for n in range(big_shops)]})
+    take_orders(server, first, orders(big_shops))
     assert commit(server, first)["value"] == PRODUCTS * PACKS * 10
-    take_orders(server, second)
+    take_orders(server, second, orders())
     assert commit(server, second)["shops"] == SHOPS
 
     deliveries = list(islice(read_list(server, f"{second}/deliveries"), big_shops + 1))
@@ -163,22 +151,22 @@ def check_evening(server, evening, shelves):
 with Server() as server:
     server.log_in()
     set_up(server)
-    monday = run_evening(server, "/evenings/2027-03-01")
+    monday = run_evening(server, MONDAY)
 
 with Server() as server:
     server.log_in()
-    check_evening(server, "/evenings/2027-03-01", monday)
+    check_evening(server, MONDAY, monday)
     if "ESCAPES" in os.environ:  # slow/most_packs.sh sets this
         save_products(server, MOST_ESCAPED)
-    tuesday = run_evening(server, "/evenings/2027-03-02")
-    check_evening(server, "/evenings/2027-03-02", tuesday)
+    tuesday = run_evening(server, TUESDAY)
+    check_evening(server, TUESDAY, tuesday)
     check_list(server, "/evenings/2027-03-02/deliveries", SHOPS)
     check_list(server, "/shops", SHOPS)
     check_list(server, "/products", PRODUCTS)
     assert [shelf["stock"] for shelf in tuesday] == [shelf["left"] for shelf in monday]
-    check_returns(server, "/evenings/2027-03-02")
+    check_returns(server, TUESDAY)
     order_other_products(server, "/evenings/2027-03-03")
-    correct_older_return(server, "/evenings/2027-03-02")
+    correct_older_return(server, TUESDAY)
     server.process.terminate()
     assert server.process.wait(30) == 0, "the server didn't stop cleanly"
 
