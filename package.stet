@@ -12,3 +12,4 @@ limits src/main.stet
   only src/managers may use members.allowed_by_app
   // No plan is shown or saved without the audit, which the store runs on a commit.
   only src/committing may use src/planning.work_out
+  only src/adjustments may use src/planning.stopped_items

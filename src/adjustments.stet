@@ -7,7 +7,7 @@ import server/http { Request, Response, Staff }
 import server/verbs { Verbs }
 import ./catalog { Code, Packs }
 import ./delivery { Deliveries, Plan }
-import ./evening { Adjustment, Note }
+import ./evening { Adjustment, Note, OrderedPacks, OrderLine }
 import ./evenings
 import ./paging { Paging }
 import ./planning
@@ -73,13 +73,23 @@ fn adjust(edit state: State, date: Date, shop: Code, product: Code, form: Adjust
   asks_for_more = packs > (before.adjustments.get((shop, product))?.packs else 0)
   if asks_for_more {
     check_fits((shop, product), plan.deliveries, () => planning.plan(before, date).deliveries)
-
-    // A line that has shrunk or gone may be ordered again, and its adjustment then applies in full.
-    in_full = planning.adjustments_in_full(state, date)
-    check_fits((shop, product), in_full, () => planning.adjustments_in_full(before, date))
+    check_fits((shop, product), cut_in_full(state, date), () => cut_in_full(before, date))
   }
 
   plan
+}
+
+// The adjusted lines that would be cut if each were ordered at the manager's quantity, as one that
+// has shrunk or gone may be again. They're dealt first, so the other lines make no difference.
+fn cut_in_full(state: State, date: Date) -> Deliveries {
+  var lines: planning.SupposedLines = Map()
+  for row in state.adjustments.all() {
+    packs = OrderedPacks.of(row.value().packs) else continue
+    (shop, product) = row.key()
+    lines.get_or_insert(shop, []).push(OrderLine { product, packs })
+  }
+
+  planning.stopped_items(state, date, lines)
 }
 
 // Fails unless these deliveries meet this line's adjustment, and take nothing from any other. Those

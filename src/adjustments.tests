@@ -4,7 +4,7 @@ import ./cuts
 import ./drawn {
   Buyer, Depot, Few, FewOrZero, Goods, Some, Three, Wish, dozen, monday, product_codes, shop_codes,
 }
-import ./evening { Order, OrderLine }
+import ./evening { Order }
 
 // Each shop orders a dozen packs of each product. The quantities were fixed earlier, so the stock
 // and the credit may no longer cover them. They're by shop and then by product.

@@ -7,7 +7,7 @@ import xxh
 import ./audit
 import ./catalog { Code, Offer, Product, Shop }
 import ./delivery { Deliveries, Delivery, Item, Plan, Shelf, Shelves, Shortage }
-import ./evening { Adjustment, OrderedPacks, OrderLine, packs_wanted }
+import ./evening { Adjustment, OrderLine, packs_wanted }
 import ./promises { Measure }
 import ./sharing { Bonus, Demand }
 import ./shortages
@@ -37,41 +37,37 @@ pub fn work_out(state: State, date: Date) -> Plan {
   made
 }
 
-// What the adjusted lines would get if each were ordered at the manager's quantity. They're dealt
-// first, so the other lines make no difference.
-pub fn adjustments_in_full(state: State, date: Date) -> Deliveries {
-  shops = customers(state, :adjustments)
+// Lines by shop. They can't simply be saved as orders, since a shop may have more of them than an
+// order can hold.
+pub type SupposedLines = Map<Code, List<OrderLine>>
+
+// The deliveries for these lines in place of the orders, with just the items that an obstacle would
+// stop. This isn't audited either, so package.stet keeps it for deciding whether an adjustment
+// fits.
+pub fn stopped_items(state: State, date: Date, take lines: SupposedLines) -> Deliveries {
+  source = Source.supposed(lines)
+  shops = customers(state, source)
   var roster = Roster {}
-  var turns = line_up(state, date, :adjustments, shops, edit roster)
+  var turns = line_up(state, date, source, shops, edit roster)
   deal(edit turns, roster, shops)
+  turns.retain(turn => turn.share.stopped_by is not none)
   deliveries(state, shops, turns)
 }
 
-// The table that the lines come from. A shop's adjustments can't simply be saved as its order,
-// since there may be more of them than an order can hold.
-type Source = orders | adjustments
+// Where the lines that are dealt come from.
+type Source = orders | supposed(SupposedLines)
 
 fn Source.shop_codes(self, state: State) -> List<Code> {
   match self {
     :orders => state.orders.all().keys()
-    :adjustments => {
-      var codes = List<Code>()
-      for row in state.adjustments.all() {
-        if row.value().packs > 0 { codes.push(row.key().0) }
-      }
-
-      codes.dedup()
-      codes
-    }
+    :supposed(lines) => lines.keys()
   }
 }
 
 fn Source.lines(self, state: State, shop: Code) -> List<OrderLine> {
   match self {
     :orders => (state.orders.get(shop) else panic("only a shop that ordered has turns")).lines
-    :adjustments => state.adjustments.all().under(shop).filter_map(row => {
-      OrderLine { product: row.key().1, packs: try OrderedPacks.of(row.value().packs) }
-    })
+    :supposed(lines) => lines[shop]
   }
 }
 
