@@ -134,11 +134,7 @@ test "whatever is uploaded or withdrawn, each fixed line gets all that it was pr
   }
 }
 
-// Here the earlier adjustments may not fit, and those that don't mustn't block the new one.
-test "once orders have changed, more is accepted just if it fits both now and with them all in full" (
-  depot: Adjusted,
-  orders: [[Few?; 3]; 3],
-) {
+fn try_every_fix(depot: Adjusted, orders: [[Few?; 3]; 3]) {
   in_full = adjusted_packs(planning.plan(depot.state(), monday()))
   var before = depot.state()
   for shop, wanted in orders { send_order(edit before, shop, wanted) }
@@ -158,6 +154,28 @@ test "once orders have changed, more is accepted just if it fits both now and wi
       }
     }
   }
+}
+
+// Here the earlier adjustments may not fit, and those that don't mustn't block the new one. Few
+// depots have room in full but none now, so each run tries several.
+test "once orders have changed, more is accepted just if it fits both now and with them all in full" (
+  evenings: [(Adjusted, [[Few?; 3]; 3]); 4],
+) {
+  for (depot, orders) in evenings { try_every_fix(depot, orders) }
+}
+
+// In full, the first shop's credit runs out on one product, and leaves the other two free.
+test "more is refused if it fits in full, but takes another's pack as the orders stand" {
+  (first, second) = each((0, 1), (1, 0))
+  product = each(0..3)
+  goods = Goods { pack_size: 1, price: 1, offer: none, stock: 1 }
+  var depot = Adjusted { goods: [goods; 3], credit: [1; 3] }, wanted: [Few?; 3] = [none; 3]
+  depot.fixed_at[first] = [1, 1, 1]
+  wanted[product] = 1
+
+  var state = depot.state()
+  send_order(edit state, first, wanted)
+  expect not try_fix(edit state, shop_codes[second], product_codes[product], 1)
 }
 
 // There's one pack of each product at Rs 1, and only Anand has any credit.
