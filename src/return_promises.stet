@@ -165,8 +165,7 @@ pub spec fn evening_back(state: State, shop: Code, steps: Int) -> Date? {
   state.deliveries.row((date, shop))?.shop.last_evening
 }
 
-// Rule 10 of NOTES.md, for the whole bill: the return's credit leaves just the kept packs to pay
-// for.
+// Rule 2 of NOTES.md, for the whole bill: a return's credit leaves just the kept packs to pay for.
 pub proof fn only_kept_packs_are_paid_for(
   delivery: Delivery,
   shelves: Shelves,
