@@ -24,7 +24,7 @@ def save_shop(server, code, extra_packs):
 
 
 def set_up(server, extra_packs, shorted, stock):
-    """Leaves Tuesday open. The first `shorted` of the shops s0, s1 and so on got nothing on Monday.
+    """Takes Tuesday's orders. The first `shorted` of s0, s1 and so on got nothing on Monday.
 
     So did Bala. Holding back Anand's extra oil leaves him the credit to pass Bala on salt, so the
     plan is dealt three times, which is the most.

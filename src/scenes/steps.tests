@@ -177,8 +177,8 @@ pub fn open_with_oil(stock: Int) -> TestClient {
   meera
 }
 
-// Adds this much oil, and commits the next evening with these orders, each of a shop, a product and
-// its packs. A shop's later order replaces its earlier one. Returns what each shop gets.
+// Adds this much oil, and commits the next evening with each of these lines as an order. A shop's
+// later order replaces its earlier one. Returns what each shop gets.
 pub fn run_evening(meera: TestClient, oil: Int, wanted: [Line]) -> List<Int> {
   evening = "/evenings/2027-03-0{meera.get("/evenings").int_at("committed.size") + 1}"
   stock_up(meera, "oil", 1, 10, none, stock: oil)
