@@ -14,8 +14,8 @@ import ./return_promises { is_latest, item_of }
 import ./returned { ReturnedItem }
 import ./state { State }
 
-// One shop's. `recent` is the items of its last delivery, with the shortages that any return has
-// left them, so that those are read just once for all of its lines.
+// One shop's shortages. `recent` is the items of its last delivery, with the shortages that any
+// return has left them, so that those are read just once for all of its lines.
 pub data Shortages { shop: Code, recent: List<Item> }
 
 pub fn of_shop(state: State, code: Code, shop: Shop) -> Shortages {
@@ -29,13 +29,14 @@ pub fn of_shop(state: State, code: Code, shop: Shop) -> Shortages {
     }
   }
 
-  date = shop.last_evening else return Shortages { shop: code, recent: [] }
+  Shortages { shop: code, recent: recent_items(state, code, shop) }
+}
+
+fn recent_items(state: State, code: Code, shop: Shop) -> List<Item> {
+  date = shop.last_evening else return []
   delivery = state.deliveries.get((date, code)) else panic("deliveries are never removed")
-  back = state.returns.get((date, code))
-    else return Shortages { shop: code, recent: delivery.items }
-  recent =
-    delivery.items.map(item => Item { ..item, shortage: returned.shortage_of(item, back.items) })
-  Shortages { shop: code, recent }
+  back = state.returns.get((date, code)) else return delivery.items
+  delivery.items.map(item => Item { ..item, shortage: returned.shortage_of(item, back.items) })
 }
 
 pub fn Shortages.of_product(self, state: State, product: Code) -> Shortage {

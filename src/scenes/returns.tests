@@ -115,7 +115,6 @@ test "a return with a mistake changes nothing, and says where the mistake is" {
 test "only what was supplied can come back" {
   with_server(() => {
     meera = open_with_oil(0)
-    _ = meera.post("{monday}/open", "")
     lines = [("anand", "oil", 2), ("anand", "tea", 2), ("bala", "oil", 2)]
     expect order(meera, monday, lines).status() == 200
     commit(meera, monday)
