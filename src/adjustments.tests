@@ -1,4 +1,3 @@
-import arrays
 import ./catalog { Rupees }
 import ./cuts
 import ./drawn {
@@ -13,10 +12,13 @@ data Adjusted { goods: [Goods; 3], credit: [Some; 3], fixed_at: [[Few?; 3]; 3] =
 type Quantities = [[Int; 3]; 3]
 
 fn Adjusted.state(self) -> State {
-  buyers = arrays.map([0, 1, 2], shop => Buyer {
-    credit: @credit[shop],
-    wishes: arrays.map(@fixed_at[shop], fixed_at => some(Wish { packs: dozen, fixed_at })),
-  })
+  var buyers = [Buyer { credit: none, wishes: [none; 3] }; 3]
+  for shop, row in @fixed_at {
+    buyers[shop].credit = @credit[shop]
+    for product, fixed_at in row {
+      buyers[shop].wishes[product] = Wish { packs: dozen, fixed_at }
+    }
+  }
 
   Depot { goods: @goods, buyers }.state()
 }
