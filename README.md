@@ -174,9 +174,9 @@ uses up to 1 GB. These times depend on the machine.
 | With 1,000 packs on each line | 5 to 25 seconds | slow/most_packs.sh |
 | The same, with 9 extra packs for nearly every shop | 17 to 20 seconds, where it took 5 or 6 without them | slow/extra_packs.py |
 
-The slowest mix of extra packs that has been found took 4.8 times as long as with none, at seed 476526,
-and slow/extra_packs.py checks that it's at most five. An adjustment takes as long as a plan, or twice
-that if it's new or raised and another can't be met.
+slow/extra_packs.py checks that extra packs take at most five times as long as none. The slowest mix
+that has been found is its seed 476526, whose plan took 4.8 times as long, and whose commit took 4.9. An
+adjustment takes as long as a plan, or twice that if it's new or raised and another can't be met.
 
 A long history costs little. A plan of 6,000 lines took about 20 ms on the 5th evening and on the
 1,000th. The largest plan took a quarter longer when every delivery had come back, and went from under
